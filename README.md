@@ -1,0 +1,3 @@
+# announce
+
+A full-screen editor for airport announcements that are spoken from recorded clips.
