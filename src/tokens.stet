@@ -1,0 +1,111 @@
+// Splits typed text into words, numbers and symbols, and finds where its sentences end.
+import unicode
+
+// `start` and `end` are byte offsets in the typed text.
+pub data Token { text: Text, start: Size, end: Size, ends_sentence: Bool = false }
+
+// Returns the form in which tokens are compared, which ignores case and the style of apostrophe.
+pub fn Token.key(self) -> Text { unicode.name_key(@text).replace("’", "'") }
+
+// Only spaces and punctuation that isn't spoken are left out. Any other symbol is a token, so that
+// it's underlined instead of being dropped from the announcement.
+pub fn split(text: Str) -> List<Token> {
+  var tokens = find_tokens(text)
+  for at in 0..tokens.size {
+    next_start = tokens.get(at + 1)?.start else text.size
+    gap = text[tokens[at].end..next_start]
+    tokens[at].ends_sentence = has_stop(gap) and not is_abbreviation(tokens, at, gap)
+  }
+
+  tokens
+}
+
+pub fn is_stop(char: Char) -> Bool { char is '.' | '!' | '?' | '…' }
+
+fn has_stop(gap: Str) -> Bool { gap.chars.any(char => is_stop(char)) }
+
+pub fn is_word_char(char: Char) -> Bool {
+  unicode.is_letter(char)
+    or unicode.is_digit(char)
+    or unicode.category(char) is :nonspacing_mark | :spacing_mark
+}
+
+fn is_silent(char: Char) -> Bool {
+  is_stop(char)
+    or char is ',' | ';' | ':' | '"' | '\'' | '(' | ')' | '[' | ']' | '‘' | '’' | '“' | '”'
+    or is_dash(char)
+    or char.is_space()
+    or unicode.category(char) is :space_separator | :line_separator | :paragraph_separator | :format
+}
+
+fn is_dash(char: Char) -> Bool { unicode.category(char) is :dash_punctuation }
+
+// Returns whether a mark belongs to the token that follows it, as in don't, p.m, 14:35 and 1,200.
+// The dashes in 10-20 and -5 do too, since those would mean something else without them.
+fn is_joiner(before: Char, mark: Char, after: Char) -> Bool {
+  match mark {
+    '\'' | '’' | '.' => is_word_char(before) and is_word_char(after)
+    ':' | ',' => before.is_digit() and after.is_digit()
+    else => is_dash(mark) and after.is_digit() and (before.is_digit() or not is_word_char(before))
+  }
+}
+
+fn find_tokens(text: Str) -> List<Token> {
+  chars = text.char_list()
+  var tokens = List<Token>(), offset: Size = 0, is_in_word = false
+  for at, char in chars {
+    end = offset + char.utf8_size()
+    is_part =
+      is_word_char(char) or is_joiner(chars.get(at - 1) else ' ', char, chars.get(at + 1) else ' ')
+    if is_part and is_in_word {
+      edit token = tokens[tokens.size - 1]
+      token.text.push_char(char)
+      token.end = end
+    } else if is_part or not is_silent(char) {
+      tokens.push(Token { text: "{char}", start: offset, end })
+    }
+
+    is_in_word = is_part
+    offset = end
+  }
+
+  tokens
+}
+
+// Returns whether the gap after a token has only the dot of an abbreviation. A doubtful dot counts
+// as one, since a false sentence end could put an ending clip in the middle of a sentence.
+fn is_abbreviation(tokens: [Token], at: Size, gap: Str) -> Bool {
+  next = tokens.get(at + 1) else return false
+  rest = gap.strip_prefix(".") else return false
+  if has_stop(rest) { return false }
+
+  key = tokens[at].key()
+  rest.starts_with(",")
+    or is_title(key)
+    or is_initial(tokens, at)
+    or (key == "no" and next.text[0].is_digit())
+    or (is_dotted_letters(key) and not (key is "a.m" | "p.m" and starts_with_capital(next.text)))
+}
+
+fn is_title(key: Str) -> Bool { key is "mr" | "mrs" | "ms" | "mx" | "dr" | "prof" | "st" }
+
+// The J of "Mr J. Smith" is an initial, but the B of "gate B. Thank you" isn't.
+fn is_initial(tokens: [Token], at: Size) -> Bool {
+  name_start =
+    tokens[..=at].find_last_where(token => not is_one_letter(token.text)) else return false
+  key = tokens[name_start].key()
+  name_start < at and (is_title(key) or key is "miss" | "passenger" | "passengers")
+}
+
+fn is_one_letter(text: Str) -> Bool {
+  text.char_count() == 1 and text.chars.all(char => unicode.is_letter(char))
+}
+
+// Returns true for letters with dots between them, such as U.S and p.m.
+pub fn is_dotted_letters(text: Str) -> Bool {
+  text.has('.') and text.split('.').all(part => is_one_letter(part))
+}
+
+fn starts_with_capital(text: Str) -> Bool {
+  text.chars.first() is some(char) and unicode.is_upper(char)
+}
