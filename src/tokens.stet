@@ -80,11 +80,13 @@ fn is_abbreviation(tokens: [Token], at: Size, gap: Str) -> Bool {
   if has_stop(rest) { return false }
 
   key = tokens[at].key()
-  rest.starts_with(",")
-    or is_title(key)
+  if rest.starts_with(",") { return true }
+  if key.ends_with("a.m") or key.ends_with("p.m") { return not starts_with_capital(next.text) }
+
+  is_title(key)
     or is_initial(tokens, at)
+    or is_dotted_letters(key)
     or (key == "no" and next.text[0].is_digit())
-    or (is_dotted_letters(key) and not (key is "a.m" | "p.m" and starts_with_capital(next.text)))
 }
 
 fn is_title(key: Str) -> Bool { key is "mr" | "mrs" | "ms" | "mx" | "dr" | "prof" | "st" }

@@ -1,0 +1,130 @@
+// Expands typed text into the words that are spoken. Announcements and clips both go through it, so
+// a clip of "gate 12" matches a typed "Gate twelve".
+import ./spoken { is_digits }
+import ./tokens { Token }
+
+// `start` and `end` are the byte offsets of the token that the word came from.
+pub data Word { text: Text, ends_sentence: Bool, start: Size, end: Size }
+
+// What the tokens so far have led a reader to expect.
+type Context =
+  | ordinary
+  | flight   // a flight number, as after "flight"
+  | flights  // a list of them, as after "flights"
+  | am_or_pm
+
+// These aren't taken for airline codes without a reason, as in "ROWS 5 TO 10".
+const short_words = "am an as at be by do go if in is it no of on or pm so to up us we"
+
+// The end of the text always ends a sentence. A token that no rule fits, such as 25:61, is kept as
+// one word, so that it's reported as missing instead of being guessed at.
+pub fn expand(text: Str) -> List<Word> {
+  all = tokens.split(text)
+  var words = List<Word>(), context = Context.ordinary
+  for at, token in all {
+    next = if token.ends_sentence { none } else { all.get(at + 1) }
+    is_dotted = text[token.end..].starts_with(".")
+    (said, context_after) = read(token, next, is_dotted, context)
+    context = if next is none { :ordinary } else { context_after }
+
+    parts = said.split(' ').list()
+    for place, part in parts {
+      ends_sentence = next is none and place == parts.size - 1
+      words.push(Word { text: part, ends_sentence, start: token.start, end: token.end })
+    }
+  }
+
+  words
+}
+
+// Returns how a token is said, and the context for the next one in its sentence.
+fn read(token: Token, next: Token?, is_dotted: Bool, context: Context) -> (Text, Context) {
+  key = if token.text == "&" { "and" } else { token.key() }
+  next_key = next?.key() else ""
+  is_flight = context is :flight | :flights
+
+  if key == "flight" { return (key, :flight) }
+  if key == "flights" { return (key, :flights) }
+  if key == "no" and (is_flight or is_dotted) and has_digit(next_key) { return ("number", context) }
+  if is_flight and key is "number" | "numbers" { return (key, context) }
+  if context is :flights and key is "and" | "or" { return (key, context) }
+
+  if context is :am_or_pm { return (spelled_letters(key), :ordinary) }
+  if is_am_or_pm(next_key) and spoken.twelve_hour_time(key) is some(time) {
+    return (time, :am_or_pm)
+  }
+
+  if whole_time(key) is some(time) { return (time, :ordinary) }
+
+  if is_flight_digits(next_key) and is_airline(token.text, is_flight) {
+    return (spoken.spelled(key), if is_flight { context } else { :flight })
+  }
+
+  if is_joined_flight(token.text) or (is_flight and is_code(key) and has_digit(key)) {
+    return (spoken.spelled(key), if context is :flights { :flights } else { :ordinary })
+  }
+
+  if tokens.is_dotted_letters(key) { return (spelled_letters(key), :ordinary) }
+  (spoken.number(key) else gate_or_seat(key) else key, :ordinary)
+}
+
+fn spelled_letters(key: Str) -> Text { spoken.spelled(key.replace(".", "")) }
+
+fn is_am_or_pm(key: Str) -> Bool { key is "am" | "pm" | "a.m" | "p.m" }
+
+// Says a time that's all in one token, such as 14:35 or 2:30pm.
+fn whole_time(key: Str) -> Text? {
+  suffix_start = key.bytes.find_where(byte => byte is 'a' | 'p') else return spoken.time(key)
+  suffix = key[suffix_start..]
+  if not is_am_or_pm(suffix) { return none }
+  "{try spoken.twelve_hour_time(key[..suffix_start])} {spelled_letters(suffix)}"
+}
+
+fn has_digit(text: Str) -> Bool { text.bytes.any(byte => byte.is_digit()) }
+
+fn is_code(text: Str) -> Bool { text.bytes.all(byte => byte.is_letter() or byte.is_digit()) }
+
+fn is_capitals(text: Str) -> Bool { text.bytes.all(byte => byte is 'A'..='Z') }
+
+// A code's letters, digits and letters, any of which may be empty.
+data CodeParts { prefix: Str, digits: Str, suffix: Str }
+
+fn code_parts(text: Str) -> CodeParts? {
+  if not is_code(text) { return none }
+  start = try text.bytes.find_where(byte => byte.is_digit())
+  end = try text.bytes.find_last_where(byte => byte.is_digit()) + 1
+  digits = text[start..end]
+  if not is_digits(digits) { return none }
+  CodeParts { prefix: text[..start], digits, suffix: text[end..] }
+}
+
+// The part of a flight number that follows the airline, such as 2490 or 12A.
+fn is_flight_digits(text: Str) -> Bool {
+  code_parts(text) is some(code) and code.prefix.is_empty() and has_flight_digits(code)
+}
+
+fn has_flight_digits(code: CodeParts) -> Bool { code.digits.size <= 4 and code.suffix.size <= 1 }
+
+// A flight number with no space in it, such as BA2490 or EZY12.
+fn is_joined_flight(text: Str) -> Bool {
+  code = code_parts(text) else return false
+  2 <= code.prefix.size <= 3 and is_capitals(code.prefix) and has_flight_digits(code)
+}
+
+// Returns whether a token that comes before a number is an airline's code. More is allowed where a
+// flight is expected, such as U2, EZY and a lower-case ba.
+fn is_airline(text: Str, is_flight: Bool) -> Bool {
+  is_ordinary_word = short_words.words().has(text.lower_ascii())
+  if is_capitals(text) {
+    if is_flight { 2 <= text.size <= 3 } else { text.size == 2 and not is_ordinary_word }
+  } else {
+    is_flight and text.size == 2 and is_code(text) and not is_digits(text) and not is_ordinary_word
+  }
+}
+
+// Says a number with a letter on either side, such as B12 or 14C.
+fn gate_or_seat(key: Str) -> Text? {
+  code = try code_parts(key)
+  if code.prefix.size > 1 or code.digits.size > 3 or code.suffix.size > 1 { return none }
+  Text("{code.prefix} {try spoken.number(code.digits)} {code.suffix}".trim())
+}

@@ -1,0 +1,57 @@
+// Returns the spoken words, with a bar after each one that ends a sentence.
+fn said(text: Str) -> Text {
+  expand(text).map(word => if word.ends_sentence { "{word.text}|" } else { word.text }).join(" ")
+}
+
+test "the end of the text ends a sentence" {
+  expect said("") == ""
+  expect said("Final call. Gate 21") == "final call| gate twenty one|"
+}
+
+test "flight numbers are spelled" {
+  expect said(each("BA2490", "BA 2490")) == "b a two four nine zero|"
+  expect said("flight {each("BA12", "ba12", "BA 12", "ba 12", "BA-12")}") == "flight b a one two|"
+  expect said("flight U2 831A") == "flight u two eight three one a|"
+  expect said("Flight {each("number", "no.", "No")} 40") == "flight number four zero|"
+  expect said("flights 10, AS 20 & 30 to gate 40")
+    == "flights one zero a s two zero and three zero to gate forty|"
+}
+
+test "numbers near a flight aren't mistaken for one" {
+  expect said("flight 12, 30 minutes late") == "flight one two thirty minutes late|"
+  expect said("this flight. 30 seats") == "this flight| thirty seats|"
+  expect said("the flight at 10") == "the flight at ten|"
+  expect said("ROWS 10 TO 20") == "rows ten to twenty|"
+  expect said("flight 10:30") == "flight ten thirty|"
+}
+
+test "times" {
+  expect said("at 14:05, now") == "at fourteen oh five now|"
+  expect said("{each("2:30pm", "2:30 PM", "2:30 p.m.", "2:30p.m.")} today")
+    == "two thirty p m today|"
+  expect said(each("9am", "9:00 am", "9 A.M.")) == "nine a m|"
+  expect said("I am at gate 9. Am I?") == "i am at gate nine| am i|"
+}
+
+test "gates, seats and initials" {
+  expect said("gate B12, seat 14C, gate no. 7")
+    == "gate b twelve seat fourteen c gate number seven|"
+  expect said("U.S. Customs & no 5 year olds") == "u s customs and no five year olds|"
+}
+
+test "what no rule fits is kept as it was typed" {
+  typed = each("25:61", "14.35", "10-20", "-5", "14th", "13pm", "gate12", "%", "1,20")
+  expect said(typed) == "{typed}|"
+}
+
+test "words know where they were typed" {
+  expect expand("Zürich, B2").map(word => (word.start, word.end)) == [(0, 7), (9, 11), (9, 11)]
+}
+
+test "every token is spoken, in order" (text: Text) {
+  words = expand(text)
+  var starts = words.map(word => word.start)
+  starts.dedup()
+  expect starts == tokens.split(text).map(token => token.start)
+  expect words.all(word => not word.text.is_empty())
+}
