@@ -1,0 +1,25 @@
+// Libraries and announcements for the other tests.
+import ./library { Clip, Library }
+
+// A phrase that ends in a full stop is recorded as an ending. The clips are 0.wav, 1.wav and so on,
+// and last 100 ms, 200 ms and so on.
+pub fn library_of(phrases: [Text]) -> Library {
+  var made = Library.new()
+  for at, phrase in phrases {
+    made.add(
+      Clip.of("{at}.wav", u32(100 * (at + 1)), phrase, phrase.ends_with(".")) else panic("no words")
+    )
+  }
+
+  made
+}
+
+// There are few words, so that generated clips often overlap.
+pub type SampleWord = go | to | gate
+pub data Said { word: SampleWord, ends_sentence: Bool }
+pub type SamplePhrase = List<Said> where 1 <= it.size <= 3
+pub type SampleClips = List<SamplePhrase> where it.size <= 10
+
+pub fn typed(phrase: [Said]) -> Text {
+  phrase.map(said => "{said.word.name}{if said.ends_sentence { "." } else { "" }}").join(" ")
+}
