@@ -29,6 +29,13 @@ pub type Library {
   pub readonly clips: List<Clip> = [],
   pub readonly by_first_word: Map<Text, List<Size>> = Map(),
 }
+  // The index only names clips that exist, and leaves none out.
+  claim every _, found in @by_first_word {
+    every at in found { at < @clips.size }
+  }
+  claim every at, clip in @clips {
+    @by_first_word.get(clip.words[0].text) is some(found) and found.has(at)
+  }
 
 pub fn Library.new() -> Library { Library {} }
 
