@@ -1,6 +1,6 @@
 // Works out what an announcement comes to: a playlist, or the phrases that have to be recorded.
 import json { Json }
-import ./division { Piece, can_say, clip_count, is_division, missing_count }
+import ./division { Piece, is_division, missing_count }
 import ./expansion { Word }
 import ./library { Clip, Library, Milliseconds }
 
@@ -20,13 +20,59 @@ pub fn Outcome.to_json(self) -> Text { "{json.pretty(json.encode(self))}\n" }
 // There's no outcome if there are no words.
 pub data Plan { words: List<Word>, pieces: List<Piece>, outcome: Outcome? }
 
+spec fn is_entry_for(entry: Entry, clip: Clip) -> Bool {
+  entry.file == clip.file
+    and entry.length_ms == clip.length_ms
+    and entry.ends_sentence == clip.words[clip.words.size - 1].ends_sentence
+    and entry.words == clip.words.map(word => word.text)
+}
+
+// Every word that a listener hears, in order.
+pub spec fn heard(playlist: [Entry]) -> [Text] { playlist.flat_map(entry => entry.words) }
+
+// The playlist is made of the library's clips, and says exactly these words.
+pub spec fn says(playlist: [Entry], clips: [Clip], words: [Word]) -> Bool {
+  heard(playlist) == words.map(word => word.text) and every entry in playlist {
+    any clip in clips { is_entry_for(entry, clip) }
+  }
+}
+
+// Whenever an ending has been played, the last word that was heard ended a sentence.
+pub spec fn has_endings_in_place(playlist: [Entry], words: [Word]) -> Bool {
+  every at, entry in playlist {
+    if entry.ends_sentence {
+      count = heard(playlist[..at + 1]).size
+      0 < count <= words.size and words[count - 1].ends_sentence
+    }
+  }
+}
+
 pub fn plan(library: Library, text: Str) -> Plan {
+  claim result.words == expansion.expand(text)
+  claim is_division(library.clips, result.words, result.pieces)
+  claim (result.outcome is none) == result.words.is_empty()
+  claim if result.outcome is some(:ready(ready)) {
+    ready.announcement == text
+      and says(ready.playlist, library.clips, result.words)
+      and has_endings_in_place(ready.playlist, result.words)
+      and ready.duration_ms == ready.playlist.sum(entry => Int(entry.length_ms))
+  }
+
+  // If there's any way to say it all, it's ready, and takes no more clips than that way does.
+  claim every other: List<Piece> {
+    if other.size > 0
+        and is_division(library.clips, result.words, other)
+        and missing_count(other) == 0 {
+      result.outcome is some(:ready(ready)) and ready.playlist.size <= other.size
+    }
+  }
+
   words = expansion.expand(text)
   pieces = division.divide(library, words)
   outcome: Outcome? = if words.is_empty() {
     none
   } else if pieces.all(piece => piece.clip is not none) {
-    playlist = entries(library.clips, pieces)
+    playlist = entries(library.clips, words, pieces)
     duration_ms = playlist.sum(entry => Int(entry.length_ms))
     :ready(Playlist { announcement: text, duration_ms, playlist })
   } else {
@@ -36,11 +82,26 @@ pub fn plan(library: Library, text: Str) -> Plan {
   Plan { words, pieces, outcome }
 }
 
-fn entries(clips: [Clip], pieces: [Piece]) -> List<Entry> {
-  pieces.map(piece => entry_for(clips[piece.clip else panic("no word is missing")]))
+fn entries(clips: [Clip], _words: [Word], pieces: [Piece]) -> List<Entry> {
+  proved require is_division(clips, _words, pieces)
+  claim result.size == pieces.size
+  claim says(result, clips, _words) and has_endings_in_place(result, _words)
+
+  var playlist = List<Entry>()
+  for at, piece in pieces {
+    invariant playlist.size == at
+    invariant says(playlist, clips, _words[..if at == 0 { 0 } else { pieces[at - 1].end }])
+    invariant has_endings_in_place(playlist, _words)
+
+    playlist.push(entry_for(clips[piece.clip else panic("no word is missing")]))
+  }
+
+  playlist
 }
 
 fn entry_for(clip: Clip) -> Entry {
+  claim is_entry_for(result, clip)
+
   words = clip.words.map(word => word.text)
   Entry { file: clip.file, length_ms: clip.length_ms, ends_sentence: clip.is_ending(), words }
 }
