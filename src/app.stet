@@ -1,12 +1,30 @@
 // The editor's state, and what the user can do to it. This module knows nothing about the screen.
 import extra/tui { Editor, Event }
+import ./library { Library }
+import ./planning { Plan }
 
-pub type App { pub readonly editor: Editor }
+// The state is copied at every key, so the parts that may be large are shared.
+pub type App {
+  pub readonly library: Frozen<Library>,
+  pub readonly editor: Editor,
+  pub readonly plan: Frozen<Plan>,
+}
 
-pub fn App.new(text: Str) -> App { App { editor: Editor.with_text(text, []) } }
+pub fn App.new(take library: Library, text: Str) -> App {
+  plan = Frozen.of(planning.plan(library, text))
+  App { library: Frozen.of(library), editor: Editor.with_text(text, []), plan }
+}
 
 // Applies a key or a paste to the text. Returns false if it isn't one that edits or moves.
-pub fn App.handle_event(edit self, event: Event) -> Bool { @editor.handle_event(event) }
+pub fn App.handle_event(edit self, event: Event) -> Bool {
+  before = @editor.text()
+  is_handled = @editor.handle_event(event)
+  if @editor.text() != before {
+    @plan = Frozen.of(planning.plan(@library.value, @editor.text()))
+  }
+
+  is_handled
+}
 
 // Moves the cursor up or down a row of the text, as it's wrapped at this width.
 pub fn App.move_by_row(edit self, is_down: Bool, columns: Size) {

@@ -1,4 +1,4 @@
-// announce
+// announce CLIPS
 //
 // Edits an airport announcement on the terminal.
 import cli
@@ -7,14 +7,16 @@ import screen_io { ScreenIo }
 import terminal
 import extra/term_ui as ui
 import ./app { App }
+import ./library
 import ./view
 
 // Edits an announcement that's to be spoken from recorded clips.
 data Options {
+  clips: cli.File,  // a CSV file with the columns file, length_ms, ends_sentence and words
   text: Text = "",  // start with this announcement
 }
 
-Options is cli.Cli { text as "-t --text TEXT" }
+Options is cli.Cli { clips as "CLIPS", text as "-t --text TEXT" }
 
 // How long the program has to finish after a signal such as SIGTERM.
 const time_to_stop = 5s
@@ -34,7 +36,11 @@ fn run_on_screen(edit app: App) -> ui.Ending {
 
 fn main() -> u8 {
   options = cli.read<Options>("announce") catch e { return cli.report(e) }
-  var app = App.new(options.text)
+  clips = library.from_csv(io.read_text(options.clips.path())) catch e {
+    return io.report(1, "announce: can't read the clips: {e}")
+  }
+
+  var app = App.new(clips, options.text)
   ending = run_on_screen(edit app) catch e {
     return io.report(1, "announce: can't use the terminal: {e}")
   }

@@ -1,9 +1,18 @@
 // These tests run the real main on a fake terminal. Time is simulated, so waiting takes no time.
 import sockets { FakeSignals }
-import system { FakeEnv, FakeLog, FakeStdin, FakeStdout }
+import system { FakeDisk, FakeEnv, FakeLog, FakeStdin, FakeStdout }
 import unix { FakeTerminal }
 
-with Env = FakeEnv.new(),
+const clips_csv = "file,length_ms,ends_sentence,words\ng.wav,400,no,gate\n5.wav,650,yes,five\n"
+
+fn disk_with_clips() -> FakeDisk {
+  var disk = FakeDisk.new()
+  disk.files["clips.csv"] = copy clips_csv.bytes
+  disk
+}
+
+with Env = FakeEnv { vars: Map(), arguments: ["clips.csv"] },
+  Fs, Disk = disk_with_clips(),
   Log = FakeLog.new(),
   Signals = FakeSignals.new(),
   Stdin = FakeStdin { input: [], stays_open: true },
@@ -13,10 +22,10 @@ with Env = FakeEnv.new(),
 test "Ctrl-Q quits, and the terminal is put back" {
   // If the key were lost, the program would rightly keep running.
   run_as_written()
-  Stdin.after(1s, "Boarding")
+  Stdin.after(1s, "Gate 5")
   Stdin.after(2s, "\x11")
   expect main() == 0 and Terminal.mode is :normal
-  expect Stdout.out.contains("Boarding")
+  expect Stdout.out.contains("Ready: 2 clips")
 }
 
 test "Ctrl-C isn't a success" {
@@ -35,4 +44,16 @@ test "the terminal is put back after SIGTERM" {
 test "it says so if there's no terminal" {
   Terminal.attached = false
   expect main() == 1 and Log.lines.any(line => line.contains("can't use the terminal"))
+}
+
+test "a bad library is reported with its line" {
+  run_as_written()
+  Fs.files["clips.csv"].extend("x.wav,long,no,hello\n")
+  expect main() == 1 and Log.lines.any(line => line.contains("line 4: length_ms must be"))
+}
+
+test "so is a library that isn't there" {
+  run_as_written()
+  _ = Fs.files.swap_remove("clips.csv")
+  expect main() == 1 and Log.lines.any(line => line.contains("no such file"))
 }

@@ -1,9 +1,13 @@
 // What the screen shows, and what each key does.
 import extra/term_ui as ui
-import extra/tui
+import extra/tui { Style, StyledRange }
 import ./app { App }
+import ./division { Piece }
+import ./planning { Plan, Shortfall }
 
 const editor_rows = 5
+const missing_style = Style { color: :red, underline: true }
+const muted = Style { dim: true }
 
 // This runs again after every key, so it changes the state only inside a handler.
 pub fn show(edit app: App) {
@@ -11,7 +15,12 @@ pub fn show(edit app: App) {
     ui.with_size(height: :fixed(editor_rows), (columns, _) => editor(edit app, columns))
   })
 
-  ui.spacer()
+  ui.row(() => {
+    playlist_panel(app)
+    if app.plan.outcome is some(:needs_recording(shortfall)) { missing_panel(shortfall) }
+  })
+
+  status_line(app)
   if ui.is_pressed(:char('q'), mods: :ctrl, help: "quit") { ui.quit() }
   ui.key_help()
 }
@@ -28,8 +37,91 @@ fn editor(edit app: App, columns: Size) {
   })
 
   ui.canvas((edit frame) => {
-    (rows, cursor) = app.editor.visible_rows(frame.columns, frame.rows)
+    (rows, cursor) = app.editor.visible_rows(frame.columns, frame.rows, highlights(app.plan.value))
     for row, runs in rows { frame.put_row(0, row, runs) }
     frame.cursor = cursor
   })
+}
+
+// Clips take turns at two colors, to show where the text is divided.
+fn piece_style(place: Size, piece: Piece) -> Style {
+  if piece.clip is none { return missing_style }
+  Style { color: if place % 2 == 0 { :green } else { :cyan } }
+}
+
+// Missing words come last, so that a token such as B12 is underlined if any part of it is missing.
+fn highlights(plan: Plan) -> List<StyledRange> {
+  var said = List<StyledRange>(), missing = List<StyledRange>()
+  for place, piece in plan.pieces {
+    (start, end) = (plan.words[piece.start].start, plan.words[piece.end - 1].end)
+    range = StyledRange { start, end, style: piece_style(place, piece) }
+    if piece.clip is none { missing.push(range) } else { said.push(range) }
+  }
+
+  said + missing
+}
+
+fn playlist_panel(app: App) {
+  ui.panel("Playlist", width: :weighted(3), padding: (1, 0), () => {
+    ui.scroll_list(
+      "playlist",
+      app.plan.pieces.size,
+      follows_end: true,
+      takes_focus: false,
+      place => { piece_row(app, place) },
+    )
+  })
+}
+
+fn piece_row(app: App, place: Size) {
+  piece = app.plan.pieces[place]
+  ui.row(gap: 1, () => {
+    if piece.clip is some(at) {
+      clip = app.library.clips[at]
+      words = clip.words.map(word => sentence_text(word.text, word.ends_sentence)).join(" ")
+      ui.label(seconds(clip.length_ms), style: muted, align: :right, width: :fixed(7))
+      ui.text(words, style: piece_style(place, piece), width: :fill)
+      ui.label(clip.file, style: muted, align: :right, width: :percent(30))
+    } else {
+      ui.label("missing", style: Style { color: :red }, width: :fixed(7))
+      ui.text(app.plan.words[piece.start].text, style: missing_style, width: :fill)
+    }
+  })
+}
+
+fn missing_panel(shortfall: Shortfall) {
+  ui.panel("To record", width: :weighted(2), padding: (1, 0), () => {
+    ui.scroll_list("missing", shortfall.missing.size, takes_focus: false, at => {
+      phrase = shortfall.missing[at]
+      ui.text(sentence_text(phrase.words, phrase.ends_sentence), style: Style { color: :red })
+    })
+  })
+}
+
+fn status_line(app: App) {
+  (message, color) = match app.plan.outcome {
+    none => ("Type an announcement.", tui.Color.usual)
+    some(:ready(ready)) => {
+      clips = ready.playlist.size.with_noun("clip", "clips")
+      ("Ready: {clips}, {seconds(ready.duration_ms)}", tui.Color.green)
+    }
+    some(:needs_recording(shortfall)) => {
+      (
+        "Not ready: {shortfall.missing.size.with_noun("phrase", "phrases")} to record",
+        tui.Color.red,
+      )
+    }
+  }
+
+  ui.label(message, style: Style { color, bold: true })
+}
+
+fn sentence_text(text: Str, ends_sentence: Bool) -> Text {
+  if ends_sentence { "{text}." } else { text }
+}
+
+// Rounds to a tenth of a second. The export has the exact length.
+fn seconds(ms: Int) -> Text {
+  tenths = (ms + 50) / 100
+  "{tenths / 10}.{tenths % 10} s"
 }

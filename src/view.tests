@@ -1,7 +1,10 @@
 // A Session runs the view with no terminal.
+import ./samples { library_of }
 
 const up = "\x1b[A"
 const left = "\x1b[D"
+
+const phrases: List<Text> = ["Go to", "Go to gate", "gate", "twenty", "five.", "Thank you."]
 
 fn render(edit session: ui.Session, edit app: App) -> tui.Frame {
   session.render((edit provider) => with ui.View = edit provider { show(edit app) })
@@ -9,7 +12,7 @@ fn render(edit session: ui.Session, edit app: App) -> tui.Frame {
 
 // Returns the screen after these keys are typed.
 fn screen_after(keys: Str) -> tui.Frame {
-  var app = App.new(""), session = ui.Session.new((80, 24))
+  var app = App.new(library_of(phrases), ""), session = ui.Session.new((80, 24))
   session.send_keys(keys)
   render(edit session, edit app)
 }
@@ -20,4 +23,29 @@ test "what's typed is shown, and can be corrected" {
 
 test "Up moves through a text that wraps" {
   expect screen_after("{"gate ".repeat(15)}five{up}s").text().contains("│ gates gate ")
+}
+
+// Returns the pieces of the announcement that are underlined.
+fn underlined(frame: tui.Frame) -> List<Text> {
+  frame.runs()[1..=editor_rows]
+    .flat_map(row => row.filter(run => run.style.underline).map(run => run.text))
+}
+
+test "an announcement that can be said shows its clips and its duration" {
+  screen = screen_after("Go to gate 25")
+  expect underlined(screen).is_empty()
+  expect screen.text().contains("0.2 s go to gate") and screen.text().contains("0.5 s five.")
+  expect screen.text().contains("Ready: 3 clips, 1.1 s")
+}
+
+test "what can't be said is underlined, and listed to be recorded" {
+  screen = screen_after("Zürich gate 21. Thank you")
+  expect underlined(screen) == ["Zürich", "21"]
+  expect screen.text().contains("│ one.")
+    and screen.text().contains("Not ready: 2 phrases to record")
+}
+
+test "an ending is underlined once its sentence goes on" {
+  expect underlined(screen_after("gate 5 gate")) == ["5"]
+  expect underlined(screen_after("gate 5 gate{left.repeat(5)}.")).is_empty()
 }

@@ -2,6 +2,7 @@
 //
 // Keep this to starting, a key or two and quitting. Test whole screens with a ui.Session.
 import exec
+import io
 import net
 import settings
 import tasks
@@ -25,13 +26,16 @@ fn main() {
     input_permit: exec.any_input(),
   }
 
-  // To pass arguments, write "{program} ARG" in place of `program`.
-  :started(child) = exec.start(program, options) else panic("it didn't start")
+  io.save(
+    "clips.csv",
+    "file,length_ms,ends_sentence,words\ng.wav,400,no,gate\n5.wav,650,yes,five\n",
+  )
+  :started(child) = exec.start("{program} clips.csv", options) else panic("it didn't start")
   terminal = Exec.stream(child, :input) else panic("it has no terminal")
   var screen = tui.Pane.new(80, 24, 0)
   wait_for(terminal, edit screen, "Announcement")
-  terminal.add("Boarding".bytes)
-  wait_for(terminal, edit screen, "Boarding")
+  terminal.add("Gate 5".bytes)
+  wait_for(terminal, edit screen, "Ready: 2 clips")
   terminal.add("\x11".bytes)
 
   // Read to the end, since it can't end while the terminal's buffer is full.
