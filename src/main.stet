@@ -1,30 +1,62 @@
-// announce CLIPS
+// announce CLIPS OUT
 //
-// Edits an airport announcement on the terminal.
+// Edits an airport announcement on the terminal, and exports it to OUT.
 import cli
 import io
 import screen_io { ScreenIo }
 import terminal
 import extra/term_ui as ui
 import ./app { App }
-import ./library
+import ./library { Library }
+import ./planning
 import ./view
 
 // Edits an announcement that's to be spoken from recorded clips.
 data Options {
   clips: cli.File,  // a CSV file with the columns file, length_ms, ends_sentence and words
+  out: cli.File,    // where Ctrl-S saves the playlist or the missing phrases, as JSON
   text: Text = "",  // start with this announcement
 }
 
-Options is cli.Cli { clips as "CLIPS", text as "-t --text TEXT" }
+Options is cli.Cli { clips as "CLIPS", out as "OUT", text as "-t --text TEXT" }
 
 // How long the program has to finish after a signal such as SIGTERM.
 const time_to_stop = 5s
 
+// Nothing is written except by `export`.
+claim never uses files except [io.read_text, io.is_same_file, export]
+
+// Returns false if there are no words. It plans afresh, so what's saved never depends on the screen
+// being up to date. Both outcomes go to one file, so that a shortfall replaces an older playlist.
+fn export(out: Path, clips: Library, text: Str) -> Bool {
+  claim before io.save(_, bytes) {
+    planning.plan(clips, text).outcome is some(outcome) and bytes == outcome.to_json().bytes
+  }
+
+  claim if succeeds and result { io.save returned _ }
+  claim never uses files except [io.save]
+
+  outcome = planning.plan(clips, text).outcome else return false
+  io.save(out, outcome.to_json())
+  true
+}
+
+fn export_on_request(edit app: App, out: Path) {
+  if not ui.is_pressed(:char('s'), mods: :ctrl, help: "export") { return }
+
+  is_saved = export(out, app.library.value, app.editor.text()) catch e {
+    app.notice = :export_failed("{e}")
+    return
+  }
+
+  if is_saved { app.mark_exported() } else { app.notice = :nothing_to_export }
+}
+
 // Takes over the terminal, runs the view until it ends, and then puts the terminal back.
-fn run_on_screen(edit app: App) -> ui.Ending {
+fn run_on_screen(edit app: App, out: Path) -> ui.Ending {
   (ending, received) = terminal.full_screen(time_to_stop, screen => with ScreenIo = screen.io() {
     ui.run(edit app, (edit draft, edit provider) => with ui.View = edit provider {
+      export_on_request(edit draft, out)
       view.show(edit draft)
     })
   })
@@ -40,8 +72,16 @@ fn main() -> u8 {
     return io.report(1, "announce: can't read the clips: {e}")
   }
 
+  is_overwriting = io.is_same_file(options.clips.path(), options.out.path()) catch e {
+    return io.report(1, "announce: can't export to {e}")
+  }
+
+  if is_overwriting {
+    return cli.report(cli.invalid("announce", "OUT is the list of clips"))
+  }
+
   var app = App.new(clips, options.text)
-  ending = run_on_screen(edit app) catch e {
+  ending = run_on_screen(edit app, options.out.path()) catch e {
     return io.report(1, "announce: can't use the terminal: {e}")
   }
 

@@ -1,7 +1,7 @@
 // What the screen shows, and what each key does.
 import extra/term_ui as ui
 import extra/tui { Style, StyledRange }
-import ./app { App }
+import ./app { App, Notice }
 import ./division { Piece }
 import ./planning { Plan, Shortfall }
 
@@ -21,7 +21,7 @@ pub fn show(edit app: App) {
   })
 
   status_line(app)
-  if ui.is_pressed(:char('q'), mods: :ctrl, help: "quit") { ui.quit() }
+  if ui.is_pressed(:char('q'), mods: :ctrl, help: "quit") and app.request_quit() { ui.quit() }
   ui.key_help()
 }
 
@@ -99,21 +99,41 @@ fn missing_panel(shortfall: Shortfall) {
 }
 
 fn status_line(app: App) {
-  (message, color) = match app.plan.outcome {
-    none => ("Type an announcement.", tui.Color.usual)
-    some(:ready(ready)) => {
-      clips = ready.playlist.size.with_noun("clip", "clips")
-      ("Ready: {clips}, {seconds(ready.duration_ms)}", tui.Color.green)
+  is_ready = app.plan.outcome is some(:ready(_))
+  ui.row(gap: 2, () => {
+    color: tui.Color = if is_ready {
+      :green
+    } else if app.plan.outcome is none {
+      :usual
+    } else {
+      :red
     }
-    some(:needs_recording(shortfall)) => {
-      (
-        "Not ready: {shortfall.missing.size.with_noun("phrase", "phrases")} to record",
-        tui.Color.red,
-      )
-    }
-  }
 
-  ui.label(message, style: Style { color, bold: true })
+    ui.label(summary(app.plan.value), style: Style { color, bold: true }, width: :fit)
+    if app.notice is some(notice) {
+      ui.text(notice_text(notice, is_ready), style: Style { color: :yellow }, width: :fill)
+    }
+  })
+}
+
+fn summary(plan: Plan) -> Text {
+  outcome = plan.outcome else return "Type an announcement."
+  match outcome {
+    :ready(ready) =>
+      "Ready: {ready.playlist.size.with_noun("clip", "clips")}, {seconds(ready.duration_ms)}"
+    :needs_recording(shortfall) =>
+      "Not ready: {shortfall.missing.size.with_noun("phrase", "phrases")} to record"
+  }
+}
+
+fn notice_text(notice: Notice, is_ready: Bool) -> Text {
+  match notice {
+    :exported if is_ready => "Exported the playlist."
+    :exported => "Exported the phrases to record."
+    :nothing_to_export => "There's nothing to export."
+    :export_failed(reason) => "Not exported: {reason}"
+    :quit_unexported => "Not exported. Ctrl-Q again quits anyway."
+  }
 }
 
 fn sentence_text(text: Str, ends_sentence: Bool) -> Text {

@@ -49,3 +49,15 @@ test "an ending is underlined once its sentence goes on" {
   expect underlined(screen_after("gate 5 gate")) == ["5"]
   expect underlined(screen_after("gate 5 gate{left.repeat(5)}.")).is_empty()
 }
+
+fn quits_after(keys: Str) -> Bool {
+  var app = App.new(library_of(phrases), ""), session = ui.Session.new((80, 24))
+  session.send_keys(keys)
+  _ = render(edit session, edit app)
+  session.has_quit()
+}
+
+test "Ctrl-Q asks before it drops an announcement, and again if that's been edited since" {
+  expect quits_after("\x11") and quits_after("go\x11\x11")
+  expect not quits_after("go\x11") and not quits_after("go\x11 to\x11")
+}

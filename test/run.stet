@@ -30,12 +30,16 @@ fn main() {
     "clips.csv",
     "file,length_ms,ends_sentence,words\ng.wav,400,no,gate\n5.wav,650,yes,five\n",
   )
-  :started(child) = exec.start("{program} clips.csv", options) else panic("it didn't start")
+  :started(child) =
+    exec.start("{program} clips.csv out.json", options) else panic("it didn't start")
   terminal = Exec.stream(child, :input) else panic("it has no terminal")
   var screen = tui.Pane.new(80, 24, 0)
   wait_for(terminal, edit screen, "Announcement")
   terminal.add("Gate 5".bytes)
   wait_for(terminal, edit screen, "Ready: 2 clips")
+  terminal.add("\x13".bytes)
+  wait_for(terminal, edit screen, "Exported the playlist")
+  if not io.read_text("out.json").contains("1050") { panic("the export has the wrong duration") }
   terminal.add("\x11".bytes)
 
   // Read to the end, since it can't end while the terminal's buffer is full.
