@@ -1,5 +1,6 @@
 // The editor's state, and what the user can do to it. This module knows nothing about the screen.
 import extra/tui { Editor, Event }
+import ./completion { Offer, Phrasebook }
 import ./library { Library }
 import ./planning { Plan }
 
@@ -9,22 +10,39 @@ pub type Notice = exported | nothing_to_export | export_failed(Text) | quit_unex
 // The state is copied at every key, so the parts that may be large are shared.
 pub type App {
   pub readonly library: Frozen<Library>,
+  phrasebook: Frozen<Phrasebook>,
   pub readonly editor: Editor,
   pub readonly plan: Frozen<Plan>,
+  // for the cursor as it is now
+  pub readonly offers: Frozen<List<Offer>> = Frozen.of(List<Offer>()),
+  pub selected_offer: Size = 0,
   pub notice: Notice? = none,
   exported_text: Text? = none,
 }
 
 pub fn App.new(take library: Library, text: Str) -> App {
+  phrasebook = Frozen.of(Phrasebook.new(library.clips))
   plan = Frozen.of(planning.plan(library, text))
-  App { library: Frozen.of(library), editor: Editor.with_text(text, []), plan }
+  var app = App {
+    library: Frozen.of(library),
+    phrasebook,
+    editor: Editor.with_text(text, []),
+    plan,
+  }
+
+  app.find_offers()
+  app
 }
 
 // Applies a key or a paste to the text. Returns false if it isn't one that edits or moves.
 pub fn App.handle_event(edit self, event: Event) -> Bool {
-  before = @editor.text()
+  (text, cursor) = (@editor.text(), @editor.before_cursor.size)
   is_handled = @editor.handle_event(event)
-  if @editor.text() != before { @text_changed() }
+  if @editor.text() != text {
+    @text_changed()
+  } else if @editor.before_cursor.size != cursor {
+    @close_offers()
+  }
 
   is_handled
 }
@@ -32,11 +50,34 @@ pub fn App.handle_event(edit self, event: Event) -> Bool {
 fn App.text_changed(edit self) {
   @plan = Frozen.of(planning.plan(@library.value, @editor.text()))
   @notice = none
+  @find_offers()
 }
 
 // Moves the cursor up or down a row of the text, as it's wrapped at this width.
 pub fn App.move_by_row(edit self, is_down: Bool, columns: Size) {
-  _ = @editor.move_by_row(is_down, columns)
+  if @editor.move_by_row(is_down, columns) { @close_offers() }
+}
+
+fn App.find_offers(edit self) {
+  @offers = Frozen.of(@phrasebook.offers(@editor.before_cursor, @editor.after_cursor))
+  @selected_offer = 0
+}
+
+pub fn App.close_offers(edit self) {
+  @offers = Frozen.of(List<Offer>())
+  @selected_offer = 0
+}
+
+// Accepts the selected offer as one step to undo, or looks for offers if none is showing.
+pub fn App.complete(edit self) {
+  offer = @offers.get(@selected_offer) else return @find_offers()
+  clip = @library.clips[offer.clip]
+  text = completion.insertion(clip, @editor.before_cursor, offer.start, @editor.after_cursor)
+
+  @editor.end_undo_step()
+  _ = @editor.replace(offer.start, @editor.before_cursor.size, text)
+  @editor.end_undo_step()
+  @text_changed()
 }
 
 pub fn App.mark_exported(edit self) {

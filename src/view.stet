@@ -17,10 +17,18 @@ pub fn show(edit app: App) {
 
   ui.row(() => {
     playlist_panel(app)
-    if app.plan.outcome is some(:needs_recording(shortfall)) { missing_panel(shortfall) }
+    ui.column(width: :weighted(2), () => {
+      phrases_panel(edit app)
+      if app.plan.outcome is some(:needs_recording(shortfall)) { missing_panel(shortfall) }
+    })
   })
 
   status_line(app)
+  if ui.is_pressed(:tab, help: "complete") { app.complete() }
+  if not app.offers.is_empty() and ui.is_pressed(:escape, help: "close phrases") {
+    app.close_offers()
+  }
+
   if ui.is_pressed(:char('q'), mods: :ctrl, help: "quit") and app.request_quit() { ui.quit() }
   ui.key_help()
 }
@@ -28,6 +36,8 @@ pub fn show(edit app: App) {
 fn editor(edit app: App, columns: Size) {
   ui.intercept_keys(event => {
     match event {
+      // While phrases are on offer, these are left for their list.
+      :key(:up | :down, :plain) if not app.offers.is_empty() => return false
       :key(:up, :plain) => app.move_by_row(false, columns)
       :key(:down, :plain) => app.move_by_row(true, columns)
       else => return app.handle_event(event)
@@ -89,8 +99,25 @@ fn piece_row(app: App, place: Size) {
   })
 }
 
+fn phrases_panel(edit app: App) {
+  ui.panel("Phrases", height: :weighted(2), padding: (1, 0), () => {
+    if app.offers.is_empty() { return ui.text("Tab looks for phrases.", style: muted) }
+
+    app.selected_offer = ui.list(
+      "phrases",
+      app.offers.size,
+      app.selected_offer,
+      takes_focus: false,
+      at => {
+        clip = app.library.clips[app.offers[at].clip]
+        ui.text(sentence_text(clip.text, clip.is_ending()))
+      },
+    )
+  })
+}
+
 fn missing_panel(shortfall: Shortfall) {
-  ui.panel("To record", width: :weighted(2), padding: (1, 0), () => {
+  ui.panel("To record", padding: (1, 0), () => {
     ui.scroll_list("missing", shortfall.missing.size, takes_focus: false, at => {
       phrase = shortfall.missing[at]
       ui.text(sentence_text(phrase.words, phrase.ends_sentence), style: Style { color: :red })

@@ -2,6 +2,9 @@
 import ./samples { library_of }
 
 const up = "\x1b[A"
+const down = "\x1b[B"
+const escape = "\x1b[27u"
+const undo = "\x1f"
 const left = "\x1b[D"
 
 const phrases: List<Text> = ["Go to", "Go to gate", "gate", "twenty", "five.", "Thank you."]
@@ -22,7 +25,7 @@ test "what's typed is shown, and can be corrected" {
 }
 
 test "Up moves through a text that wraps" {
-  expect screen_after("{"gate ".repeat(15)}five{up}s").text().contains("│ gates gate ")
+  expect screen_after("{"gate ".repeat(15)}five{escape}{up}s").text().contains("│ gates gate ")
 }
 
 // Returns the pieces of the announcement that are underlined.
@@ -60,4 +63,56 @@ fn quits_after(keys: Str) -> Bool {
 test "Ctrl-Q asks before it drops an announcement, and again if that's been edited since" {
   expect quits_after("\x11") and quits_after("go\x11\x11")
   expect not quits_after("go\x11") and not quits_after("go\x11 to\x11")
+}
+
+fn text_after(keys: Str) -> Text {
+  var app = App.new(library_of(phrases), ""), session = ui.Session.new((80, 24))
+  session.send_keys(keys)
+  _ = render(edit session, edit app)
+  app.editor.text()
+}
+
+test "Tab accepts the selected phrase, which can be undone" {
+  expect ui.highlighted_text(screen_after("go t{down}")).trim() == "Go to gate"
+  expect text_after("go t{down}\ttw\tf\t") == "Go to gate twenty five. "
+  expect text_after("go t\t{undo}") == "go t"
+}
+
+test "Esc and moving the cursor close the phrases, and Tab brings them back" {
+  expect text_after("th{escape}\t") == "th" and text_after("th{escape}\t\t") == "Thank you. "
+  expect text_after("gate th{left}\t\t") == "gate th"
+}
+
+const any_keys: List<Text> = [
+  "g",
+  "go t",
+  " ",
+  ".",
+  "5",
+  "é",
+  "\u{301}",
+  "界",
+  "\t",
+  "\r",
+  "\x7f",
+  "\x01",
+  "\x0b",
+  "\x17",
+  up,
+  down,
+  left,
+  escape,
+  undo,
+  "\x1b[5~",
+  "\x1b[200~gate\r\n25\x07\x1b[201~",
+]
+
+test "the screen keeps up with any keys, at any size" (picks: List<u8>, columns: u8, rows: u8) {
+  var app = App.new(library_of(phrases), ""), session = ui.Session.new((columns % 90, rows % 30))
+  for pick in picks.first_items(40) {
+    session.send_keys(any_keys[pick % any_keys.size])
+    _ = render(edit session, edit app)
+    expect app.plan.value == planning.plan(app.library.value, app.editor.text())
+    expect app.offers.all(offer => offer.start <= app.editor.before_cursor.size)
+  }
 }
