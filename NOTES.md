@@ -22,3 +22,27 @@
 5. If I record the phrases that it asks for, the announcement can be said.
 6. The duration is the sum of the lengths of the clips that are played.
 7. Completion only offers phrases that have been recorded.
+
+## Other rules
+- Case, accents' encoding, commas, quotes, brackets, dashes and line breaks don't affect matching.
+  "check-in" is two words, and "&" is "and".
+- A sentence ends at `.`, `!`, `?` or `…`, and at the end of the text. Enter does nothing.
+- A dot doesn't end a sentence after Mr, Mrs, Ms, Mx, Dr, Prof or St, after an initial that follows
+  a title or "passenger", in "no. 5", after letters such as U.S., or before a comma. After a.m. or
+  p.m. it does only if a capital follows.
+- Whatever no rule fits, such as 25:61, 14.35, 10-20, -5, 14th or %, stays as one word. It's
+  underlined unless a clip has the same spelling.
+- A flight number is two or three capitals joined to up to four digits, or two capitals and a number
+  unless they spell a word, as in "ROWS 5 TO 10". After "flight", "flight number" or "flights", any
+  code with a digit is one, unless it's a time.
+- A number of a million or more is read a digit at a time.
+- A clip's words are expanded like an announcement's. Its `ends_sentence` column says whether it's
+  an ending, whatever its punctuation.
+- Among equally good clips, the one that's earlier in the file is used.
+- One bad row, or a file name that's listed twice, stops the program from starting. So does an
+  output that's the list of clips itself. The clips are read once, at the start.
+- A token such as 21 is underlined whole if any of its words is missing.
+- Missing words that follow each other in a sentence are one phrase to record.
+- An announcement with no words isn't exported. One that isn't ready replaces an earlier playlist.
+- Accepting an ending phrase adds its full stop.
+- Ctrl-C quits at once, without exporting.

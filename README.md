@@ -1,3 +1,77 @@
 # announce
 
-A full-screen editor for airport announcements that are spoken from recorded clips.
+A full-screen editor for airport announcements that are spoken from recorded clips. As you type, it
+divides the text among the fewest clips, underlines whatever can't be said, and offers phrases that
+exist. It exports a playlist with its duration, or else the phrases that have to be recorded.
+
+    stet build
+    tmp/main examples/clips.csv out.json
+    tmp/main examples/clips.csv out.json --text "Flight KL12 is now boarding at gate 5."
+
+| Key | What it does |
+|-|-|
+| Tab | Inserts the selected phrase, or looks for phrases if none is showing |
+| Up, Down | Selects a phrase, or moves through the text if none is showing |
+| Esc | Closes the phrases |
+| Page Up, Page Down | Scrolls the playlist |
+| Ctrl-S | Exports to the second file, replacing what it held |
+| Ctrl-Q | Quits. If the announcement hasn't been exported, press it twice |
+
+The usual line-editing keys work too, and Ctrl-_ undoes.
+
+## The clips
+The first file is CSV. `ends_sentence` is yes for a clip that was recorded as a sentence ending.
+
+    file,length_ms,ends_sentence,words
+    gate.wav,400,no,gate
+    five-end.wav,650,yes,five
+
+## The export
+With those two clips, "Gate 5" and "Gate 6" export these, apart from the layout. Only a ready export
+has a playlist.
+
+    {"status": "ready", "announcement": "Gate 5", "duration_ms": 1050, "playlist": [
+      {"file": "gate.wav", "length_ms": 400, "ends_sentence": false, "words": ["gate"]},
+      {"file": "five-end.wav", "length_ms": 650, "ends_sentence": true, "words": ["five"]}]}
+
+    {"status": "needs_recording", "announcement": "Gate 6", "missing": [
+      {"words": "six", "ends_sentence": true}]}
+
+## How text is spoken
+| Typed | Spoken |
+|-|-|
+| BA249, BA 249 | b a two four nine |
+| flight 40, flight U2 83 | flight four zero, flight u two eight three |
+| 14:05, 14:00, 9:00, 0:00 | fourteen oh five, fourteen hundred, nine o'clock, midnight |
+| 2:30pm, 2 p.m. | two thirty p m, two p m |
+| 45, 1,200, 007 | forty five, one thousand two hundred, zero zero seven |
+| B12, 14C | b twelve, fourteen c |
+
+NOTES.md has the finer points.
+
+## What's proved
+Given the words and sentence ends that the text expands to, and the clips that were read:
+- A ready playlist is made of the library's clips, and says exactly those words, in order. So an
+  announcement with a missing word is never ready.
+- An ending clip is only played where a sentence ends.
+- If the clips can say the announcement, it's ready, and no other way to say it takes fewer clips.
+  If they can't, no other division leaves fewer words missing.
+- A playlist's duration is the sum of its clips' lengths.
+- The program only writes by exporting, and an export saves exactly the result for the text that
+  it's given.
+
+These are only tested: expanding the text and finding its sentence ends, reading the CSV file,
+grouping missing words into phrases and that recording those is enough, preferring an ending in a
+tie, completion, the JSON's layout, and the screen and keys, including that Ctrl-S exports the
+current text. The division is also compared with an exhaustive search, and test/large.py runs
+100,000 clips and a 7,000-word announcement through the built program.
+
+## The code
+| File in src/ | What it has |
+|-|-|
+| tokens.stet, spoken.stet, expansion.stet | From typed text to spoken words |
+| library.stet | The clips and their CSV file |
+| division.stet | The search for the fewest clips, and its proof |
+| planning.stet | The playlist or the missing phrases |
+| completion.stet | The phrases to offer |
+| app.stet, view.stet, main.stet | The editor's state, its screen, and its files |
