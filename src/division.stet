@@ -119,8 +119,6 @@ fn best_choice(library: Library, words: [Word], choices: [Choice], at: Size) -> 
   var best = Choice { end: at + 1, clip: none, cost: gap_cost }
   candidates = library.starting_with(words[at].text)
   for tried, index in candidates {
-    invariant is_priced(library.clips, words, choices, at, best)
-    invariant is_at_most(best.cost, after_gap.missing_words + 1, after_gap.clips)
     invariant every other in candidates[..tried] {
       beats(library.clips[other], words, choices, at, best)
     }

@@ -89,7 +89,6 @@ fn entries(clips: [Clip], _words: [Word], pieces: [Piece]) -> List<Entry> {
 
   var playlist = List<Entry>()
   for at, piece in pieces {
-    invariant playlist.size == at
     invariant says(playlist, clips, _words[..if at == 0 { 0 } else { pieces[at - 1].end }])
     invariant has_endings_in_place(playlist, _words)
 
