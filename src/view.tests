@@ -116,3 +116,9 @@ test "the screen keeps up with any keys, at any size" (picks: List<u8>, columns:
     expect app.offers.all(offer => offer.start <= app.editor.before_cursor.size)
   }
 }
+
+test "Page Up scrolls the playlist, even while phrases are on offer" {
+  long = "Thank you. {"gate ".repeat(18)}"
+  expect not screen_after(long).text().contains("0.6 s thank you.")
+  expect screen_after("{long}\x1b[5~").text().contains("0.6 s thank you.")
+}
