@@ -1,17 +1,5 @@
 # Notes
 
-## Open questions
-- **May a clip that isn't a sentence ending close a sentence?** The spec only restricts ending
-  clips, so it may. An ending clip is preferred there when it takes no more clips.
-- **May a clip run across the end of a sentence?** Only if its own words have a sentence end in the
-  same place. Otherwise two sentences would be heard as one, even though it would save a clip.
-- **What does the loudspeaker system read?** The spec gives no formats, so the clips come from a CSV
-  file and the export is JSON. The audio files are only named, and never opened.
-- **Which house style do numbers follow?** English, with flight numbers read a character at a time
-  and times read on the clock that they were typed in.
-- **Is the letter A the same word as the article "a"?** Here it is, since clips are matched by
-  spelling. A library should record the article only inside longer phrases.
-
 ## Rules that must always hold
 1. The playlist says exactly my announcement, with its flight numbers and times in words: nothing
    is added, dropped or reordered.
@@ -24,6 +12,16 @@
 7. Completion only offers phrases that have been recorded.
 
 ## Other rules
+- A clip that isn't a sentence ending may close a sentence. An ending clip is preferred there when
+  it takes no more clips.
+- A clip runs across the end of a sentence only if its own words have a sentence end in the same
+  place.
+- The clips come from a CSV file and the export is JSON. The audio files are only named, and never
+  opened.
+- Numbers are in English, with flight numbers read a character at a time and times read on the clock
+  that they were typed in.
+- The letter A is the same word as the article "a", since clips are matched by spelling. A library
+  should record the article only inside longer phrases.
 - Case, accents' encoding, commas, quotes, brackets, dashes and line breaks don't affect matching.
   "check-in" is two words, and "&" is "and".
 - A sentence ends at `.`, `!`, `?` or `…`, and at the end of the text. Enter does nothing.
