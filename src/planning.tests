@@ -1,4 +1,4 @@
-import ./samples { Said, SampleClips, library_of, typed }
+import ./samples { Said, SampleClips, example_library, library_of, typed }
 
 fn exported(text: Str, phrases: [Text]) -> Text {
   json.encode(plan(library_of(phrases), text).outcome else panic("there are words"))
@@ -22,6 +22,44 @@ test "missing phrases stop at clips and sentence ends, and are listed once" {
 
 test "an announcement with no words has no outcome" {
   expect plan(library_of(["go"]), each("", " ... ")).outcome is none
+}
+
+// Returns a playlist's size and duration, or else the phrases to record. An ending has a full stop.
+fn verdict(text: Str, added_rows: Str = "") -> Text {
+  match plan(example_library(added_rows), text).outcome else panic("there are words") {
+    :ready(ready) => "{ready.playlist.size} clips, {ready.duration_ms} ms"
+    :needs_recording(shortfall) => "record "
+      + shortfall.missing
+        .map(phrase => if phrase.ends_sentence { "{phrase.words}." } else { phrase.words })
+        .join(" and ")
+  }
+}
+
+test "a range is held back until it's recorded, however its dash is typed" {
+  range = each("10 - 15", "10-15", "10- 15", "10 -15", "10 – 15")
+  text = "Flight BA249 is delayed by {range} minutes."
+  expect verdict(text) == "record 10-15"
+  expect verdict(text, "range.wav,900,no,10-15") == "9 clips, 5382 ms"
+}
+
+test "so is a range of gates" {
+  text = "Please proceed to gate {each("B10-B12", "B10 - B12")}."
+  expect verdict(text) == "record b10-b12."
+  expect verdict(text, "range.wav,900,yes,b10-b12") == "2 clips, 2436 ms"
+}
+
+test "and a range of times" {
+  (range, words) =
+    each(("2pm-3pm", "2pm-3pm"), ("2 pm - 3 pm", "2pm-3pm"), ("14:05 - 14:30", "14:05-14:30"))
+  text = "Flight BA249 will depart at {range}."
+  expect verdict(text) == "record {words}."
+  expect verdict(text, "range.wav,900,yes,{words}") == "8 clips, 4634 ms"
+}
+
+test "a range with \"to\" can be said, and other dashes aren't spoken" {
+  expect verdict("Flight BA249 is delayed by 10 to 15 minutes.") == "11 clips, 5958 ms"
+  expect verdict("Please proceed to gate 5 - thank you.") == "3 clips, 2950 ms"
+  expect verdict("Flight BA-249 is now boarding.") == "7 clips, 3932 ms"
 }
 
 // Records what the plan asks for, and expects that to be enough.

@@ -14,6 +14,14 @@ pub fn library_of(phrases: [Text]) -> Library {
   made
 }
 
+const example_clips: [u8] = embed "../examples/clips.csv"
+
+// The example library, with a clip for "number" and these rows after it.
+pub fn example_library(rows: Str = "") -> Library {
+  text = example_clips.utf8() else panic("the example is UTF-8")
+  library.from_csv("{text}number.wav,500,no,number\n{rows}")
+}
+
 // There are few words, so that generated clips often overlap.
 pub type SampleWord = go | to | gate
 pub data Said { word: SampleWord, ends_sentence: Bool }

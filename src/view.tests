@@ -48,6 +48,11 @@ test "what can't be said is underlined, and listed to be recorded" {
     and screen.text().contains("Not ready: 2 phrases to record")
 }
 
+test "a range is underlined whole" {
+  range = each("20 - 25", "20-25", "20- 25", "20 -25", "20 – 25", "B10 - B12", "2 pm - 3 pm")
+  expect underlined(screen_after("Go to gate {range}. Thank you")) == [range]
+}
+
 test "an ending is underlined once its sentence goes on" {
   expect underlined(screen_after("gate 5 gate")) == ["5"]
   expect underlined(screen_after("gate 5 gate{left.repeat(5)}.")).is_empty()
