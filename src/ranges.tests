@@ -1,0 +1,105 @@
+// Ranges of every kind, taken from the typed text to the plan.
+import ./expansion
+import ./library { Clip, Library }
+import ./planning
+
+// What a side of a range may be, and how it's listed to be recorded.
+table Side     | typed: Str  | listed: Str {
+  number       | "10"        | "10"
+  thousands    | "1,200"     | "1,200"
+  ordinal      | "14th"      | "14th"
+  gate         | "B12"       | "b12"
+  seat         | "14C"       | "14c"
+  flight       | "BA249"     | "ba249"
+  clock        | "14:05"     | "14:05"
+  joined_pm    | "2pm"       | "2pm"
+  spaced_pm    | "2 PM"      | "2pm"
+  dotted_am    | "9:30 a.m." | "9:30am"
+  decimal_pm   | "2.30 pm"   | "2.30pm"
+  percent      | "5%"        | "5%"
+  price        | "$5"        | "$5"
+  degrees      | "20°C"      | "20°c"
+  date         | "12/03"     | "12/03"
+  other_script | "１０"      | "１０"
+}
+
+table Dash | typed: Str {
+  hyphen   | "-"
+  double   | "--"
+  en       | "–"
+  em       | "—"
+  figure   | "‒"
+}
+
+table Space | typed: Str {
+  nothing   | ""
+  one       | " "
+  several   | "  "
+  no_break  | "\u{a0}"
+  new_line  | "\n"
+}
+
+data Link { before: Space, dash: Dash, after: Space, side: Side }
+type Links = List<Link> where 1 <= it.size <= 3
+
+fn is_ready(library: Library, text: Str) -> Bool {
+  planning.plan(library, text).outcome is some(:ready(_))
+}
+
+fn record(edit library: Library, phrase: Str) {
+  library.add(Clip.of("clip.wav", 1, phrase, false) else panic("no words"))
+}
+
+test "a range is one word, which only a clip of that range can say" (first: Side, links: Links) {
+  var typed = Text(first.typed), listed = Text(first.listed), library = Library.new()
+  record(edit library, first.typed)
+  for link in links {
+    typed.add("{link.before.typed}{link.dash.typed}{link.after.typed}{link.side.typed}")
+    listed.add("-{link.side.listed}")
+    record(edit library, link.side.typed)
+  }
+
+  lead = each("gate", "flight", "at")
+  text = "{lead} {typed} today"
+  record(edit library, lead)
+  record(edit library, "today")
+  expect not is_ready(library, text)
+
+  words = expansion.expand(text)
+  expect words.map(word => word.text) == [lead, listed, "today"]
+  expect text[words[1].start..words[1].end] == typed.trim_suffix(".")
+
+  record(edit library, listed)
+  expect is_ready(library, text)
+}
+
+const punctuation: List<Text> = ["", " ", ",", ".", "!", "…", "(", ")", "\"", "-", "–", " - "]
+type Marks = List<u8> where it.size <= 3
+
+fn marks(picks: Marks) -> Text {
+  picks.map(pick => punctuation[pick % punctuation.size]).join("")
+}
+
+test "whatever is typed around a dash between numbers, it's kept, and can be recorded" (
+  left: Side,
+  before: Marks,
+  dash: Dash,
+  after: Marks,
+  right: Side,
+) {
+  words = expansion.expand("{left.typed}{marks(before)}{dash.typed}{marks(after)}{right.typed}")
+  expect words.size == 1
+  word = words[0].text
+  expect word.starts_with(left.listed) and word.has('-') and word.ends_with(right.listed)
+  expect expansion.expand(word).map(again => again.text) == [word]
+}
+
+test "a dash with no digit on one side is no more than a space" (side: Side, dash: Dash) {
+  other = each("gate", "B", "ten", "&")
+  (left, right) = each((side.typed, other), (other, side.typed))
+  expect spoken("{left} {dash.typed} {right}") == spoken("{left} {right}")
+}
+
+fn spoken(text: Str) -> List<(Text, Bool)> {
+  expansion.expand(text).map(word => (word.text, word.ends_sentence))
+}
