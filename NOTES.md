@@ -1,5 +1,10 @@
 # Notes
 
+## Open questions
+- **Is "gate B 10 - B 12" a range?** Not here, and nor are "B-10 - B-12", "BA 249 - BA 250" and
+  "ten - fifteen". The word after the dash has no digit, so the dash is dropped, as it has to be in
+  "gate 5 - a 10 minute walk". Rule 8 covers only a dash that has a word with a digit on each side.
+
 ## Rules that must always hold
 1. The playlist says exactly my announcement, with its flight numbers and times in words: nothing
    is added, dropped or reordered.
@@ -10,6 +15,7 @@
 5. If I record the phrases that it asks for, the announcement can be said.
 6. The duration is the sum of the lengths of the clips that are played.
 7. Completion only offers phrases that have been recorded.
+8. An announcement is never ready with the dash between two numbers, times or gates left out.
 
 ## Other rules
 - A clip that isn't a sentence ending may close a sentence. An ending clip is preferred there when
@@ -22,13 +28,17 @@
   that they were typed in.
 - The letter A is the same word as the article "a", since clips are matched by spelling. A library
   should record the article only inside longer phrases.
-- Case, accents' encoding, commas, quotes, brackets, dashes and line breaks don't affect matching.
-  "check-in" is two words, and "&" is "and".
+- Case, accents' encoding, commas, quotes, brackets, line breaks and dashes outside a range don't
+  affect matching. "check-in" is two words, and "&" is "and".
+- A side of a range takes in the symbols that touch it, apart from "&", as in 5%-10% and
+  12/03-15/03. Several sides, as in 1 - 2 - 3, are one range, and "--" is one dash.
+- A range is listed with a plain hyphen, no spaces and no dots in a.m. or p.m. A stop or a minus sign
+  inside it is kept, so "5. - 10" is 5.-10 and "5 - -10" is 5-−10, and a clip of 5-10 says neither.
 - A sentence ends at `.`, `!`, `?` or `…`, and at the end of the text. Enter does nothing.
 - A dot doesn't end a sentence after Mr, Mrs, Ms, Mx, Dr, Prof or St, after an initial that follows
   a title or "passenger", in "no. 5", after letters such as U.S., or before a comma. After a.m. or
   p.m. it does only if a capital follows.
-- Whatever no rule fits, such as 25:61, 14.35, 10-20, -5, 14th or %, stays as one word. It's
+- Whatever no rule fits, such as 25:61, 14.35, -5, 14th or %, stays as one word. It's
   underlined unless a clip has the same spelling.
 - A flight number is two or three capitals joined to up to four digits, or two capitals and a number
   unless they spell a word, as in "ROWS 5 TO 10". After "flight", "flight number" or "flights", any

@@ -47,6 +47,13 @@ has a playlist.
 | 45, 1,200, 007 | forty five, one thousand two hundred, zero zero seven |
 | B12, 14C | b twelve, fourteen c |
 
+A range such as 10 - 15, B10-B12 or 2 pm - 3 pm isn't put into words, since its dash may mean "to" or
+only a pause. **Type "to" or a comma instead.** If a dash has a word with a digit on each side of it,
+counting a time's am or pm as part of the time, then both sides and the dash are one word. That's
+underlined and listed to be recorded, unless a clip has the same range. The kind of dash and the
+spaces around it make no difference. Any other dash between words is silent, even in "ten - fifteen"
+or "B 10 - B 12".
+
 NOTES.md has the finer points.
 
 ## What's proved
@@ -60,7 +67,7 @@ Given the words and sentence ends that the text expands to, and the clips that w
 - The program only writes by exporting, and an export saves exactly the result for the text that
   it's given.
 
-These are only tested: expanding the text and finding its sentence ends, reading the CSV file,
+These are only tested: expanding the text and finding its ranges and sentence ends, reading the CSV file,
 grouping missing words into phrases and that recording those is enough, preferring an ending in a
 tie, completion, the JSON's layout, and the screen and keys, including that Ctrl-S exports the
 current text. The division is also compared with an exhaustive search, and test/large.py runs
@@ -69,7 +76,7 @@ current text. The division is also compared with an exhaustive search, and test/
 ## The code
 | File in src/ | What it has |
 |-|-|
-| tokens.stet, spoken.stet, expansion.stet | From typed text to spoken words |
+| tokens.stet, ranges.stet, spoken.stet, expansion.stet | From typed text to spoken words |
 | library.stet | The clips and their CSV file |
 | division.stet | The search for the fewest clips, and its proof |
 | planning.stet | The playlist or the missing phrases |

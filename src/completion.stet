@@ -7,7 +7,8 @@ import ./tokens { Token }
 // A clip's text would replace what's been typed from the byte offset `start` to the cursor.
 pub data Offer { start: Size, clip: Size }
 
-data Phrase { key: Text, is_ending: Bool, clip: Size }
+// "gates 1-2" and "gates 1, 2" have one key, and `ranges` tells them apart.
+data Phrase { key: Text, is_ending: Bool, ranges: List<Text>, clip: Size }
 
 // The phrases are sorted by key, so those with a given beginning are together.
 pub type Phrasebook { phrases: List<Phrase> }
@@ -15,18 +16,26 @@ pub type Phrasebook { phrases: List<Phrase> }
 pub fn Phrasebook.new(clips: [Clip]) -> Phrasebook {
   var phrases = List<Phrase>()
   for at, clip in clips {
-    key = tokens.split(clip.text).map(token => closed_key(token)).join("")
-    phrases.push(Phrase { key, is_ending: clip.is_ending(), clip: at })
+    all = tokens.split(clip.text)
+    key = all.map(token => closed_key(token)).join("")
+    ranges = all.filter_map(token => token.range?.spelling)
+    phrases.push(Phrase { key, is_ending: clip.is_ending(), ranges, clip: at })
   }
 
-  phrases.sort_by(phrase => (phrase.key[..], phrase.is_ending))
-  phrases.dedup_by(phrase => (copy phrase.key, phrase.is_ending))
+  phrases.sort_by(phrase => (phrase.key[..], phrase.is_ending, phrase.ranges[..]))
+  phrases.dedup_by(phrase => (copy phrase.key, phrase.is_ending, copy phrase.ranges))
   Phrasebook { phrases }
+}
+
+// A range is compared by its parts, since a half-typed one such as B10-B isn't a range yet.
+fn open_key(token: Token) -> Text {
+  range = token.range else return token.key()
+  range.parts.map(part => tokens.key_of(part)).join(" ")
 }
 
 // A token's key, and what separates it from the next.
 fn closed_key(token: Token) -> Text {
-  token.key() + if token.ends_sentence { " . " } else { " " }
+  open_key(token) + if token.ends_sentence { " . " } else { " " }
 }
 
 // Phrases that match more of what's been typed come first. Between words, if none is under way,
@@ -39,7 +48,7 @@ pub fn Phrasebook.offers(self, before_cursor: Str, after_cursor: Str) -> List<Of
   var key = "", key_starts = List<Size>()
   for token in typed {
     key_starts.push(key.size)
-    key.add(if token.end == before_cursor.size { token.key() } else { closed_key(token) })
+    key.add(if token.end == before_cursor.size { open_key(token) } else { closed_key(token) })
   }
 
   var offers = List<Offer>(), offered = Set<Size>()

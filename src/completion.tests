@@ -28,6 +28,17 @@ test "longer matches come first, and each phrase is offered once" {
 
 test "a number is completed as it's typed" { expect completed("GATE 1|") == ["Gate 12 "] }
 
+test "a range is completed at any point, however its dash is typed" {
+  range = each("10-15", "B10-B12", "2 pm - 3 pm")
+  expect completed("rows {range[..each(0..=range.size)]}|", ["rows {range}"]) == ["rows {range} "]
+  expect completed("{each("10 - 1", "10 -1", "10–1")}|", ["10-15", "12"]) == ["10-15 "]
+}
+
+test "a range is offered once, and beside a list of the same numbers" {
+  expect completed("gates|", ["gates 1-2", "gates 1, 2", "gates 1 – 2"])
+    == ["gates 1, 2 ", "gates 1-2 "]
+}
+
 test "a finished phrase leads on to longer ones, or else to any" {
   expect completed("please proceed to |") == ["Please proceed to gate "]
   expect completed("Paris |").size == 7 and completed("|").size == 7

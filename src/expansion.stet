@@ -1,7 +1,7 @@
 // Expands typed text into the words that are spoken. Announcements and clips both go through it, so
 // a clip of "gate 12" matches a typed "Gate twelve".
 import ./spoken { is_digits }
-import ./tokens { Token }
+import ./tokens { Token, is_am_or_pm }
 
 // `start` and `end` are the byte offsets of the token that the word came from.
 pub data Word { text: Text, ends_sentence: Bool, start: Size, end: Size }
@@ -39,6 +39,8 @@ pub fn expand(text: Str) -> List<Word> {
 
 // Returns how a token is said, and the context for the next one in its sentence.
 fn read(token: Token, next: Token?, is_dotted: Bool, context: Context) -> (Text, Context) {
+  if token.range is some(range) { return (range.spelling, :ordinary) }
+
   key = if token.text == "&" { "and" } else { token.key() }
   next_key = next?.key() else ""
   is_flight = context is :flight | :flights
@@ -69,8 +71,6 @@ fn read(token: Token, next: Token?, is_dotted: Bool, context: Context) -> (Text,
 }
 
 fn spelled_letters(key: Str) -> Text { spoken.spelled(key.replace(".", "")) }
-
-fn is_am_or_pm(key: Str) -> Bool { key is "am" | "pm" | "a.m" | "p.m" }
 
 // Says a time that's all in one token, such as 14:35 or 2:30pm.
 fn whole_time(key: Str) -> Text? {

@@ -44,6 +44,15 @@ test "what no rule fits is kept as it was typed" {
   expect said(typed) == "{typed}|"
 }
 
+test "a range keeps what would change its meaning" {
+  expect said("2 - 3 p.m. today") == "2-3pm today|"
+  expect said("2 p.m. - 3 p.m. Go") == "2pm-3pm| go|"
+  expect said("rows 1 - 5&10 - 15") == "rows 1-5 and 10-15|"
+  expect said("gate 5. - 10 more") == "gate 5.-10 more|"
+  expect said("-10 - -5") == "-10-−5|"
+  expect said("rows 1 - 5. Am I?") == "rows 1-5| am i|"
+}
+
 test "words know where they were typed" {
   expect expand("Zürich, B2").map(word => (word.start, word.end)) == [(0, 7), (9, 11), (9, 11)]
 }

@@ -1,14 +1,23 @@
 // Splits typed text into words, numbers and symbols, and finds where its sentences end.
 import unicode
+import ./ranges { Range }
 
 // `start` and `end` are byte offsets in the typed text.
-pub data Token { text: Text, start: Size, end: Size, ends_sentence: Bool = false }
+pub data Token {
+  text: Text,
+  start: Size,
+  end: Size,
+  ends_sentence: Bool = false,
+  range: Range? = none,
+}
 
 // Returns the form in which tokens are compared, which ignores case and the style of apostrophe.
-pub fn Token.key(self) -> Text { unicode.name_key(@text).replace("’", "'") }
+pub fn key_of(text: Str) -> Text { unicode.name_key(text).replace("’", "'") }
+
+pub fn Token.key(self) -> Text { @range?.spelling else key_of(@text) }
 
 // Only spaces and punctuation that isn't spoken are left out. Any other symbol is a token, so that
-// it's underlined instead of being dropped from the announcement.
+// it's underlined instead of being dropped from the announcement. A range is one token.
 pub fn split(text: Str) -> List<Token> {
   var tokens = find_tokens(text)
   for at in 0..tokens.size {
@@ -17,12 +26,12 @@ pub fn split(text: Str) -> List<Token> {
     tokens[at].ends_sentence = has_stop(gap) and not is_abbreviation(tokens, at, gap)
   }
 
-  tokens
+  if has_dash(text) { ranges.join(text, tokens) } else { tokens }
 }
 
 pub fn is_stop(char: Char) -> Bool { char is '.' | '!' | '?' | '…' }
 
-fn has_stop(gap: Str) -> Bool { gap.chars.any(char => is_stop(char)) }
+pub fn has_stop(gap: Str) -> Bool { gap.chars.any(char => is_stop(char)) }
 
 pub fn is_word_char(char: Char) -> Bool {
   unicode.is_letter(char)
@@ -38,15 +47,17 @@ fn is_silent(char: Char) -> Bool {
     or unicode.category(char) is :space_separator | :line_separator | :paragraph_separator | :format
 }
 
-fn is_dash(char: Char) -> Bool { unicode.category(char) is :dash_punctuation }
+pub fn is_dash(char: Char) -> Bool { unicode.category(char) is :dash_punctuation }
+
+pub fn has_dash(text: Str) -> Bool { text.chars.any(char => is_dash(char)) }
 
 // Returns whether a mark belongs to the token that follows it, as in don't, p.m, 14:35 and 1,200.
-// The dashes in 10-20 and -5 do too, since those would mean something else without them.
+// The dash in -5 does too, since that would mean something else without it.
 fn is_joiner(before: Char, mark: Char, after: Char) -> Bool {
   match mark {
     '\'' | '’' | '.' => is_word_char(before) and is_word_char(after)
     ':' | ',' => before.is_digit() and after.is_digit()
-    else => is_dash(mark) and after.is_digit() and (before.is_digit() or not is_word_char(before))
+    else => is_dash(mark) and after.is_digit() and not is_word_char(before)
   }
 }
 
@@ -88,6 +99,8 @@ fn is_abbreviation(tokens: [Token], at: Size, gap: Str) -> Bool {
     or is_dotted_letters(key)
     or (key == "no" and next.text[0].is_digit())
 }
+
+pub fn is_am_or_pm(key: Str) -> Bool { key is "am" | "pm" | "a.m" | "p.m" }
 
 fn is_title(key: Str) -> Bool { key is "mr" | "mrs" | "ms" | "mx" | "dr" | "prof" | "st" }
 

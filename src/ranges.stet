@@ -1,0 +1,93 @@
+// Keeps a range such as 10 - 15 together. Its dash may mean "to" or only a pause, so it can neither
+// be dropped nor be said by anything but a clip of the same range.
+import unicode
+import ./tokens { Token, is_dash }
+
+// `spelling` is the same for any dash and any spaces around it. `parts` has the tokens that were
+// joined, as they were typed.
+pub data Range { spelling: Text, parts: List<Text> }
+
+// Makes one token of words that each have a digit, and have dashes between them.
+pub fn join(text: Str, all: [Token]) -> List<Token> {
+  words = typed_words(all)
+  var joined = List<Token>(), start = 0
+  for end in 1..=words.size {
+    if end < words.size and are_linked(text, words[end - 1], words[end]) { continue }
+
+    if end - start == 1 {
+      joined.extend(words[start])
+    } else {
+      joined.push(range_token(text, words[start..end]))
+    }
+
+    start = end
+  }
+
+  joined
+}
+
+// Groups the tokens that a reader takes for one word, as in 5%, 12/03 and 2 pm.
+fn typed_words(all: [Token]) -> List<[Token]> {
+  var words = List<[Token]>(), start = 0
+  for end in 1..=all.size {
+    if end < all.size and are_one_word(all[end - 1], all[end]) { continue }
+
+    words.push(all[start..end])
+    start = end
+  }
+
+  words
+}
+
+fn are_one_word(left: Token, right: Token) -> Bool {
+  if left.end == right.start {
+    return left.text != "&" and right.text != "&" and not starts_with_dash(right.text)
+  }
+
+  left.text.bytes[left.text.size - 1].is_digit()
+    and not left.ends_sentence
+    and tokens.is_am_or_pm(right.key())
+}
+
+// In "10 -15", the dash was taken for the sign of the second token.
+fn are_linked(text: Str, left: [Token], right: [Token]) -> Bool {
+  gap = text[left[left.size - 1].end..right[0].start]
+  (tokens.has_dash(gap) or starts_with_dash(right[0].text)) and has_digit(left) and has_digit(right)
+}
+
+fn has_digit(word: [Token]) -> Bool {
+  word.any(token => token.text.chars.any(char => unicode.is_digit(char)))
+}
+
+fn starts_with_dash(text: Str) -> Bool { text.chars.first() is some(char) and is_dash(char) }
+
+// The spelling is listed to be recorded, so it has to read back as the same range.
+fn range_token(text: Str, sides: [[Token]]) -> Token {
+  var spelling = "", parts = List<Text>(), last = sides[0][0]
+  for at, side in sides {
+    if at > 0 {
+      spelling.add(link(last, text[last.end..side[0].start], side[0]))
+    }
+
+    for token in side {
+      (_, unsigned) = unicode.split_prefix_where(token.text, char => at > 0 and is_dash(char))
+      spelling.add(unsigned)
+      parts.push(unsigned)
+      last = token
+    }
+  }
+
+  spelling = tokens.key_of(spelling).replace("a.m", "am").replace("p.m", "pm")
+  start = sides[0][0].start
+  Token { ..last, text: text[start..last.end], start, range: Range { spelling, parts } }
+}
+
+// Spells what's between two sides. A stop and a minus sign stay, so that a clip of 5-10 says
+// neither "5. - 10" nor "5 - -10". Dashes that touch, as in 5--10, are one dash.
+fn link(left: Token, gap: Str, right: Token) -> Text {
+  is_dotted_time = left.key().ends_with("a.m") or left.key().ends_with("p.m")
+  has_stop = tokens.has_stop(if is_dotted_time { gap.trim_prefix(".") } else { gap })
+  (before_last_dashes, _) = unicode.split_suffix_where(gap, char => is_dash(char))
+  has_sign = starts_with_dash(right.text) and tokens.has_dash(before_last_dashes)
+  "{if has_stop { "." } else { "" }}-{if has_sign { "−" } else { "" }}"
+}
