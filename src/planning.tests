@@ -62,6 +62,27 @@ test "a range with \"to\" can be said, and other dashes aren't spoken" {
   expect verdict("Flight BA-249 is now boarding.") == "7 clips, 3932 ms"
 }
 
+fn played(text: Str) -> Text {
+  some(:ready(ready)) = plan(example_library(), text).outcome else return "not ready"
+  ready.playlist.map(entry => entry.file.trim_suffix(".wav")).join(" ")
+}
+
+test "\"No.\" before a flight number is \"number\"" {
+  text = "Flight {each("No. BA123", "No. BA 123", "No BA 123")} is now boarding."
+  expect verdict(text) == "8 clips, 4432 ms"
+  expect played(text) == "flight number b a one two three is-now-boarding-end"
+}
+
+test "and before a gate" {
+  text = "Please proceed to gate No. B12."
+  expect verdict(text) == "4 clips, 3102 ms"
+  expect played(text) == "please-proceed-to-gate number b twelve-end"
+}
+
+test "but before other words, it's a sentence" {
+  expect verdict("No. Please proceed to gate 5.") == "record no."
+}
+
 // Records what the plan asks for, and expects that to be enough.
 fn expect_recordable(take library: Library, text: Str) {
   :needs_recording(shortfall) = plan(library, text).outcome else return
