@@ -39,6 +39,60 @@ test "gates, seats and initials" {
   expect said("U.S. Customs & no 5 year olds") == "u s customs and no five year olds|"
 }
 
+type Capital = u8 where 'A' <= it <= 'Z'
+type FlightDigits = Int where 0 <= it <= 9999
+type PlaceDigits = Int where 0 <= it <= 999
+
+table Separator | typed: Str {
+  joined        | ""
+  space         | " "
+  hyphen        | "-"
+}
+
+fn expect_number(before: Str, no: Str, code: Str) {
+  after = each("", " is open.", ". Thank you", " - 7")
+  expect said("{before} {no} {code}{after}") == said("{before} number {code}{after}")
+}
+
+test "\"No.\" before any flight number is the same as \"number\"" (
+  letters: [Capital; 3],
+  separator: Separator,
+  digits: FlightDigits,
+) {
+  (first, second, third) = (Char(letters[0]), Char(letters[1]), Char(letters[2]))
+  rest = "{separator.typed}{digits}{each("", "A")}"
+  if each(true, false) {
+    airline = each("{first}{second}", "{first}{second}{third}", "{first}2", "ba")
+    expect_number(each("Flight", "flights"), each("No.", "no", "NO"), airline + rest)
+  } else {
+    code = each("{first}{second}{digits}", "{first}{second}{third}{digits}", "KL{rest}")
+    expect_number(each("", "Service", "Go."), "No.", code)
+  }
+}
+
+test "and before any gate or seat" (letter: Capital, separator: Separator, digits: PlaceDigits) {
+  name = each("{Char(letter)}", "{Char(letter).lower_ascii()}")
+  if each(true, false) {
+    code = each("{name}{separator.typed}{digits}", "{digits}{separator.typed}{name}", name)
+    expect_number(each("Gate", "gates", "seat", "seats"), each("No.", "no."), code)
+  } else {
+    expect_number(each("", "Go to"), "No.", each("{name}{digits}", "{digits}{name}"))
+  }
+}
+
+test "any other \"no\" is left alone" {
+  expect said("No. A 5 minute walk") == "no| a five minute walk|"
+  expect said("Your gate? No. I think not") == "your gate| no| i think not|"
+  expect said("No. AT 10") == "no| at ten|"
+  expect said("No. OK. 10") == "no| ok| ten|"
+  expect said("No. Gate12") == "no| gate12|"
+  expect said("Flight No. Go") == "flight no| go|"
+  expect said("Flight No{each("!", "?", "...")} BA12") == "flight no| b a one two|"
+  expect said("Flight. No BA 12") == "flight| no b a one two|"
+  expect said("flights 1 and no BA 12") == "flights one and no b a one two|"
+  expect said("gate no B12") == "gate no b twelve|"
+}
+
 test "what no rule fits is kept as it was typed" {
   typed = each("25:61", "14.35", "10-20", "-5", "14th", "13pm", "gate12", "%", "1,20")
   expect said(typed) == "{typed}|"
