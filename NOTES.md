@@ -16,6 +16,7 @@
 6. The duration is the sum of the lengths of the clips that are played.
 7. Completion only offers phrases that have been recorded.
 8. An announcement is never ready with the dash between two numbers, times or gates left out.
+9. "No." before a flight number, a gate or a seat gives the same playlist as typing "number" there.
 
 ## Other rules
 - A clip that isn't a sentence ending may close a sentence. An ending clip is preferred there when
@@ -36,8 +37,11 @@
   inside it is kept, so "5. - 10" is 5.-10 and "5 - -10" is 5-−10, and a clip of 5-10 says neither.
 - A sentence ends at `.`, `!`, `?` or `…`, and at the end of the text. Enter does nothing.
 - A dot doesn't end a sentence after Mr, Mrs, Ms, Mx, Dr, Prof or St, after an initial that follows
-  a title or "passenger", in "no. 5", after letters such as U.S., or before a comma. After a.m. or
-  p.m. it does only if a capital follows.
+  a title or "passenger", after letters such as U.S., or before a comma. After a.m. or p.m. it does
+  only if a capital follows.
+- "No." is "number", and ends no sentence, before digits, a flight number, a gate or a seat, or a
+  range of them. Straight after "flight" or "flights" it needs no dot. A letter alone, as in
+  "gate No. B" or "gate No. B 12", counts only straight after "gate", "seat" or their plurals.
 - Whatever no rule fits, such as 25:61, 14.35, -5, 14th or %, stays as one word. It's
   underlined unless a clip has the same spelling.
 - A flight number is two or three capitals joined to up to four digits, or two capitals and a number

@@ -46,6 +46,7 @@ has a playlist.
 | 2:30pm, 2 p.m. | two thirty p m, two p m |
 | 45, 1,200, 007 | forty five, one thousand two hundred, zero zero seven |
 | B12, 14C | b twelve, fourteen c |
+| flight No. BA123, gate No. B12 | flight number b a one two three, gate number b twelve |
 
 A range such as 10 - 15, B10-B12 or 2 pm - 3 pm isn't put into words, since its dash may mean "to" or
 only a pause. **Type "to" or a comma instead.** If a dash has a word with a digit on each side of it,

@@ -22,9 +22,9 @@ pub fn expand(text: Str) -> List<Word> {
   all = tokens.split(text)
   var words = List<Word>(), context = Context.ordinary
   for at, token in all {
-    next = if token.ends_sentence { none } else { all.get(at + 1) }
-    is_dotted = text[token.end..].starts_with(".")
-    (said, context_after) = read(token, next, is_dotted, context)
+    is_number = means_number(text, all, at, context is :flight | :flights)
+    next = if token.ends_sentence and not is_number { none } else { all.get(at + 1) }
+    (said, context_after) = if is_number { ("number", context) } else { read(token, next, context) }
     context = if next is none { :ordinary } else { context_after }
 
     parts = said.split(' ').list()
@@ -37,8 +37,46 @@ pub fn expand(text: Str) -> List<Word> {
   words
 }
 
+// Returns whether a token is a "no" that stands for "number". If so, its dot ends no sentence,
+// whatever `tokens.split` made of it without knowing what a code is.
+fn means_number(text: Str, all: [Token], at: Size, is_flight: Bool) -> Bool {
+  if not all[at].text.equals_no_case_ascii("no") { return false }
+
+  next = all.get(at + 1) else return false
+  gap = text[all[at].end..next.start]
+  is_dotted = gap.starts_with(".")
+  if not all[at].ends_sentence and (is_flight or is_dotted) and has_digit(next.key()) {
+    return true
+  }
+
+  if tokens.has_stop(gap.trim_prefix(".")) { return false }
+
+  previous = if at > 0 and not all[at - 1].ends_sentence { all[at - 1].key() } else { "" }
+  if not is_dotted and previous is not "flight" | "flights" { return false }
+
+  // A letter alone is only a gate or a seat where one is expected, unlike in "No. A bus is coming".
+  starts_code(next, all.get(at + 2), is_flight)
+    or (previous is "gate" | "gates" | "seat" | "seats" and tokens.is_one_letter(next.text))
+}
+
+// Returns whether a flight number, a gate or a seat begins at this token, even as part of a range.
+fn starts_code(token: Token, next: Token?, is_flight: Bool) -> Bool {
+  text = first_part(token)
+  key = tokens.key_of(text)
+  is_flight_code(text, key, is_flight)
+    or gate_or_seat(key) is not none
+    or (is_airline(text, is_flight)
+      and not token.ends_sentence
+      and next is some(digits)
+      and is_flight_digits(first_part(digits)))
+}
+
+fn first_part(token: Token) -> Text {
+  if token.range is some(range) { range.parts[0] } else { token.text }
+}
+
 // Returns how a token is said, and the context for the next one in its sentence.
-fn read(token: Token, next: Token?, is_dotted: Bool, context: Context) -> (Text, Context) {
+fn read(token: Token, next: Token?, context: Context) -> (Text, Context) {
   if token.range is some(range) { return (range.spelling, :ordinary) }
 
   key = if token.text == "&" { "and" } else { token.key() }
@@ -47,7 +85,6 @@ fn read(token: Token, next: Token?, is_dotted: Bool, context: Context) -> (Text,
 
   if key == "flight" { return (key, :flight) }
   if key == "flights" { return (key, :flights) }
-  if key == "no" and (is_flight or is_dotted) and has_digit(next_key) { return ("number", context) }
   if is_flight and key is "number" | "numbers" { return (key, context) }
   if context is :flights and key is "and" | "or" { return (key, context) }
 
@@ -62,7 +99,7 @@ fn read(token: Token, next: Token?, is_dotted: Bool, context: Context) -> (Text,
     return (spoken.spelled(key), if is_flight { context } else { :flight })
   }
 
-  if is_joined_flight(token.text) or (is_flight and is_code(key) and has_digit(key)) {
+  if is_flight_code(token.text, key, is_flight) {
     return (spoken.spelled(key), if context is :flights { :flights } else { :ordinary })
   }
 
@@ -104,6 +141,11 @@ fn is_flight_digits(text: Str) -> Bool {
 }
 
 fn has_flight_digits(code: CodeParts) -> Bool { code.digits.size <= 4 and code.suffix.size <= 1 }
+
+// Where a flight is expected, any code with a digit is its number.
+fn is_flight_code(text: Str, key: Str, is_flight: Bool) -> Bool {
+  is_joined_flight(text) or (is_flight and is_code(key) and has_digit(key))
+}
 
 // A flight number with no space in it, such as BA2490 or EZY12.
 fn is_joined_flight(text: Str) -> Bool {

@@ -103,7 +103,7 @@ test "that holds for any text" (text: Text) { expect_recordable(Library.new(), t
 const awkward: List<Text> = [
   "flight", "flights", "no", "No.", "and", "&", "BA", "ba", "AT", "U2", "ba12", "BA12", "B12", "12",
   "1234a", "14:35", "25:61", "2", "pm", "p.m.", "13pm", "Mr.", "J.", "U.S.", "-5", "10-20", ".",
-  "é", "-", "–", "%", "2pm-3pm",
+  "é", "-", "–", "%", "2pm-3pm", "gate", "B",
 ]
 
 test "and for codes, times and abbreviations in any order" (picks: List<u8>) {

@@ -112,7 +112,7 @@ fn is_initial(tokens: [Token], at: Size) -> Bool {
   name_start < at and (is_title(key) or key is "miss" | "passenger" | "passengers")
 }
 
-fn is_one_letter(text: Str) -> Bool {
+pub fn is_one_letter(text: Str) -> Bool {
   text.char_count() == 1 and text.chars.all(char => unicode.is_letter(char))
 }
 
