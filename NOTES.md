@@ -33,8 +33,8 @@
   affect matching. "check-in" is two words, and "&" is "and".
 - A side of a range takes in the symbols that touch it, apart from "&", as in 5%-10% and
   12/03-15/03. Several sides, as in 1 - 2 - 3, are one range, and "--" is one dash.
-- A range is listed with a plain hyphen, no spaces and no dots in a.m. or p.m. A stop or a minus sign
-  inside it is kept, so "5. - 10" is 5.-10 and "5 - -10" is 5-−10, and a clip of 5-10 says neither.
+- A range is listed with a plain hyphen, no spaces and no dots in a.m. or p.m. A stop or a minus
+  sign inside it is kept, so "5. - 10" is 5.-10 and "5 - -10" is 5-−10. A clip of 5-10 says neither.
 - A sentence ends at `.`, `!`, `?` or `…`, and at the end of the text. Enter does nothing.
 - A dot doesn't end a sentence after Mr, Mrs, Ms, Mx, Dr, Prof or St, after an initial that follows
   a title or "passenger", after letters such as U.S., or before a comma. After a.m. or p.m. it does

@@ -48,12 +48,12 @@ has a playlist.
 | B12, 14C | b twelve, fourteen c |
 | flight No. BA123, gate No. B12 | flight number b a one two three, gate number b twelve |
 
-A range such as 10 - 15, B10-B12 or 2 pm - 3 pm isn't put into words, since its dash may mean "to" or
-only a pause. **Type "to" or a comma instead.** If a dash has a word with a digit on each side of it,
-counting a time's am or pm as part of the time, then both sides and the dash are one word. That's
-underlined and listed to be recorded, unless a clip has the same range. The kind of dash and the
-spaces around it make no difference. Any other dash between words is silent, even in "ten - fifteen"
-or "B 10 - B 12".
+A range such as 10 - 15, B10-B12 or 2 pm - 3 pm isn't put into words, since its dash may mean "to"
+or only a pause. **Type "to" or a comma instead.** If a dash has a word with a digit on each side of
+it, counting a time's am or pm as part of the time, then both sides and the dash are one word.
+That's underlined and listed to be recorded, unless a clip has the same range. The kind of dash and
+the spaces around it make no difference. Any other dash between words is silent, even in "ten -
+fifteen" or "B 10 - B 12".
 
 NOTES.md has the finer points.
 
@@ -68,9 +68,9 @@ Given the words and sentence ends that the text expands to, and the clips that w
 - The program only writes by exporting, and an export saves exactly the result for the text that
   it's given.
 
-These are only tested: expanding the text and finding its ranges and sentence ends, reading the CSV file,
-grouping missing words into phrases and that recording those is enough, preferring an ending in a
-tie, completion, the JSON's layout, and the screen and keys, including that Ctrl-S exports the
+These are only tested: expanding the text and finding its ranges and sentence ends, reading the CSV
+file, grouping missing words into phrases and that recording those is enough, preferring an ending
+in a tie, completion, the JSON's layout, and the screen and keys, including that Ctrl-S exports the
 current text. The division is also compared with an exhaustive search, and test/large.py runs
 100,000 clips and a 7,000-word announcement through the built program.
 
