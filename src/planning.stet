@@ -47,6 +47,31 @@ pub spec fn has_endings_in_place(playlist: [Entry], words: [Word]) -> Bool {
   }
 }
 
+// Each entry is the clip of the piece at the same position.
+spec fn plays(playlist: [Entry], clips: [Clip], pieces: [Piece]) -> Bool {
+  playlist.size == pieces.size and every at, piece in pieces {
+    piece.clip is some(clip) and clip < clips.size and is_entry_for(playlist[at], clips[clip])
+  }
+}
+
+// While this clip is played from the word at `start`, a listener hears a sentence end wherever one
+// was typed, and nowhere else. Its last word is left to `has_endings_in_place`.
+spec fn stops_as_typed(clip: Clip, words: [Word], start: Int) -> Bool {
+  every place in 0..clip.words.size - 1 {
+    words.get(start + place) is some(typed)
+      and typed.ends_sentence == clip.words[place].ends_sentence
+  }
+}
+
+// No clip breaks a sentence in two, or runs two sentences together.
+spec fn has_stops_in_place(playlist: [Entry], clips: [Clip], words: [Word]) -> Bool {
+  every at, entry in playlist {
+    any clip in clips {
+      is_entry_for(entry, clip) and stops_as_typed(clip, words, heard(playlist[..at]).size)
+    }
+  }
+}
+
 pub fn plan(library: Library, text: Str) -> Plan {
   claim result.words == expansion.expand(text)
   claim is_division(library.clips, result.words, result.pieces)
@@ -54,7 +79,9 @@ pub fn plan(library: Library, text: Str) -> Plan {
   claim if result.outcome is some(:ready(ready)) {
     ready.announcement == text
       and says(ready.playlist, library.clips, result.words)
+      and plays(ready.playlist, library.clips, result.pieces)
       and has_endings_in_place(ready.playlist, result.words)
+      and has_stops_in_place(ready.playlist, library.clips, result.words)
       and ready.duration_ms == ready.playlist.sum(entry => Int(entry.length_ms))
   }
 
@@ -84,13 +111,15 @@ pub fn plan(library: Library, text: Str) -> Plan {
 
 fn entries(clips: [Clip], _words: [Word], pieces: [Piece]) -> List<Entry> {
   proved require is_division(clips, _words, pieces)
-  claim result.size == pieces.size
+  claim plays(result, clips, pieces) and has_stops_in_place(result, clips, _words)
   claim says(result, clips, _words) and has_endings_in_place(result, _words)
 
   var playlist = List<Entry>()
   for at, piece in pieces {
     invariant says(playlist, clips, _words[..if at == 0 { 0 } else { pieces[at - 1].end }])
     invariant has_endings_in_place(playlist, _words)
+    invariant plays(playlist, clips, pieces[..at])
+    invariant has_stops_in_place(playlist, clips, _words)
 
     playlist.push(entry_for(clips[piece.clip else panic("no word is missing")]))
   }
