@@ -19,6 +19,8 @@ const short_words = "am an as at be by do go if in is it no of on or pm so to up
 // The end of the text always ends a sentence. A token that no rule fits, such as 25:61, is kept as
 // one word, so that it's reported as missing instead of being guessed at.
 pub fn expand(text: Str) -> List<Word> {
+  claim if result.last() is some(last) { last.ends_sentence }
+
   all = tokens.split(text)
   var words = List<Word>(), context = Context.ordinary
   for at, token in all {

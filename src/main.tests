@@ -3,6 +3,7 @@ import json
 import sockets { FakeSignals }
 import system { FakeDisk, FakeEnv, FakeLog, FakeStdin, FakeStdout }
 import unix { FakeTerminal }
+import ./gaps { MissingPhrase }
 
 const export_key = "\x13"
 const quit_key = "\x11"
@@ -80,7 +81,7 @@ test "Ctrl-S exports a playlist" {
 test "a missing word replaces an earlier playlist, even if it's typed just before Ctrl-S" {
   run_typing(["Gate 5", export_key, "0{export_key}", quit_key])
   expect exported() is some(:needs_recording(shortfall))
-    and shortfall.missing == [planning.MissingPhrase { words: "fifty", ends_sentence: true }]
+    and shortfall.missing == [MissingPhrase { words: "fifty", ends_sentence: true }]
 }
 
 test "an empty announcement isn't exported" {

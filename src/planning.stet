@@ -2,12 +2,12 @@
 import json { Json }
 import ./division { Piece, is_division, missing_count }
 import ./expansion { Word }
+import ./gaps { MissingPhrase, lists_every_gap, lists_only_gaps }
 import ./library { Clip, Library, Milliseconds }
 
 pub data Entry { file: Text, length_ms: Milliseconds, ends_sentence: Bool, words: List<Text> }
 pub data Playlist { announcement: Text, duration_ms: Int, playlist: List<Entry> }
 
-pub data MissingPhrase { words: Text, ends_sentence: Bool }
 pub data Shortfall { announcement: Text, missing: List<MissingPhrase> }
 
 // This is what's exported. A shortfall has no playlist, so a part can't be played by mistake.
@@ -85,6 +85,20 @@ pub fn plan(library: Library, text: Str) -> Plan {
       and ready.duration_ms == ready.playlist.sum(entry => Int(entry.length_ms))
   }
 
+  claim if result.outcome is some(:needs_recording(shortfall)) {
+    shortfall.announcement == text
+      and not shortfall.missing.is_empty()
+      and lists_only_gaps(shortfall.missing, result.words, result.pieces)
+      and lists_every_gap(shortfall.missing, result.words, result.pieces)
+  }
+
+  // No more words are called missing than have to be.
+  claim every other: List<Piece> {
+    if is_division(library.clips, result.words, other) {
+      missing_count(result.pieces) <= missing_count(other)
+    }
+  }
+
   // If there's any way to say it all, it's ready, and takes no more clips than that way does.
   claim every other: List<Piece> {
     if other.size > 0
@@ -103,7 +117,8 @@ pub fn plan(library: Library, text: Str) -> Plan {
     duration_ms = playlist.sum(entry => Int(entry.length_ms))
     :ready(Playlist { announcement: text, duration_ms, playlist })
   } else {
-    :needs_recording(Shortfall { announcement: text, missing: missing_phrases(words, pieces) })
+    missing = gaps.missing_phrases(library.clips, words, pieces)
+    :needs_recording(Shortfall { announcement: text, missing })
   }
 
   Plan { words, pieces, outcome }
@@ -132,21 +147,4 @@ fn entry_for(clip: Clip) -> Entry {
 
   words = clip.words.map(word => word.text)
   Entry { file: clip.file, length_ms: clip.length_ms, ends_sentence: clip.is_ending(), words }
-}
-
-// Missing words that follow each other in a sentence make one phrase, which is listed once.
-fn missing_phrases(words: [Word], pieces: [Piece]) -> List<MissingPhrase> {
-  var phrases = Set<MissingPhrase>(), run = List<Text>()
-  for at, piece in pieces {
-    if piece.clip is not none { continue }
-
-    word = words[piece.start]
-    run.push(word.text)
-    if word.ends_sentence or pieces.get(at + 1)?.clip is not none {
-      phrases.add(MissingPhrase { words: run.join(" "), ends_sentence: word.ends_sentence })
-      run.clear()
-    }
-  }
-
-  phrases.keys()
 }

@@ -1,0 +1,98 @@
+// Turns the gaps in a division into phrases to record. A gap is a run of missing words that ends at
+// a clip or at the end of a sentence.
+import ./division { Piece, is_division }
+import ./expansion { Word }
+import ./library { Clip }
+
+pub data MissingPhrase { words: Text, ends_sentence: Bool }
+
+// This piece and the one before it are both missing, and no sentence ends between them.
+spec fn widens_gap(words: [Word], pieces: [Piece], at: Int) -> Bool {
+  0 < at < pieces.size
+    and pieces[at - 1].clip is none
+    and pieces[at].clip is none
+    and words.get(pieces[at - 1].start) is some(before)
+    and not before.ends_sentence
+}
+
+// The pieces from `start` up to `end` are the whole of one gap.
+spec fn is_gap(words: [Word], pieces: [Piece], start: Int, end: Int) -> Bool {
+  0 <= start < end <= pieces.size
+    and pieces[start].clip is none
+    and (every at in start + 1..end { widens_gap(words, pieces, at) })
+    and not widens_gap(words, pieces, start)
+    and not widens_gap(words, pieces, end)
+}
+
+// The phrase has the words of these pieces and no others, and is an ending if they end a sentence.
+spec fn is_phrase_for(phrase: MissingPhrase, words: [Word], first: Piece, last: Piece) -> Bool {
+  first.start < last.end <= words.size
+    and phrase.words == words[first.start..last.end].map(word => word.text).join(" ")
+    and phrase.ends_sentence == words[last.end - 1].ends_sentence
+}
+
+pub spec fn lists_only_gaps(phrases: [MissingPhrase], words: [Word], pieces: [Piece]) -> Bool {
+  every phrase in phrases {
+    any start in 0..pieces.size {
+      any end in start + 1..=pieces.size {
+        is_gap(words, pieces, start, end)
+          and is_phrase_for(phrase, words, pieces[start], pieces[end - 1])
+      }
+    }
+  }
+}
+
+pub spec fn lists_every_gap(phrases: [MissingPhrase], words: [Word], pieces: [Piece]) -> Bool {
+  lists_gaps_before(phrases, words, pieces, pieces.size)
+}
+
+spec fn lists_gaps_before(
+  phrases: [MissingPhrase],
+  words: [Word],
+  pieces: [Piece],
+  limit: Int,
+) -> Bool {
+  every start in 0..limit {
+    every end in start + 1..=limit {
+      if is_gap(words, pieces, start, end) {
+        any phrase in phrases { is_phrase_for(phrase, words, pieces[start], pieces[end - 1]) }
+      }
+    }
+  }
+}
+
+// Returns a phrase for each gap, in order. One that comes up again is only listed once.
+pub fn missing_phrases(_clips: [Clip], words: [Word], pieces: [Piece]) -> List<MissingPhrase> {
+  proved require is_division(_clips, words, pieces)
+  proved require words.last() is some(last) and last.ends_sentence
+  claim lists_only_gaps(result, words, pieces) and lists_every_gap(result, words, pieces)
+  claim if result.is_empty() { pieces.all(piece => piece.clip is not none) }
+
+  var phrases = Set<MissingPhrase>(), run = List<Text>()
+  for at, piece in pieces {
+    // `run` has the words so far of the gap that this piece widens, if it widens one.
+    invariant run.size <= at and not widens_gap(words, pieces, at - run.size)
+    invariant every inner in at - run.size + 1..=at { widens_gap(words, pieces, inner) }
+    invariant if run.size > 0 {
+      (start, end) = (pieces[at - run.size].start, pieces[at].start)
+      start <= end and run == words[start..end].map(word => word.text)
+    }
+
+    invariant lists_only_gaps(phrases.keys(), words, pieces)
+    invariant lists_gaps_before(phrases.keys(), words, pieces, at)
+    invariant if phrases.is_empty() and run.is_empty() {
+      pieces[..at].all(done => done.clip is not none)
+    }
+
+    if piece.clip is not none { continue }
+
+    word = words[piece.start]
+    run.push(word.text)
+    if word.ends_sentence or pieces.get(at + 1)?.clip is not none {
+      phrases.add(MissingPhrase { words: run.join(" "), ends_sentence: word.ends_sentence })
+      run.clear()
+    }
+  }
+
+  phrases.keys()
+}

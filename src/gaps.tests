@@ -1,0 +1,45 @@
+import ./samples { Said, SampleClips, library_of, typed }
+
+// Returns the phrases to record. An ending has a full stop.
+fn to_record(text: Str, recorded: [Text]) -> List<Text> {
+  (made, words) = (library_of(recorded), expansion.expand(text))
+  missing_phrases(made.clips, words, division.divide(made, words))
+    .map(phrase => if phrase.ends_sentence { "{phrase.words}." } else { phrase.words })
+}
+
+test "the words beside a gap aren't asked for" {
+  expect to_record("Go to gate 21 now", ["go to gate", "twenty", "now"]) == ["one"]
+  expect to_record("Rome. Rome to Rome. Rome", ["to"]) == ["rome.", "rome"]
+}
+
+type Announcement = List<Said> where it.size > 0
+
+test "the phrases are what's left when the clips are struck out, once each and in order" (
+  clips: SampleClips,
+  said: Announcement,
+) {
+  recorded = clips.map(clip => typed(clip))
+  struck = division.divide(library_of(recorded), expansion.expand(typed(said)))
+    .map(piece => if piece.clip is none { typed(said[piece.start..piece.end]) } else { "|" })
+    .join(" ")
+
+  var left = List<Text>()
+  for part in "{struck}.".replace(".", ".|").split('|') {
+    if part.trim() is not "" | "." { left.push_unique(part.trim()) }
+  }
+
+  expect to_record(typed(said), recorded) == left
+}
+
+test "nobody is asked to record what wasn't typed, or what a clip could say" (
+  clips: SampleClips,
+  said: Announcement,
+) {
+  recorded = clips.map(clip => typed(clip))
+  for phrase in to_record(typed(said), recorded) {
+    expect " {typed(said).trim_suffix(".")}. ".contains(" {phrase} ")
+    for clip in recorded {
+      expect not " {phrase} ".contains(" {clip} ") and not " {phrase}".ends_with(" {clip}.")
+    }
+  }
+}
