@@ -18,7 +18,12 @@ pub Outcome is Json { tag = :member("status") }
 pub fn Outcome.to_json(self) -> Text { "{json.pretty(json.encode(self))}\n" }
 
 // There's no outcome if there are no words.
-pub data Plan { words: List<Word>, pieces: List<Piece>, outcome: Outcome? }
+pub type Plan {
+  pub readonly words: List<Word>,
+  pub readonly pieces: List<Piece>,
+  pub readonly outcome: Outcome?,
+}
+  claim every piece in @pieces { piece.clip is not none or piece.end == piece.start + 1 }
 
 spec fn is_entry_for(entry: Entry, clip: Clip) -> Bool {
   entry.file == clip.file

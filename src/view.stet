@@ -1,4 +1,5 @@
 // What the screen shows, and what each key does.
+import unicode
 import extra/term_ui as ui
 import extra/tui { Style, StyledRange }
 import ./app { App, Notice }
@@ -47,7 +48,9 @@ fn editor(edit app: App, columns: Size) {
   })
 
   ui.canvas((edit frame) => {
-    (rows, cursor) = app.editor.visible_rows(frame.columns, frame.rows, highlights(app.plan.value))
+    text = app.editor.text()
+    styles = highlights(app.plan.value).map(range => made_visible(text, range))
+    (rows, cursor) = app.editor.visible_rows(frame.columns, frame.rows, styles)
     for row, runs in rows { frame.put_row(0, row, runs) }
     frame.cursor = cursor
   })
@@ -59,16 +62,62 @@ fn piece_style(place: Size, piece: Piece) -> Style {
   Style { color: if place % 2 == 0 { :green } else { :cyan } }
 }
 
+// Where ranges overlap, the editor draws the last.
+spec fn is_underlined(ranges: [StyledRange], offset: Int) -> Bool {
+  ranges.find_last_where(range => range.start <= offset < range.end) is some(last)
+    and ranges[last].style.underline
+}
+
+// The byte at this offset belongs to a token that has a missing word.
+spec fn is_unsaid(plan: Plan, offset: Int) -> Bool {
+  any piece in plan.pieces {
+    piece.clip is none
+      and plan.words.get(piece.start) is some(word)
+      and word.start <= offset < word.end
+  }
+}
+
 // Missing words come last, so that a token such as B12 is underlined if any part of it is missing.
 fn highlights(plan: Plan) -> List<StyledRange> {
+  claim every offset: Size { is_underlined(result, offset) == is_unsaid(plan, offset) }
+
   var said = List<StyledRange>(), missing = List<StyledRange>()
   for place, piece in plan.pieces {
+    invariant every range in said { not range.style.underline }
+    invariant every range in missing {
+      range.style.underline and every offset in range.start..range.end { is_unsaid(plan, offset) }
+    }
+
+    invariant every done in plan.pieces[..place] {
+      if done.clip is none and plan.words.get(done.start) is some(word) {
+        any range in missing { range.start == word.start and range.end == word.end }
+      }
+    }
+
     (start, end) = (plan.words[piece.start].start, plan.words[piece.end - 1].end)
     range = StyledRange { start, end, style: piece_style(place, piece) }
     if piece.clip is none { missing.push(range) } else { said.push(range) }
   }
 
   said + missing
+}
+
+// A cell has the style of its first byte. So if a token begins inside a cell, as an accent on a
+// space does, or takes up none at all, its underline has to start earlier to be seen.
+fn made_visible(text: Str, range: StyledRange) -> StyledRange {
+  if not range.style.underline { return range }
+
+  var start = unicode.grapheme_start(text, range.start), end = range.end
+  while start > 0 and not is_visible(text[start..end]) {
+    (start, end) = (unicode.grapheme_start(text, start - 1), start)
+  }
+
+  StyledRange { ..range, start }
+}
+
+// A space doesn't count, since it isn't drawn at the end of a row.
+fn is_visible(text: Str) -> Bool {
+  tui.display_width(text) > 0 and not unicode.trim(text).is_empty()
 }
 
 fn playlist_panel(app: App) {

@@ -58,6 +58,105 @@ test "an ending is underlined once its sentence goes on" {
   expect underlined(screen_after("gate 5 gate{left.repeat(5)}.")).is_empty()
 }
 
+// These share words, so that a clip often begins or ends inside a token.
+table SampleToken | typed: Str      | spoken: Str {
+  word            | "Gate"          | "gate"
+  one             | "1"             | "one"
+  twenty_one      | "21"            | "twenty one"
+  gate            | "B21"           | "b twenty one"
+  flight          | "BB1"           | "b b one"
+  clock           | "1:20"          | "one twenty"
+  range           | "1 – 21"        | "1-21"
+  accented        | "Zu\u{308}rich" | "zürich"
+  wide            | "東京"          | "東京"
+  symbol          | "%"             | "%"
+}
+
+table Separator | typed: Str {
+  space         | " "
+  comma         | ", "
+  stop          | ". "
+  quotes        | "” “"
+  new_line      | "\n"
+}
+
+type SampleText = List<(SampleToken, Separator)> where 1 <= it.size <= 12
+
+// A clip of up to three of the announcement's own words.
+data Excerpt { start: u8, size: u8, is_ending: Bool }
+type Excerpts = List<Excerpt> where it.size <= 16
+
+fn excerpt_phrase(excerpt: Excerpt, words: [Str]) -> Text {
+  chosen = words[excerpt.start % words.size..].first_items(1 + excerpt.size % 3)
+  "{chosen.join(" ")}{if excerpt.is_ending { "." } else { "" }}"
+}
+
+// Returns the characters other than spaces, each with whether it's underlined.
+fn marks(text: Str, underline: Bool) -> List<(Char, Bool)> {
+  text.chars.filter(char => not char.is_space() and char != '│').map(char => (char, underline))
+}
+
+fn marks_on_screen(edit app: App, columns: Size) -> List<(Char, Bool)> {
+  var session = ui.Session.new((columns, 12))
+  render(edit session, edit app)
+    .runs()[1..=editor_rows]
+    .flat_map(row => row.flat_map(run => marks(run.text, run.style.underline)))
+}
+
+test "a token is underlined exactly when a word of it is missing" (
+  sample: SampleText,
+  excerpts: Excerpts,
+) {
+  words = sample.flat_map(((token, _)) => token.spoken.words().list())
+  text = sample.map(((token, separator)) => token.typed + separator.typed).join("")
+  var app = App.new(library_of(excerpts.map(excerpt => excerpt_phrase(excerpt, words))), text)
+  missing = app.plan.pieces.filter(piece => piece.clip is none).map(piece => piece.start)
+
+  // This counts each token's words, so as not to rely on the offsets that the view uses.
+  var expected = List<(Char, Bool)>(), start = 0
+  for (token, separator) in sample {
+    end = start + token.spoken.words().count()
+    expected += marks(token.typed, missing.any(at => start <= at < end))
+      + marks(separator.typed, false)
+    start = end
+  }
+
+  // On the narrow screen the text wraps, and with many rows only its end is in view.
+  columns = each(140, 16)
+  shown = marks_on_screen(edit app, columns)
+  is_all_in_view = columns == 140 and text.count("\n") < editor_rows
+  expect not shown.is_empty()
+  expect shown == expected.last_items(if is_all_in_view { expected.size } else { shown.size })
+}
+
+type ShortLine = List<Char> where it.size <= 4
+
+test "whatever holds an announcement back, something is underlined" (chars: ShortLine) {
+  var app = App.new(library_of(phrases), "gate {chars.map(char => "{char}").join("")}")
+  var session = ui.Session.new((80, 12))
+  is_ready = app.plan.outcome is some(:ready(_))
+  expect underlined(render(edit session, edit app)).is_empty() == is_ready
+}
+
+test "even a stray accent or a character that isn't seen" {
+  stray = each(
+    " \u{301}",
+    "!\u{fe0f}",
+    "\x07",
+    " \u{600}x",
+    "\u{1f3fd}",
+    " \u{d7b0}",
+    " \u{2028}\u{d7b0}",
+    "\n\u{200b}\u{d7b0}",
+  )
+  var app = App.new(library_of(phrases), "gate{stray} gate"), session = ui.Session.new((80, 12))
+  expect not underlined(render(edit session, edit app)).is_empty()
+}
+
+test "the underline is in its place at the end of a long text" {
+  expect underlined(screen_after("\x1b[200~{"gate ".repeat(4000)}21 gate\x1b[201~")) == ["21"]
+}
+
 fn quits_after(keys: Str) -> Bool {
   var app = App.new(library_of(phrases), ""), session = ui.Session.new((80, 24))
   session.send_keys(keys)
