@@ -5,7 +5,12 @@ import ./library { Library }
 import ./planning { Plan }
 
 // A message that stays until the text changes.
-pub type Notice = exported | nothing_to_export | export_failed(Text) | quit_unexported
+pub type Notice =
+  | exported
+  | nothing_to_export
+  | export_failed(Text)
+  | quit_unexported
+  | phrase_refused
 
 // The state is copied at every key, so the parts that may be large are shared.
 pub type App {
@@ -72,7 +77,10 @@ pub fn App.close_offers(edit self) {
 pub fn App.complete(edit self) {
   offer = @offers.get(@selected_offer) else return @find_offers()
   clip = @library.clips[offer.clip]
-  text = completion.insertion(clip, @editor.before_cursor, offer.start, @editor.after_cursor)
+  text = completion.insertion(clip, @editor.before_cursor, offer.start, @editor.after_cursor) else {
+    @notice = :phrase_refused
+    return
+  }
 
   @editor.end_undo_step()
   _ = @editor.replace(offer.start, @editor.before_cursor.size, text)

@@ -1,6 +1,8 @@
 // Offers recorded phrases that carry on from what's been typed. It compares tokens and not spoken
 // words, so that a half-typed "gate 1" finds "gate 12".
 import unicode
+import ./division
+import ./expansion
 import ./library { Clip }
 import ./tokens { Token }
 
@@ -74,13 +76,20 @@ fn starts_with_word(text: Str) -> Bool {
   text.chars.first() is some(char) and tokens.is_word_char(char)
 }
 
-// Returns the text that replaces `before_cursor[start..]` when a clip is accepted. An ending closes
-// its sentence, since it couldn't be used otherwise.
-pub fn insertion(clip: Clip, before_cursor: Str, start: Size, after_cursor: Str) -> Text {
+// Returns the text that replaces `before_cursor[start..]` when a clip is accepted, or none if the
+// clip couldn't say it there. A clip of 12 says "twelve", but after "flight" 12 is "one two".
+// `offers` doesn't ask this, since it would have to expand the text once for every phrase.
+pub fn insertion(clip: Clip, before_cursor: Str, start: Size, after_cursor: Str) -> Text? {
+  text = punctuated(clip, before_cursor, start, after_cursor)
+  landed = expansion.expand(before_cursor[..start] + text + after_cursor)
+    .filter(word => start <= word.start and word.end <= start + text.size)
+  if landed.size == clip.words.size and division.fits(clip, landed, 0) { text } else { none }
+}
+
+// An ending closes its sentence, since it couldn't be used otherwise.
+fn punctuated(clip: Clip, before_cursor: Str, start: Size, after_cursor: Str) -> Text {
   var text = ""
-  if before_cursor[..start].chars.last() is some(char) and needs_space_after(char) {
-    text.push(' ')
-  }
+  if needs_space_after(before_cursor[..start]) { text.push(' ') }
 
   keeps_capital = before_cursor[start..].chars.first() is some(typed) and unicode.is_upper(typed)
   for at, char in clip.text.char_list() {
@@ -93,4 +102,13 @@ pub fn insertion(clip: Clip, before_cursor: Str, start: Size, after_cursor: Str)
   text
 }
 
-fn needs_space_after(char: Char) -> Bool { tokens.is_stop(char) or char is ',' | ';' | ':' }
+// An apostrophe that closes a word would join it to the next, but one that opens a quote wouldn't.
+fn needs_space_after(text: Str) -> Bool {
+  last = text.chars.last() else return false
+  if last is '\'' | '’' { return ends_with_word(text[..text.size - last.utf8_size()]) }
+  tokens.is_stop(last) or last is ',' | ';' | ':'
+}
+
+fn ends_with_word(text: Str) -> Bool {
+  text.chars.last() is some(char) and tokens.is_word_char(char)
+}

@@ -16,7 +16,8 @@ fn completed(text: Str, recorded: [Text] = phrases) -> List<Text> {
   (before, some(after)) = text.cut('|') else panic("there's no cursor")
   clips = library_of(recorded).clips
   Phrasebook.new(clips).offers(before, after).map(offer => {
-    before[..offer.start] + insertion(clips[offer.clip], before, offer.start, after) + after
+    inserted = insertion(clips[offer.clip], before, offer.start, after) else return "refused"
+    before[..offer.start] + inserted + after
   })
 }
 
@@ -68,5 +69,90 @@ test "an accepted offer leaves a text that ends with a clip's words" (
   recorded = clips.map(clip => typed(clip))
   for text in completed("{typed(said)} {"gate"[..partial % 5]}|", recorded) {
     expect recorded.any(phrase => text.ends_with("{phrase} "))
+  }
+}
+
+test "a phrase is kept apart from a closing apostrophe" {
+  expect completed("passengers'|", ["gate"]) == ["passengers' gate "]
+  expect completed("say '|'", ["gate"]) == ["say 'gate'"]
+}
+
+test "a phrase is refused where its clip couldn't say it" {
+  (text, phrase) = each(
+    ("This flight, |", "10 minutes late"),  // would be "one zero minutes late"
+    ("Flight BA 1|", "12"),
+    ("rows 10 - |", "15"),
+    ("at -|", "5"),
+    ("at 1|:30", "12"),
+    ("g|, please", "gate."),  // a dot before a comma ends no sentence
+    ("at | thank you", "2 p.m."),
+  )
+  expect completed(text, [phrase]) == ["refused"]
+}
+
+// Many of these would be read differently beside some of the fragments below.
+table Recording | written: Str | spoken: Str {
+  word          | "gate"       | "gate"
+  two_sentences | "Stop. Go"   | "stop. go"
+  flight        | "flight"     | "flight"
+  number        | "12"         | "twelve"
+  delay         | "10 minutes" | "ten minutes"
+  gate          | "gate B12"   | "gate b twelve"
+  flight_number | "BA12"       | "b a one two"
+  airline       | "BA"         | "ba"
+  clock         | "14:05"      | "fourteen oh five"
+  dotted_time   | "2 p.m"      | "two p m"
+  am            | "am I"       | "am i"
+  no            | "No"         | "no"
+  title         | "Main St"    | "main st"
+  range         | "10 - 15"    | "10-15"
+  quoted        | "\"Zürich\"" | "zürich"
+}
+
+const fragments: List<Text> = [
+  " ", ". ", ", ", " - ", ".", ":", "-", "'", "(", "go ", "Go", "flight ", "flights ", "No. ",
+  "BA ", "2 ", "30", "pm", "Mr",
+]
+
+type Fragments = List<u8> where it.size <= 3
+
+fn joined(picks: Fragments) -> Text { picks.map(pick => fragments[pick % fragments.size]).join("") }
+
+// Returns whether `text` is heard as this recording, when it's between `before` and `after`.
+fn is_heard(recording: Recording, is_ending: Bool, before: Str, text: Str, after: Str) -> Bool {
+  heard = expansion.expand(before + text + after)
+    .filter(word => before.size < word.end and word.start < before.size + text.size)
+    .map(word => if word.ends_sentence { "{word.text}." } else { word.text })
+    .join(" ")
+  heard == "{recording.spoken}." or (heard == recording.spoken and not is_ending)
+}
+
+fn recorded_clips(is_ending: Bool) -> List<Clip> {
+  library_of(Recording.all.map(recording => by_hand(recording, is_ending))).clips
+}
+
+fn by_hand(recording: Recording, has_stop: Bool) -> Text {
+  if has_stop { "{recording.written}." } else { recording.written }
+}
+
+test "an accepted phrase can be said where it lands, and a refused one couldn't be typed there" (
+  lead: Fragments,
+  begun: Recording,
+  begun_size: u8,
+  trail: Fragments,
+  is_ending: Bool,
+) {
+  clips = recorded_clips(is_ending)
+  before = joined(lead) + begun.written.first_bytes(each(0, begun_size % 10))
+  after = joined(trail)
+  for offer in Phrasebook.new(clips).offers(before, after) {
+    (recording, kept) = (Recording.all[offer.clip], before[..offer.start])
+    match insertion(clips[offer.clip], before, offer.start, after) {
+      some(text) => expect is_heard(recording, is_ending, kept, text, after)
+      none => {
+        needs_stop = is_ending and not after.trim_start().starts_with(".")
+        expect not is_heard(recording, is_ending, kept, by_hand(recording, needs_stop), after)
+      }
+    }
   }
 }

@@ -137,7 +137,7 @@ fn best_choice(library: Library, words: [Word], choices: [Choice], at: Size) -> 
   best
 }
 
-fn fits(clip: Clip, words: [Word], at: Size) -> Bool {
+pub fn fits(clip: Clip, words: [Word], at: Size) -> Bool {
   claim result == can_say(clip, words, at)
 
   if clip.words.size > words.size - at { return false }

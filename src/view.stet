@@ -209,6 +209,7 @@ fn notice_text(notice: Notice, is_ready: Bool) -> Text {
     :nothing_to_export => "There's nothing to export."
     :export_failed(reason) => "Not exported: {reason}"
     :quit_unexported => "Not exported. Ctrl-Q again quits anyway."
+    :phrase_refused => "That recording doesn't fit here."
   }
 }
 

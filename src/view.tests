@@ -182,6 +182,17 @@ test "Tab accepts the selected phrase, which can be undone" {
   expect text_after("go t\t{undo}") == "go t"
 }
 
+test "Tab says so if the phrase couldn't be said there, and another can be chosen" {
+  var app = App.new(library_of(["12", "one"]), "flight "), session = ui.Session.new((80, 24))
+  session.send_keys("\t")
+  expect render(edit session, edit app).text().contains("That recording doesn't fit here.")
+  expect app.editor.text() == "flight "
+
+  session.send_keys("{down}\t")
+  expect not render(edit session, edit app).text().contains("doesn't fit")
+  expect app.editor.text() == "flight one "
+}
+
 test "Esc and moving the cursor close the phrases, and Tab brings them back" {
   expect text_after("th{escape}\t") == "th" and text_after("th{escape}\t\t") == "Thank you. "
   expect text_after("gate th{left}\t\t") == "gate th"
