@@ -53,12 +53,23 @@ pub fn Phrasebook.offers(self, before_cursor: Str, after_cursor: Str) -> List<Of
     key.add(if token.end == before_cursor.size { open_key(token) } else { closed_key(token) })
   }
 
+  // A mark just before the cursor may be inside a word, as in 14: and o'.
+  var keys = List<Text>()
+  if typed.last() is some(last) and before_cursor[last.end..] is "'" | "’" | "." | ":" | "," {
+    mark = tokens.key_of(before_cursor[last.end..])
+    keys.push(key[..key_starts[typed.size - 1]] + open_key(last) + mark)
+  }
+
+  keys.push(key)
+
   var offers = List<Offer>(), offered = Set<Size>()
   for at, token in typed {
-    beginning = key[key_starts[at]..]
-    for phrase in @beginning_with(beginning) {
-      if phrase.key != beginning and offered.add(phrase.clip) {
-        offers.push(Offer { start: token.start, clip: phrase.clip })
+    for whole in keys {
+      beginning = whole[key_starts[at]..]
+      for phrase in @beginning_with(beginning) {
+        if phrase.key != beginning and offered.add(phrase.clip) {
+          offers.push(Offer { start: token.start, clip: phrase.clip })
+        }
       }
     }
   }
@@ -80,6 +91,8 @@ fn starts_with_word(text: Str) -> Bool {
 // clip couldn't say it there. A clip of 12 says "twelve", but after "flight" 12 is "one two".
 // `offers` doesn't ask this, since it would have to expand the text once for every phrase.
 pub fn insertion(clip: Clip, before_cursor: Str, start: Size, after_cursor: Str) -> Text? {
+  require start <= before_cursor.size
+
   text = punctuated(clip, before_cursor, start, after_cursor)
   landed = expansion.expand(before_cursor[..start] + text + after_cursor)
     .filter(word => start <= word.start and word.end <= start + text.size)

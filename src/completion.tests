@@ -1,3 +1,4 @@
+import ./planning
 import ./samples { Said, SampleClips, library_of, typed }
 
 const phrases: List<Text> = [
@@ -28,6 +29,13 @@ test "longer matches come first, and each phrase is offered once" {
 }
 
 test "a number is completed as it's typed" { expect completed("GATE 1|") == ["Gate 12 "] }
+
+test "so is a word that's been typed as far as a mark inside it" {
+  expect completed("nine o{each("'", "’")}|", ["o'clock", "gate"]) == ["nine o'clock "]
+  expect completed("at 14:|", ["14:05"]) == ["at 14:05 "]
+  expect completed("at 2 p.|", ["2 p.m"]) == ["at 2 p.m "]
+  expect completed("1,|", ["1,200", "1, 2"]) == ["1,200 ", "1, 2 "]
+}
 
 test "a range is completed at any point, however its dash is typed" {
   range = each("10-15", "B10-B12", "2 pm - 3 pm")
@@ -155,4 +163,19 @@ test "an accepted phrase can be said where it lands, and a refused one couldn't 
       }
     }
   }
+}
+
+test "after ordinary words, any phrase can be completed at any point, and the result is ready" (
+  said: List<Said>,
+  recording: Recording,
+  begun_size: u8,
+  is_ending: Bool,
+) {
+  phrase = by_hand(recording, is_ending)
+  begun = recording.written.first_bytes(begun_size % (recording.written.trim_suffix("\"").size))
+  texts = completed("{typed(said)} to {begun}|", [phrase])
+  expect texts.size == 1
+  expect planning.plan(library_of([phrase, "go", "to", "gate"]), texts[0]).outcome
+      is some(:ready(ready))
+    and ready.playlist.last()?.file == "0.wav"
 }
