@@ -69,6 +69,7 @@ fn starts_code(token: Token, next: Token?, is_flight: Bool) -> Bool {
     or gate_or_seat(key) is not none
     or (is_airline(text, is_flight)
       and not token.ends_sentence
+      and not token.ends_clause
       and next is some(digits)
       and is_flight_digits(first_part(digits)))
 }
@@ -82,7 +83,6 @@ fn read(token: Token, next: Token?, context: Context) -> (Text, Context) {
   if token.range is some(range) { return (range.spelling, :ordinary) }
 
   key = if token.text == "&" { "and" } else { token.key() }
-  next_key = next?.key() else ""
   is_flight = context is :flight | :flights
 
   if key == "flight" { return (key, :flight) }
@@ -91,6 +91,9 @@ fn read(token: Token, next: Token?, context: Context) -> (Text, Context) {
   if context is :flights and key is "and" | "or" { return (key, context) }
 
   if context is :am_or_pm { return (spelled_letters(key), :ordinary) }
+
+  // No time or flight number has a comma inside it, as "12, AM 403" and "DC, 15 minutes" would.
+  next_key = if token.ends_clause { "" } else { next?.key() else "" }
   if is_am_or_pm(next_key) and spoken.twelve_hour_time(key) is some(time) {
     return (time, :am_or_pm)
   }

@@ -25,6 +25,15 @@ test "numbers near a flight aren't mistaken for one" {
   expect said("flight 10:30") == "flight ten thirty|"
 }
 
+test "no flight number or time runs across a comma" {
+  expect said("from Washington DC, 15 minutes late") == "from washington dc fifteen minutes late|"
+  expect said("flight 4A; 15 minutes late") == "flight four a fifteen minutes late|"
+  expect said(each("flights BA 12, AM 403", "flights BA-12, AM-403"))
+    == "flights b a one two a m four zero three|"
+  expect said("gate 9, am I right") == "gate nine am i right|"
+  expect said("No. OK, 10") == "no| ok ten|"
+}
+
 test "times" {
   expect said("at 14:05, now") == "at fourteen oh five now|"
   expect said("{each("2:30pm", "2:30 PM", "2:30 p.m.", "2:30p.m.")} today")

@@ -2,12 +2,13 @@
 import unicode
 import ./ranges { Range }
 
-// `start` and `end` are byte offsets in the typed text.
+// `start` and `end` are byte offsets in the typed text. A clause ends at a comma or a semicolon.
 pub data Token {
   text: Text,
   start: Size,
   end: Size,
   ends_sentence: Bool = false,
+  ends_clause: Bool = false,
   range: Range? = none,
 }
 
@@ -24,6 +25,7 @@ pub fn split(text: Str) -> List<Token> {
     next_start = tokens.get(at + 1)?.start else text.size
     gap = text[tokens[at].end..next_start]
     tokens[at].ends_sentence = has_stop(gap) and not is_abbreviation(tokens, at, gap)
+    tokens[at].ends_clause = gap.has(',') or gap.has(';')
   }
 
   if has_dash(text) { ranges.join(text, tokens) } else { tokens }
@@ -91,7 +93,7 @@ fn is_abbreviation(tokens: [Token], at: Size, gap: Str) -> Bool {
   if has_stop(rest) { return false }
 
   key = tokens[at].key()
-  if rest.starts_with(",") { return true }
+  if rest.starts_with(",") or rest.starts_with(";") { return true }
   if key.ends_with("a.m") or key.ends_with("p.m") { return not starts_with_capital(next.text) }
 
   is_title(key)

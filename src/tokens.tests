@@ -26,6 +26,7 @@ test "an abbreviation doesn't end a sentence" {
   expect marked("flight no. 5 to U.S. Customs") == "flight no 5 to U.S Customs"
   expect marked("at 5 p.m. today") == "at 5 p.m today"
   expect marked("at 5 p.m. Thank you") == "at 5 p.m| Thank you"
+  expect marked("at 5 p.m.; BA12 at 6") == "at 5 p.m BA12 at 6"
   expect marked("liquids etc., and No. Go") == "liquids etc and No| Go"
 }
 

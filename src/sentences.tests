@@ -1,0 +1,246 @@
+// Draws whole announcements, and compares their expansion with what a listener would expect. The
+// expected words follow README.md and NOTES.md, and share no code with the program.
+import ./expansion
+
+data Part { typed: Text, heard: Text }
+
+fn plain(text: Str) -> Part { Part { typed: text, heard: text.lower_ascii() } }
+
+fn Part.then(self, gap: Str, next: Part) -> Part {
+  Part { typed: "{@typed}{gap}{next.typed}", heard: "{@heard} {next.heard}" }
+}
+
+const small_names = "zero one two three four five six seven eight nine ten eleven twelve thirteen "
+  + "fourteen fifteen sixteen seventeen eighteen nineteen"
+
+const tens_names = "zero ten twenty thirty forty fifty sixty seventy eighty ninety"
+
+fn name_in(names: Str, place: Int) -> Text { names.words().list()[place] }
+
+fn in_words(n: Int) -> Text {
+  var words = List<Text>()
+  if n >= 100 { words.push("{name_in(small_names, n / 100)} hundred") }
+  if n % 100 >= 20 { words.push(name_in(tens_names, n % 100 / 10)) }
+
+  last = if n % 100 < 20 { n % 100 } else { n % 10 }
+  if last > 0 or n == 0 { words.push(name_in(small_names, last)) }
+  words.join(" ")
+}
+
+fn by_character(code: Str) -> Text {
+  code.lower_ascii().bytes
+    .map(byte => if byte.is_digit() { name_in(small_names, byte - '0') } else { "{Char(byte)}" })
+    .join(" ")
+}
+
+type Capital = u8 where 'A' <= it <= 'Z'
+
+fn letter(capital: Capital?) -> Text {
+  if capital is some(byte) { "{Char(byte)}" } else { "" }
+}
+
+table Separator | typed: Str {
+  joined        | ""
+  space         | " "
+  hyphen        | "-"
+}
+
+// AM is a real airline, and has a case of its own so that it's often drawn.
+type Airline =
+  | letters(Capital, Capital, Capital?)
+  | am
+  | letter_and_digit(Capital)
+  | digit_and_letter(Capital)
+  | unnamed
+
+type FlightDigits = Int where 0 <= it <= 9999
+data Flight { airline: Airline, separator: Separator, digits: FlightDigits, suffix: Capital? }
+
+fn Airline.code(self) -> Text {
+  match self {
+    :letters(first, second, third) => letter(first) + letter(second) + letter(third)
+    :am => "AM"
+    :letter_and_digit(first) => "{letter(first)}2"
+    :digit_and_letter(second) => "4{letter(second)}"
+    :unnamed => ""
+  }
+}
+
+fn Flight.written(self, airline: Str, gap: Str) -> Part {
+  number = "{@digits}{letter(@suffix)}"
+  Part { typed: "{airline}{gap}{number}", heard: by_character(airline + number) }
+}
+
+// A flight number that follows "flight" or "flights".
+fn Flight.introduced(self) -> Part {
+  airline = @airline.code()
+  if airline is "" | "NO" | "OR" | "AND" { return @written(airline, "") }
+
+  is_range = @separator is :hyphen and @airline is :letter_and_digit(_) | :digit_and_letter(_)
+  @written(airline, if is_range { " " } else { @separator.typed })
+}
+
+// One that has to be known by its shape, so it's joined unless its airline can't be a word.
+fn Flight.alone(self) -> Part {
+  if @separator is :joined and @airline is :letters(_, _, _) | :am {
+    return @written(@airline.code(), "")
+  }
+
+  @written("KL", @separator.typed)
+}
+
+type Hour = Int where 0 <= it <= 23
+type Minute = Int where 0 <= it <= 59
+
+fn past_the_hour(hour: Int, minute: Minute) -> Text {
+  if minute < 10 {
+    "{in_words(hour)} oh {in_words(minute)}"
+  } else {
+    "{in_words(hour)} {in_words(minute)}"
+  }
+}
+
+fn clock_time(hour: Hour, minute: Minute, is_padded: Bool) -> Part {
+  heard = if minute > 0 {
+    past_the_hour(hour, minute)
+  } else if hour == 0 {
+    "midnight"
+  } else {
+    "{in_words(hour)} {if hour <= 12 { "o'clock" } else { "hundred" }}"
+  }
+
+  Part { typed: "{hour.zero_pad(if is_padded { 2 } else { 1 })}:{minute.zero_pad(2)}", heard }
+}
+
+table Meridiem      | am: Str | pm: Str {
+  joined            | "am"    | "pm"
+  spaced            | " am"   | " pm"
+  capitals          | " AM"   | " PM"
+  dotted            | " a.m." | " p.m."
+  joined_and_dotted | "a.m."  | "p.m."
+}
+
+fn twelve_hour_time(hour: Hour, minute: Minute?, style: Meridiem) -> Part {
+  on_dial = (hour + 11) % 12 + 1
+  typed = if minute is some(past) { "{on_dial}:{past.zero_pad(2)}" } else { "{on_dial}" }
+  heard = if minute is some(past) and past > 0 {
+    past_the_hour(on_dial, past)
+  } else {
+    in_words(on_dial)
+  }
+
+  half = if hour < 12 {
+    Part { typed: style.am, heard: "a m" }
+  } else {
+    Part { typed: style.pm, heard: "p m" }
+  }
+
+  Part { typed, heard }.then("", half)
+}
+
+type Count = Int where 0 <= it <= 999
+
+fn number(n: Count) -> Part { Part { typed: "{n}", heard: in_words(n) } }
+
+type Subject =
+  | flight(Flight)
+  | flight_number(Flight)
+  | flights(Flight, Flight, Flight)
+  | code(Flight)
+  | clock(Hour, Minute, is_padded: Bool)
+  | twelve_hour(Hour, Minute?, Meridiem)
+  | gate(Count)
+  | lettered_gate(Capital, Separator, Count)
+  | seat(Count, Capital)
+  | delay(Count)
+  | city
+
+// Returns the word that may lead up to a subject, and the subject itself.
+fn Subject.phrase(self) -> (Str, Part) {
+  match self {
+    :flight(flight) => ("For", plain("flight").then(" ", flight.introduced()))
+    :flight_number(flight) => ("On", plain("flight number").then(" ", flight.introduced()))
+    :flights(first, second, third) => (
+      "For",
+      plain("flights")
+        .then(" ", first.introduced())
+        .then(", ", second.introduced())
+        .then(" ", plain("and"))
+        .then(" ", third.introduced()),
+    )
+    :code(flight) => ("On", flight.alone())
+    :clock(hour, minute, is_padded) => ("At", clock_time(hour, minute, is_padded))
+    :twelve_hour(hour, minute, style) => ("At", twelve_hour_time(hour, minute, style))
+    :gate(n) => ("Gate", number(n))
+    :lettered_gate(pier, separator, n) =>
+      ("Gate", plain(letter(pier)).then(separator.typed, number(n)))
+    :seat(row, place) => ("Seat", number(row).then("", plain(letter(place))))
+    :delay(n) => ("About", number(n).then(" ", plain("minutes late")))
+    :city => ("From", plain("Washington DC"))
+  }
+}
+
+table Pause   | typed: Str | heard: Str {
+  nothing     | " "        | " "
+  comma       | ", "       | " "
+  semicolon   | "; "       | " "
+  stop        | ". "       | ". "
+  exclamation | "! "       | ". "
+}
+
+data Clause { has_lead: Bool, subject: Subject, pause: Pause }
+type Clauses = List<Clause> where 1 <= it.size <= 8
+
+fn announcement(clauses: Clauses) -> Part {
+  var typed = "", heard = "", needs_lead = false
+  for clause in clauses {
+    (lead, subject) = clause.subject.phrase()
+    part = if clause.has_lead or needs_lead { plain(lead).then(" ", subject) } else { subject }
+    is_first = heard.is_empty() or heard.ends_with(". ")
+    typed.add(
+      if is_first { part.typed } else { part.typed.replace("{lead} ", "{lead.lower_ascii()} ") }
+    )
+
+    // The dot of p.m. serves as the full stop.
+    shares_dot = clause.pause is :stop and typed.ends_with(".")
+    typed.add(if shares_dot { " " } else { clause.pause.typed })
+    heard.add(part.heard + clause.pause.heard)
+
+    // Without a word here, no reader could tell where this subject or sentence had ended.
+    is_open_list = clause.subject is :flights(_, _, _) and clause.pause is :comma | :semicolon
+    needs_lead = clause.pause is :nothing or shares_dot or is_open_list
+  }
+
+  Part { typed, heard: "{heard.trim().trim_suffix(".")}." }
+}
+
+fn said(text: Str) -> Text {
+  expansion.expand(text)
+    .map(word => if word.ends_sentence { "{word.text}." } else { word.text })
+    .join(" ")
+}
+
+test "flight numbers, times and gates in whole sentences are said as a listener expects" (
+  clauses: Clauses,
+) {
+  Part { typed, heard } = announcement(clauses)
+  expect (typed, said(typed)) == (typed, heard)
+}
+
+test "so is every time of day, on either clock" {
+  hour = each(0..24)
+  for minute in 0..60 {
+    for time in [
+      clock_time(hour, minute, true),
+      twelve_hour_time(hour, minute, Meridiem.all[minute % 5]),
+    ] {
+      expect said("BA12 at {time.typed}, gate 5") == "b a one two at {time.heard} gate five."
+    }
+  }
+}
+
+test "and every gate number" {
+  for n in 0..1000 {
+    expect said("Gate {n} or B{n} now") == "gate {in_words(n)} or b {in_words(n)} now."
+  }
+}
