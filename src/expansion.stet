@@ -26,7 +26,12 @@ pub fn expand(text: Str) -> List<Word> {
   for at, token in all {
     is_number = means_number(text, all, at, context is :flight | :flights)
     next = if token.ends_sentence and not is_number { none } else { all.get(at + 1) }
-    (said, context_after) = if is_number { ("number", context) } else { read(token, next, context) }
+    (said, context_after) = if is_number {
+      ("number", context)
+    } else {
+      read(token, next, all.get(at + 2), context)
+    }
+
     context = if next is none { :ordinary } else { context_after }
 
     parts = said.split(' ').list()
@@ -68,8 +73,7 @@ fn starts_code(token: Token, next: Token?, is_flight: Bool) -> Bool {
   is_flight_code(text, key, is_flight)
     or gate_or_seat(key) is not none
     or (is_airline(text, is_flight)
-      and not token.ends_sentence
-      and not token.ends_clause
+      and token.runs_on()
       and next is some(digits)
       and is_flight_digits(first_part(digits)))
 }
@@ -79,7 +83,7 @@ fn first_part(token: Token) -> Text {
 }
 
 // Returns how a token is said, and the context for the next one in its sentence.
-fn read(token: Token, next: Token?, context: Context) -> (Text, Context) {
+fn read(token: Token, next: Token?, after_next: Token?, context: Context) -> (Text, Context) {
   if token.range is some(range) { return (range.spelling, :ordinary) }
 
   key = if token.text == "&" { "and" } else { token.key() }
@@ -91,16 +95,14 @@ fn read(token: Token, next: Token?, context: Context) -> (Text, Context) {
   if context is :flights and key is "and" | "or" { return (key, context) }
 
   if context is :am_or_pm { return (spelled_letters(key), :ordinary) }
-
-  // No time or flight number has a comma inside it, as "12, AM 403" and "DC, 15 minutes" would.
-  next_key = if token.ends_clause { "" } else { next?.key() else "" }
-  if is_am_or_pm(next_key) and spoken.twelve_hour_time(key) is some(time) {
-    return (time, :am_or_pm)
-  }
-
+  if time_before_am_or_pm(token, next) is some(time) { return (time, :am_or_pm) }
   if whole_time(key) is some(time) { return (time, :ordinary) }
 
-  if is_flight_digits(next_key) and is_airline(token.text, is_flight) {
+  if token.runs_on()
+      and next is some(digits)
+      and is_flight_digits(digits.key())
+      and is_airline(token.text, is_flight)
+      and time_before_am_or_pm(digits, after_next) is none {
     return (spoken.spelled(key), if is_flight { context } else { :flight })
   }
 
@@ -113,6 +115,12 @@ fn read(token: Token, next: Token?, context: Context) -> (Text, Context) {
 }
 
 fn spelled_letters(key: Str) -> Text { spoken.spelled(key.replace(".", "")) }
+
+// Says the first token of a time such as 2:30 pm.
+fn time_before_am_or_pm(token: Token, next: Token?) -> Text? {
+  if not token.runs_on() or not is_am_or_pm((try next).key()) { return none }
+  spoken.twelve_hour_time(token.key())
+}
 
 // Says a time that's all in one token, such as 14:35 or 2:30pm.
 fn whole_time(key: Str) -> Text? {

@@ -45,8 +45,7 @@ fn are_one_word(left: Token, right: Token) -> Bool {
   }
 
   left.text.bytes[left.text.size - 1].is_digit()
-    and not left.ends_sentence
-    and not left.ends_clause
+    and left.runs_on()
     and tokens.is_am_or_pm(right.key())
 }
 

@@ -244,3 +244,24 @@ test "and every gate number" {
     expect said("Gate {n} or B{n} now") == "gate {in_words(n)} or b {in_words(n)} now."
   }
 }
+
+test "capitals change nothing" (clauses: Clauses) {
+  Part { typed, heard } = announcement(clauses)
+
+  // After a.m. and p.m., a capital is what shows that a sentence has ended, so those keep their
+  // case.
+  var shouted = ""
+  for at, byte in typed.bytes {
+    shouted.add(
+      if typed[..at].ends_with(".m. ") { "{Char(byte)}" } else { "{Char(byte)}".upper_ascii() }
+    )
+  }
+
+  expect (shouted, said(shouted)) == (shouted, heard)
+}
+
+test "the word before a time isn't taken for an airline" {
+  expect said("THE FLIGHT AT 2 PM") == "the flight at two p m."
+  expect said("FLIGHTS 10 AND 20 AT 2 PM") == "flights one zero and two zero at two p m."
+  expect said("FLIGHT BA 2. AM I LATE") == "flight b a two. am i late."
+}

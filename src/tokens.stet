@@ -17,6 +17,10 @@ pub fn key_of(text: Str) -> Text { unicode.name_key(text).replace("’", "'") }
 
 pub fn Token.key(self) -> Text { @range?.spelling else key_of(@text) }
 
+// Returns whether the next token could be part of the same time or flight number. It can't in
+// "12, AM 403" or "DC, 15 minutes".
+pub fn Token.runs_on(self) -> Bool { not @ends_sentence and not @ends_clause }
+
 // Only spaces and punctuation that isn't spoken are left out. Any other symbol is a token, so that
 // it's underlined instead of being dropped from the announcement. A range is one token.
 pub fn split(text: Str) -> List<Token> {
