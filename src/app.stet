@@ -24,6 +24,8 @@ pub type App {
   pub notice: Notice? = none,
   exported_text: Text? = none,
 }
+  // What's underlined and listed is never out of date.
+  claim @plan.value == planning.plan(@library.value, @editor.text())
 
 pub fn App.new(take library: Library, text: Str) -> App {
   phrasebook = Frozen.of(Phrasebook.new(library.clips))
@@ -44,6 +46,7 @@ pub fn App.handle_event(edit self, event: Event) -> Bool {
   (text, cursor) = (@editor.text(), @editor.before_cursor.size)
   is_handled = @editor.handle_event(event)
   if @editor.text() != text {
+    @plan = Frozen.of(planning.plan(@library.value, @editor.text()))
     @text_changed()
   } else if @editor.before_cursor.size != cursor {
     @close_offers()
@@ -53,7 +56,6 @@ pub fn App.handle_event(edit self, event: Event) -> Bool {
 }
 
 fn App.text_changed(edit self) {
-  @plan = Frozen.of(planning.plan(@library.value, @editor.text()))
   @notice = none
   @find_offers()
 }
@@ -85,6 +87,7 @@ pub fn App.complete(edit self) {
   @editor.end_undo_step()
   _ = @editor.replace(offer.start, @editor.before_cursor.size, text)
   @editor.end_undo_step()
+  @plan = Frozen.of(planning.plan(@library.value, @editor.text()))
   @text_changed()
 }
 

@@ -16,6 +16,15 @@ pub fn Clip.is_ending(self) -> Bool { @words[@words.size - 1].ends_sentence }
 
 // Returns none if the phrase has no words. `is_ending` counts, and a closing full stop doesn't.
 pub fn Clip.of(file: Str, length_ms: Milliseconds, phrase: Str, is_ending: Bool) -> Clip? {
+  claim (result is none) == expansion.expand(phrase).is_empty()
+  claim if result is some(clip) {
+    clip.file == file
+      and clip.length_ms == length_ms
+      and clip.words[clip.words.size - 1].ends_sentence == is_ending
+      and clip.words.map(word => word.text) == expansion.expand(phrase).map(word => word.text)
+      and clip.words[..clip.words.size - 1].is_prefix_of(expansion.expand(phrase))
+  }
+
   var words = expansion.expand(phrase)
   if words.is_empty() { return none }
 
@@ -40,6 +49,8 @@ pub type Library {
 pub fn Library.new() -> Library { Library {} }
 
 pub fn Library.add(edit self, take clip: Clip) {
+  claim @clips == old @clips + [old clip]
+
   @by_first_word.get_or_insert(clip.words[0].text, []).push(@clips.size)
   @clips.push(clip)
 }
@@ -68,6 +79,13 @@ const columns: List<Text> = ["file", "length_ms", "ends_sentence", "words"]
 
 // Reads a whole library, or fails at the first bad row. Other columns are ignored.
 pub fn from_csv(text: Str) -> Library {
+  // A playlist names its clips by their files.
+  claim if succeeds {
+    every at, clip in result.clips {
+      every earlier in result.clips[..at] { earlier.file != clip.file }
+    }
+  }
+
   var reader = csv.named_reader(text, ','), library = Library.new(), files = Set<Text>()
   reader.rename_columns(name => name.trim().lower_ascii())
   if not columns.all(name => reader.names.has(name)) {
@@ -75,6 +93,8 @@ pub fn from_csv(text: Str) -> Library {
   }
 
   while reader.next() {
+    invariant every added in library.clips { files.has(added.file) }
+
     clip = read_clip(reader) catch problem { fail BadLine { line: reader.line, problem } }
 
     // One recording can't say two things, so one of the rows would be wrong.

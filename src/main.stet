@@ -29,10 +29,13 @@ claim never uses files except [io.read_text, io.is_same_file, export]
 // Returns false if there are no words. It plans afresh, so what's saved never depends on the screen
 // being up to date. Both outcomes go to one file, so that a shortfall replaces an older playlist.
 fn export(out: Path, clips: Library, text: Str) -> Bool {
-  claim before io.save(_, bytes) {
-    planning.plan(clips, text).outcome is some(outcome) and bytes == outcome.to_json().bytes
+  claim before io.save(path, bytes) {
+    identical(path, out)
+      and planning.plan(clips, text).outcome is some(outcome)
+      and bytes == outcome.to_json().bytes
   }
 
+  claim if succeeds { result == (planning.plan(clips, text).outcome is not none) }
   claim if succeeds and result { io.save returned _ }
   claim never uses files except [io.save]
 
