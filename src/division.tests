@@ -65,3 +65,42 @@ test "no search finds a better division" (clips: SampleClips, said: ShortAnnounc
   missing = pieces.count(piece => piece.clip is none)
   expect (missing, pieces.size - missing) == least_by_search(closed, clips)
 }
+
+// Every division of the words, as (missing words, clips, sentences closed by an ordinary clip).
+fn all_costs(rest: [Said], phrases: [Text]) -> List<(Int, Int, Int)> {
+  if rest.is_empty() { return [(0, 0, 0)] }
+
+  var costs =
+    all_costs(rest[1..], phrases).map(((missing, used, flat)) => (missing + 1, used, flat))
+  for size in 1..=min(3, rest.size) {
+    for (stop, is_flat) in [("", 0), (".", 1)] {
+      if not phrases.any(phrase => phrase + stop == typed(rest[..size])) { continue }
+      costs += all_costs(rest[size..], phrases)
+        .map(((missing, used, flat)) => (missing, used + 1, flat + is_flat))
+    }
+  }
+
+  Set.of(costs).keys()
+}
+
+test "a tie goes to the most endings, and then to the earlier of two like clips" (
+  clips: SampleClips,
+  said: ShortAnnouncement,
+) {
+  var closed: List<Said> = said
+  closed[closed.size - 1].ends_sentence = true
+  phrases = clips.map(clip => typed(clip))
+  pieces = divide(library_of(phrases + phrases), expansion.expand(typed(said)))
+
+  var missing = 0, flat = 0
+  for piece in pieces {
+    if piece.clip is some(at) {
+      expect at < phrases.size and phrases.find(phrases[at]) == at
+      if closed[piece.end - 1].ends_sentence and not phrases[at].ends_with(".") { flat += 1 }
+    } else {
+      missing += 1
+    }
+  }
+
+  expect all_costs(closed, phrases).min() == (missing, pieces.size - missing, flat)
+}

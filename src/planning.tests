@@ -1,4 +1,4 @@
-import ./samples { Said, SampleClips, example_library, library_of, typed }
+import ./samples { Said, SampleClips, SamplePhrase, example_library, library_of, typed }
 
 fn exported(text: Str, phrases: [Text]) -> Text {
   json.encode(plan(library_of(phrases), text).outcome else panic("there are words"))
@@ -109,4 +109,33 @@ const awkward: List<Text> = [
 test "and for codes, times and abbreviations in any order" (picks: List<u8>) {
   text = picks.map(pick => awkward[pick % awkward.size]).join(" ")
   expect_recordable(library_of(each([], ["flight", "two", "a"])), text)
+}
+
+data Row { length_ms: Milliseconds, is_ending: Bool, phrase: SamplePhrase }
+type Rows = List<Row> where 1 <= it.size <= 8
+
+// The column says whether it's an ending, whatever its punctuation.
+fn Row.as_heard(self) -> Text {
+  "{typed(@phrase).trim_suffix(".")}{if @is_ending { "." } else { "" }}"
+}
+
+test "playing the files that the JSON names says the announcement, in the time given" (rows: Rows) {
+  var csv = "file,length_ms,ends_sentence,words\n"
+  for at, row in rows {
+    csv.add("{at},{row.length_ms},{if row.is_ending { "yes" } else { "no" }},{typed(row.phrase)}\n")
+  }
+
+  text = rows.reversed().map(row => row.as_heard()).join(" ")
+  outcome = plan(library.from_csv(csv), text).outcome else panic("there are words")
+  :ready(ready) = json.decode<Outcome>(outcome.to_json()) else panic("every word was recorded")
+
+  var rest = "{text.trim_suffix(".")}.", duration_ms = 0
+  for entry in ready.playlist {
+    row = rows[entry.file.to_int() else panic("a file is named for its row")]
+    expect rest.starts_with(row.as_heard())
+    rest = Text(rest.trim_prefix(row.as_heard()).trim_prefix(".").trim())
+    duration_ms += row.length_ms
+  }
+
+  expect rest.is_empty() and ready.duration_ms == duration_ms and ready.playlist.size <= rows.size
 }
