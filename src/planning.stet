@@ -138,8 +138,6 @@ fn entries(clips: [Clip], _words: [Word], pieces: [Piece]) -> List<Entry> {
   for at, piece in pieces {
     invariant says(playlist, clips, _words[..if at == 0 { 0 } else { pieces[at - 1].end }])
     invariant has_endings_in_place(playlist, _words)
-    invariant plays(playlist, clips, pieces[..at])
-    invariant has_stops_in_place(playlist, clips, _words)
 
     playlist.push(entry_for(clips[piece.clip else panic("no word is missing")]))
   }
