@@ -4,6 +4,15 @@
 - **Is "gate B 10 - B 12" a range?** Not here, and nor are "B-10 - B-12", "BA 249 - BA 250" and
   "ten - fifteen". The word after the dash has no digit, so the dash is dropped, as it has to be in
   "gate 5 - a 10 minute walk". Rule 8 covers only a dash that has a word with a digit on each side.
+- **Should a phrase that doesn't fit be left out of the list?** Here it's offered, and Tab refuses
+  it. Checking every offer would mean expanding the text once for each clip, at every key.
+- **Where does a list of flights end?** Here, at the first word that's no part of one. So "flights
+  10 and 20, 15 minutes late" is spoken "one five minutes late", as is "this flight, 15 minutes
+  late". Both can be ready.
+- **Is a word in capitals after "FLIGHT" an airline?** Here it is, before a number that isn't a
+  time, since AS, AT and AM are real ones. So "FLIGHT IS 15 MINUTES LATE" has "i s one five".
+- **Is "gates 101,102" a list?** Here it's one number, like 1,200, and so is "flights 100,200". A
+  space after the comma makes it a list.
 
 ## Rules that must always hold
 1. The playlist says exactly my announcement, with its flight numbers and times in words: nothing
@@ -31,14 +40,16 @@
   should record the article only inside longer phrases.
 - Case, accents' encoding, commas, quotes, brackets, line breaks and dashes outside a range don't
   affect matching. "check-in" is two words, and "&" is "and".
+- The exception is that a comma or a semicolon parts an airline from a number, and an hour from am
+  or pm. So "DC, 15 minutes" has no flight number, and "flights 12, AM 403" has no time.
 - A side of a range takes in the symbols that touch it, apart from "&", as in 5%-10% and
   12/03-15/03. Several sides, as in 1 - 2 - 3, are one range, and "--" is one dash.
 - A range is listed with a plain hyphen, no spaces and no dots in a.m. or p.m. A stop or a minus
   sign inside it is kept, so "5. - 10" is 5.-10 and "5 - -10" is 5-−10. A clip of 5-10 says neither.
 - A sentence ends at `.`, `!`, `?` or `…`, and at the end of the text. Enter does nothing.
 - A dot doesn't end a sentence after Mr, Mrs, Ms, Mx, Dr, Prof or St, after an initial that follows
-  a title or "passenger", after letters such as U.S., or before a comma. After a.m. or p.m. it does
-  only if a capital follows.
+  a title or "passenger", after letters such as U.S., or before a comma or a semicolon. After a.m.
+  or p.m. it does only if a capital follows.
 - "No." is "number", and ends no sentence, before digits, a flight number, a gate or a seat, or a
   range of them. Straight after "flight" or "flights" it needs no dot. A letter alone, as in
   "gate No. B" or "gate No. B 12", counts only straight after "gate", "seat" or their plurals.
@@ -53,8 +64,12 @@
 - Among equally good clips, the one that's earlier in the file is used.
 - One bad row, or a file name that's listed twice, stops the program from starting. So does an
   output that's the list of clips itself. The clips are read once, at the start.
-- A token such as 21 is underlined whole if any of its words is missing.
+- A token such as 21 is underlined whole if any of its words is missing. One that takes up no
+  room, such as a stray accent, is underlined from the character before it, if there is one.
 - Missing words that follow each other in a sentence are one phrase to record.
 - An announcement with no words isn't exported. One that isn't ready replaces an earlier playlist.
 - Accepting an ending phrase adds its full stop.
+- Tab refuses a phrase that would be read differently where it lands, such as 12 after "flight" or
+  "10 -", and an ending before a comma. It says so, and leaves the text alone.
+- A word that's typed as far as a mark inside it, such as o' or 14:, can still be completed.
 - Ctrl-C quits at once, without exporting.

@@ -10,7 +10,7 @@ exist. It exports a playlist with its duration, or else the phrases that have to
 
 | Key | What it does |
 |-|-|
-| Tab | Inserts the selected phrase, or looks for phrases if none is showing |
+| Tab | Inserts the selected phrase if its clip can say it there, or looks for phrases if none is showing |
 | Up, Down | Selects a phrase, or moves through the text if none is showing |
 | Esc | Closes the phrases |
 | Page Up, Page Down | Scrolls the playlist |
@@ -59,20 +59,40 @@ NOTES.md has the finer points.
 
 ## What's proved
 Given the words and sentence ends that the text expands to, and the clips that were read:
-- A ready playlist is made of the library's clips, and says exactly those words, in order. So an
+- A ready playlist is the clips of the division, and says exactly those words, in order. So an
   announcement with a missing word is never ready.
-- An ending clip is only played where a sentence ends.
+- An ending clip is only played where a sentence ends. Inside a clip that's played, a sentence ends
+  exactly where one was typed, so no clip breaks a sentence in two or runs two together.
 - If the clips can say the announcement, it's ready, and no other way to say it takes fewer clips.
   If they can't, no other division leaves fewer words missing.
+- The phrases to record are exactly the runs of missing words, each of which stops at a clip or a
+  sentence end. No word is added, no run is left out, and a phrase is an ending just when its run
+  ends a sentence. An announcement that's held back always has one.
 - A playlist's duration is the sum of its clips' lengths.
-- The program only writes by exporting, and an export saves exactly the result for the text that
-  it's given.
+- The editor's division is always the one for its current text. A token is marked for underlining
+  exactly when a word of it is missing.
+- A clip has the words of its phrase, and the file, length and ending that it was given. No two
+  clips that are read from the CSV file have the same file name.
+- The program only writes by exporting. An export saves exactly the result for the text that it's
+  given, to the file that it's given. If there are words, it either saves or fails.
 
-These are only tested: expanding the text and finding its ranges and sentence ends, reading the CSV
-file, grouping missing words into phrases and that recording those is enough, preferring an ending
-in a tie, completion, the JSON's layout, and the screen and keys, including that Ctrl-S exports the
-current text. The division is also compared with an exhaustive search, and test/large.py runs
-100,000 clips and a 7,000-word announcement through the built program.
+The proofs cover calls that return, and don't rule out a crash.
+
+## What isn't proved
+One rule is checked each time that Tab accepts a phrase: its clip has to be able to say it where it
+lands, or nothing is inserted. The rest is only tested.
+
+| Where the proofs stop | What tests it |
+|-|-|
+| Expanding the text, and finding its ranges and sentence ends | Drawn announcements of flights, times and gates, also in capitals, against a listener's words. Every time of day, every gate number, and drawn ranges and uses of "No." |
+| Where a token is in the text, and drawing its underline | Drawn texts and clips, read back from the screen a character at a time |
+| That the phrases to record come once each and in order, and that recording them is enough | Drawn texts and clips |
+| Which division wins a tie | An exhaustive search, which also checks the counts of clips and missing words |
+| Which phrases are offered, and that Tab refuses no more than it has to | Drawn phrases, begun to any point, with drawn text on both sides of the cursor |
+| Reading the CSV file's cells, and writing the JSON | Examples, and drawn rows that are played back from the JSON |
+| The other panels and the keys, including that Ctrl-S exports the current text | Examples, and drawn keys on screens of drawn sizes |
+
+test/large.py runs 100,000 clips and a 7,000-word announcement through the built program.
 
 ## The code
 | File in src/ | What it has |
@@ -80,6 +100,6 @@ current text. The division is also compared with an exhaustive search, and test/
 | tokens.stet, ranges.stet, spoken.stet, expansion.stet | From typed text to spoken words |
 | library.stet | The clips and their CSV file |
 | division.stet | The search for the fewest clips, and its proof |
-| planning.stet | The playlist or the missing phrases |
+| planning.stet, gaps.stet | The playlist, or the missing phrases |
 | completion.stet | The phrases to offer |
 | app.stet, view.stet, main.stet | The editor's state, its screen, and its files |
