@@ -100,6 +100,10 @@ test "recording the missing phrases is enough" (clips: SampleClips, said: List<S
 
 test "that holds for any text" (text: Text) { expect_recordable(Library.new(), text) }
 
+test "and for a phrase that would read differently without its punctuation" {
+  expect_recordable(Library.new(), each("Rows 10-20, am I right?", "Ready\u{37e}"))
+}
+
 const awkward: List<Text> = [
   "flight", "flights", "no", "No.", "and", "&", "BA", "ba", "AT", "U2", "ba12", "BA12", "B12", "12",
   "1234a", "14:35", "25:61", "2", "pm", "p.m.", "13pm", "Mr.", "J.", "U.S.", "-5", "10-20", ".",
