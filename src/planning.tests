@@ -1,3 +1,4 @@
+import ./tokens
 import ./samples { Said, SampleClips, SamplePhrase, example_library, library_of, typed }
 
 fn exported(text: Str, phrases: [Text]) -> Text {
@@ -107,12 +108,36 @@ test "and for a phrase that would read differently without its punctuation" {
 const awkward: List<Text> = [
   "flight", "flights", "no", "No.", "and", "&", "BA", "ba", "AT", "U2", "ba12", "BA12", "B12", "12",
   "1234a", "14:35", "25:61", "2", "pm", "p.m.", "13pm", "Mr.", "J.", "U.S.", "-5", "10-20", ".",
-  "é", "-", "–", "%", "2pm-3pm", "gate", "B",
+  "é", "-", "–", "%", "2pm-3pm", "gate", "B", "am", "2nd", "3.5", "#",
 ]
 
 test "and for codes, times and abbreviations in any order" (picks: List<u8>) {
   text = picks.map(pick => awkward[pick % awkward.size]).join(" ")
   expect_recordable(library_of(each([], ["flight", "two", "a"])), text)
+}
+
+const marks: List<Text> = [" ", ", ", "; ", ": ", " (", ") ", " - ", ". ", "/", ""]
+
+test "and whatever is typed between them" (picks: List<(u8, u8)>) {
+  text =
+    picks.map(((word, mark)) => awkward[word % awkward.size] + marks[mark % marks.size]).join("")
+  expect_recordable(library_of(each([], ["flight", "two", "a"])), text)
+}
+
+test "and for every two of them" {
+  (lead, mark) = (each("", "flight, "), marks[each(0..marks.size)])
+  for first in awkward {
+    for second in awkward {
+      expect_recordable(Library.new(), "{lead}{first}{mark}{second}")
+    }
+  }
+}
+
+test "and for every character that's listed with another spelling" {
+  for code in 0..0x20000 {
+    char = Char.of(u32(code)) else continue
+    if tokens.key_of("{char}") != "{char}" { expect_recordable(Library.new(), "{char}") }
+  }
 }
 
 data Row { length_ms: Milliseconds, is_ending: Bool, phrase: SamplePhrase }
