@@ -66,7 +66,8 @@
   output that's the list of clips itself. The clips are read once, at the start.
 - A token such as 21 is underlined whole if any of its words is missing. One that takes up no
   room, such as a stray accent, is underlined from the character before it, if there is one.
-- Missing words that follow each other in a sentence are one phrase to record.
+- Missing words that follow each other in a sentence are one phrase to record. It has no commas,
+  unless it would be read differently without them, as "10-20, am i" would.
 - An announcement with no words isn't exported. One that isn't ready replaces an earlier playlist.
 - Accepting an ending phrase adds its full stop.
 - Tab refuses a phrase that would be read differently where it lands, such as 12 after "flight" or

@@ -3,8 +3,9 @@
 import ./spoken { is_digits }
 import ./tokens { Token, is_am_or_pm }
 
-// `start` and `end` are the byte offsets of the token that the word came from.
-pub data Word { text: Text, ends_sentence: Bool, start: Size, end: Size }
+// `start` and `end` are the byte offsets of the token that the word came from. `has_pause` says
+// that punctuation was typed after the word.
+pub data Word { text: Text, ends_sentence: Bool, has_pause: Bool, start: Size, end: Size }
 
 // What the tokens so far have led a reader to expect.
 type Context =
@@ -24,7 +25,7 @@ pub fn expand(text: Str) -> List<Word> {
   all = tokens.split(text)
   var words = List<Word>(), context = Context.ordinary
   for at, token in all {
-    is_number = means_number(text, all, at, context is :flight | :flights)
+    is_number = means_number(all, at, context is :flight | :flights)
     next = if token.ends_sentence and not is_number { none } else { all.get(at + 1) }
     (said, context_after) = if is_number {
       ("number", context)
@@ -36,8 +37,14 @@ pub fn expand(text: Str) -> List<Word> {
 
     parts = said.split(' ').list()
     for place, part in parts {
-      ends_sentence = next is none and place == parts.size - 1
-      words.push(Word { text: part, ends_sentence, start: token.start, end: token.end })
+      is_last = place == parts.size - 1
+      words.push(Word {
+        text: part,
+        ends_sentence: is_last and next is none,
+        has_pause: is_last and token.has_pause(),
+        start: token.start,
+        end: token.end,
+      })
     }
   }
 
@@ -46,11 +53,11 @@ pub fn expand(text: Str) -> List<Word> {
 
 // Returns whether a token is a "no" that stands for "number". If so, its dot ends no sentence,
 // whatever `tokens.split` made of it without knowing what a code is.
-fn means_number(text: Str, all: [Token], at: Size, is_flight: Bool) -> Bool {
+fn means_number(all: [Token], at: Size, is_flight: Bool) -> Bool {
   if not all[at].text.equals_no_case_ascii("no") { return false }
 
   next = all.get(at + 1) else return false
-  gap = text[all[at].end..next.start]
+  gap = all[at].gap
   is_dotted = gap.starts_with(".")
   if not all[at].ends_sentence and (is_flight or is_dotted) and has_digit(next.key()) {
     return true

@@ -24,10 +24,21 @@ spec fn is_gap(words: [Word], pieces: [Piece], start: Int, end: Int) -> Bool {
     and not widens_gap(words, pieces, end)
 }
 
+// The text is these words and no others, with either no commas or one for each pause between them.
+spec fn is_text_of(text: Str, words: [Word]) -> Bool {
+  text == words.map(word => word.text).join(" ")
+    or (words.last() is some(last)
+      and text == words[..words.size - 1].map(word => with_pause(word)).join("") + last.text)
+}
+
+spec fn with_pause(word: Word) -> Text {
+  word.text + if word.has_pause { ", " } else { " " }
+}
+
 // The phrase has the words of these pieces and no others, and is an ending if they end a sentence.
 spec fn is_phrase_for(phrase: MissingPhrase, words: [Word], first: Piece, last: Piece) -> Bool {
   first.start < last.end <= words.size
-    and phrase.words == words[first.start..last.end].map(word => word.text).join(" ")
+    and is_text_of(phrase.words, words[first.start..last.end])
     and phrase.ends_sentence == words[last.end - 1].ends_sentence
 }
 
@@ -68,14 +79,14 @@ pub fn missing_phrases(_clips: [Clip], words: [Word], pieces: [Piece]) -> List<M
   claim lists_only_gaps(result, words, pieces) and lists_every_gap(result, words, pieces)
   claim if result.is_empty() { pieces.all(piece => piece.clip is not none) }
 
-  var phrases = Set<MissingPhrase>(), run = List<Text>()
+  var phrases = Set<MissingPhrase>(), run = List<Word>()
   for at, piece in pieces {
     // `run` has the words so far of the gap that this piece widens, if it widens one.
     invariant run.size <= at and not widens_gap(words, pieces, at - run.size)
     invariant every inner in at - run.size + 1..=at { widens_gap(words, pieces, inner) }
     invariant if run.size > 0 {
       (start, end) = (pieces[at - run.size].start, pieces[at].start)
-      start <= end and run == words[start..end].map(word => word.text)
+      start <= end and run == words[start..end]
     }
 
     invariant lists_only_gaps(phrases.keys(), words, pieces)
@@ -87,12 +98,26 @@ pub fn missing_phrases(_clips: [Clip], words: [Word], pieces: [Piece]) -> List<M
     if piece.clip is not none { continue }
 
     word = words[piece.start]
-    run.push(word.text)
+    run.push(word)
     if word.ends_sentence or pieces.get(at + 1)?.clip is not none {
-      phrases.add(MissingPhrase { words: run.join(" "), ends_sentence: word.ends_sentence })
+      phrases.add(MissingPhrase { words: written(run), ends_sentence: word.ends_sentence })
       run.clear()
     }
   }
 
   phrases.keys()
+}
+
+// A clip of the phrase is expanded in its turn, and has to give the same words. So the pauses are
+// kept where that depends on them, as in "10-20, am i", which would otherwise be the range 10-20am.
+fn written(run: [Word]) -> Text {
+  require run.size > 0
+  claim is_text_of(result, run)
+
+  texts = run.map(word => word.text)
+  plain = texts.join(" ")
+  if expansion.expand(plain).map(word => word.text) == texts { return plain }
+
+  run[..run.size - 1].map(word => word.text + if word.has_pause { ", " } else { " " }).join("")
+    + run[run.size - 1].text
 }

@@ -12,6 +12,11 @@ test "the words beside a gap aren't asked for" {
   expect to_record("Rome. Rome to Rome. Rome", ["to"]) == ["rome.", "rome"]
 }
 
+test "a phrase only has commas if it needs them" {
+  expect to_record("Sir, rows 10-20, now", []) == ["sir rows 10-20 now."]
+  expect to_record("Rows 10-20, am I, sir", ["sir"]) == ["rows 10-20, am i"]
+}
+
 type Announcement = List<Said> where it.size > 0
 
 test "the phrases are what's left when the clips are struck out, once each and in order" (

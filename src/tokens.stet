@@ -2,13 +2,14 @@
 import unicode
 import ./ranges { Range }
 
-// `start` and `end` are byte offsets in the typed text. A clause ends at a comma or a semicolon.
+// `start` and `end` are byte offsets in the typed text. `gap` is the spaces and punctuation that
+// follow the token.
 pub data Token {
   text: Text,
   start: Size,
   end: Size,
+  gap: Text = "",
   ends_sentence: Bool = false,
-  ends_clause: Bool = false,
   range: Range? = none,
 }
 
@@ -19,7 +20,12 @@ pub fn Token.key(self) -> Text { @range?.spelling else key_of(@text) }
 
 // Returns whether the next token could be part of the same time or flight number. It can't in
 // "12, AM 403" or "DC, 15 minutes".
-pub fn Token.runs_on(self) -> Bool { not @ends_sentence and not @ends_clause }
+pub fn Token.runs_on(self) -> Bool {
+  not @ends_sentence and not @gap.has(',') and not @gap.has(';')
+}
+
+// Returns whether any punctuation follows the token, apart from a dot of its own.
+pub fn Token.has_pause(self) -> Bool { not unicode.trim(@gap.trim_prefix(".")).is_empty() }
 
 // Only spaces and punctuation that isn't spoken are left out. Any other symbol is a token, so that
 // it's underlined instead of being dropped from the announcement. A range is one token.
@@ -27,9 +33,8 @@ pub fn split(text: Str) -> List<Token> {
   var tokens = find_tokens(text)
   for at in 0..tokens.size {
     next_start = tokens.get(at + 1)?.start else text.size
-    gap = text[tokens[at].end..next_start]
-    tokens[at].ends_sentence = has_stop(gap) and not is_abbreviation(tokens, at, gap)
-    tokens[at].ends_clause = gap.has(',') or gap.has(';')
+    tokens[at].gap = text[tokens[at].end..next_start]
+    tokens[at].ends_sentence = has_stop(tokens[at].gap) and not is_abbreviation(tokens, at)
   }
 
   if has_dash(text) { ranges.join(text, tokens) } else { tokens }
@@ -40,14 +45,15 @@ pub fn is_stop(char: Char) -> Bool { char is '.' | '!' | '?' | '…' }
 pub fn has_stop(gap: Str) -> Bool { gap.chars.any(char => is_stop(char)) }
 
 pub fn is_word_char(char: Char) -> Bool {
-  unicode.is_letter(char)
-    or unicode.is_digit(char)
-    or unicode.category(char) is :nonspacing_mark | :spacing_mark
+  unicode.is_letter(char) or unicode.is_digit(char) or is_accent(char)
 }
+
+fn is_accent(char: Char) -> Bool { unicode.category(char) is :nonspacing_mark | :spacing_mark }
 
 fn is_silent(char: Char) -> Bool {
   is_stop(char)
     or char is ',' | ';' | ':' | '"' | '\'' | '(' | ')' | '[' | ']' | '‘' | '’' | '“' | '”'
+    or char == '\u{37e}'  // The Greek question mark, whose key is a semicolon.
     or is_dash(char)
     or char.is_space()
     or unicode.category(char) is :space_separator | :line_separator | :paragraph_separator | :format
@@ -74,7 +80,10 @@ fn find_tokens(text: Str) -> List<Token> {
     end = offset + char.utf8_size()
     is_part =
       is_word_char(char) or is_joiner(chars.get(at - 1) else ' ', char, chars.get(at + 1) else ' ')
-    if is_part and is_in_word {
+
+    // An accent stays with a symbol too, since a key may spell one symbol as both.
+    is_attached = is_accent(char) and tokens.last()?.end == offset
+    if (is_part and is_in_word) or is_attached {
       edit token = tokens[tokens.size - 1]
       token.text.push_char(char)
       token.end = end
@@ -82,7 +91,7 @@ fn find_tokens(text: Str) -> List<Token> {
       tokens.push(Token { text: "{char}", start: offset, end })
     }
 
-    is_in_word = is_part
+    if not is_attached { is_in_word = is_part }
     offset = end
   }
 
@@ -91,9 +100,9 @@ fn find_tokens(text: Str) -> List<Token> {
 
 // Returns whether the gap after a token has only the dot of an abbreviation. A doubtful dot counts
 // as one, since a false sentence end could put an ending clip in the middle of a sentence.
-fn is_abbreviation(tokens: [Token], at: Size, gap: Str) -> Bool {
+fn is_abbreviation(tokens: [Token], at: Size) -> Bool {
   next = tokens.get(at + 1) else return false
-  rest = gap.strip_prefix(".") else return false
+  rest = tokens[at].gap.strip_prefix(".") else return false
   if has_stop(rest) { return false }
 
   key = tokens[at].key()
