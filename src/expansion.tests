@@ -102,6 +102,12 @@ test "any other \"no\" is left alone" {
   expect said("gate no B12") == "gate no b twelve|"
 }
 
+test "a \"no\" that begins a clause after a flight isn't \"number\"" {
+  expect said("On this flight, no 15 kg bags") == "on this flight no fifteen kg bags|"
+  expect said("On flights 10 and 20, no 3 pin plugs")
+    == "on flights one zero and two zero no three pin plugs|"
+}
+
 test "what no rule fits is kept as it was typed" {
   typed = each("25:61", "14.35", "10-20", "-5", "14th", "13pm", "gate12", "%", "1,20")
   expect said(typed) == "{typed}|"
