@@ -108,6 +108,15 @@ test "a \"no\" that begins a clause after a flight isn't \"number\"" {
     == "on flights one zero and two zero no three pin plugs|"
 }
 
+test "a \"no\" with no dot is heard after any punctuation, and so is whatever follows it" (
+  digits: FlightDigits,
+) {
+  lead = each("On this flight", "On flights 10 and BA20", "Flight number", "Gate", "Sorry")
+  mark = each(", ", "; ", ": ", " (", " - ", ", \"")
+  rest = "{each("no", "No", "NO")} {each("", "B", "BA", "BA ")}{digits} bags"
+  expect said("{lead}{mark}{rest}") == "{said(lead).trim_suffix("|")} {said(rest)}"
+}
+
 test "what no rule fits is kept as it was typed" {
   typed = each("25:61", "14.35", "10-20", "-5", "14th", "13pm", "gate12", "%", "1,20")
   expect said(typed) == "{typed}|"
