@@ -51,8 +51,9 @@
   a title or "passenger", after letters such as U.S., or before a comma or a semicolon. After a.m.
   or p.m. it does only if a capital follows.
 - "No." is "number", and ends no sentence, before digits, a flight number, a gate or a seat, or a
-  range of them. Straight after "flight" or "flights" it needs no dot. A letter alone, as in
-  "gate No. B" or "gate No. B 12", counts only straight after "gate", "seat" or their plurals.
+  range of them. Straight after "flight" or "flights" it needs no dot, but after any punctuation it
+  does, as in "this flight, no 15 kg bags". A letter alone, as in "gate No. B" or "gate No. B 12",
+  counts only straight after "gate", "seat" or their plurals.
 - Whatever no rule fits, such as 25:61, 14.35, -5, 14th or %, stays as one word. It's
   underlined unless a clip has the same spelling.
 - A flight number is two or three capitals joined to up to four digits, or two capitals and a number

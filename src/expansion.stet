@@ -25,6 +25,8 @@ pub fn expand(text: Str) -> List<Word> {
   all = tokens.split(text)
   var words = List<Word>(), context = Context.ordinary
   for at, token in all {
+    if is_denial(all, at) { context = :ordinary }
+
     is_number = means_number(all, at, context is :flight | :flights)
     next = if token.ends_sentence and not is_number { none } else { all.get(at + 1) }
     (said, context_after) = if is_number {
@@ -51,6 +53,15 @@ pub fn expand(text: Str) -> List<Word> {
   words
 }
 
+// A "no" that begins a clause, as in "on this flight, no 15 kg bags", is no part of a flight
+// number.
+fn is_denial(all: [Token], at: Size) -> Bool {
+  all[at].text.equals_no_case_ascii("no")
+    and not all[at].gap.starts_with(".")
+    and at > 0
+    and all[at - 1].has_pause()
+}
+
 // Returns whether a token is a "no" that stands for "number". If so, its dot ends no sentence,
 // whatever `tokens.split` made of it without knowing what a code is.
 fn means_number(all: [Token], at: Size, is_flight: Bool) -> Bool {
@@ -66,7 +77,7 @@ fn means_number(all: [Token], at: Size, is_flight: Bool) -> Bool {
   if tokens.has_stop(gap.trim_prefix(".")) { return false }
 
   previous = if at > 0 and not all[at - 1].ends_sentence { all[at - 1].key() } else { "" }
-  if not is_dotted and previous is not "flight" | "flights" { return false }
+  if not is_dotted and not (is_flight and previous is "flight" | "flights") { return false }
 
   // A letter alone is only a gate or a seat where one is expected, unlike in "No. A bus is coming".
   starts_code(next, all.get(at + 2), is_flight)
