@@ -25,6 +25,16 @@ test "numbers near a flight aren't mistaken for one" {
   expect said("flight 10:30") == "flight ten thirty|"
 }
 
+test "nor is a delay or an ordinal" {
+  expect said("this flight, 15 minutes late") == "this flight fifteen minutes late|"
+  expect said("FLIGHT IS 15 MINUTES LATE") == "flight is fifteen minutes late|"
+  expect said("flights 10 and 20, 15 minutes late")
+    == "flights one zero and two zero fifteen minutes late|"
+  expect said("from Washington DC 15 minutes late") == "from washington dc fifteen minutes late|"
+  expect said("on this flight, 1st class") == "on this flight 1st class|"
+  expect said("on this flight no 2nd bag") == "on this flight no 2nd bag|"
+}
+
 test "no flight number or time runs across a comma" {
   expect said("from Washington DC, 15 minutes late") == "from washington dc fifteen minutes late|"
   expect said("flight 4A; 15 minutes late") == "flight four a fifteen minutes late|"
