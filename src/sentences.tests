@@ -265,3 +265,28 @@ test "the word before a time isn't taken for an airline" {
   expect said("FLIGHTS 10 AND 20 AT 2 PM") == "flights one zero and two zero at two p m."
   expect said("FLIGHT BA 2. AM I LATE") == "flight b a two. am i late."
 }
+
+// Each of these leads a reader to expect a flight number, if a number comes next.
+fn flight_lead(flight: Flight) -> Part {
+  each(
+    plain("this flight"),
+    plain("in").then("-", plain("flight")),
+    plain("FLIGHT IS"),
+    plain("FLIGHTS ARE"),
+    plain("Washington DC"),
+    plain("flights").then(" ", flight.introduced()),
+    plain("flights").then(" ", flight.introduced()).then(" ", plain("and")),
+  )
+}
+
+test "a length of time is said as an amount, whatever comes before it" (flight: Flight, n: Count) {
+  unit = plain(each("minutes", "MINUTE", "mins", "hours", "hr"))
+  Part { typed, heard } = flight_lead(flight).then(each(" ", ", ", " ("), number(n).then(" ", unit))
+  expect (typed, said(typed)) == (typed, "{heard}.")
+}
+
+test "and a number with a word joined to it is never spelled" (flight: Flight, n: Count) {
+  amount = plain("{n}{each("st", "TH", "min", "kg")}")
+  Part { typed, heard } = flight_lead(flight).then(each(" ", ", ", " ("), amount)
+  expect (typed, said(typed)) == (typed, "{heard}.")
+}
