@@ -7,10 +7,10 @@
 - **Should a phrase that doesn't fit be left out of the list?** Here it's offered, and Tab refuses
   it. Checking every offer would mean expanding the text once for each clip, at every key.
 - **Where does a list of flights end?** Here, at the first word that's no part of one. So "flights
-  10 and 20, 15 minutes late" is spoken "one five minutes late", as is "this flight, 15 minutes
-  late". Both can be ready.
+  10 and 20, 15 seats left" is spoken "one five seats left", as is "this flight, 15 seats left".
+  Both can be ready. Only minutes and hours are known to be amounts.
 - **Is a word in capitals after "FLIGHT" an airline?** Here it is, before a number that isn't a
-  time, since AS, AT and AM are real ones. So "FLIGHT IS 15 MINUTES LATE" has "i s one five".
+  time, since AS, AT and AM are real ones. So "FLIGHT HAS 15 SEATS" has "h a s one five".
 - **Is "gates 101,102" a list?** Here it's one number, like 1,200, and so is "flights 100,200". A
   space after the comma makes it a list.
 
@@ -58,7 +58,8 @@
   underlined unless a clip has the same spelling.
 - A flight number is two or three capitals joined to up to four digits, or two capitals and a number
   unless they spell a word, as in "ROWS 5 TO 10". After "flight", "flight number" or "flights", any
-  code with a digit is one, unless it's a time.
+  code with a digit is one, unless it's a time or a number with a word joined to it, such as 1st.
+- A number before "minutes", "mins", "hours", "hrs" or their singulars is never a flight number.
 - A number of a million or more is read a digit at a time.
 - A clip's words are expanded like an announcement's. Its `ends_sentence` column says whether it's
   an ending, whatever its punctuation.

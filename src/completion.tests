@@ -87,7 +87,7 @@ test "a phrase is kept apart from a closing apostrophe" {
 
 test "a phrase is refused where its clip couldn't say it" {
   (text, phrase) = each(
-    ("This flight, |", "10 minutes late"),  // would be "one zero minutes late"
+    ("This flight, |", "10 seats left"),  // would be "one zero seats left"
     ("Flight BA 1|", "12"),
     ("rows 10 - |", "15"),
     ("at -|", "5"),
@@ -96,6 +96,10 @@ test "a phrase is refused where its clip couldn't say it" {
     ("at | thank you", "2 p.m."),
   )
   expect completed(text, [phrase]) == ["refused"]
+}
+
+test "but a delay can follow a flight" {
+  expect completed("This flight, |", ["10 minutes late"]) == ["This flight, 10 minutes late "]
 }
 
 // Many of these would be read differently beside some of the fragments below.

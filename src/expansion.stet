@@ -70,9 +70,8 @@ fn means_number(all: [Token], at: Size, is_flight: Bool) -> Bool {
   next = all.get(at + 1) else return false
   gap = all[at].gap
   is_dotted = gap.starts_with(".")
-  if not all[at].ends_sentence and (is_flight or is_dotted) and has_digit(next.key()) {
-    return true
-  }
+  is_expected = is_dotted or (is_flight and not is_joined_amount(next.text))
+  if not all[at].ends_sentence and is_expected and has_digit(next.key()) { return true }
 
   if tokens.has_stop(gap.trim_prefix(".")) { return false }
 
@@ -120,11 +119,12 @@ fn read(token: Token, next: Token?, after_next: Token?, context: Context) -> (Te
       and next is some(digits)
       and is_flight_digits(digits.key())
       and is_airline(token.text, is_flight)
-      and time_before_am_or_pm(digits, after_next) is none {
+      and time_before_am_or_pm(digits, after_next) is none
+      and not is_length_of_time(digits, after_next) {
     return (spoken.spelled(key), if is_flight { context } else { :flight })
   }
 
-  if is_flight_code(token.text, key, is_flight) {
+  if is_flight_code(token.text, key, is_flight) and not is_length_of_time(token, next) {
     return (spoken.spelled(key), if context is :flights { :flights } else { :ordinary })
   }
 
@@ -146,6 +146,19 @@ fn whole_time(key: Str) -> Text? {
   suffix = key[suffix_start..]
   if not is_am_or_pm(suffix) { return none }
   "{try spoken.twelve_hour_time(key[..suffix_start])} {spelled_letters(suffix)}"
+}
+
+// Returns whether a token is the number in a phrase such as "15 minutes".
+fn is_length_of_time(token: Token, next: Token?) -> Bool {
+  is_digits(token.text)
+    and token.runs_on()
+    and next is some(unit)
+    and unit.key().trim_suffix("s") is "minute" | "min" | "hour" | "hr"
+}
+
+// A number with more letters after it than a flight number has, such as 1st or 20kg.
+fn is_joined_amount(text: Str) -> Bool {
+  code_parts(text) is some(code) and code.prefix.is_empty() and code.suffix.size > 1
 }
 
 fn has_digit(text: Str) -> Bool { text.bytes.any(byte => byte.is_digit()) }
@@ -173,9 +186,10 @@ fn is_flight_digits(text: Str) -> Bool {
 
 fn has_flight_digits(code: CodeParts) -> Bool { code.digits.size <= 4 and code.suffix.size <= 1 }
 
-// Where a flight is expected, any code with a digit is its number.
+// Where a flight is expected, any code with a digit is its number, unless it's an amount.
 fn is_flight_code(text: Str, key: Str, is_flight: Bool) -> Bool {
-  is_joined_flight(text) or (is_flight and is_code(key) and has_digit(key))
+  is_joined_flight(text)
+    or (is_flight and is_code(key) and has_digit(key) and not is_joined_amount(key))
 }
 
 // A flight number with no space in it, such as BA2490 or EZY12.
