@@ -17,6 +17,11 @@ test "flight numbers are spelled" {
     == "flights one zero a s two zero and three zero to gate forty|"
 }
 
+test "so are those after \"flight numbers\" or \"#\"" {
+  expect said("flight numbers 123 and 456") == "flight numbers one two three and four five six|"
+  expect said("flight #123") == "flight # one two three|"
+}
+
 test "numbers near a flight aren't mistaken for one" {
   expect said("flight 12, 30 minutes late") == "flight one two thirty minutes late|"
   expect said("this flight. 30 seats") == "this flight| thirty seats|"
