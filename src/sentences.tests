@@ -266,6 +266,20 @@ test "the word before a time isn't taken for an airline" {
   expect said("FLIGHT BA 2. AM I LATE") == "flight b a two. am i late."
 }
 
+test "every flight number is spelled, however it's introduced" (first: Flight, second: Flight) {
+  part = if each(true, false) {
+    sign = each(plain("number"), plain("#"), Part { typed: "No.", heard: "number" })
+    plain("flight").then(" ", sign).then(" ", first.introduced())
+  } else {
+    plain(each("flights", "flight numbers", "Flights numbers", "flights #"))
+      .then(each(" ", ": "), first.introduced())
+      .then(" ", plain(each("and", "or")))
+      .then(" ", second.introduced())
+  }
+
+  expect (part.typed, said(part.typed)) == (part.typed, "{part.heard}.")
+}
+
 // Each of these leads a reader to expect a flight number, if a number comes next.
 fn flight_lead(flight: Flight) -> Part {
   each(
