@@ -57,8 +57,9 @@
 - Whatever no rule fits, such as 25:61, 14.35, -5, 14th or %, stays as one word. It's
   underlined unless a clip has the same spelling.
 - A flight number is two or three capitals joined to up to four digits, or two capitals and a number
-  unless they spell a word, as in "ROWS 5 TO 10". After "flight", "flight number" or "flights", any
-  code with a digit is one, unless it's a time or a number with a word joined to it, such as 1st.
+  unless they spell a word, as in "ROWS 5 TO 10". After "flight", "flight number" or "flight #",
+  any code with a digit is one, unless it's a time or a number with a word joined to it, such as
+  1st. After "flights" or "flight numbers", so is each code of a list.
 - A number before "minutes", "mins", "hours", "hrs" or their singulars is never a flight number.
 - A number of a million or more is read a digit at a time.
 - A clip's words are expanded like an announcement's. Its `ends_sentence` column says whether it's

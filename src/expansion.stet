@@ -108,7 +108,8 @@ fn read(token: Token, next: Token?, after_next: Token?, context: Context) -> (Te
 
   if key == "flight" { return (key, :flight) }
   if key == "flights" { return (key, :flights) }
-  if is_flight and key is "number" | "numbers" { return (key, context) }
+  if is_flight and key is "number" | "#" { return (key, context) }
+  if is_flight and key == "numbers" { return (key, :flights) }
   if context is :flights and key is "and" | "or" { return (key, context) }
 
   if context is :am_or_pm { return (spelled_letters(key), :ordinary) }
