@@ -84,6 +84,20 @@ test "but before other words, it's a sentence" {
   expect verdict("No. Please proceed to gate 5.") == "record no."
 }
 
+test "no ending is played at the dot of an abbreviation" {
+  endings = "the.wav,1,no,the\nm-end.wav,1,yes,m\nb-end.wav,1,yes,b\netc-end.wav,1,yes,etc\n"
+    + "etc.wav,1,no,etc\npassenger.wav,1,no,passenger\n"
+  text = each(
+    "The 10 a.m. London flight is now boarding.",
+    "THE 2 P.M. FLIGHT IS NOW BOARDING.",
+    "Passenger Paris B. London, please proceed to gate 5.",
+    "Paris, London etc. will depart at 10.",
+  )
+  some(:ready(ready)) = plan(example_library(endings), text).outcome else panic("it can be said")
+  expect ready.playlist.filter(entry => entry.ends_sentence).map(entry => entry.file)
+    == [ready.playlist[ready.playlist.size - 1].file]
+}
+
 // Records what the plan asks for, and expects that to be enough.
 fn expect_recordable(take library: Library, text: Str) {
   :needs_recording(shortfall) = plan(library, text).outcome else return
