@@ -191,7 +191,7 @@ table Pause   | typed: Str | heard: Str {
 data Clause { has_lead: Bool, subject: Subject, pause: Pause }
 type Clauses = List<Clause> where 1 <= it.size <= 8
 
-fn announcement(clauses: Clauses) -> Part {
+fn announcement(clauses: Clauses, is_shouted: Bool = false) -> Part {
   var typed = "", heard = "", needs_lead = false
   for clause in clauses {
     (lead, subject) = clause.subject.phrase()
@@ -204,13 +204,14 @@ fn announcement(clauses: Clauses) -> Part {
     // The dot of p.m. serves as the full stop.
     shares_dot = clause.pause is :stop and typed.ends_with(".")
     typed.add(if shares_dot { " " } else { clause.pause.typed })
-    heard.add(part.heard + clause.pause.heard)
+    heard.add(part.heard + if shares_dot and is_shouted { " " } else { clause.pause.heard })
 
     // Without a word here, no reader could tell where this subject or sentence had ended.
     is_open_list = clause.subject is :flights(_, _, _) and clause.pause is :comma | :semicolon
     needs_lead = clause.pause is :nothing or shares_dot or is_open_list
   }
 
+  if is_shouted { typed = typed.upper_ascii() }
   Part { typed, heard: "{heard.trim().trim_suffix(".")}." }
 }
 
@@ -245,19 +246,11 @@ test "and every gate number" {
   }
 }
 
-test "capitals change nothing" (clauses: Clauses) {
-  Part { typed, heard } = announcement(clauses)
-
-  // After a.m. and p.m., a capital is what shows that a sentence has ended, so those keep their
-  // case.
-  var shouted = ""
-  for at, byte in typed.bytes {
-    shouted.add(
-      if typed[..at].ends_with(".m. ") { "{Char(byte)}" } else { "{Char(byte)}".upper_ascii() }
-    )
-  }
-
-  expect (shouted, said(shouted)) == (shouted, heard)
+test "capitals change nothing, except that a.m. and p.m. can't be seen to end a sentence" (
+  clauses: Clauses,
+) {
+  Part { typed, heard } = announcement(clauses, is_shouted: true)
+  expect (typed, said(typed)) == (typed, heard)
 }
 
 test "the word before a time isn't taken for an airline" {
@@ -303,4 +296,73 @@ test "and a number with a word joined to it is never spelled" (flight: Flight, n
   amount = plain("{n}{each("st", "TH", "min", "kg")}")
   Part { typed, heard } = flight_lead(flight).then(each(" ", ", ", " ("), amount)
   expect (typed, said(typed)) == (typed, "{heard}.")
+}
+
+// Phrases that have a dot in them, and can be anywhere in a sentence.
+type Dotted =
+  | described(Hour, Minute?, is_joined: Bool)
+  | placed(Hour, Minute?, is_joined: Bool)
+  | name(Capital, Capital)
+  | shortened
+
+fn dotted_time(hour: Hour, minute: Minute?, is_joined: Bool) -> Text {
+  twelve_hour_time(hour, minute, if is_joined { :joined_and_dotted } else { :dotted }).typed
+}
+
+fn one_of(choices: [Text], pick: u8) -> Text { choices[pick % choices.size] }
+
+fn Dotted.typed(self, pick: u8) -> Text {
+  match self {
+    :described(hour, minute, is_joined) => {
+      article = one_of(["the", "The", "your", "our", "a"], pick)
+      flight = one_of(["London flight", "Air France flight", "BA249", "service"], pick)
+      "{article} {dotted_time(hour, minute, is_joined)} {flight}"
+    }
+    :placed(hour, minute, is_joined) => "at {dotted_time(hour, minute, is_joined)} "
+      + one_of(["Monday", "Sunday", "GMT", "London time", "(Eastern Time)", "today"], pick)
+    :name(first, second) => one_of(
+      [
+        "passenger John {letter(first)}. Lee",
+        "Mrs. Ann {letter(first)}. {letter(second)}. Lee",
+        "passengers {letter(first)}. Lee and {letter(second)}. Roy",
+        "Capt. {letter(first)}. Lee, {letter(second)}. Roy & {letter(first)}. Kay",
+      ],
+      pick,
+    )
+    :shortened => one_of(
+      [
+        "approx. 15 mins. later",
+        "Ft. Lauderdale Intl. airport",
+        "Mt. Cook",
+        "Sgt. Lee Jr. too",
+        "gels etc. too",
+        "Flt. BA12",
+      ],
+      pick,
+    )
+  }
+}
+
+type DottedSentence = List<(Dotted, u8)> where 1 <= it.size <= 3
+
+test "a sentence is heard as one, whatever abbreviations it has" (phrases: DottedSentence) {
+  sentence = phrases.map(((phrase, pick)) => phrase.typed(pick)).join(each(" ", ", ", " and "))
+  typed = "{sentence}. Thank you."
+  text = each(typed, typed.upper_ascii())
+  heard = said(text)
+  expect (text, heard.count(".")) == (text, 2) and heard.ends_with(". thank you.")
+}
+
+test "but one that ends with a time, a letter or \"etc.\" still ends" {
+  first = each(
+    "We board at 2 p.m.",
+    "The gate shuts at 2:30p.m.",
+    "No gels etc.",
+    "Passenger J. Lee to gate B.",
+    "Passengers, gate B.",
+    "Passengers to A or B.",
+    "Mr. Lee, Terminal B.",
+    "Ask Mr. Lee. Gate B.",
+  )
+  expect said("{first} {each("Thank you", "A bus is here")}").starts_with(said(first))
 }
