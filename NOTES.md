@@ -47,9 +47,13 @@
 - A range is listed with a plain hyphen, no spaces and no dots in a.m. or p.m. A stop or a minus
   sign inside it is kept, so "5. - 10" is 5.-10 and "5 - -10" is 5-−10. A clip of 5-10 says neither.
 - A sentence ends at `.`, `!`, `?` or `…`, and at the end of the text. Enter does nothing.
-- A dot doesn't end a sentence after Mr, Mrs, Ms, Mx, Dr, Prof or St, after an initial that follows
-  a title or "passenger", after letters such as U.S., or before a comma or a semicolon. After a.m.
-  or p.m. it does only if a capital follows.
+- A dot doesn't end a sentence after a title (Mr, Mrs, Ms, Mx, Dr, Prof, St, Capt, Sgt, Lt or Rev),
+  after approx, Flt, Ft, Mt, Nos, Nr or vs, after letters such as U.S., or before a comma or a
+  semicolon. Nor does it after an initial in names that follow a title or "passenger".
+- After a.m., p.m., etc., Jr., Sr., Intl., min(s). or hr(s)., a sentence ends only if a capital
+  follows. A word that's all in capitals doesn't count, nor does a weekday or a word before "time".
+  Nor does a sentence end in "the 10 a.m. London flight", after the, a, an, your or our. To be sure
+  that it ends, type "pm." or two dots.
 - "No." is "number", and ends no sentence, before digits, a flight number, a gate or a seat, or a
   range of them. Straight after "flight" or "flights" it needs no dot, but after any punctuation it
   does, as in "this flight, no 15 kg bags". A letter alone, as in "gate No. B" or "gate No. B 12",

@@ -107,9 +107,14 @@ fn is_abbreviation(tokens: [Token], at: Size) -> Bool {
 
   key = tokens[at].key()
   if rest.starts_with(",") or rest.starts_with(";") { return true }
-  if key.ends_with("a.m") or key.ends_with("p.m") { return not starts_with_capital(next.text) }
+  if key.ends_with("a.m") or key.ends_with("p.m") {
+    return has_article(tokens, at) or not starts_sentence(tokens[at + 1..])
+  }
+
+  if may_close_sentence(key) { return not starts_sentence(tokens[at + 1..]) }
 
   is_title(key)
+    or key is "approx" | "flt" | "ft" | "mt" | "nos" | "nr" | "vs"
     or is_initial(tokens, at)
     or is_dotted_letters(key)
     or (key == "no" and next.text[0].is_digit())
@@ -117,14 +122,52 @@ fn is_abbreviation(tokens: [Token], at: Size) -> Bool {
 
 pub fn is_am_or_pm(key: Str) -> Bool { key is "am" | "pm" | "a.m" | "p.m" }
 
-fn is_title(key: Str) -> Bool { key is "mr" | "mrs" | "ms" | "mx" | "dr" | "prof" | "st" }
+fn is_title(key: Str) -> Bool {
+  key is "mr" | "mrs" | "ms" | "mx" | "dr" | "prof" | "st" | "capt" | "sgt" | "lt" | "rev"
+}
 
-// The J of "Mr J. Smith" is an initial, but the B of "gate B. Thank you" isn't.
+// The dot of these abbreviations can serve as a full stop too.
+fn may_close_sentence(key: Str) -> Bool {
+  key is "etc" | "jr" | "sr" | "intl" | "min" | "mins" | "hr" | "hrs"
+}
+
+// A time such as "the 10 a.m." goes on to say what it's the time of.
+fn has_article(tokens: [Token], am_or_pm: Size) -> Bool {
+  time_start = if is_am_or_pm(tokens[am_or_pm].key()) { am_or_pm - 1 } else { am_or_pm }
+  tokens.get(time_start - 1)?.key() is some("the" | "a" | "an" | "your" | "our")
+}
+
+const weekdays = "monday tuesday wednesday thursday friday saturday sunday"
+
+// Returns whether these tokens begin with a capital that only a new sentence would explain, unlike
+// in GMT, Monday, "London time" or a text that's all in capitals.
+fn starts_sentence(tokens: [Token]) -> Bool {
+  first = tokens[0].text
+  starts_with_capital(first)
+    and (is_one_letter(first) or first.chars.any(char => unicode.is_lower(char)))
+    and not weekdays.words().has(tokens[0].key())
+    and tokens.get(1)?.key() != "time"
+}
+
+// The J of "Mr J. Smith" is an initial, but the B of "gate B. Thank you" isn't. So are the F of
+// "Mr John F. Smith" and the B of "passengers A. Smith and B. Jones".
 fn is_initial(tokens: [Token], at: Size) -> Bool {
-  name_start =
-    tokens[..=at].find_last_where(token => not is_one_letter(token.text)) else return false
-  key = tokens[name_start].key()
-  name_start < at and (is_title(key) or key is "miss" | "passenger" | "passengers")
+  word_at = tokens[..=at].find_last_where(token => not is_one_letter(token.text)) else return false
+  if word_at == at { return false }
+  if introduces_name(tokens[word_at]) { return true }
+
+  name_at = if tokens[word_at].key() is "and" | "&" { word_at - 1 } else { word_at }
+  before = tokens.get(name_at - 1) else return false
+  is_after_initial = is_one_letter(before.text) and before.gap.starts_with(".")
+  starts_with_capital(tokens[name_at].text)
+    and before.runs_on()
+    and not tokens[name_at].ends_sentence
+    and (introduces_name(before) or is_after_initial)
+}
+
+fn introduces_name(token: Token) -> Bool {
+  key = token.key()
+  is_title(key) or key is "miss" | "passenger" | "passengers"
 }
 
 pub fn is_one_letter(text: Str) -> Bool {
