@@ -63,6 +63,10 @@ test "a range with \"to\" can be said, and other dashes aren't spoken" {
   expect verdict("Flight BA-249 is now boarding.") == "7 clips, 3932 ms"
 }
 
+test "a number that begins with its point isn't played as a whole one" {
+  expect verdict("Flight BA249 is delayed by .5 minutes.") == "record .5"
+}
+
 fn played(text: Str) -> Text {
   some(:ready(ready)) = plan(example_library(), text).outcome else return "not ready"
   ready.playlist.map(entry => entry.file.trim_suffix(".wav")).join(" ")
