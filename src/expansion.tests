@@ -137,6 +137,19 @@ test "what no rule fits is kept as it was typed" {
   expect said(typed) == "{typed}|"
 }
 
+test "a decimal is one word in one sentence, with or without a digit before its point" (
+  whole: PlaceDigits?,
+  fraction: PlaceDigits,
+) {
+  decimal = "{if whole is some(digits) { "{digits}" } else { "" }}.{fraction}"
+  before = each("", "by ", "flight ", "gate 5, ", "by (", "$", "Go. ", "by\n")
+  expect said("{before}{decimal} hours") == said("{before}some hours").replace("some", decimal)
+}
+
+test "but the last dot of several is no decimal point" {
+  expect said("Wait...5 minutes") == "wait| five minutes|"
+}
+
 test "a range keeps what would change its meaning" {
   expect said("2 - 3 p.m. today") == "2-3pm today|"
   expect said("2 p.m. - 3 p.m. Go") == "2pm-3pm| go|"
