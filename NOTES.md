@@ -58,7 +58,7 @@
   range of them. Straight after "flight" or "flights" it needs no dot, but after any punctuation it
   does, as in "this flight, no 15 kg bags". A letter alone, as in "gate No. B" or "gate No. B 12",
   counts only straight after "gate", "seat" or their plurals.
-- Whatever no rule fits, such as 25:61, 14.35, -5, 14th or %, stays as one word. It's
+- Whatever no rule fits, such as 25:61, 14.35, .5, -5, 14th or %, stays as one word. It's
   underlined unless a clip has the same spelling.
 - A flight number is two or three capitals joined to up to four digits, or two capitals and a number
   unless they spell a word, as in "ROWS 5 TO 10". After "flight", "flight number" or "flight #",

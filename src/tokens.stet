@@ -64,9 +64,10 @@ pub fn is_dash(char: Char) -> Bool { unicode.category(char) is :dash_punctuation
 pub fn has_dash(text: Str) -> Bool { text.chars.any(char => is_dash(char)) }
 
 // Returns whether a mark belongs to the token that follows it, as in don't, p.m, 14:35 and 1,200.
-// The dash in -5 does too, since that would mean something else without it.
+// So do the dash in -5 and the point in .5, since those would mean something else without them.
 fn is_joiner(before: Char, mark: Char, after: Char) -> Bool {
   match mark {
+    '.' if after.is_digit() => not is_stop(before)
     '\'' | '’' | '.' => is_word_char(before) and is_word_char(after)
     ':' | ',' => before.is_digit() and after.is_digit()
     else => is_dash(mark) and after.is_digit() and not is_word_char(before)
