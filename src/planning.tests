@@ -102,6 +102,8 @@ test "no ending is played at the dot of an abbreviation" {
     == [ready.playlist[ready.playlist.size - 1].file]
 }
 
+test "\"o'clock\" is played once" { expect played("at 9:00 o'clock") == "at nine o-clock-end" }
+
 // Records what the plan asks for, and expects that to be enough.
 fn expect_recordable(take library: Library, text: Str) {
   :needs_recording(shortfall) = plan(library, text).outcome else return
