@@ -240,6 +240,22 @@ test "so is every time of day, on either clock" {
   }
 }
 
+test "no time of day repeats the word that's typed after it" {
+  time = clock_time(each(0..24), each(0, 30), each(true, false))
+  word = each("o'clock", "O’Clock", "midnight", "noon", "hours")
+  key = word.lower_ascii().replace("’", "'")
+  expected = if not time.heard.ends_with(key) {
+    "{time.heard} {key}"
+  } else if key == "midnight" {
+    "twelve midnight"
+  } else {
+    time.heard
+  }
+
+  expect said("at {time.typed} {word} today") == "at {expected} today."
+  expect said("at {time.typed}. {word}") == "at {time.heard}. {key}."
+}
+
 test "and every gate number" {
   for n in 0..1000 {
     expect said("Gate {n} or B{n} now") == "gate {in_words(n)} or b {in_words(n)} now."
