@@ -65,6 +65,7 @@
   any code with a digit is one, unless it's a time or a number with a word joined to it, such as
   1st. After "flights" or "flight numbers", so is each code of a list.
 - A number before "minutes", "mins", "hours", "hrs" or their singulars is never a flight number.
+- "9:00 o'clock" is "nine o'clock", and "0:00 midnight" is "twelve midnight".
 - A number of a million or more is read a digit at a time.
 - A clip's words are expanded like an announcement's. Its `ends_sentence` column says whether it's
   an ending, whatever its punctuation.

@@ -114,7 +114,9 @@ fn read(token: Token, next: Token?, after_next: Token?, context: Context) -> (Te
 
   if context is :am_or_pm { return (spelled_letters(key), :ordinary) }
   if time_before_am_or_pm(token, next) is some(time) { return (time, :am_or_pm) }
-  if whole_time(key) is some(time) { return (time, :ordinary) }
+  if whole_time(key) is some(time) {
+    return (if token.runs_on() { without_repeat(time, next) } else { time }, :ordinary)
+  }
 
   if token.runs_on()
       and next is some(digits)
@@ -147,6 +149,15 @@ fn whole_time(key: Str) -> Text? {
   suffix = key[suffix_start..]
   if not is_am_or_pm(suffix) { return none }
   "{try spoken.twelve_hour_time(key[..suffix_start])} {spelled_letters(suffix)}"
+}
+
+// Leaves a time's last word to the next token if that says it, as in "9:00 o'clock".
+fn without_repeat(time: Str, next: Token?) -> Text {
+  match next?.key() else "" {
+    "o'clock" => time.trim_suffix(" o'clock")
+    "midnight" if time == "midnight" => "twelve"
+    else => time
+  }
 }
 
 // Returns whether a token is the number in a phrase such as "15 minutes".
