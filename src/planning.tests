@@ -84,6 +84,12 @@ test "and before a gate" {
   expect played(text) == "please-proceed-to-gate number b twelve-end"
 }
 
+test "even with no space after its dot" {
+  expect played("Please proceed to gate No.5") == "please-proceed-to-gate number five-end"
+  expect played("Flight No.BA123 is now boarding.")
+    == "flight number b a one two three is-now-boarding-end"
+}
+
 test "but before other words, it's a sentence" {
   expect verdict("No. Please proceed to gate 5.") == "record no."
 }
