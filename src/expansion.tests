@@ -76,6 +76,9 @@ table Separator | typed: Str {
 fn expect_number(before: Str, no: Str, code: Str) {
   after = each("", " is open.", ". Thank you", " - 7")
   expect said("{before} {no} {code}{after}") == said("{before} number {code}{after}")
+  if no.ends_with(".") {
+    expect said("{before} {no}{code}{after}") == said("{before} number {code}{after}")
+  }
 }
 
 test "\"No.\" before any flight number is the same as \"number\"" (
