@@ -107,6 +107,10 @@ test "and before any gate or seat" (letter: Capital, separator: Separator, digit
   }
 }
 
+test "a range keeps its dash when each side has a \"No.\"" {
+  expect said("gates No.5 - No.9") == "gates number 5-no.9|"
+}
+
 test "any other \"no\" is left alone" {
   expect said("No. A 5 minute walk") == "no| a five minute walk|"
   expect said("Your gate? No. I think not") == "your gate| no| i think not|"
@@ -118,6 +122,7 @@ test "any other \"no\" is left alone" {
   expect said("Flight. No BA 12") == "flight| no b a one two|"
   expect said("flights 1 and no BA 12") == "flights one and no b a one two|"
   expect said("gate no B12") == "gate no b twelve|"
+  expect said("no.reply") == "no.reply|"
 }
 
 test "a \"no\" that begins a clause after a flight isn't \"number\"" {

@@ -37,8 +37,45 @@ pub fn split(text: Str) -> List<Token> {
     tokens[at].ends_sentence = has_stop(tokens[at].gap) and not is_abbreviation(tokens, at)
   }
 
-  if has_dash(text) { ranges.join(text, tokens) } else { tokens }
+  if has_dash(text) { tokens = ranges.join(text, tokens) }
+
+  var parted = List<Token>()
+  for token in take tokens {
+    if split_no(token) is some((no, code)) { parted.append([no, code]) } else { parted.push(token) }
+  }
+
+  parted
 }
+
+// Splits a token such as No.5 or No.BA as a space after its dot would. This comes after ranges are
+// joined, so that "No.5 - No.9" keeps its dash.
+fn split_no(token: Token) -> (Token, Token)? {
+  size = "no.".size
+  if not token.text.first_bytes(size).equals_no_case_ascii("no.") { return none }
+
+  // What follows has to look like a code, or the airline that begins one.
+  first = key_of((token.range?.parts[0] else token.text)[size..])
+  has_digit = first.bytes.any(byte => byte.is_digit())
+  if not is_code(first) or (first.size > 3 and not has_digit) { return none }
+
+  range = token.range.map(whole => Range {
+    spelling: whole.spelling[size..],
+    parts: [Text(whole.parts[0][size..])] + whole.parts[1..],
+  })
+
+  code = Token { ..token, text: token.text[size..], start: token.start + size, range }
+  no = Token {
+    text: token.text[..size - 1],
+    start: token.start,
+    end: code.start - 1,
+    gap: ".",
+    ends_sentence: not first[0].is_digit(),
+  }
+
+  (no, code)
+}
+
+pub fn is_code(text: Str) -> Bool { text.bytes.all(byte => byte.is_letter() or byte.is_digit()) }
 
 pub fn is_stop(char: Char) -> Bool { char is '.' | '!' | '?' | '…' }
 
