@@ -110,6 +110,11 @@ test "no ending is played at the dot of an abbreviation" {
 
 test "\"o'clock\" is played once" { expect played("at 9:00 o'clock") == "at nine o-clock-end" }
 
+test "a character that isn't seen doesn't split a number or a word" {
+  expect played("gate 1\u{200b}2") == "gate twelve-end"
+  expect played("to Ams\u{ad}terdam") == "to amsterdam"
+}
+
 // Records what the plan asks for, and expects that to be enough.
 fn expect_recordable(take library: Library, text: Str) {
   :needs_recording(shortfall) = plan(library, text).outcome else return
