@@ -269,6 +269,22 @@ test "capitals change nothing, except that a.m. and p.m. can't be seen to end a 
   expect (typed, said(typed)) == (typed, heard)
 }
 
+test "nor do characters that aren't seen, wherever they are" (clauses: Clauses, places: List<u16>) {
+  Part { typed, heard } = announcement(clauses)
+  unseen = each("\u{200b}", "\u{ad}", "\u{200e}\u{2060}", "\u{feff}")
+  var pasted = ""
+  for at, byte in typed.bytes {
+    if places.any(place => place % typed.size == at) { pasted.add(unseen) }
+    pasted.push_char(Char(byte))
+  }
+
+  expect (pasted, said(pasted)) == (pasted, heard)
+
+  // Each word is still found where it was typed, from its first character to its last.
+  expect expansion.expand(pasted).map(word => pasted[word.start..word.end].replace(unseen, ""))
+    == expansion.expand(typed).map(word => Text(typed[word.start..word.end]))
+}
+
 test "the word before a time isn't taken for an airline" {
   expect said("THE FLIGHT AT 2 PM") == "the flight at two p m."
   expect said("FLIGHTS 10 AND 20 AT 2 PM") == "flights one zero and two zero at two p m."
