@@ -42,6 +42,8 @@
   affect matching. "check-in" is two words, and "&" is "and".
 - The exception is that a comma or a semicolon parts an airline from a number, and an hour from am
   or pm. So "DC, 15 minutes" has no flight number, and "flights 12, AM 403" has no time.
+- Characters that only format text, such as a zero-width space or a soft hyphen, are ignored, even
+  inside a word or a number.
 - A side of a range takes in the symbols that touch it, apart from "&", as in 5%-10% and
   12/03-15/03. Several sides, as in 1 - 2 - 3, are one range, and "--" is one dash.
 - A range is listed with a plain hyphen, no spaces and no dots in a.m. or p.m. A stop or a minus

@@ -30,6 +30,25 @@ pub fn Token.has_pause(self) -> Bool { not unicode.trim(@gap.trim_prefix(".")).i
 // Only spaces and punctuation that isn't spoken are left out. Any other symbol is a token, so that
 // it's underlined instead of being dropped from the announcement. A range is one token.
 pub fn split(text: Str) -> List<Token> {
+  if not text.chars.any(char => is_unseen(char)) { return split_seen(text) }
+
+  // `origins` has the offset in `text` of each byte of `seen`.
+  var seen = "", origins = List<Size>()
+  for (offset, char) in unicode.char_indices(text) {
+    if is_unseen(char) { continue }
+
+    seen.push_char(char)
+    for byte in 0..char.utf8_size() { origins.push(offset + byte) }
+  }
+
+  split_seen(seen)
+    .map(token => Token { ..token, start: origins[token.start], end: origins[token.end - 1] + 1 })
+}
+
+// Pasted text may have a zero-width space, a direction mark or a soft hyphen, even inside a number.
+fn is_unseen(char: Char) -> Bool { unicode.category(char) is :format }
+
+fn split_seen(text: Str) -> List<Token> {
   var tokens = find_tokens(text)
   for at in 0..tokens.size {
     next_start = tokens.get(at + 1)?.start else text.size
@@ -93,7 +112,7 @@ fn is_silent(char: Char) -> Bool {
     or char == '\u{37e}'  // The Greek question mark, whose key is a semicolon.
     or is_dash(char)
     or char.is_space()
-    or unicode.category(char) is :space_separator | :line_separator | :paragraph_separator | :format
+    or unicode.category(char) is :space_separator | :line_separator | :paragraph_separator
 }
 
 pub fn is_dash(char: Char) -> Bool { unicode.category(char) is :dash_punctuation }

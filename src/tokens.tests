@@ -37,7 +37,9 @@ test "keys ignore case, and how accents and apostrophes were typed" {
 test "tokens are pieces of the text, in order, and no letter or digit is lost" (text: Text) {
   var done = 0
   for token in split(text) {
-    expect done <= token.start < token.end and text[token.start..token.end] == token.text
+    expect done <= token.start < token.end
+    expect text[token.start..token.end].chars.filter(char => not is_unseen(char))
+      == token.text.char_list()
     expect text[done..token.start].chars.all(char => not is_word_char(char))
     done = token.end
   }
