@@ -153,6 +153,11 @@ test "even a stray accent or a character that isn't seen" {
   expect not underlined(render(edit session, edit app)).is_empty()
 }
 
+test "and one at the very start" {
+  var app = App.new(library_of(phrases), "\u{301} gate"), session = ui.Session.new((80, 12))
+  expect not underlined(render(edit session, edit app)).is_empty()
+}
+
 test "the underline is in its place at the end of a long text" {
   expect underlined(screen_after("\x1b[200~{"gate ".repeat(4000)}21 gate\x1b[201~")) == ["21"]
 }
