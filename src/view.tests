@@ -132,7 +132,8 @@ test "a token is underlined exactly when a word of it is missing" (
 type ShortLine = List<Char> where it.size <= 4
 
 test "whatever holds an announcement back, something is underlined" (chars: ShortLine) {
-  var app = App.new(library_of(phrases), "gate {chars.map(char => "{char}").join("")}")
+  line = chars.map(char => "{char}").join("")
+  var app = App.new(library_of(phrases), each("gate {line}", "{line} gate", "\u{d7b0}{line} gate"))
   var session = ui.Session.new((80, 12))
   is_ready = app.plan.outcome is some(:ready(_))
   expect underlined(render(edit session, edit app)).is_empty() == is_ready
