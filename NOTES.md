@@ -75,7 +75,7 @@
 - One bad row, or a file name that's listed twice, stops the program from starting. So does an
   output that's the list of clips itself. The clips are read once, at the start.
 - A token such as 21 is underlined whole if any of its words is missing. One that takes up no
-  room, such as a stray accent, is underlined from the character before it, if there is one.
+  room, such as a stray accent, is underlined from the character before it, or else up to the next.
 - Missing words that follow each other in a sentence are one phrase to record. It has no commas,
   unless it would be read differently without them, as "10-20, am i" would.
 - An announcement with no words isn't exported. One that isn't ready replaces an earlier playlist.

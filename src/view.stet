@@ -103,7 +103,8 @@ fn highlights(plan: Plan) -> List<StyledRange> {
 }
 
 // A cell has the style of its first byte. So if a token begins inside a cell, as an accent on a
-// space does, or takes up none at all, its underline has to start earlier to be seen.
+// space does, or takes up none at all, its underline has to start earlier to be seen. If
+// nothing is drawn before it, the underline has to end later instead.
 fn made_visible(text: Str, range: StyledRange) -> StyledRange {
   if not range.style.underline { return range }
 
@@ -112,7 +113,14 @@ fn made_visible(text: Str, range: StyledRange) -> StyledRange {
     (start, end) = (unicode.grapheme_start(text, start - 1), start)
   }
 
-  StyledRange { ..range, start }
+  if is_visible(text[start..end]) { return StyledRange { ..range, start } }
+
+  (blank, rest) = unicode.split_prefix_where(text, char => not is_visible("{char}"))
+  StyledRange {
+    ..range,
+    start,
+    end: max(range.end, blank.size + (rest.chars.first()?.utf8_size() else 0)),
+  }
 }
 
 // A space doesn't count, since it isn't drawn at the end of a row.
