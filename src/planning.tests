@@ -137,9 +137,46 @@ test "and for a phrase that would read differently without its punctuation" {
 }
 
 const awkward: List<Text> = [
-  "flight", "flights", "no", "No.", "and", "&", "BA", "ba", "AT", "U2", "ba12", "BA12", "B12", "12",
-  "1234a", "14:35", "25:61", "2", "pm", "p.m.", "13pm", "Mr.", "J.", "U.S.", "-5", "10-20", ".",
-  "é", "-", "–", "%", "2pm-3pm", "gate", "B", "am", "2nd", "3.5", "#",
+  "flight",
+  "flights",
+  "no",
+  "No.",
+  "and",
+  "&",
+  "BA",
+  "ba",
+  "AT",
+  "U2",
+  "ba12",
+  "BA12",
+  "B12",
+  "12",
+  "1234a",
+  "14:35",
+  "25:61",
+  "2",
+  "pm",
+  "p.m.",
+  "13pm",
+  "Mr.",
+  "J.",
+  "U.S.",
+  "-5",
+  "10-20",
+  ".",
+  "é",
+  "-",
+  "–",
+  "%",
+  "2pm-3pm",
+  "gate",
+  "B",
+  "am",
+  "2nd",
+  "3.5",
+  "#",
+  "=\u{338}",
+  "\u{345}",
 ]
 
 test "and for codes, times and abbreviations in any order" (picks: List<u8>) {
@@ -147,7 +184,7 @@ test "and for codes, times and abbreviations in any order" (picks: List<u8>) {
   expect_recordable(library_of(each([], ["flight", "two", "a"])), text)
 }
 
-const marks: List<Text> = [" ", ", ", "; ", ": ", " (", ") ", " - ", ". ", "/", ""]
+const marks: List<Text> = [" ", ", ", "; ", ": ", " (", ") ", " - ", ". ", "/", "", "'", "."]
 
 test "and whatever is typed between them" (picks: List<(u8, u8)>) {
   text =

@@ -132,15 +132,15 @@ fn is_joiner(before: Char, mark: Char, after: Char) -> Bool {
 
 fn find_tokens(text: Str) -> List<Token> {
   chars = text.char_list()
-  var tokens = List<Token>(), offset: Size = 0, is_in_word = false
+  var tokens = List<Token>(), offset: Size = 0, before = ' ', is_in_word = false
   for at, char in chars {
     end = offset + char.utf8_size()
-    is_part =
-      is_word_char(char) or is_joiner(chars.get(at - 1) else ' ', char, chars.get(at + 1) else ' ')
+    is_part = is_word_char(char) or is_joiner(before, char, chars.get(at + 1) else ' ')
 
     // An accent stays with a symbol too, since a key may spell one symbol as both.
-    is_attached = is_accent(char) and tokens.last()?.end == offset
-    if (is_part and is_in_word) or is_attached {
+    is_on_symbol =
+      not is_in_word and tokens.last()?.end == offset and is_accent(unicode.fold_char(char))
+    if (is_part and is_in_word) or is_on_symbol {
       edit token = tokens[tokens.size - 1]
       token.text.push_char(char)
       token.end = end
@@ -148,7 +148,7 @@ fn find_tokens(text: Str) -> List<Token> {
       tokens.push(Token { text: "{char}", start: offset, end })
     }
 
-    if not is_attached { is_in_word = is_part }
+    if not is_on_symbol { (before, is_in_word) = (char, is_part) }
     offset = end
   }
 
