@@ -65,7 +65,8 @@
 - A flight number is two or three capitals joined to up to four digits, or two capitals and a number
   unless they spell a word, as in "ROWS 5 TO 10". After "flight", "flight number" or "flight #",
   any code with a digit is one, unless it's a time or a number with a word joined to it, such as
-  1st. After "flights" or "flight numbers", so is each code of a list.
+  1st. After "flights" or "flight numbers", so is each code of a list. Flt, Nr. and Nos. lead up to
+  a flight number too, but aren't put into words.
 - A number before "minutes", "mins", "hours", "hrs" or their singulars is never a flight number.
 - "9:00 o'clock" is "nine o'clock", and "0:00 midnight" is "twelve midnight".
 - A number of a million or more is read a digit at a time.

@@ -106,10 +106,13 @@ fn read(token: Token, next: Token?, after_next: Token?, context: Context) -> (Te
   key = if token.text == "&" { "and" } else { token.key() }
   is_flight = context is :flight | :flights
 
-  if key == "flight" { return (key, :flight) }
+  if key is "flight" | "flt" { return (key, :flight) }
   if key == "flights" { return (key, :flights) }
-  if is_flight and key is "number" | "#" { return (key, context) }
-  if is_flight and key == "numbers" { return (key, :flights) }
+
+  // Without their dots, NR and NOS are airlines.
+  written = if token.gap.starts_with(".") { "{key}." } else { key }
+  if is_flight and (key is "number" | "#" or written == "nr.") { return (key, context) }
+  if is_flight and (key == "numbers" or written == "nos.") { return (key, :flights) }
   if context is :flights and key is "and" | "or" { return (key, context) }
 
   if context is :am_or_pm { return (spelled_letters(key), :ordinary) }

@@ -177,6 +177,9 @@ const awkward: List<Text> = [
   "#",
   "=\u{338}",
   "\u{345}",
+  "Flt.",
+  "Nr.",
+  "Nos.",
 ]
 
 test "and for codes, times and abbreviations in any order" (picks: List<u8>) {

@@ -293,10 +293,25 @@ test "the word before a time isn't taken for an airline" {
 
 test "every flight number is spelled, however it's introduced" (first: Flight, second: Flight) {
   part = if each(true, false) {
-    sign = each(plain("number"), plain("#"), Part { typed: "No.", heard: "number" })
-    plain("flight").then(" ", sign).then(" ", first.introduced())
+    lead = each(
+      plain("flight number"),
+      plain("flight #"),
+      Part { typed: "Flight No.", heard: "flight number" },
+      Part { typed: "Flight Nr.", heard: "flight nr" },
+      Part { typed: "Flt.", heard: "flt" },
+    )
+
+    lead.then(" ", first.introduced())
   } else {
-    plain(each("flights", "flight numbers", "Flights numbers", "flights #"))
+    lead = each(
+      plain("flights"),
+      plain("flight numbers"),
+      plain("Flights numbers"),
+      plain("flights #"),
+      Part { typed: "Flight Nos.", heard: "flight nos" },
+    )
+
+    lead
       .then(each(" ", ": "), first.introduced())
       .then(" ", plain(each("and", "or")))
       .then(" ", second.introduced())
