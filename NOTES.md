@@ -58,8 +58,9 @@
   that it ends, type "pm." or two dots.
 - "No." is "number", and ends no sentence, before digits, a flight number, a gate or a seat, or a
   range of them. Straight after "flight" or "flights" it needs no dot, but after any punctuation it
-  does, as in "this flight, no 15 kg bags". A letter alone, as in "gate No. B" or "gate No. B 12",
-  counts only straight after "gate", "seat" or their plurals. The space after the dot is optional.
+  does, as in "this flight, no 15 kg bags", unless it carries on "flights No 10, No 20". A letter
+  alone, as in "gate No. B" or "gate No. B 12", counts only straight after "gate", "seat" or their
+  plurals. The space after the dot is optional.
 - Whatever no rule fits, such as 25:61, 14.35, .5, -5, 14th or %, stays as one word. It's
   underlined unless a clip has the same spelling.
 - A flight number is two or three capitals joined to up to four digits, or two capitals and a number

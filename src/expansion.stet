@@ -53,19 +53,22 @@ pub fn expand(text: Str) -> List<Word> {
   words
 }
 
+fn is_no(token: Token) -> Bool { token.text.equals_no_case_ascii("no") }
+
 // A "no" that begins a clause, as in "on this flight, no 15 kg bags", is no part of a flight
-// number.
+// number, unless it carries on a list such as "flights No 10, No 20".
 fn is_denial(all: [Token], at: Size) -> Bool {
-  all[at].text.equals_no_case_ascii("no")
-    and not all[at].gap.starts_with(".")
-    and at > 0
-    and all[at - 1].has_pause()
+  if not is_no(all[at]) or all[at].gap.starts_with(".") { return false }
+
+  previous = all.get(at - 1) else return false
+  is_in_list = has_digit(previous.text) and all[..at].last_items(3).any(token => is_no(token))
+  previous.has_pause() and not is_in_list
 }
 
 // Returns whether a token is a "no" that stands for "number". If so, its dot ends no sentence,
 // whatever `tokens.split` made of it without knowing what a code is.
 fn means_number(all: [Token], at: Size, is_flight: Bool) -> Bool {
-  if not all[at].text.equals_no_case_ascii("no") { return false }
+  if not is_no(all[at]) { return false }
 
   next = all.get(at + 1) else return false
   gap = all[at].gap

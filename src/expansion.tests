@@ -131,6 +131,11 @@ test "a \"no\" that begins a clause after a flight isn't \"number\"" {
     == "on flights one zero and two zero no three pin plugs|"
 }
 
+test "unless the flight before it had one too" {
+  expect said("Flights No 10, No BA20, No. BA 30, No 40 and No 50")
+    == said("Flights number 10, number BA20, number BA 30, number 40 and number 50")
+}
+
 test "a \"no\" with no dot is heard after any punctuation, and so is whatever follows it" (
   digits: FlightDigits,
 ) {
