@@ -3,16 +3,30 @@
 ## Open questions
 - **Is "gate B 10 - B 12" a range?** Not here, and nor are "B-10 - B-12", "BA 249 - BA 250" and
   "ten - fifteen". The word after the dash has no digit, so the dash is dropped, as it has to be in
-  "gate 5 - a 10 minute walk". Rule 8 covers only a dash that has a word with a digit on each side.
-- **Should a phrase that doesn't fit be left out of the list?** Here it's offered, and Tab refuses
-  it. Checking every offer would mean expanding the text once for each clip, at every key.
-- **Where does a list of flights end?** Here, at the first word that's no part of one. So "flights
-  10 and 20, 15 seats left" is spoken "one five seats left", as is "this flight, 15 seats left".
-  Both can be ready. Only minutes and hours are known to be amounts.
-- **Is a word in capitals after "FLIGHT" an airline?** Here it is, before a number that isn't a
-  time, since AS, AT and AM are real ones. So "FLIGHT HAS 15 SEATS" has "h a s one five".
+  "gate 5 - a 10 minute walk". They can be ready, so rule 8 covers only a dash that has a word with
+  a digit on each side. The alternative is to count a letter or an airline as part of its number.
+- **Should a doubtful dot hold the announcement back?** Here it's guessed at, by the rules below. A
+  sentence wrongly ends in "to John F. Kennedy airport", "2 p.m. Eastern", "please wait... for us"
+  and after an abbreviation that isn't listed, so an ending clip can be played there, against rule
+  3. None ends in "the U.S. Thank you" or "2 P.M. THANK YOU", so an ending clip can't be used there.
+- **Is "no" always "number" straight after "flight", or with a dot before digits?** Here it is, so
+  "on this flight no 15 kg bags" and "Open? No. 5 gates are shut" lose their "no", and can be ready.
+  The alternative is to ask for both "flight" or "gate" and the dot.
+- **Which numbers are flight numbers?** Here, those that the rules below describe, which can be
+  wrong either way, and still be ready. The alternative is to hold such a number back.
+  - A list of flights runs up to the first word that's no part of one, and only minutes and hours
+    are known to be amounts. So "flights 10 and 20, 15 seats left" and "this flight, 15 seats left"
+    have "one five seats".
+  - A short word in capitals after "FLIGHT" is an airline, since AS, AT and AM are real ones. So
+    "FLIGHT HAS 15 SEATS" has "h a s one five".
+  - The 456 of "flight 123 and 456", "flight 123/456" or "EZY 456" is "four hundred fifty six".
 - **Is "gates 101,102" a list?** Here it's one number, like 1,200, and so is "flights 100,200". A
   space after the comma makes it a list.
+- **Should a clip of "BA", "pm" or "Flight No." say what it does beside a number?** Here a clip is
+  expanded alone, so those can't help to say "BA 249", "2 pm" or "Flight No. 5". They have to be
+  listed as "B A", "p m" and "Flight number".
+- **Should a phrase that doesn't fit be left out of the list?** Here it's offered, and Tab refuses
+  it. Checking every offer would mean expanding the text once for each clip, at every key.
 
 ## Rules that must always hold
 1. The playlist says exactly my announcement, with its flight numbers and times in words: nothing
@@ -41,7 +55,7 @@
 - Case, accents' encoding, commas, quotes, brackets, line breaks and dashes outside a range don't
   affect matching. "check-in" is two words, and "&" is "and".
 - The exception is that a comma or a semicolon parts an airline from a number, and an hour from am
-  or pm. So "DC, 15 minutes" has no flight number, and "flights 12, AM 403" has no time.
+  or pm. So "DC, 15 seats" has no flight number, and "flights 12, AM 403" has no time.
 - Characters that only format text, such as a zero-width space or a soft hyphen, are ignored, even
   inside a word or a number.
 - A side of a range takes in the symbols that touch it, apart from "&", as in 5%-10% and

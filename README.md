@@ -44,6 +44,7 @@ has a playlist.
 | flight 40, flight U2 83 | flight four zero, flight u two eight three |
 | 14:05, 14:00, 9:00, 0:00 | fourteen oh five, fourteen hundred, nine o'clock, midnight |
 | 2:30pm, 2 p.m. | two thirty p m, two p m |
+| flight 40, 15 minutes late | flight four zero fifteen minutes late |
 | 45, 1,200, 007 | forty five, one thousand two hundred, zero zero seven |
 | B12, 14C | b twelve, fourteen c |
 | flight No. BA123, gate No. B12 | flight number b a one two three, gate number b twelve |
@@ -76,7 +77,9 @@ Given the words and sentence ends that the text expands to, and the clips that w
 - The program only writes by exporting. An export saves exactly the result for the text that it's
   given, to the file that it's given. If there are words, it either saves or fails.
 
-The proofs cover calls that return, and don't rule out a crash.
+The proofs cover calls that return, and don't rule out a crash. They'd all still hold if the text
+were expanded to the wrong words, or a sentence ended at the wrong dot. NOTES.md lists the texts for
+which that's known to happen.
 
 ## What isn't proved
 One rule is checked each time that Tab accepts a phrase: its clip has to be able to say it where it
@@ -84,9 +87,9 @@ lands, or nothing is inserted. The rest is only tested.
 
 | Where the proofs stop | What tests it |
 |-|-|
-| Expanding the text, and finding its ranges and sentence ends | Drawn announcements of flights, times and gates, also in capitals, against a listener's words. Every time of day, every gate number, and drawn ranges and uses of "No." |
+| Expanding the text, and finding its ranges and sentence ends | Drawn announcements of flights, times and gates, also in capitals, against a listener's words. Every time of day, every gate number, and drawn ranges, delays, decimals, abbreviations, unseen characters and uses of "No." |
 | Where a token is in the text, and drawing its underline | Drawn texts and clips, read back from the screen a character at a time |
-| That the phrases to record come once each and in order, and that recording them is enough | Drawn texts and clips |
+| That the phrases to record come once each and in order, and that recording them is enough | Drawn texts, punctuation and clips, and every two of a list of awkward words |
 | Which division wins a tie | An exhaustive search, which also checks the counts of clips and missing words |
 | Which phrases are offered, and that Tab refuses no more than it has to | Drawn phrases, begun to any point, with drawn text on both sides of the cursor |
 | Reading the CSV file's cells, and writing the JSON | Examples, and drawn rows that are played back from the JSON |

@@ -19,7 +19,7 @@ pub fn key_of(text: Str) -> Text { unicode.name_key(text).replace("’", "'") }
 pub fn Token.key(self) -> Text { @range?.spelling else key_of(@text) }
 
 // Returns whether the next token could be part of the same time or flight number. It can't in
-// "12, AM 403" or "DC, 15 minutes".
+// "12, AM 403" or "DC, 15 seats".
 pub fn Token.runs_on(self) -> Bool {
   not @ends_sentence and not @gap.has(',') and not @gap.has(';')
 }

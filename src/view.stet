@@ -103,8 +103,8 @@ fn highlights(plan: Plan) -> List<StyledRange> {
 }
 
 // A cell has the style of its first byte. So if a token begins inside a cell, as an accent on a
-// space does, or takes up none at all, its underline has to start earlier to be seen. If
-// nothing is drawn before it, the underline has to end later instead.
+// space does, or takes up none at all, its underline has to start earlier to be seen. If nothing
+// is drawn before it, the underline has to end later instead.
 fn made_visible(text: Str, range: StyledRange) -> StyledRange {
   if not range.style.underline { return range }
 
