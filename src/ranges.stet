@@ -83,11 +83,14 @@ fn range_token(text: Str, sides: [[Token]]) -> Token {
 }
 
 // Spells what's between two sides. A stop and a minus sign stay, so that a clip of 5-10 says
-// neither "5. - 10" nor "5 - -10". Dashes that touch, as in 5--10, are one dash.
+// neither "5. - 10" nor "5 - -10". Dashes that touch, as in 5--10, are one dash. A comma stays if
+// it keeps an am or a pm from joining the number before it.
 fn link(left: Token, gap: Str, right: Token) -> Text {
   is_dotted_time = left.key().ends_with("a.m") or left.key().ends_with("p.m")
   has_stop = tokens.has_stop(if is_dotted_time { gap.trim_prefix(".") } else { gap })
   (before_last_dashes, _) = unicode.split_suffix_where(gap, char => is_dash(char))
   has_sign = starts_with_dash(right.text) and tokens.has_dash(before_last_dashes)
-  "{if has_stop { "." } else { "" }}-{if has_sign { "−" } else { "" }}"
+  has_comma = not left.runs_on() and tokens.is_am_or_pm(right.key())
+  mark = if has_stop { "." } else if has_comma { "," } else { "" }
+  "{mark}-{if has_sign { "−" } else { "" }}"
 }
