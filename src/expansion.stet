@@ -1,7 +1,7 @@
 // Expands typed text into the words that are spoken. Announcements and clips both go through it, so
 // a clip of "gate 12" matches a typed "Gate twelve".
 import ./spoken { is_digits }
-import ./tokens { Token, is_am_or_pm, is_code }
+import ./tokens { Token, is_am_or_pm }
 
 // `start` and `end` are the byte offsets of the token that the word came from. `has_pause` says
 // that punctuation was typed after the word.
@@ -180,6 +180,8 @@ fn is_joined_amount(text: Str) -> Bool {
 }
 
 fn has_digit(text: Str) -> Bool { text.bytes.any(byte => byte.is_digit()) }
+
+fn is_code(text: Str) -> Bool { text.bytes.all(byte => byte.is_letter() or byte.is_digit()) }
 
 fn is_capitals(text: Str) -> Bool { text.bytes.all(byte => byte is 'A'..='Z') }
 

@@ -133,7 +133,10 @@ test "recording the missing phrases is enough" (clips: SampleClips, said: List<S
 test "that holds for any text" (text: Text) { expect_recordable(Library.new(), text) }
 
 test "and for a phrase that would read differently without its punctuation" {
-  expect_recordable(Library.new(), each("Rows 10-20, am I right?", "Ready\u{37e}", "3.5 -, pm/2pm"))
+  expect_recordable(
+    Library.new(),
+    each("Rows 10-20, am I right?", "Ready\u{37e}", "3.5 -, pm/2pm", "no.U2p.m. - U2", "no.no.5"),
+  )
 }
 
 const awkward: List<Text> = [

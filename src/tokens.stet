@@ -72,10 +72,12 @@ fn split_no(token: Token) -> (Token, Token)? {
   size = "no.".size
   if not token.text.first_bytes(size).equals_no_case_ascii("no.") { return none }
 
-  // What follows has to look like a code, or the airline that begins one.
-  first = key_of((token.range?.parts[0] else token.text)[size..])
-  has_digit = first.bytes.any(byte => byte.is_digit())
-  if not is_code(first) or (first.size > 3 and not has_digit) { return none }
+  // What follows has to begin like a code or an airline. That's judged by the key, since the key is
+  // what's listed to be recorded, and has to read back the same way.
+  key = token.key()
+  (first, _) = unicode.split_prefix_where(key[size..], char => char is 'a'..='z' | '0'..='9')
+  is_code = first.bytes.any(byte => byte.is_digit()) or 1 <= first.size <= 3
+  if not is_code or key[size..].starts_with("no.") { return none }
 
   range = token.range.map(whole => Range {
     spelling: whole.spelling[size..],
@@ -93,8 +95,6 @@ fn split_no(token: Token) -> (Token, Token)? {
 
   (no, code)
 }
-
-pub fn is_code(text: Str) -> Bool { text.bytes.all(byte => byte.is_letter() or byte.is_digit()) }
 
 pub fn is_stop(char: Char) -> Bool { char is '.' | '!' | '?' | '…' }
 
