@@ -1,5 +1,7 @@
 import ./tokens
-import ./samples { Said, SampleClips, SamplePhrase, example_library, library_of, typed }
+import ./samples {
+  Said, SampleClips, SamplePhrase, example_library, kennedy_library, library_of, typed,
+}
 
 fn exported(text: Str, phrases: [Text]) -> Text {
   json.encode(plan(library_of(phrases), text).outcome else panic("there are words"))
@@ -26,14 +28,18 @@ test "an announcement with no words has no outcome" {
 }
 
 // Returns a playlist's size and duration, or else the phrases to record. An ending has a full stop.
-fn verdict(text: Str, added_rows: Str = "") -> Text {
-  match plan(example_library(added_rows), text).outcome else panic("there are words") {
+fn verdict_from(library: Library, text: Str) -> Text {
+  match plan(library, text).outcome else panic("there are words") {
     :ready(ready) => "{ready.playlist.size} clips, {ready.duration_ms} ms"
     :needs_recording(shortfall) => "record "
       + shortfall.missing
         .map(phrase => if phrase.ends_sentence { "{phrase.words}." } else { phrase.words })
         .join(" and ")
   }
+}
+
+fn verdict(text: Str, added_rows: Str = "") -> Text {
+  verdict_from(example_library(added_rows), text)
 }
 
 test "a range is held back until it's recorded, however its dash is typed" {
@@ -106,6 +112,38 @@ test "no ending is played at the dot of an abbreviation" {
   some(:ready(ready)) = plan(example_library(endings), text).outcome else panic("it can be said")
   expect ready.playlist.filter(entry => entry.ends_sentence).map(entry => entry.file)
     == [ready.playlist[ready.playlist.size - 1].file]
+}
+
+fn kennedy_verdict(text: Str, added_rows: Str = "") -> Text {
+  verdict_from(kennedy_library(added_rows), text)
+}
+
+test "no ending is played at the dot of an initial, or asked for there" {
+  expect kennedy_verdict("Flight BA249 to John F. Kennedy is now boarding.") == "record f"
+  expect kennedy_verdict("Would J. R. Smith please proceed to gate 5.") == "record would j r smith"
+}
+
+test "a clip of a name says it, whichever of them has the dot" {
+  listed = each("John F Kennedy", "John F. Kennedy")
+  name = each("John F. Kennedy", "John F Kennedy", "john f. kennedy")
+  text = "Flight BA249 to {name} is now boarding."
+  expect kennedy_verdict(each(text, text.upper_ascii()), "jfk.wav,1100,no,{listed}")
+    == "9 clips, 5408 ms"
+}
+
+test "the letter of a gate or a terminal ends its sentence" {
+  expect kennedy_verdict("Please proceed to gate F. Thank you.") == "3 clips, 2908 ms"
+  expect kennedy_verdict("Please proceed to gate 14F. Thank you.") == "4 clips, 3632 ms"
+  expect kennedy_verdict("Please proceed to Terminal F. Thank you.") == "record terminal"
+  expect kennedy_verdict("Please proceed to gate {each("No.", "number")} F. Thank you.")
+    == "record number"
+}
+
+test "any other letter needs the end of the text, two dots or an exclamation mark" {
+  expect kennedy_verdict("Please proceed to F.") == "2 clips, 1696 ms"
+  expect kennedy_verdict("Please proceed to F{each("..", "!")} Thank you.") == "3 clips, 2618 ms"
+  expect kennedy_verdict("Please proceed to F. Thank you.") == "record f"
+  expect kennedy_verdict("Please proceed to gate, F. Kennedy.") == "record f"
 }
 
 test "\"o'clock\" is played once" { expect played("at 9:00 o'clock") == "at nine o-clock-end" }

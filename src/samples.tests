@@ -16,10 +16,19 @@ pub fn library_of(phrases: [Text]) -> Library {
 
 const example_clips: [u8] = embed "../examples/clips.csv"
 
+fn example_with(rows: Str) -> Library {
+  text = example_clips.utf8() else panic("the example is UTF-8")
+  library.from_csv(text + rows)
+}
+
 // The example library, with a clip for "number" and these rows after it.
 pub fn example_library(rows: Str = "") -> Library {
-  text = example_clips.utf8() else panic("the example is UTF-8")
-  library.from_csv("{text}number.wav,500,no,number\n{rows}")
+  example_with("number.wav,500,no,number\n{rows}")
+}
+
+// The example library, with "John", "Kennedy", an "F" that's an ending, and these rows.
+pub fn kennedy_library(rows: Str = "") -> Library {
+  example_with("john.wav,400,no,John\nkennedy.wav,600,no,Kennedy\nf-end.wav,450,yes,F\n{rows}")
 }
 
 // There are few words, so that generated clips often overlap.

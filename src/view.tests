@@ -1,5 +1,5 @@
 // A Session runs the view with no terminal.
-import ./samples { library_of }
+import ./samples { kennedy_library, library_of }
 
 const up = "\x1b[A"
 const down = "\x1b[B"
@@ -56,6 +56,14 @@ test "a range is underlined whole" {
 test "an ending is underlined once its sentence goes on" {
   expect underlined(screen_after("gate 5 gate")) == ["5"]
   expect underlined(screen_after("gate 5 gate{left.repeat(5)}.")).is_empty()
+}
+
+test "so is an initial that was only recorded as an ending" {
+  var app = App.new(kennedy_library(), "Flight BA249 to John F. Kennedy is now boarding.")
+  var session = ui.Session.new((80, 24))
+  screen = render(edit session, edit app)
+  expect underlined(screen) == ["F"]
+  expect screen.text().contains("Not ready: 1 phrase to record")
 }
 
 // These share words, so that a clip often begins or ends inside a token.
