@@ -59,6 +59,16 @@ test "sentence ends have to match" {
   expect completed("stop go|").is_empty() and completed("please. pr|").is_empty()
 }
 
+test "a name is completed at any point, with or without the dots of its initials" {
+  (listed, name) = (each("J. R. Smith", "J R Smith"), each("J. R. Smith", "J R Smith"))
+  expect completed("Would {name[..each(1..name.size)]}|", [listed]) == ["Would {listed} "]
+}
+
+test "so is a phrase in which a letter ends a sentence" {
+  phrase = each("gate F. Go", "gate No. F. Go", "plan B.. Go")
+  expect completed("{phrase[..each(1..phrase.size)]}|", [phrase]) == ["{phrase} "]
+}
+
 test "nothing is offered for an unknown word, or inside one" {
   expect completed("Rome|").is_empty() and completed("Pa|ris").is_empty()
 }

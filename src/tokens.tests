@@ -30,6 +30,11 @@ test "an abbreviation doesn't end a sentence" {
   expect marked("liquids etc., and No. Go") == "liquids etc and No| Go"
 }
 
+test "nor does an initial, even straight after the dot of a \"No.\"" {
+  expect marked("John F. Kennedy to gates A and B. Go") == "John F Kennedy to gates A and B Go"
+  expect marked("No.F. Kennedy") == "No| F Kennedy"
+}
+
 test "keys ignore case, and how accents and apostrophes were typed" {
   expect split("ZÜRICH’S")[0].key() == split("zu\u{308}rich's")[0].key()
 }

@@ -1,0 +1,165 @@
+// Letters with a dot after them, taken from the typed text to the plan.
+import unicode
+import ./expansion
+import ./library { Library }
+import ./planning
+import ./samples { library_of }
+
+type Capital = u8 where 'A' <= it <= 'Z'
+type Letter = ascii(Capital) | accented | with_separate_accent | cyrillic
+
+fn Letter.typed(self) -> Text {
+  match self {
+    :ascii(byte) => "{Char(byte)}"
+    :accented => "É"
+    :with_separate_accent => "E\u{301}"
+    :cyrillic => "Ж"
+  }
+}
+
+fn in_each_case(text: Str) -> Text { each(Text(text), unicode.lower(text), unicode.upper(text)) }
+
+fn one_of(choices: [Text], pick: u8) -> Text { choices[pick % choices.size] }
+
+// An initial can follow any of these.
+const leads: List<Text> = [
+  "",
+  "Would ",
+  "Flight BA249 to John ",
+  "Mr. ",
+  "passenger ",
+  "Lee and ",
+  "Lee&",
+  "Jean-",
+  "Lee, ",
+  "(",
+  "for \"",
+  "Thank you. ",
+  "flight ",
+  "at 2 pm ",
+  "gate 5 ",
+  "gate B ",
+  "gate, ",
+  "gate: ",
+  "gate - ",
+  "gate (",
+  "To the gate. ",
+  "Southgate ",
+  "number ",
+  "gate, number ",
+  "gate number, ",
+  "gate no ",
+  "gate, No. ",
+  "gate No., ",
+  "terminal No. ",
+  "No. ",
+]
+
+const spaces: List<Text> = [" ", "  ", "\u{a0}", "\n", "\u{200b} ", "-", ") "]
+
+const surnames: List<Text> = [
+  "Kennedy", "de Gaulle", "O'Hare", "Hall", "on flight 249", "Thank you",
+]
+
+type Initials = List<(Letter, u8)> where 1 <= it.size <= 3
+data Mention { lead: u8, initials: Initials, surname: u8 }
+
+fn Mention.typed(self, dot: Str) -> Text {
+  initials = @initials.map(((letter, space)) => letter.typed() + dot + one_of(spaces, space))
+  one_of(leads, @lead) + initials.join("") + one_of(surnames, @surname)
+}
+
+// Returns the clips that are played, or else the phrases to record. An ending has a full stop.
+fn planned(library: Library, text: Str) -> (Str, List<Text>) {
+  match planning.plan(library, text).outcome else panic("there are words") {
+    :ready(ready) =>
+      ("play", ready.playlist.map(entry => marked(entry.words.join(" "), entry.ends_sentence)))
+    :needs_recording(shortfall) =>
+      ("record", shortfall.missing.map(phrase => marked(phrase.words, phrase.ends_sentence)))
+  }
+}
+
+fn marked(words: Str, is_ending: Bool) -> Text {
+  if is_ending { "{words}." } else { words }
+}
+
+test "no ending is played at an initial or asked for there, wherever the name is" (
+  mention: Mention,
+) {
+  text = in_each_case(mention.typed("."))
+  words = expansion.expand(text)
+  end = words.size - expansion.expand(one_of(surnames, mention.surname)).size
+  start = end - mention.initials.size
+
+  // With each word recorded both ways, an ending is played wherever it may be.
+  (_, played) = planned(library_of(words.flat_map(word => [word.text, "{word.text}."])), text)
+  expect (text, played[start..end].filter(clip => clip.ends_with("."))) == (text, [])
+
+  // With each recorded only as an ending, the initials have to be asked for, and not as endings.
+  (verb, asked) = planned(library_of(words.map(word => "{word.text}.")), text)
+  expect verb == "record" and asked.all(phrase => not phrase.ends_with("."))
+
+  // With nothing recorded, the whole name is in one phrase.
+  (_, phrases) = planned(Library.new(), text)
+  expect phrases[phrases.size - 1].ends_with("{words[start..].map(word => word.text).join(" ")}.")
+}
+
+test "a name is planned the same without its dots, and recording what's asked for is enough" (
+  mention: Mention,
+  picks: List<(u8, Bool)>,
+) {
+  (dotted, plain) = (mention.typed("."), mention.typed(""))
+  words = expansion.expand(plain)
+  recorded = picks.map(((at, is_ending)) => marked(words[at % words.size].text, is_ending))
+  (verb, phrases) = planned(library_of(recorded), dotted)
+  expect (dotted, planned(library_of(recorded), plain)) == (dotted, (verb, phrases))
+  expect planned(library_of(recorded + phrases), dotted).0 == "play"
+}
+
+test "one clip says a name, with or without the dots in either" (mention: Mention) {
+  (listed, text) = (mention.typed(each(".", "")), mention.typed(each(".", "")))
+  (verb, clips) = planned(library_of([listed]), text)
+  expect (listed, text, verb, clips.size) == (listed, text, "play", 1)
+}
+
+// Returns whether "Thank you" would begin a new sentence after this text.
+fn is_closed(text: Str) -> Bool {
+  words = expansion.expand(in_each_case("{text} Thank you"))
+  words[words.size - 3].ends_sentence
+}
+
+test "anything but a single dot ends a sentence after a letter, as does the end of the text" (
+  lead: u8,
+  letter: Letter,
+) {
+  text = one_of(leads, lead) + letter.typed()
+  expect is_closed(text + each("..", "...", ". .", "!", "?", ".!", "…", ").", " ."))
+  expect expansion.expand(text + each(".", ". ", ".)")).last()?.ends_sentence == true
+}
+
+const places = "Gate Seat Row Zone Group Terminal Pier Concourse Hall"
+
+test "one dot is enough after the letter of a place" (letter: Letter) {
+  place = each(places.words().list()) + each("", "s")
+  text = "Go to {place}{each(" ", " \u{a0}\n", " number ")}{letter.typed()}."
+  expect is_closed(text)
+}
+
+test "even after a \"No.\" that's \"number\", but not before a comma" (letter: Capital) {
+  lead = each("gate ", "gate No. ", "Gates No.", "seat No.  ", "seats No. ")
+  expect is_closed("{lead}{Char(letter)}.") and not is_closed("{lead}{Char(letter)}.,")
+}
+
+test "and whatever name comes before the place" (mention: Mention) {
+  name = mention.typed(each(".", "")).trim_suffix(each("", one_of(surnames, mention.surname)))
+  expect (name, is_closed("{name} Gate F.")) == (name, true)
+}
+
+test "one dot is enough after a letter that's only part of a word" {
+  expect is_closed(each("seat 14F.", "It's John's.", "It's 20°C.", "gates A/B."))
+}
+
+test "a place that's a name after a title or \"passenger\" can have an initial" {
+  name = each("Mr. Hall J. Lee", "Passenger Hall J. Lee")
+  expect expansion.expand(name).count(word => word.ends_sentence) == 1
+}
