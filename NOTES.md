@@ -6,7 +6,7 @@
   "gate 5 - a 10 minute walk". They can be ready, so rule 8 covers only a dash that has a word with
   a digit on each side. The alternative is to count a letter or an airline as part of its number.
 - **Should a doubtful dot hold the announcement back?** Here it's guessed at, by the rules below. A
-  sentence wrongly ends in "to John F. Kennedy airport", "2 p.m. Eastern", "please wait... for us"
+  sentence wrongly ends in "2 p.m. Eastern", "please wait... for us"
   and after an abbreviation that isn't listed, so an ending clip can be played there, against rule
   3. None ends in "the U.S. Thank you" or "2 P.M. THANK YOU", so an ending clip can't be used there.
 - **Is "no" always "number" straight after "flight", or with a dot before digits?** Here it is, so
@@ -40,6 +40,9 @@
 7. Completion only offers phrases that have been recorded.
 8. An announcement is never ready with the dash between two numbers, times or gates left out.
 9. "No." before a flight number, a gate or a seat gives the same playlist as typing "number" there.
+10. An ending clip is never played at the dot of an initial, and I'm never asked to record an ending
+    there. README.md says which letters are initials.
+11. A name gives the same playlist with or without the dots of its initials.
 
 ## Other rules
 - A clip that isn't a sentence ending may close a sentence. An ending clip is preferred there when
@@ -65,7 +68,11 @@
 - A sentence ends at `.`, `!`, `?` or `…`, and at the end of the text. Enter does nothing.
 - A dot doesn't end a sentence after a title (Mr, Mrs, Ms, Mx, Dr, Prof, St, Capt, Sgt, Lt or Rev),
   after approx, Flt, Ft, Mt, Nos, Nr or vs, after letters such as U.S., or before a comma or a
-  semicolon. Nor does it after an initial in names that follow a title or "passenger".
+  semicolon.
+- An initial may have accents, and its dot has to touch it, unlike in "(F).". A letter that touches
+  a symbol other than "&", as in 20°C or A/B, isn't a word by itself, so it's no initial.
+- A place with a capital is taken for a name straight after a title or "passenger". So no sentence
+  ends at the letter in "Mr Hall J. Lee" or "Passenger Terminal F. Thank you".
 - After a.m., p.m., etc., Jr., Sr., Intl., min(s). or hr(s)., a sentence ends only if a capital
   follows. A word that's all in capitals doesn't count, nor does a weekday or a word before "time".
   Nor does a sentence end in "the 10 a.m. London flight", after the, a, an, your or our. To be sure
@@ -95,7 +102,8 @@
 - Missing words that follow each other in a sentence are one phrase to record. It has no commas,
   unless it would be read differently without them, as "10-20, am i" would.
 - An announcement with no words isn't exported. One that isn't ready replaces an earlier playlist.
-- Accepting an ending phrase adds its full stop.
+- Accepting an ending phrase adds its full stop. That's one dot, so if it makes an initial, a second
+  has to be typed before the text goes on, and Tab refuses the phrase if words already follow.
 - Tab refuses a phrase that would be read differently where it lands, such as 12 after "flight" or
   "10 -", and an ending before a comma. It says so, and leaves the text alone.
 - A word that's typed as far as a mark inside it, such as o' or 14:, can still be completed.

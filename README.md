@@ -56,6 +56,14 @@ That's underlined and listed to be recorded, unless a clip has the same range. T
 the spaces around it make no difference. Any other dash between words is silent, even in "ten -
 fifteen" or "B 10 - B 12".
 
+A letter that's a word by itself, in either case, is an initial if it has a single dot, and that dot
+ends no sentence. So "John F. Kennedy" is the same as "John F Kennedy", in a clip's words too. **To
+end a sentence after a letter, type two dots or "!",** as in "gates A and B.. Thank you". One dot is
+enough in two places:
+- At the end of the text.
+- After gate, seat, row, zone, group, terminal, pier, concourse, hall or their plurals, as in "gate
+  F. Thank you". Only spaces or "number" may come between, or "No." after a gate or a seat.
+
 NOTES.md has the finer points.
 
 ## What's proved

@@ -1,7 +1,7 @@
 // Expands typed text into the words that are spoken. Announcements and clips both go through it, so
 // a clip of "gate 12" matches a typed "Gate twelve".
 import ./spoken { is_digits }
-import ./tokens { Token, is_am_or_pm }
+import ./tokens { Token, is_am_or_pm, is_no }
 
 // `start` and `end` are the byte offsets of the token that the word came from. `has_pause` says
 // that punctuation was typed after the word.
@@ -53,8 +53,6 @@ pub fn expand(text: Str) -> List<Word> {
   words
 }
 
-fn is_no(token: Token) -> Bool { token.text.equals_no_case_ascii("no") }
-
 // A "no" that begins a clause, as in "on this flight, no 15 kg bags", is no part of a flight
 // number, unless it carries on a list such as "flights No 10, No 20".
 fn is_denial(all: [Token], at: Size) -> Bool {
@@ -81,9 +79,7 @@ fn means_number(all: [Token], at: Size, is_flight: Bool) -> Bool {
   previous = if at > 0 and not all[at - 1].ends_sentence { all[at - 1].key() } else { "" }
   if not is_dotted and not (is_flight and previous is "flight" | "flights") { return false }
 
-  // A letter alone is only a gate or a seat where one is expected, unlike in "No. A bus is coming".
-  starts_code(next, all.get(at + 2), is_flight)
-    or (previous is "gate" | "gates" | "seat" | "seats" and tokens.is_one_letter(next.text))
+  starts_code(next, all.get(at + 2), is_flight) or tokens.is_no_before_letter(all, at)
 }
 
 // Returns whether a flight number, a gate or a seat begins at this token, even as part of a range.

@@ -39,7 +39,7 @@ fn typed_words(all: [Token]) -> List<[Token]> {
   words
 }
 
-fn are_one_word(left: Token, right: Token) -> Bool {
+pub fn are_one_word(left: Token, right: Token) -> Bool {
   if left.end == right.start {
     return left.text != "&" and right.text != "&" and not starts_with_dash(right.text)
   }

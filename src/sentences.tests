@@ -407,7 +407,7 @@ test "but one that ends with a time, a letter or \"etc.\" still ends" {
     "No gels etc.",
     "Passenger J. Lee to gate B.",
     "Passengers, gate B.",
-    "Passengers to A or B.",
+    "Passengers to A or B..",
     "Mr. Lee, Terminal B.",
     "Ask Mr. Lee. Gate B.",
   )

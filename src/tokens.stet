@@ -27,6 +27,11 @@ pub fn Token.runs_on(self) -> Bool {
 // Returns whether any punctuation follows the token, apart from a dot of its own.
 pub fn Token.has_pause(self) -> Bool { not unicode.trim(@gap.trim_prefix(".")).is_empty() }
 
+// Returns whether a dot comes straight after the token, with no other stop in its gap.
+fn Token.has_single_dot(self) -> Bool {
+  @gap.strip_prefix(".") is some(rest) and not has_stop(rest)
+}
+
 // Only spaces and punctuation that isn't spoken are left out. Any other symbol is a token, so that
 // it's underlined instead of being dropped from the announcement. A range is one token.
 pub fn split(text: Str) -> List<Token> {
@@ -61,6 +66,11 @@ fn split_seen(text: Str) -> List<Token> {
   var parted = List<Token>()
   for token in take tokens {
     if split_no(token) is some((no, code)) { parted.append([no, code]) } else { parted.push(token) }
+  }
+
+  // This comes last, since the F of "No.F" has only now become a word.
+  for at in 0..parted.size {
+    if is_initial(parted, at) { parted[at].ends_sentence = false }
   }
 
   parted
@@ -159,11 +169,10 @@ fn find_tokens(text: Str) -> List<Token> {
 // as one, since a false sentence end could put an ending clip in the middle of a sentence.
 fn is_abbreviation(tokens: [Token], at: Size) -> Bool {
   next = tokens.get(at + 1) else return false
-  rest = tokens[at].gap.strip_prefix(".") else return false
-  if has_stop(rest) { return false }
+  if not tokens[at].has_single_dot() { return false }
 
   key = tokens[at].key()
-  if rest.starts_with(",") or rest.starts_with(";") { return true }
+  if tokens[at].gap.first_bytes(2) is ".," | ".;" { return true }
   if key.ends_with("a.m") or key.ends_with("p.m") {
     return has_article(tokens, at) or not starts_sentence(tokens[at + 1..])
   }
@@ -172,7 +181,6 @@ fn is_abbreviation(tokens: [Token], at: Size) -> Bool {
 
   is_title(key)
     or key is "approx" | "flt" | "ft" | "mt" | "nos" | "nr" | "vs"
-    or is_initial(tokens, at)
     or is_dotted_letters(key)
     or (key == "no" and next.text[0].is_digit())
 }
@@ -206,20 +214,59 @@ fn starts_sentence(tokens: [Token]) -> Bool {
     and tokens.get(1)?.key() != "time"
 }
 
-// The J of "Mr J. Smith" is an initial, but the B of "gate B. Thank you" isn't. So are the F of
-// "Mr John F. Smith" and the B of "passengers A. Smith and B. Jones".
+// A letter that's a word by itself and has a single dot is an initial, unless it's a place's, as in
+// "gate B. Thank you". That goes for the last token too, so that "John F." can be completed.
 fn is_initial(tokens: [Token], at: Size) -> Bool {
-  word_at = tokens[..=at].find_last_where(token => not is_one_letter(token.text)) else return false
-  if word_at == at { return false }
-  if introduces_name(tokens[word_at]) { return true }
+  if not tokens[at].has_single_dot() { return false }
 
-  name_at = if tokens[word_at].key() is "and" | "&" { word_at - 1 } else { word_at }
-  before = tokens.get(name_at - 1) else return false
-  is_after_initial = is_one_letter(before.text) and before.gap.starts_with(".")
-  starts_with_capital(tokens[name_at].text)
-    and before.runs_on()
-    and not tokens[name_at].ends_sentence
-    and (introduces_name(before) or is_after_initial)
+  (letter, _) = unicode.split_suffix_where(tokens[at].text, char => is_accent(char))
+  is_one_letter(letter)
+    and not (at > 0 and ranges.are_one_word(tokens[at - 1], tokens[at]))
+    and not follows_place(tokens, at)
+}
+
+// Only spaces may come between the place and the letter, or also a word for "number". This mustn't
+// depend on the dot of an earlier initial, since a name is read the same without it.
+fn follows_place(tokens: [Token], letter_at: Size) -> Bool {
+  at = Size.of(letter_at - 1) else return false
+  if is_place(tokens[at]) { return not is_introduced_name(tokens, at) }
+
+  is_number = if is_no_before_letter(tokens, at) {
+    is_spaces(tokens[at].gap.trim_prefix("."))
+  } else {
+    tokens[at].key() == "number" and is_spaces(tokens[at].gap)
+  }
+
+  is_number and at > 0 and is_place(tokens[at - 1])
+}
+
+const places = "gate seat row zone group terminal pier concourse hall"
+
+// Returns whether a token is one of `places` or its plural, with only spaces after it.
+fn is_place(token: Token) -> Bool {
+  is_spaces(token.gap) and places.words().has(token.key().trim_suffix("s"))
+}
+
+fn is_spaces(text: Str) -> Bool { unicode.trim(text).is_empty() }
+
+// Returns whether a token is the "No." of "gate No. B", which stands for "number". A letter alone
+// is only a gate or a seat where one is expected, unlike in "No. A bus is coming".
+pub fn is_no_before_letter(tokens: [Token], at: Size) -> Bool {
+  previous = tokens.get(at - 1) else return false
+  next = tokens.get(at + 1) else return false
+  is_no(tokens[at])
+    and tokens[at].has_single_dot()
+    and not previous.ends_sentence
+    and previous.key() is "gate" | "gates" | "seat" | "seats"
+    and is_one_letter(next.text)
+}
+
+pub fn is_no(token: Token) -> Bool { token.text.equals_no_case_ascii("no") }
+
+// Returns whether a token is a name straight after a title or "passenger", as in "Mr Hall J. Lee".
+fn is_introduced_name(tokens: [Token], at: Size) -> Bool {
+  before = tokens.get(at - 1) else return false
+  starts_with_capital(tokens[at].text) and before.runs_on() and introduces_name(before)
 }
 
 fn introduces_name(token: Token) -> Bool {
