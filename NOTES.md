@@ -1,32 +1,9 @@
 # Notes
 
 ## Open questions
-- **Is "gate B 10 - B 12" a range?** Not here, and nor are "B-10 - B-12", "BA 249 - BA 250" and
-  "ten - fifteen". The word after the dash has no digit, so the dash is dropped, as it has to be in
-  "gate 5 - a 10 minute walk". They can be ready, so rule 8 covers only a dash that has a word with
-  a digit on each side. The alternative is to count a letter or an airline as part of its number.
-- **Should a doubtful dot hold the announcement back?** Here it's guessed at, by the rules below. A
-  sentence wrongly ends in "2 p.m. Eastern", "please wait... for us"
-  and after an abbreviation that isn't listed, so an ending clip can be played there, against rule
-  3. None ends in "the U.S. Thank you" or "2 P.M. THANK YOU", so an ending clip can't be used there.
-- **Is "no" always "number" straight after "flight", or with a dot before digits?** Here it is, so
-  "on this flight no 15 kg bags" and "Open? No. 5 gates are shut" lose their "no", and can be ready.
-  The alternative is to ask for both "flight" or "gate" and the dot.
-- **Which numbers are flight numbers?** Here, those that the rules below describe, which can be
-  wrong either way, and still be ready. The alternative is to hold such a number back.
-  - A list of flights runs up to the first word that's no part of one, and only minutes and hours
-    are known to be amounts. So "flights 10 and 20, 15 seats left" and "this flight, 15 seats left"
-    have "one five seats".
-  - A short word in capitals after "FLIGHT" is an airline, since AS, AT and AM are real ones. So
-    "FLIGHT HAS 15 SEATS" has "h a s one five".
-  - The 456 of "flight 123 and 456", "flight 123/456" or "EZY 456" is "four hundred fifty six".
-- **Is "gates 101,102" a list?** Here it's one number, like 1,200, and so is "flights 100,200". A
-  space after the comma makes it a list.
-- **Should a clip of "BA", "pm" or "Flight No." say what it does beside a number?** Here a clip is
-  expanded alone, so those can't help to say "BA 249", "2 pm" or "Flight No. 5". They have to be
-  listed as "B A", "p m" and "Flight number".
-- **Should a phrase that doesn't fit be left out of the list?** Here it's offered, and Tab refuses
-  it. Checking every offer would mean expanding the text once for each clip, at every key.
+- **Should "Passenger Terminal F. Thank you" end a sentence at the F?** Here it doesn't, since a
+  place with a capital is taken for a name straight after a title or "passenger". The alternative
+  would let an ending be played in "Mr Hall J. Lee".
 
 ## Rules that must always hold
 1. The playlist says exactly my announcement, with its flight numbers and times in words: nothing
@@ -38,7 +15,8 @@
 5. If I record the phrases that it asks for, the announcement can be said.
 6. The duration is the sum of the lengths of the clips that are played.
 7. Completion only offers phrases that have been recorded.
-8. An announcement is never ready with the dash between two numbers, times or gates left out.
+8. An announcement is never ready with a dash left out that has a word with a digit on each side,
+   counting am or pm as part of its time.
 9. "No." before a flight number, a gate or a seat gives the same playlist as typing "number" there.
 10. An ending clip is never played at the dot of an initial, and I'm never asked to record an ending
     there. README.md says which letters are initials.
@@ -63,16 +41,18 @@
   inside a word or a number.
 - A side of a range takes in the symbols that touch it, apart from "&", as in 5%-10% and
   12/03-15/03. Several sides, as in 1 - 2 - 3, are one range, and "--" is one dash.
+- "gate B 10 - B 12", "B-10 - B-12" and "BA 249 - BA 250" are no ranges, since the word after the
+  dash has no digit. They can be ready without it.
 - A range is listed with a plain hyphen, no spaces and no dots in a.m. or p.m. A stop or a minus
   sign inside it is kept, so "5. - 10" is 5.-10 and "5 - -10" is 5-−10. A clip of 5-10 says neither.
+- A doubtful dot, "no" or number holds nothing back. It's read by the rules here, even where the
+  writer meant something else.
 - A sentence ends at `.`, `!`, `?` or `…`, and at the end of the text. Enter does nothing.
 - A dot doesn't end a sentence after a title (Mr, Mrs, Ms, Mx, Dr, Prof, St, Capt, Sgt, Lt or Rev),
   after approx, Flt, Ft, Mt, Nos, Nr or vs, after letters such as U.S., or before a comma or a
-  semicolon.
+  semicolon. It does after an abbreviation that isn't listed.
 - An initial may have accents, and its dot has to touch it, unlike in "(F).". A letter that touches
   a symbol other than "&", as in 20°C or A/B, isn't a word by itself, so it's no initial.
-- A place with a capital is taken for a name straight after a title or "passenger". So no sentence
-  ends at the letter in "Mr Hall J. Lee" or "Passenger Terminal F. Thank you".
 - After a.m., p.m., etc., Jr., Sr., Intl., min(s). or hr(s)., a sentence ends only if a capital
   follows. A word that's all in capitals doesn't count, nor does a weekday or a word before "time".
   Nor does a sentence end in "the 10 a.m. London flight", after the, a, an, your or our. To be sure
@@ -89,11 +69,15 @@
   any code with a digit is one, unless it's a time or a number with a word joined to it, such as
   1st. After "flights" or "flight numbers", so is each code of a list. Flt, Nr. and Nos. lead up to
   a flight number too, but aren't put into words.
+- A list of flights runs up to the first word that's no part of one, so "flights 10 and 20, 15
+  seats" has "one five seats". A short word in capitals after "FLIGHT" is an airline, so "FLIGHT HAS
+  15 SEATS" has "h a s one five". The 456 of "flight 123/456" is an amount.
+- "gates 101,102" and "flights 100,200" each have one number, like 1,200.
 - A number before "minutes", "mins", "hours", "hrs" or their singulars is never a flight number.
 - "9:00 o'clock" is "nine o'clock", and "0:00 midnight" is "twelve midnight".
 - A number of a million or more is read a digit at a time.
-- A clip's words are expanded like an announcement's. Its `ends_sentence` column says whether it's
-  an ending, whatever its punctuation.
+- A clip's words are expanded like an announcement's, and alone, whatever they'll be played beside.
+  Its `ends_sentence` column says whether it's an ending, whatever its punctuation.
 - Among equally good clips, the one that's earlier in the file is used.
 - One bad row, or a file name that's listed twice, stops the program from starting. So does an
   output that's the list of clips itself. The clips are read once, at the start.
@@ -104,7 +88,8 @@
 - An announcement with no words isn't exported. One that isn't ready replaces an earlier playlist.
 - Accepting an ending phrase adds its full stop. That's one dot, so if it makes an initial, a second
   has to be typed before the text goes on, and Tab refuses the phrase if words already follow.
-- Tab refuses a phrase that would be read differently where it lands, such as 12 after "flight" or
-  "10 -", and an ending before a comma. It says so, and leaves the text alone.
+- A phrase that doesn't fit is offered, and Tab refuses it. That's one that would be read
+  differently where it lands, such as 12 after "flight" or "10 -", or an ending before a comma. Tab
+  says so, and leaves the text alone.
 - A word that's typed as far as a mark inside it, such as o' or 14:, can still be completed.
 - Ctrl-C quits at once, without exporting.

@@ -26,6 +26,9 @@ The first file is CSV. `ends_sentence` is yes for a clip that was recorded as a 
     gate.wav,400,no,gate
     five-end.wav,650,yes,five
 
+A clip's words are read alone, with no number beside them. So **list "BA", "pm" and "Flight No." as
+"B A", "p m" and "Flight number".**
+
 ## The export
 With those two clips, "Gate 5" and "Gate 6" export these, apart from the layout. Only a ready export
 has a playlist.
@@ -64,6 +67,23 @@ enough in two places:
 - After gate, seat, row, zone, group, terminal, pier, concourse, hall or their plurals, as in "gate
   F. Thank you". Only spaces or "number" may come between, or "No." after a gate or a seat.
 
+## What can be misread
+A doubtful dot, "no" or number holds nothing back, so these can be ready and not be what you meant.
+
+| Typed | How it's read | Type instead |
+|-|-|-|
+| Go to F. Thank you | As one sentence | Go to F.. Thank you |
+| Passenger Terminal F. Thank you | As one sentence, like "Mr Hall J. Lee" | Passenger Terminal F.. Thank you |
+| Ann Hall J. Lee | A sentence ends at J., like "hall J." | Ann Hall J Lee |
+| 2 p.m. Eastern | A sentence ends at p.m. | 2 pm Eastern |
+| 2 P.M. THANK YOU | As one sentence | 2 PM. THANK YOU |
+| wait... for us | A sentence ends at "wait" | wait, for us |
+| flight no 15 kg bags | flight number one five kg bags | flight, no 15 kg bags |
+| this flight, 15 seats | this flight one five seats | this flight, fifteen seats |
+| flight 123 and 456 | 456 is four hundred fifty six | flights 123 and 456 |
+| EZY 456 | ezy four hundred fifty six | EZY456 |
+| gates 101,102 | As one number | gates 101, 102 |
+
 NOTES.md has the finer points.
 
 ## What's proved
@@ -86,8 +106,8 @@ Given the words and sentence ends that the text expands to, and the clips that w
   given, to the file that it's given. If there are words, it either saves or fails.
 
 The proofs cover calls that return, and don't rule out a crash. They'd all still hold if the text
-were expanded to the wrong words, or a sentence ended at the wrong dot. NOTES.md lists the texts for
-which that's known to happen.
+were expanded to the wrong words, or a sentence ended at the wrong dot. "What can be misread" and
+NOTES.md list the texts for which that's known to happen.
 
 ## What isn't proved
 One rule is checked each time that Tab accepts a phrase: its clip has to be able to say it where it
@@ -96,6 +116,7 @@ lands, or nothing is inserted. The rest is only tested.
 | Where the proofs stop | What tests it |
 |-|-|
 | Expanding the text, and finding its ranges and sentence ends | Drawn announcements of flights, times and gates, also in capitals, against a listener's words. Every time of day, every gate number, and drawn ranges, delays, decimals, abbreviations, unseen characters and uses of "No." |
+| That no ending is played or asked for at an initial, and that its dot changes nothing | Drawn names, with and without their dots, in the text and in clips |
 | Where a token is in the text, and drawing its underline | Drawn texts and clips, read back from the screen a character at a time |
 | That the phrases to record come once each and in order, and that recording them is enough | Drawn texts, punctuation and clips, and every two of a list of awkward words |
 | Which division wins a tie | An exhaustive search, which also checks the counts of clips and missing words |

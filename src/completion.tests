@@ -104,6 +104,7 @@ test "a phrase is refused where its clip couldn't say it" {
     ("at 1|:30", "12"),
     ("g|, please", "gate."),  // a dot before a comma ends no sentence
     ("at | thank you", "2 p.m."),
+    ("to | Thank you", "F."),  // would be an initial
   )
   expect completed(text, [phrase]) == ["refused"]
 }

@@ -172,6 +172,36 @@ test "a range keeps what would change its meaning" {
   expect said("rows 1 - 5. Am I?") == "rows 1-5| am i|"
 }
 
+// A doubtful text, and what README.md says to type instead, each with how it's said.
+const doubtful: List<(Text, Text)> = [
+  ("Go to F. Thank you", "go to f thank you|"),
+  ("Go to F.. Thank you", "go to f| thank you|"),
+  ("Passenger Terminal F. Thank you", "passenger terminal f thank you|"),
+  ("Passenger Terminal F.. Thank you", "passenger terminal f| thank you|"),
+  ("Ann Hall J. Lee", "ann hall j| lee|"),
+  ("Ann Hall J Lee", "ann hall j lee|"),
+  ("2 p.m. Eastern", "two p m| eastern|"),
+  ("2 pm Eastern", "two p m eastern|"),
+  ("2 P.M. THANK YOU", "two p m thank you|"),
+  ("2 PM. THANK YOU", "two p m| thank you|"),
+  ("wait... for us", "wait| for us|"),
+  ("wait, for us", "wait for us|"),
+  ("flight no 15 kg bags", "flight number one five kg bags|"),
+  ("flight, no 15 kg bags", "flight no fifteen kg bags|"),
+  ("this flight, 15 seats", "this flight one five seats|"),
+  ("this flight, fifteen seats", "this flight fifteen seats|"),
+  ("flight 123 and 456", "flight one two three and four hundred fifty six|"),
+  ("flights 123 and 456", "flights one two three and four five six|"),
+  ("EZY 456", "ezy four hundred fifty six|"),
+  ("EZY456", "e z y four five six|"),
+  ("gates 101,102", "gates one hundred one thousand one hundred two|"),
+  ("gates 101, 102", "gates one hundred one one hundred two|"),
+]
+
+test "what can be misread is read as README.md says, and its advice works" {
+  for (typed, heard) in doubtful { expect said(typed) == heard }
+}
+
 test "words know where they were typed" {
   expect expand("Zürich, B2").map(word => (word.start, word.end)) == [(0, 7), (9, 11), (9, 11)]
 }

@@ -66,6 +66,7 @@ test "and a range of times" {
 test "a range with \"to\" can be said, and other dashes aren't spoken" {
   expect verdict("Flight BA249 is delayed by 10 to 15 minutes.") == "11 clips, 5958 ms"
   expect verdict("Please proceed to gate 5 - thank you.") == "3 clips, 2950 ms"
+  expect played("gate B 10 - B 12") == "gate b ten b twelve-end"
   expect verdict("Flight BA-249 is now boarding.") == "7 clips, 3932 ms"
 }
 
@@ -144,6 +145,17 @@ test "any other letter needs the end of the text, two dots or an exclamation mar
   expect kennedy_verdict("Please proceed to F{each("..", "!")} Thank you.") == "3 clips, 2618 ms"
   expect kennedy_verdict("Please proceed to F. Thank you.") == "record f"
   expect kennedy_verdict("Please proceed to gate, F. Kennedy.") == "record f"
+}
+
+test "a clip is expanded alone, so it has to be listed as it's said" {
+  (text, as_typed, as_said) = each(
+    ("BA 2", "BA", "B A"),
+    ("2 pm", "pm", "p m"),
+    ("Flight No. 2", "Flight No.", "Flight number"),
+  )
+  expect plan(library_of([as_typed.trim_suffix("."), "two"]), text).outcome
+    is some(:needs_recording(_))
+  expect verdict_from(library_of([as_said, "two"]), text) == "2 clips, 300 ms"
 }
 
 test "\"o'clock\" is played once" { expect played("at 9:00 o'clock") == "at nine o-clock-end" }
