@@ -1,9 +1,8 @@
 # Notes
 
 ## Open questions
-- **Should "Passenger Terminal F. Thank you" end a sentence at the F?** Here it doesn't, since a
-  place with a capital is taken for a name straight after a title or "passenger". The alternative
-  would let an ending be played in "Mr Hall J. Lee".
+- **Is a row of the saved file that has a name and no text a bad row?** Here it isn't: the program
+  starts, and lists it as having no words. Ctrl-N never writes one.
 
 ## Rules that must always hold
 1. The playlist says exactly my announcement, with its flight numbers and times in words: nothing
@@ -12,7 +11,8 @@
 3. A clip that was recorded as a sentence ending is never heard in the middle of a sentence.
 4. An announcement with missing words is never exported as ready, and one that can be said is never
    held back.
-5. If I record the phrases that it asks for, the announcement can be said.
+5. If I fill in its blanks and then record the phrases that it asks for, the announcement can be
+   said.
 6. The duration is the sum of the lengths of the clips that are played.
 7. Completion only offers phrases that have been recorded.
 8. An announcement is never ready with a dash left out that has a word with a digit on each side,
@@ -21,6 +21,11 @@
 10. An ending clip is never played at the dot of an initial, and I'm never asked to record an ending
     there. README.md says which letters are initials.
 11. A name gives the same playlist with or without the dots of its initials.
+12. An announcement with an empty blank is never ready.
+13. With its blanks filled, it exports exactly what typing those values in their place would, unless
+    that types a new blank.
+14. What I save comes back exactly after a restart, and saving never loses or changes another saved
+    announcement.
 
 ## Other rules
 - A clip that isn't a sentence ending may close a sentence. An ending clip is preferred there when
@@ -53,6 +58,8 @@
   semicolon. It does after an abbreviation that isn't listed.
 - An initial may have accents, and its dot has to touch it, unlike in "(F).". A letter that touches
   a symbol other than "&", as in 20°C or A/B, isn't a word by itself, so it's no initial.
+- A place with a capital is a name straight after a title or "passenger". So no sentence ends at the
+  letter in "Mr Hall J. Lee" or "Passenger Terminal F. Thank you".
 - After a.m., p.m., etc., Jr., Sr., Intl., min(s). or hr(s)., a sentence ends only if a capital
   follows. A word that's all in capitals doesn't count, nor does a weekday or a word before "time".
   Nor does a sentence end in "the 10 a.m. London flight", after the, a, an, your or our. To be sure
@@ -93,3 +100,18 @@
   says so, and leaves the text alone.
 - A word that's typed as far as a mark inside it, such as o' or 14:, can still be completed.
 - Ctrl-C quits at once, without exporting.
+- An empty blank is a word by itself, even in "B{gate}", and is no number. So until it's filled, the
+  "No." of "gate No. {gate}" isn't "number", and "10 - {last}" isn't a range.
+- A symbol such as % or & is a word, so a value that has one isn't empty.
+- Phrases are offered by what's been typed since the last blank, and none is offered inside a blank
+  or straight after one. A phrase that's accepted just before a blank is parted from it by a space.
+- The values open at the first blank, even if it's filled. Tab goes round from the last to the first.
+- While the values, the saved list or the name is open, the editor's keys, including Ctrl-S and
+  Ctrl-Q, do nothing. Ctrl-C still quits.
+- A name and a text are saved as they were typed, with any spaces around them. One that's only spaces
+  is empty. A replaced row takes the name as it was just typed.
+- Whether a name is in use goes by the file as it is at Enter. Editing the name withdraws the warning.
+  After a refusal or a failure, the name stays open.
+- The saved file's columns may be in any order and case. Saving keeps other columns and rows byte for
+  byte. A file with nothing in it is an empty list.
+- Ctrl-O lists the file as it was at the start, or at the last save that worked.
