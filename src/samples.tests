@@ -1,4 +1,5 @@
 // Libraries and announcements for the other tests.
+import ./blanks { Values }
 import ./library { Clip, Library }
 
 // A phrase that ends in a full stop is recorded as an ending. The clips are 0.wav, 1.wav and so on,
@@ -39,4 +40,59 @@ pub type SampleClips = List<SamplePhrase> where it.size <= 10
 
 pub fn typed(phrase: [Said]) -> Text {
   phrase.map(said => "{said.word.name}{if said.ends_sentence { "." } else { "" }}").join(" ")
+}
+
+pub fn values_of(pairs: [(Str, Str)]) -> Values {
+  var values = Values.new()
+  for (name, value) in pairs { values.set(name, value) }
+  values
+}
+
+// The parts of an announcement with blanks. No two of them make a new blank by touching.
+pub table Part | typed: Str | blank: Size? {
+  first        | `{a}`      | 0
+  first_again  | `{A}`      | 0
+  second       | `{row_2}`  | 1
+  space        | " "        | none
+  stop         | ". "       | none
+  dash         | "-"        | none
+  gate         | "gate "    | none
+  flight       | "Flight "  | none
+  letter       | " B"       | none
+  digit        | "5"        | none
+  accented     | "Zürich"   | none
+  open         | `{`        | none
+  close        | `}`        | none
+}
+
+pub type Template = List<Part> where it.size <= 10
+
+pub table SampleValue | entered: Str | kept: Str? {
+  unset               | ""           | none
+  wordless            | " - "        | none
+  digit               | " 7 "        | "7"
+  flight              | "BA249"      | "BA249"
+  unrecorded          | "Oslo"       | "Oslo"
+  half_recorded       | "5 Tromsø"   | "5 Tromsø"
+  sentence            | "gate 5."    | "gate 5."
+  braces              | `{a}`        | `{a}`
+}
+
+// The values of {a} and {row_2}.
+pub type SampleValues = [SampleValue; 2]
+
+pub fn values_from(sample: SampleValues) -> Values {
+  values_of([("a", sample[0].entered), ("row_2", sample[1].entered)])
+}
+
+pub fn template_text(template: Template) -> Text { template.map(part => part.typed).join("") }
+
+// What someone who had no blanks would type for this part.
+pub fn Part.by_hand(self, values: SampleValues) -> Text {
+  blank = @blank else return @typed
+  values[blank].kept else @typed
+}
+
+pub fn typed_out(template: Template, values: SampleValues) -> Text {
+  template.map(part => part.by_hand(values)).join("")
 }
