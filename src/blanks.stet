@@ -1,6 +1,7 @@
 // Finds the blanks of an announcement, such as {gate}, and fills them with their values.
 import unicode
-import ./expansion
+import ./expansion { Word }
+import ./tokens
 
 // `name` is in lower case. `start` and `end` are byte offsets in the typed text, around the braces.
 pub data Blank { name: Text, start: Size, end: Size }
@@ -68,3 +69,28 @@ pub fn Filled.names(self) -> List<Text> { names_of(@slots) }
 pub fn Filled.empty_names(self) -> List<Text> { names_of(@slots.filter(slot => slot.is_empty)) }
 
 fn names_of(slots: [Slot]) -> List<Text> { Set.of(slots.map(slot => slot.blank.name)).keys() }
+
+// Expands the filled text. An empty blank is one word, such as "{gate}". No clip has such a word,
+// since a clip's braces are words of their own.
+pub fn Filled.words(self) -> List<Word> {
+  // A lone symbol is read in each empty blank's place, with spaces to keep the offsets.
+  var text = "", names_at = Map<Size, Text>()
+  for slot in @slots {
+    if not slot.is_empty { continue }
+
+    text.add(@text[text.size..slot.start])
+    names_at[slot.start + 1] = slot.blank.name
+
+    // After a space, the dash of "{airline}-249" would be a minus sign.
+    (dashes, _) = unicode.split_prefix_where(@text[slot.end..], char => tokens.is_dash(char))
+    text.add(" _".pad_end(slot.end - slot.start + dashes.size))
+  }
+
+  text.add(@text[text.size..])
+  var words = expansion.expand(text)
+  for edit word in words {
+    if names_at.get(word.start) is some(name) { word.text = "\{{name}}" }
+  }
+
+  words
+}

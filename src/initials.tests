@@ -72,6 +72,7 @@ fn Mention.typed(self, dot: Str) -> Text {
 // Returns the clips that are played, or else the phrases to record. An ending has a full stop.
 fn planned(library: Library, text: Str) -> (Str, List<Text>) {
   match planning.plan(library, text).outcome else panic("there are words") {
+    :needs_values(_) => panic("the text has no blanks")
     :ready(ready) =>
       ("play", ready.playlist.map(entry => marked(entry.words.join(" "), entry.ends_sentence)))
     :needs_recording(shortfall) =>

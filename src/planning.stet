@@ -1,5 +1,7 @@
-// Works out what an announcement comes to: a playlist, or the phrases that have to be recorded.
+// Works out what an announcement comes to: a playlist, the phrases that have to be recorded, or the
+// blanks that have to be filled.
 import json { Json }
+import ./blanks { Filled }
 import ./division { Piece, is_division, missing_count }
 import ./expansion { Word }
 import ./gaps { MissingPhrase, lists_every_gap, lists_only_gaps }
@@ -9,9 +11,10 @@ pub data Entry { file: Text, length_ms: Milliseconds, ends_sentence: Bool, words
 pub data Playlist { announcement: Text, duration_ms: Int, playlist: List<Entry> }
 
 pub data Shortfall { announcement: Text, missing: List<MissingPhrase> }
+pub data Unfilled { announcement: Text, blanks: List<Text> }
 
-// This is what's exported. A shortfall has no playlist, so a part can't be played by mistake.
-pub type Outcome = ready(Playlist) | needs_recording(Shortfall)
+// This is what's exported. Only a ready one has a playlist, so a part can't be played by mistake.
+pub type Outcome = ready(Playlist) | needs_recording(Shortfall) | needs_values(Unfilled)
 
 pub Outcome is Json { tag = :member("status") }
 
@@ -77,6 +80,18 @@ spec fn has_stops_in_place(playlist: [Entry], clips: [Clip], words: [Word]) -> B
   }
 }
 
+// While a blank is empty, the rest is only divided to be shown. Nothing is asked to be recorded,
+// since a value may change how the words around it are read.
+pub fn plan_filled(library: Library, filled: Filled) -> Plan {
+  empty = filled.empty_names()
+  if empty.is_empty() { return plan(library, filled.text) }
+
+  words = filled.words()
+  unfilled = Unfilled { announcement: filled.text, blanks: empty }
+  Plan { words, pieces: division.divide(library, words), outcome: :needs_values(unfilled) }
+}
+
+// Plans a text as it stands, without looking for blanks in it.
 pub fn plan(library: Library, text: Str) -> Plan {
   claim result.words == expansion.expand(text)
   claim is_division(library.clips, result.words, result.pieces)

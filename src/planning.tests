@@ -1,6 +1,8 @@
+import ./blanks { Values }
 import ./tokens
 import ./samples {
-  Said, SampleClips, SamplePhrase, example_library, kennedy_library, library_of, typed,
+  Said, SampleClips, SamplePhrase, SampleValues, Template, example_library, kennedy_library,
+  library_of, template_text, typed, typed_out, values_from, values_of,
 }
 
 fn exported(text: Str, phrases: [Text]) -> Text {
@@ -28,8 +30,9 @@ test "an announcement with no words has no outcome" {
 }
 
 // Returns a playlist's size and duration, or else the phrases to record. An ending has a full stop.
-fn verdict_from(library: Library, text: Str) -> Text {
-  match plan(library, text).outcome else panic("there are words") {
+fn verdict_from(library: Library, text: Str, values: Values = Values.new()) -> Text {
+  match plan_filled(library, blanks.fill(text, values)).outcome else panic("there are words") {
+    :needs_values(unfilled) => "fill {unfilled.blanks.join(" and ")}"
     :ready(ready) => "{ready.playlist.size} clips, {ready.duration_ms} ms"
     :needs_recording(shortfall) => "record "
       + shortfall.missing
@@ -291,4 +294,67 @@ test "playing the files that the JSON names says the announcement, in the time g
   }
 
   expect rest.is_empty() and ready.duration_ms == duration_ms and ready.playlist.size <= rows.size
+}
+
+fn filled_verdict(text: Str, values: [(Str, Str)] = []) -> Text {
+  verdict_from(example_library(), text, values_of(values))
+}
+
+test "one value fills every blank of that name" {
+  text = `Gate {gate}. Please proceed to gate {GATE}.`
+  expect filled_verdict(text) == "fill gate"
+  expect filled_verdict(text, [("gate", " 7 ")]) == "4 clips, 3408 ms"
+}
+
+test "a value is read together with the words around it" {
+  expect filled_verdict(`Please proceed to {place}.`, [("place", "gate 5")]) == "2 clips, 2168 ms"
+  expect filled_verdict(`Rows {first} - {last}.`, [("first", "10"), ("last", "15")])
+    == "record 10-15."
+}
+
+test "braces that are no blank have to be recorded, even in a value" {
+  values = [("place", `{gate}`), ("gate", each("", "5"))]
+  expect filled_verdict(`Please proceed to gate {5}.`, values) == `record { and }.`
+  expect filled_verdict(`Please proceed to {place}.`, values) == `record { and }.`
+}
+
+test "with an empty blank, only the filled text and the empty blanks are exported" {
+  filled = blanks.fill(`{Who} to {city}, gate {gate}, {who}`, values_of([("city", "Oslo")]))
+  expect json.encode(plan_filled(example_library(), filled).outcome else panic("there are words"))
+    == `{"status":"needs_values","announcement":"{Who} to Oslo, gate {gate}, {who}",`
+      + `"blanks":["who","gate"]}`
+}
+
+// Returns the clips of a text whose blanks are all empty, and its missing words in angle brackets.
+fn divided(text: Str) -> Text {
+  library = example_library(`braces.wav,1,no,{gate}` + "\nline.wav,1,no,_\n")
+  planned = plan_filled(library, blanks.fill(text, Values.new()))
+  planned.pieces
+    .map(piece => match piece.clip {
+      some(at) => Text(library.clips[at].file.trim_suffix(".wav"))
+      none => "<{planned.words[piece.start].text}>"
+    })
+    .join(" ")
+}
+
+test "an empty blank is one missing word, and the rest is divided as usual" {
+  expect divided(`{Gate}`) == `<{gate}>`
+  expect divided(`Please proceed to gate {g}. Thank you`)
+    == `please-proceed-to-gate <{g}> thank-you-end`
+  expect divided(`Oslo 5 {a}. 5. {a}{b}`) == `<oslo> five <{a}> five-end <{a}> <{b}>`
+  expect divided(`B{gate} 10 - {row2}-15`) == `b <{gate}> ten <{row2}> fifteen`
+}
+
+test "it's never ready with an empty blank, and otherwise comes to the same as typing the values" (
+  template: Template,
+  values: SampleValues,
+) {
+  library = example_library()
+  outcome = plan_filled(library, blanks.fill(template_text(template), values_from(values))).outcome
+  by_hand = typed_out(template, values)
+  if template.any(part => part.blank is some(blank) and values[blank].kept is none) {
+    expect outcome is some(:needs_values(unfilled)) and unfilled.announcement == by_hand
+  } else {
+    expect outcome == plan(library, by_hand).outcome
+  }
 }

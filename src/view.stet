@@ -207,6 +207,7 @@ fn summary(plan: Plan) -> Text {
       "Ready: {ready.playlist.size.with_noun("clip", "clips")}, {seconds(ready.duration_ms)}"
     :needs_recording(shortfall) =>
       "Not ready: {shortfall.missing.size.with_noun("phrase", "phrases")} to record"
+    :needs_values(unfilled) => "Not ready: needs values for {unfilled.blanks.join(", ")}"
   }
 }
 
