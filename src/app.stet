@@ -1,10 +1,11 @@
 // The editor's state, and what the user can do to it. This module knows nothing about the screen.
 import extra/tui { Editor, Event }
+import ./blanks { Filled, Values }
 import ./completion { Offer, Phrasebook }
 import ./library { Library }
 import ./planning { Plan }
 
-// A message that stays until the text changes.
+// A message that stays until the text or a value changes.
 pub type Notice =
   | exported
   | nothing_to_export
@@ -17,23 +18,29 @@ pub type App {
   pub readonly library: Frozen<Library>,
   phrasebook: Frozen<Phrasebook>,
   pub readonly editor: Editor,
+  pub readonly values: Frozen<Values>,
+  pub readonly filled: Frozen<Filled>,
   pub readonly plan: Frozen<Plan>,
   // for the cursor as it is now
   pub readonly offers: Frozen<List<Offer>> = Frozen.of(List<Offer>()),
   pub selected_offer: Size = 0,
   pub notice: Notice? = none,
-  exported_text: Text? = none,
+  exported_text: Text? = none,  // as it was filled
 }
   // What's underlined and listed is never out of date.
-  claim @plan.value == planning.plan(@library.value, @editor.text())
+  claim @filled.value == blanks.fill(@editor.text(), @values.value)
+  claim @plan.value == planning.plan_filled(@library.value, @filled.value)
 
 pub fn App.new(take library: Library, text: Str) -> App {
   phrasebook = Frozen.of(Phrasebook.new(library.clips))
-  plan = Frozen.of(planning.plan(library, text))
+  values = Frozen.of(Values.new())
+  (filled, plan) = fill_and_plan(library, text, values.value)
   var app = App {
     library: Frozen.of(library),
     phrasebook,
     editor: Editor.with_text(text, []),
+    values,
+    filled,
     plan,
   }
 
@@ -41,12 +48,18 @@ pub fn App.new(take library: Library, text: Str) -> App {
   app
 }
 
+fn fill_and_plan(library: Library, text: Str, values: Values) -> (Frozen<Filled>, Frozen<Plan>) {
+  filled = blanks.fill(text, values)
+  plan = planning.plan_filled(library, filled)
+  (Frozen.of(filled), Frozen.of(plan))
+}
+
 // Applies a key or a paste to the text. Returns false if it isn't one that edits or moves.
 pub fn App.handle_event(edit self, event: Event) -> Bool {
   (text, cursor) = (@editor.text(), @editor.before_cursor.size)
   is_handled = @editor.handle_event(event)
   if @editor.text() != text {
-    @plan = Frozen.of(planning.plan(@library.value, @editor.text()))
+    (@filled, @plan) = fill_and_plan(@library.value, @editor.text(), @values.value)
     @text_changed()
   } else if @editor.before_cursor.size != cursor {
     @close_offers()
@@ -87,18 +100,25 @@ pub fn App.complete(edit self) {
   @editor.end_undo_step()
   _ = @editor.replace(offer.start, @editor.before_cursor.size, text)
   @editor.end_undo_step()
-  @plan = Frozen.of(planning.plan(@library.value, @editor.text()))
+  (@filled, @plan) = fill_and_plan(@library.value, @editor.text(), @values.value)
   @text_changed()
 }
 
+// Replaces the values of every announcement.
+pub fn App.set_values(edit self, take values: Values) {
+  @values = Frozen.of(values)
+  (@filled, @plan) = fill_and_plan(@library.value, @editor.text(), @values.value)
+  @notice = none
+}
+
 pub fn App.mark_exported(edit self) {
-  @exported_text = @editor.text()
+  @exported_text = @filled.text
   @notice = :exported
 }
 
 // Returns whether to quit now. If an announcement would be lost, the first request only warns.
 pub fn App.request_quit(edit self) -> Bool {
-  is_safe = @plan.outcome is none or @exported_text == @editor.text()
+  is_safe = @plan.outcome is none or @exported_text == @filled.text
   if is_safe or @notice is some(:quit_unexported) { return true }
 
   @notice = :quit_unexported

@@ -94,3 +94,22 @@ pub fn Filled.words(self) -> List<Word> {
 
   words
 }
+
+// Returns the part of the typed text that a part of the filled text came from. That takes in the
+// whole of any blank that it overlaps.
+pub fn Filled.typed_range(self, start: Size, end: Size) -> (Size, Size) {
+  require start < end
+
+  (@origin(start).0, @origin(end - 1).1)
+}
+
+// Returns the blank that a byte of the filled text came from, or else the byte that was typed.
+fn Filled.origin(self, offset: Size) -> (Size, Size) {
+  slot = @slots.get(@slots.partition_point(slot => slot.start <= offset) - 1)
+    else return (offset, offset + 1)
+
+  if offset < slot.end { return (slot.blank.start, slot.blank.end) }
+
+  typed = slot.blank.end + (offset - slot.end)
+  (typed, typed + 1)
+}

@@ -7,6 +7,7 @@ import screen_io { ScreenIo }
 import terminal
 import extra/term_ui as ui
 import ./app { App }
+import ./blanks { Values }
 import ./library { Library }
 import ./planning
 import ./view
@@ -27,19 +28,22 @@ const time_to_stop = 5s
 claim never uses files except [io.read_text, io.is_same_file, export]
 
 // Returns false if there are no words. It plans afresh, so what's saved never depends on the screen
-// being up to date. Both outcomes go to one file, so that a shortfall replaces an older playlist.
-fn export(out: Path, clips: Library, text: Str) -> Bool {
+// being up to date. Every outcome goes to one file, so that it replaces an older playlist.
+fn export(out: Path, clips: Library, text: Str, values: Values) -> Bool {
   claim before io.save(path, bytes) {
     identical(path, out)
-      and planning.plan(clips, text).outcome is some(outcome)
+      and planning.plan_filled(clips, blanks.fill(text, values)).outcome is some(outcome)
       and bytes == outcome.to_json().bytes
   }
 
-  claim if succeeds { result == (planning.plan(clips, text).outcome is not none) }
+  claim if succeeds {
+    result == (planning.plan_filled(clips, blanks.fill(text, values)).outcome is not none)
+  }
+
   claim if succeeds and result { io.save returned _ }
   claim never uses files except [io.save]
 
-  outcome = planning.plan(clips, text).outcome else return false
+  outcome = planning.plan_filled(clips, blanks.fill(text, values)).outcome else return false
   io.save(out, outcome.to_json())
   true
 }
@@ -47,7 +51,7 @@ fn export(out: Path, clips: Library, text: Str) -> Bool {
 fn export_on_request(edit app: App, out: Path) {
   if not ui.is_pressed(:char('s'), mods: :ctrl, help: "export") { return }
 
-  is_saved = export(out, app.library.value, app.editor.text()) catch e {
+  is_saved = export(out, app.library.value, app.editor.text(), app.values.value) catch e {
     app.notice = :export_failed("{e}")
     return
   }

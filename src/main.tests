@@ -101,3 +101,9 @@ test "the list of clips is never the output" {
   Env.arguments = ["clips.csv", "./clips.csv"]
   expect main() == 2 and Fs.files["clips.csv"] == clips_csv
 }
+
+test "an empty blank replaces an earlier playlist" {
+  run_typing(["Gate 5", export_key, ` {Who}` + export_key, quit_key])
+  expect exported() is some(:needs_values(unfilled))
+    and unfilled == planning.Unfilled { announcement: `Gate 5 {Who}`, blanks: ["who"] }
+}

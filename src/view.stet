@@ -4,9 +4,10 @@ import extra/term_ui as ui
 import extra/tui { Style, StyledRange }
 import ./app { App, Notice }
 import ./division { Piece }
-import ./planning { Plan, Shortfall }
+import ./planning { Outcome, Plan, Shortfall }
 
 const editor_rows = 5
+const max_blank_rows = 3  // for the values, and for the names in the status
 const missing_style = Style { color: :red, underline: true }
 const muted = Style { dim: true }
 
@@ -15,6 +16,8 @@ pub fn show(edit app: App) {
   ui.panel("Announcement", padding: (1, 0), () => {
     ui.with_size(height: :fixed(editor_rows), (columns, _) => editor(edit app, columns))
   })
+
+  if not app.filled.slots.is_empty() { values_panel(app) }
 
   ui.row(() => {
     playlist_panel(app)
@@ -49,7 +52,11 @@ fn editor(edit app: App, columns: Size) {
 
   ui.canvas((edit frame) => {
     text = app.editor.text()
-    styles = highlights(app.plan.value).map(range => made_visible(text, range))
+    styles = highlights(app.plan.value).map(range => {
+      (start, end) = app.filled.typed_range(range.start, range.end)
+      made_visible(text, StyledRange { ..range, start, end })
+    })
+
     (rows, cursor) = app.editor.visible_rows(frame.columns, frame.rows, styles)
     for row, runs in rows { frame.put_row(0, row, runs) }
     frame.cursor = cursor
@@ -78,6 +85,7 @@ spec fn is_unsaid(plan: Plan, offset: Int) -> Bool {
 }
 
 // Missing words come last, so that a token such as B12 is underlined if any part of it is missing.
+// The ranges are in the filled text.
 fn highlights(plan: Plan) -> List<StyledRange> {
   claim every offset: Size { is_underlined(result, offset) == is_unsaid(plan, offset) }
 
@@ -126,6 +134,13 @@ fn made_visible(text: Str, range: StyledRange) -> StyledRange {
 // A space doesn't count, since it isn't drawn at the end of a row.
 fn is_visible(text: Str) -> Bool {
   tui.display_width(text) > 0 and not unicode.trim(text).is_empty()
+}
+
+fn values_panel(app: App) {
+  ui.panel("Values", height: :at_most(max_blank_rows + 2), padding: (1, 0), () => {
+    shown = app.filled.names().map(name => "{name}: {app.values.get(name) else "(empty)"}")
+    ui.text(shown.join("   "))
+  })
 }
 
 fn playlist_panel(app: App) {
@@ -183,21 +198,31 @@ fn missing_panel(shortfall: Shortfall) {
 }
 
 fn status_line(app: App) {
-  is_ready = app.plan.outcome is some(:ready(_))
-  ui.row(gap: 2, () => {
-    color: tui.Color = if is_ready {
-      :green
-    } else if app.plan.outcome is none {
-      :usual
-    } else {
-      :red
-    }
+  style = Style { color: outcome_color(app.plan.outcome), bold: true }
 
-    ui.label(summary(app.plan.value), style: Style { color, bold: true }, width: :fit)
-    if app.notice is some(notice) {
-      ui.text(notice_text(notice, is_ready), style: Style { color: :yellow }, width: :fill)
-    }
+  // The names of the empty blanks may leave no room for a notice beside them.
+  if app.plan.outcome is some(:needs_values(_)) {
+    ui.column(height: :at_most(max_blank_rows), () => ui.text(summary(app.plan.value), style))
+    return notice_line(app)
+  }
+
+  ui.row(gap: 2, () => {
+    ui.label(summary(app.plan.value), style, width: :fit)
+    notice_line(app)
   })
+}
+
+fn outcome_color(outcome: Outcome?) -> tui.Color {
+  match outcome {
+    none => :usual
+    some(:ready(_)) => :green
+    some(:needs_recording(_) | :needs_values(_)) => :red
+  }
+}
+
+fn notice_line(app: App) {
+  notice = app.notice else return
+  ui.text(notice_text(notice, app.plan.outcome), style: Style { color: :yellow }, width: :fill)
 }
 
 fn summary(plan: Plan) -> Text {
@@ -211,9 +236,10 @@ fn summary(plan: Plan) -> Text {
   }
 }
 
-fn notice_text(notice: Notice, is_ready: Bool) -> Text {
+fn notice_text(notice: Notice, outcome: Outcome?) -> Text {
   match notice {
-    :exported if is_ready => "Exported the playlist."
+    :exported if outcome is some(:ready(_)) => "Exported the playlist."
+    :exported if outcome is some(:needs_values(_)) => "Exported the blanks that need values."
     :exported => "Exported the phrases to record."
     :nothing_to_export => "There's nothing to export."
     :export_failed(reason) => "Not exported: {reason}"

@@ -1,5 +1,9 @@
 // A Session runs the view with no terminal.
-import ./samples { kennedy_library, library_of }
+import arrays
+import ./samples {
+  SampleValues, Template, example_library, kennedy_library, library_of, template_text, typed_out,
+  values_from, values_of,
+}
 
 const up = "\x1b[A"
 const down = "\x1b[B"
@@ -250,4 +254,73 @@ test "Page Up scrolls the playlist, even while phrases are on offer" {
   long = "Thank you. {"gate ".repeat(18)}"
   expect not screen_after(long).text().contains("0.6 s thank you.")
   expect screen_after("{long}\x1b[5~").text().contains("0.6 s thank you.")
+}
+
+const boarding = `Flight {flight} to {city} is now boarding at gate {gate}.`
+
+fn filled_screen(text: Str, values: [(Str, Str)], keys: Str = "") -> tui.Frame {
+  var app = App.new(example_library(), text), session = ui.Session.new((80, 24))
+  app.set_values(values_of(values))
+  session.send_keys(keys)
+  render(edit session, edit app)
+}
+
+test "the editor keeps showing the blanks, and the screen shows their values" {
+  screen = filled_screen(boarding, [("flight", "BA249"), ("city", "Paris"), ("gate", "5")])
+  expect screen.text().contains(boarding) and underlined(screen).is_empty()
+  expect screen.text().contains("flight: BA249   city: Paris   gate: 5")
+  expect screen.text().contains("Ready: 10 clips, 5.8 s")
+}
+
+test "empty blanks are underlined and named, and nothing is listed to be recorded" {
+  screen = filled_screen(boarding + " Oslo", [("city", "Paris")])
+  expect underlined(screen) == [`{flight}`, `{gate}`, "Oslo"]
+  expect screen.text().contains("Not ready: needs values for flight, gate")
+  expect not screen.text().contains("record")
+}
+
+test "a filled blank is underlined whole if a word that it's part of is missing" {
+  expect underlined(filled_screen(boarding, [("flight", "BA249"), ("city", "Oslo"), ("gate", "5")]))
+    == [`{city}`]
+  expect underlined(filled_screen(`to {a} at`, [("a", "Paris, Oslo and London")])) == [`{a}`]
+  expect underlined(filled_screen(`gate C{a} B{a}`, [("a", "5")])) == [`C{a}`]
+  expect underlined(filled_screen(`Rows {a} - {b}.`, [("a", "10"), ("b", "15")])) == [`{a} - {b}`]
+}
+
+test "whatever the values, the underlines are where typing them would put them" (
+  template: Template,
+  values: SampleValues,
+) {
+  filled_values = arrays.map(values, value => if value.kept is none { :digit } else { value })
+  var app = App.new(example_library(), template_text(template))
+  app.set_values(values_from(filled_values))
+  by_hand = planning.plan(app.library.value, typed_out(template, filled_values))
+  missing =
+    by_hand.pieces.filter(piece => piece.clip is none).map(piece => by_hand.words[piece.start])
+
+  // A blank is marked as a whole, and the rest a character at a time.
+  var expected = List<(Char, Bool)>(), offset = 0
+  for part in template {
+    spans = if part.blank is none {
+      part.typed.chars.map(char => ("{char}", Int(char.utf8_size())))
+    } else {
+      [(Text(part.typed), part.by_hand(filled_values).size)]
+    }
+
+    for (shown, size) in spans {
+      expected += marks(
+        shown,
+        missing.any(word => word.start < offset + size and offset < word.end),
+      )
+      offset += size
+    }
+  }
+
+  expect marks_on_screen(edit app, 140) == expected
+}
+
+test "however many blanks are empty, a notice and the keys can be seen" {
+  text = List.filled_by(100, at => "\{blank_{at}}").join(" ")
+  screen = filled_screen(text, [], "\x11").text()
+  expect screen.contains("Not exported. Ctrl-Q again quits anyway.") and screen.contains(" quit")
 }
