@@ -12,6 +12,15 @@ pub type Notice =
   | export_failed(Text)
   | quit_unexported
   | phrase_refused
+  | no_blanks
+  | values_emptied
+
+// The values as they're being edited.
+pub data Form { fields: List<Field>, selected: Size = 0 }
+pub data Field { name: Text, value: Text }
+
+// While one is open, it has all the keys.
+pub type Dialog = values(Form)
 
 // The state is copied at every key, so the parts that may be large are shared.
 pub type App {
@@ -25,6 +34,7 @@ pub type App {
   pub readonly offers: Frozen<List<Offer>> = Frozen.of(List<Offer>()),
   pub selected_offer: Size = 0,
   pub notice: Notice? = none,
+  pub dialog: Dialog? = none,
   exported_text: Text? = none,  // as it was filled
 }
   // What's underlined and listed is never out of date.
@@ -109,6 +119,23 @@ pub fn App.set_values(edit self, take values: Values) {
   @values = Frozen.of(values)
   (@filled, @plan) = fill_and_plan(@library.value, @editor.text(), @values.value)
   @notice = none
+}
+
+pub fn App.empty_values(edit self) {
+  @set_values(Values.new())
+  @notice = :values_emptied
+}
+
+pub fn App.open_values(edit self) {
+  fields = @filled.names().map(name => Field { name, value: @values.get(name) else "" })
+  if fields.is_empty() { @notice = :no_blanks } else { @dialog = :values(Form { fields }) }
+}
+
+pub fn App.keep_values(edit self) {
+  some(:values(form)) = @dialog.take() else panic("the values are open")
+  var values = @values.value
+  for field in form.fields { values.set(field.name, field.value) }
+  @set_values(values)
 }
 
 pub fn App.mark_exported(edit self) {

@@ -59,12 +59,16 @@ fn export_on_request(edit app: App, out: Path) {
   if is_saved { app.mark_exported() } else { app.notice = :nothing_to_export }
 }
 
+fn show(edit app: App, out: Path) {
+  export_on_request(edit app, out)
+  view.show(edit app)
+}
+
 // Takes over the terminal, runs the view until it ends, and then puts the terminal back.
 fn run_on_screen(edit app: App, out: Path) -> ui.Ending {
   (ending, received) = terminal.full_screen(time_to_stop, screen => with ScreenIo = screen.io() {
     ui.run(edit app, (edit draft, edit provider) => with ui.View = edit provider {
-      export_on_request(edit draft, out)
-      view.show(edit draft)
+      show(edit draft, out)
     })
   })
 

@@ -3,7 +3,9 @@ import json
 import sockets { FakeSignals }
 import system { FakeDisk, FakeEnv, FakeLog, FakeStdin, FakeStdout }
 import unix { FakeTerminal }
+import extra/tui
 import ./gaps { MissingPhrase }
+import ./samples
 
 const export_key = "\x13"
 const quit_key = "\x11"
@@ -106,4 +108,97 @@ test "an empty blank replaces an earlier playlist" {
   run_typing(["Gate 5", export_key, ` {Who}` + export_key, quit_key])
   expect exported() is some(:needs_values(unfilled))
     and unfilled == planning.Unfilled { announcement: `Gate 5 {Who}`, blanks: ["who"] }
+}
+
+const values_key = "\x07"
+const empty_key = "\x18"
+const clear_line = "\x15"
+const undo = "\x1f"
+const escape = "\x1b[27u"
+const up = "\x1b[A"
+const down = "\x1b[B"
+
+// The program with the sample library on an 80 by 24 screen, which a test can look at between keys.
+type Desk { app: App, session: ui.Session }
+
+fn Desk.new(text: Str = "") -> Desk {
+  run_as_written()
+  Desk { app: App.new(samples.example_with(""), text), session: ui.Session.new((80, 24)) }
+}
+
+// Returns the screen after these keys.
+fn Desk.screen(edit self, keys: Str = "") -> tui.Frame {
+  @session.send_keys(keys)
+  @session.render((edit provider) => with ui.View = edit provider { show(edit @app, "out.json") })
+}
+
+fn Desk.press(edit self, keys: Str) { _ = @screen(keys) }
+
+fn Desk.shows(edit self, text: Str) -> Bool { @screen().text().contains(text) }
+
+// Presses these keys and then Ctrl-S, and sums up the file.
+fn Desk.export_after(edit self, keys: Str) -> Text {
+  @press(keys + export_key)
+  match exported() else return "nothing" {
+    :ready(ready) => "{ready.playlist.size} clips, {ready.duration_ms} ms"
+    :needs_recording(shortfall) =>
+      "record {shortfall.missing.map(phrase => phrase.words).join(", ")}"
+    :needs_values(unfilled) => "fill {unfilled.blanks.join(", ")}"
+  }
+}
+
+const boarding = `Flight {flight} to {city} is now boarding at gate {gate}.`
+
+test "Ctrl-G asks for each blank once" {
+  var desk = Desk.new()
+  expect desk.export_after(`Gate {gate}. Please proceed to gate {GATE}.`) == "fill gate"
+  expect desk.export_after("{values_key} 7 \r") == "4 clips, 3408 ms"
+}
+
+test "and says so if there are none" {
+  var desk = Desk.new(`gate {5}`)
+  desk.press(values_key)
+  expect desk.shows("has no blanks") and desk.app.dialog is none
+}
+
+test "Tab, Up and Down move among the values, and Enter keeps them all" {
+  var desk = Desk.new(boarding)
+  keys = each(
+    "BA249\tParis\t5",
+    "{down}{down}5{up}Paris{up}BA249",
+    "BA2\tPa\t5\t49\tris",
+    "\x1b[Z5\x1b[Z\x1b[200~Paris\r\n\x1b[201~\x1b[Z249\x1b[HBA",
+  )
+  expect desk.export_after("{values_key}{keys}\r") == "10 clips, 5814 ms"
+  expect desk.app.editor.text() == boarding
+}
+
+test "Esc drops all the changes" {
+  var desk = Desk.new(boarding)
+  desk.press("{values_key}BA249\tParis\t5\r")
+  expect desk.export_after("{values_key}1\t{clear_line}{empty_key}{escape}") == "10 clips, 5814 ms"
+}
+
+test "a long list of values scrolls" {
+  var desk = Desk.new(List.filled_by(40, at => "\{n{at}}").join(" "))
+  expect desk.screen("{values_key}{"1\t".repeat(39)}Paris").text().contains("Paris")
+  expect desk.export_after("\r") == "40 clips, {39 * 434 + 550} ms"
+}
+
+test "undo leaves the values alone, and Ctrl-X empties even those of another text" {
+  var desk = Desk.new(`{gate}`)
+  expect desk.export_after("x{values_key}5\r{undo}") == "1 clips, 632 ms"
+  expect desk.export_after("{clear_line}{empty_key}{undo}") == "fill gate"
+}
+
+test "Ctrl-Q goes by the filled text" {
+  var desk = Desk.new(`{gate}`)
+  desk.press("{values_key}5\r{export_key}{values_key}0\r{quit_key}")
+  expect desk.shows("again quits anyway") and not desk.session.has_quit()
+
+  desk.press("{values_key}0\r{quit_key}")
+  expect not desk.session.has_quit()
+
+  desk.press(each("{values_key}{clear_line}5\r", "{clear_line}5") + quit_key)
+  expect desk.session.has_quit()
 }

@@ -17,7 +17,7 @@ pub fn library_of(phrases: [Text]) -> Library {
 
 const example_clips: [u8] = embed "../examples/clips.csv"
 
-fn example_with(rows: Str) -> Library {
+pub fn example_with(rows: Str) -> Library {
   text = example_clips.utf8() else panic("the example is UTF-8")
   library.from_csv(text + rows)
 }

@@ -3,6 +3,7 @@ import unicode
 import extra/term_ui as ui
 import extra/tui { Style, StyledRange }
 import ./app { App, Notice }
+import ./dialogs
 import ./division { Piece }
 import ./planning { Outcome, Plan, Shortfall }
 
@@ -33,12 +34,17 @@ pub fn show(edit app: App) {
     app.close_offers()
   }
 
+  if ui.is_pressed(:char('g'), mods: :ctrl, help: "values") { app.open_values() }
+  if ui.is_pressed(:char('x'), mods: :ctrl, help: "empty") { app.empty_values() }
   if ui.is_pressed(:char('q'), mods: :ctrl, help: "quit") and app.request_quit() { ui.quit() }
   ui.key_help()
+  dialogs.show(edit app)
 }
 
 fn editor(edit app: App, columns: Size) {
   ui.intercept_keys(event => {
+    if app.dialog is not none { return false }
+
     match event {
       // While phrases are on offer, these are left for their list.
       :key(:up | :down, :plain) if not app.offers.is_empty() => return false
@@ -59,7 +65,7 @@ fn editor(edit app: App, columns: Size) {
 
     (rows, cursor) = app.editor.visible_rows(frame.columns, frame.rows, styles)
     for row, runs in rows { frame.put_row(0, row, runs) }
-    frame.cursor = cursor
+    if app.dialog is none { frame.cursor = cursor }
   })
 }
 
@@ -245,6 +251,8 @@ fn notice_text(notice: Notice, outcome: Outcome?) -> Text {
     :export_failed(reason) => "Not exported: {reason}"
     :quit_unexported => "Not exported. Ctrl-Q again quits anyway."
     :phrase_refused => "That recording doesn't fit here."
+    :no_blanks => "This announcement has no blanks."
+    :values_emptied => "Emptied all the values."
   }
 }
 
