@@ -103,8 +103,9 @@
 - An empty blank is a word by itself, even in "B{gate}", and is no number. So until it's filled, the
   "No." of "gate No. {gate}" isn't "number", and "10 - {last}" isn't a range.
 - A symbol such as % or & is a word, so a value that has one isn't empty.
-- Phrases are offered by what's been typed since the last blank, and none is offered inside a blank
-  or straight after one. A phrase that's accepted just before a blank is parted from it by a space.
+- Phrases are offered by what's been typed since the last blank, and none is offered inside a blank,
+  straight after one, or in a word that runs into one. A phrase that's accepted just before a blank
+  is parted from it by a space.
 - The values open at the first blank, even if it's filled. Tab goes round from the last to the first.
 - While the values, the saved list or the name is open, the editor's keys, including Ctrl-S and
   Ctrl-Q, do nothing. Ctrl-C still quits.

@@ -102,7 +102,8 @@ pub fn App.close_offers(edit self) {
 pub fn App.complete(edit self) {
   offer = @offers.get(@selected_offer) else return @find_offers()
   clip = @library.clips[offer.clip]
-  text = completion.insertion(clip, @editor.before_cursor, offer.start, @editor.after_cursor) else {
+  (before, after) = (@editor.before_cursor, @editor.after_cursor)
+  text = completion.insertion(clip, before, offer.start, after, @values.value) else {
     @notice = :phrase_refused
     return
   }

@@ -1,8 +1,8 @@
 // Offers recorded phrases that carry on from what's been typed. It compares tokens and not spoken
 // words, so that a half-typed "gate 1" finds "gate 12".
 import unicode
+import ./blanks { Values }
 import ./division
-import ./expansion
 import ./library { Clip }
 import ./tokens { Token }
 
@@ -40,9 +40,23 @@ fn closed_key(token: Token) -> Text {
   open_key(token) + if token.ends_sentence { " . " } else { " " }
 }
 
+// Only what's been typed since the last blank is completed, so no offer replaces part of one.
+pub fn Phrasebook.offers(self, before_cursor: Str, after_cursor: Str) -> List<Offer> {
+  all = blanks.find(before_cursor + after_cursor)
+  blank = all.last_where(blank => blank.start < before_cursor.size)
+    else return @offers_for(before_cursor, after_cursor)
+
+  if before_cursor.size <= blank.end { return [] }
+
+  // The editor can't replace an accent on the closing brace without replacing the brace.
+  @offers_for(before_cursor[blank.end..], after_cursor)
+    .map(offer => Offer { ..offer, start: blank.end + offer.start })
+    .filter(offer => unicode.grapheme_start(before_cursor, offer.start) >= blank.end)
+}
+
 // Phrases that match more of what's been typed come first. Between words, if none is under way,
 // every phrase is offered. In the middle of a word, none is.
-pub fn Phrasebook.offers(self, before_cursor: Str, after_cursor: Str) -> List<Offer> {
+fn Phrasebook.offers_for(self, before_cursor: Str, after_cursor: Str) -> List<Offer> {
   typed = tokens.split(before_cursor)
   is_in_word = typed.last()?.end == before_cursor.size
   if is_in_word and starts_with_word(after_cursor) { return [] }
@@ -83,19 +97,31 @@ fn Phrasebook.beginning_with(self, key: Str) -> [Phrase] {
   rest[..rest.partition_point(phrase => phrase.key.starts_with(key))]
 }
 
+// A blank counts whatever its value, since the wording is used with other values too.
 fn starts_with_word(text: Str) -> Bool {
-  text.chars.first() is some(char) and tokens.is_word_char(char)
+  (text.chars.first() is some(char) and tokens.is_word_char(char))
+    or blanks.blank_at(text, 0) is not none
 }
 
 // Returns the text that replaces `before_cursor[start..]` when a clip is accepted, or none if the
 // clip couldn't say it there. A clip of 12 says "twelve", but after "flight" 12 is "one two".
 // `offers` doesn't ask this, since it would have to expand the text once for every phrase.
-pub fn insertion(clip: Clip, before_cursor: Str, start: Size, after_cursor: Str) -> Text? {
+pub fn insertion(
+  clip: Clip,
+  before_cursor: Str,
+  start: Size,
+  after_cursor: Str,
+  values: Values,
+) -> Text? {
   require start <= before_cursor.size
 
   text = punctuated(clip, before_cursor, start, after_cursor)
-  landed = expansion.expand(before_cursor[..start] + text + after_cursor)
-    .filter(word => start <= word.start and word.end <= start + text.size)
+  filled = blanks.fill(before_cursor[..start] + text + after_cursor, values)
+  landed = filled.words().filter(word => {
+    (from, to) = filled.typed_range(word.start, word.end)
+    start <= from and to <= start + text.size
+  })
+
   if landed.size == clip.words.size and division.fits(clip, landed, 0) { text } else { none }
 }
 

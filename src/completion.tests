@@ -1,5 +1,6 @@
+import ./expansion
 import ./planning
-import ./samples { Said, SampleClips, library_of, typed }
+import ./samples { Said, SampleClips, library_of, typed, values_of }
 
 const phrases: List<Text> = [
   "Please proceed to gate",
@@ -13,11 +14,12 @@ const phrases: List<Text> = [
 ]
 
 // Returns the text that each offer would leave. A bar stands for the cursor.
-fn completed(text: Str, recorded: [Text] = phrases) -> List<Text> {
+fn completed(text: Str, recorded: [Text] = phrases, values: [(Str, Str)] = []) -> List<Text> {
   (before, some(after)) = text.cut('|') else panic("there's no cursor")
   clips = library_of(recorded).clips
   Phrasebook.new(clips).offers(before, after).map(offer => {
-    inserted = insertion(clips[offer.clip], before, offer.start, after) else return "refused"
+    inserted = insertion(clips[offer.clip], before, offer.start, after, values_of(values))
+      else return "refused"
     before[..offer.start] + inserted + after
   })
 }
@@ -170,7 +172,7 @@ test "an accepted phrase can be said where it lands, and a refused one couldn't 
   after = joined(trail)
   for offer in Phrasebook.new(clips).offers(before, after) {
     (recording, kept) = (Recording.all[offer.clip], before[..offer.start])
-    match insertion(clips[offer.clip], before, offer.start, after) {
+    match insertion(clips[offer.clip], before, offer.start, after, Values.new()) {
       some(text) => expect is_heard(recording, is_ending, kept, text, after)
       none => {
         needs_stop = is_ending and not after.trim_start().starts_with(".")
@@ -193,4 +195,30 @@ test "after ordinary words, any phrase can be completed at any point, and the re
   expect planning.plan(library_of([phrase, "go", "to", "gate"]), texts[0]).outcome
       is some(:ready(ready))
     and ready.playlist.last()?.file == "0.wav"
+}
+
+test "a phrase is judged by the filled text" {
+  expect completed(`{what} 1|`, ["12"], [("what", "flight")]) == ["refused"]
+  expect completed(`{what} 1|`, ["12"], [("what", each("gate", ""))]) == [`{what} 12 `]
+  expect completed(`1| - {row2}`, ["12"], [("row2", "15")]) == ["refused"]
+  expect completed(`1| - {row2}`, ["12"], [("row2", each("thanks", ""))]) == [`12 - {row2}`]
+}
+
+test "nothing is offered inside a blank, straight after one, or in a word that runs into one" {
+  expect completed(each(`{|gate}`, `{ga|}`, `{a_|}`, `{a_ga|}`, `{gate}|`, `ga|{a}`)).is_empty()
+}
+
+test "a phrase never begins in a blank or before one" {
+  (recorded, values) = (["London Heathrow", `to {city} Heathrow`], [("city", "London")])
+  expect completed(`to {city} H|`, recorded.map(phrase => Text(phrase)), values).is_empty()
+  expect completed(`to {city} |`, ["London Heathrow"], values) == [`to {city} London Heathrow `]
+  expect completed("\{city}\u{301}g|", ["\u{301}gate"]).is_empty()
+}
+
+test "a phrase is kept apart from a blank that follows it" {
+  expect completed(`to |{a}`, ["gate"], [("a", each("", "5"))]) == [`to gate {a}`]
+}
+
+test "a clip's braces are no blank, so it's refused where they'd be one" {
+  expect completed("g|", [`gate {a}`], [("a", each("", "5"))]) == ["refused"]
 }

@@ -324,3 +324,32 @@ test "however many blanks are empty, a notice and the keys can be seen" {
   screen = filled_screen(text, [], "\x11").text()
   expect screen.contains("Not exported. Ctrl-Q again quits anyway.") and screen.contains(" quit")
 }
+
+test "wherever Tab is pressed, it leaves the blanks as they are" (
+  template: Template,
+  values: SampleValues,
+  steps_back: u8,
+  choice: u8,
+) {
+  text = template_text(template)
+  recorded: List<Text> = [
+    "a gate",
+    "A",
+    "row",
+    "2",
+    "50",
+    "gate 5.",
+    `{ a`,
+    `} gate`,
+    `gate { a } B`,
+  ]
+  var app = App.new(library_of(recorded), text), session = ui.Session.new((80, 24))
+  app.set_values(values_from(values))
+  session.send_keys("{left.repeat(steps_back % (text.size + 1))}{escape}\t")
+  _ = render(edit session, edit app)
+  if not app.offers.is_empty() { app.selected_offer = choice % app.offers.size }
+
+  app.complete()
+  expect app.filled.slots.map(slot => slot.blank.name)
+    == template.filter_map(part => part.blank.map(at => Text(["a", "row_2"][at])))
+}
