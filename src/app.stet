@@ -4,6 +4,7 @@ import ./blanks { Filled, Values }
 import ./completion { Offer, Phrasebook }
 import ./library { Library }
 import ./planning { Plan }
+import ./saved { Announcement }
 
 // A message that stays until the text or a value changes.
 pub type Notice =
@@ -33,6 +34,7 @@ pub type App {
   // for the cursor as it is now
   pub readonly offers: Frozen<List<Offer>> = Frozen.of(List<Offer>()),
   pub selected_offer: Size = 0,
+  pub saved: Frozen<List<Announcement>>? = none,  // none without --saved
   pub notice: Notice? = none,
   pub dialog: Dialog? = none,
   exported_text: Text? = none,  // as it was filled

@@ -1,7 +1,8 @@
-// announce CLIPS OUT
+// announce CLIPS OUT [--saved FILE]
 //
 // Edits an airport announcement on the terminal, and exports it to OUT.
 import cli
+import file_details
 import io
 import screen_io { ScreenIo }
 import terminal
@@ -10,22 +11,33 @@ import ./app { App }
 import ./blanks { Values }
 import ./library { Library }
 import ./planning
+import ./saved
 import ./view
 
 // Edits an announcement that's to be spoken from recorded clips.
 data Options {
-  clips: cli.File,  // a CSV file with the columns file, length_ms, ends_sentence and words
-  out: cli.File,    // where Ctrl-S saves the playlist or the missing phrases, as JSON
-  text: Text = "",  // start with this announcement
+  clips: cli.File,   // a CSV file with the columns file, length_ms, ends_sentence and words
+  out: cli.File,     // where Ctrl-S saves the playlist or the missing phrases, as JSON
+  text: Text = "",   // start with this announcement
+  saved: cli.File?,  // a CSV file of saved announcements, with the columns name and text
 }
 
-Options is cli.Cli { clips as "CLIPS", out as "OUT", text as "-t --text TEXT" }
+Options is cli.Cli {
+  clips as "CLIPS", out as "OUT", text as "-t --text TEXT", saved as "--saved FILE"
+}
 
 // How long the program has to finish after a signal such as SIGTERM.
 const time_to_stop = 5s
 
 // Nothing is written except by `export`.
-claim never uses files except [io.read_text, io.is_same_file, export]
+claim never uses files except [
+  io.read,
+  io.read_text,
+  io.is_same_file,
+  io.is_within,
+  file_details.resolve_link,
+  export,
+]
 
 // Returns false if there are no words. It plans afresh, so what's saved never depends on the screen
 // being up to date. Every outcome goes to one file, so that it replaces an older playlist.
@@ -77,6 +89,22 @@ fn run_on_screen(edit app: App, out: Path) -> ui.Ending {
   ending
 }
 
+// Returns whether saving to either path would write the same file, even one that doesn't exist yet.
+// Both come whole from the command line, so their links can be trusted.
+fn is_same_target(first: Path, second: Path) -> Bool {
+  if io.is_same_file(first, second) { return true }
+
+  (one, other) = (file_details.resolve_link(first), file_details.resolve_link(second))
+  io.is_within(one, other) and io.is_within(other, one)
+}
+
+// Returns a complaint if the saved announcements are in one of the program's other files.
+fn clash(file: Path, options: Options) -> LogLine? {
+  if io.is_same_file(file, options.clips.path()) { return "--saved is the list of clips" }
+  if is_same_target(file, options.out.path()) { return "--saved is the output, OUT" }
+  none
+}
+
 fn main() -> u8 {
   options = cli.read<Options>("announce") catch e { return cli.report(e) }
   clips = library.from_csv(io.read_text(options.clips.path())) catch e {
@@ -92,6 +120,18 @@ fn main() -> u8 {
   }
 
   var app = App.new(clips, options.text)
+  if options.saved is some(file) {
+    {
+      if clash(file.path(), options) is some(complaint) {
+        return cli.report(cli.invalid("announce", complaint))
+      }
+
+      app.saved = Frozen.of(saved.load(file.path()))
+    } catch e {
+      return io.report(1, "announce: can't read the saved announcements: {e}")
+    }
+  }
+
   ending = run_on_screen(edit app, options.out.path()) catch e {
     return io.report(1, "announce: can't use the terminal: {e}")
   }

@@ -202,3 +202,38 @@ test "Ctrl-Q goes by the filled text" {
   desk.press(each("{values_key}{clear_line}5\r", "{clear_line}5") + quit_key)
   expect desk.session.has_quit()
 }
+
+const saved_csv: [u8] = embed "../examples/saved.csv"
+
+test "a repeated name stops the program from starting" {
+  run_as_written()
+  Fs.files["saved.csv"] = concat([saved_csv, " BOARDING ,Thank you.\n"])
+  Env.arguments.append(["--saved", "saved.csv"])
+  before = copy Fs.files
+  expect main() == 1 and Fs.files == before
+  expect Log.lines.any(line => line.contains("saved announcements: line 6: an earlier"))
+}
+
+test "the saved file is never the list of clips, or the output, even one that doesn't exist yet" {
+  run_as_written()
+  if each(false, true) { Fs.files["out.json"] = copy saved_csv }
+  Env.arguments.append([
+    "--saved",
+    each("clips.csv", "./clips.csv", "out.json", "../here/out.json"),
+  ])
+  before = copy Fs.files
+  expect main() == 2 and Fs.files == before
+  expect Log.lines.any(line => line.contains("--saved is the"))
+}
+
+test "not even through a link" {
+  run_as_written()
+  if each(false, true) {
+    file_details.make_symlink("out.json", "saved.csv")
+  } else {
+    file_details.make_symlink("saved.csv", "out.json")
+  }
+
+  Env.arguments.append(["--saved", "saved.csv"])
+  expect main() == 2 and Log.lines.any(line => line.contains("--saved is the output"))
+}
