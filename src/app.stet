@@ -15,13 +15,17 @@ pub type Notice =
   | phrase_refused
   | no_blanks
   | values_emptied
+  | needs_saved_file
 
 // The values as they're being edited.
 pub data Form { fields: List<Field>, selected: Size = 0 }
 pub data Field { name: Text, value: Text }
 
+// `matches` has the saved announcements whose names contain `query`.
+pub data Picker { query: Text = "", matches: Frozen<List<Announcement>>, selected: Size = 0 }
+
 // While one is open, it has all the keys.
-pub type Dialog = values(Form)
+pub type Dialog = values(Form) | picker(Picker)
 
 // The state is copied at every key, so the parts that may be large are shared.
 pub type App {
@@ -134,11 +138,25 @@ pub fn App.open_values(edit self) {
   if fields.is_empty() { @notice = :no_blanks } else { @dialog = :values(Form { fields }) }
 }
 
-pub fn App.keep_values(edit self) {
-  some(:values(form)) = @dialog.take() else panic("the values are open")
+pub fn App.keep_values(edit self, form: Form) {
   var values = @values.value
   for field in form.fields { values.set(field.name, field.value) }
   @set_values(values)
+}
+
+pub fn App.open_saved(edit self) {
+  match @saved {
+    some(all) => @dialog = :picker(Picker { matches: all })
+    none => @notice = :needs_saved_file
+  }
+}
+
+// Replaces the text as one step to undo, and asks for the values if any is empty.
+pub fn App.load(edit self, text: Str) {
+  @editor.set_text(text, "")
+  (@filled, @plan) = fill_and_plan(@library.value, @editor.text(), @values.value)
+  @text_changed()
+  if @plan.outcome is some(:needs_values(_)) { @open_values() }
 }
 
 pub fn App.mark_exported(edit self) {

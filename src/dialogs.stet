@@ -1,25 +1,21 @@
 // The boxes that open over the editor, and their keys.
 import extra/term_ui as ui
 import extra/tui { Style }
-import ./app { App, Form }
+import ./app { App, Form, Picker }
+import ./blanks
+import ./planning { Outcome }
+import ./saved { Announcement }
+import ./view
 
-const max_field_rows = 8
+const max_list_rows = 10
 
 type Answer = accepted | canceled
 
 pub fn show(edit app: App) {
-  edit dialog = app.dialog else return
-  answer = match edit dialog {
-    :values(form) => box(
-      "Fill in the blanks",
-      "tab next  enter keep changes  escape drop them",
-      () => value_fields(edit form),
-    )
-  }
-
-  match answer else return {
-    :accepted => app.keep_values()
-    :canceled => app.dialog = none
+  // The dialog is taken out, and put back unless it closes.
+  match app.dialog.take() else return {
+    :values(form) => values_dialog(edit app, form)
+    :picker(picker) => picker_dialog(edit app, picker)
   }
 }
 
@@ -31,16 +27,25 @@ fn box(title: Str, keys: Str, content: fn() -> Bool) -> Answer? {
     if content() { answer = :accepted }
     if ui.is_pressed(:escape) { answer = :canceled }
     ui.separator()
-    ui.text(keys, style: Style { dim: true })
+    ui.text(keys, style: view.muted)
   })
 
   answer
 }
 
+fn values_dialog(edit app: App, take form: Form) {
+  keys = "tab next  enter keep changes  escape drop them"
+  match box("Fill in the blanks", keys, () => value_fields(edit form)) {
+    some(:accepted) => app.keep_values(form)
+    some(:canceled) => {}
+    none => app.dialog = :values(form)
+  }
+}
+
 fn value_fields(edit form: Form) -> Bool {
   var is_entered = false
   (count, selected) = (form.fields.size, form.selected)
-  height: ui.Length = :fixed(min(count, max_field_rows))
+  height: ui.Length = :fixed(min(count, max_list_rows))
   form.selected = ui.list("fields", count, selected, takes_focus: false, height: height, at => {
     edit field = form.fields[at]
     ui.row(gap: 1, () => {
@@ -56,4 +61,58 @@ fn value_fields(edit form: Form) -> Bool {
   if ui.is_pressed(:tab) { form.selected = (selected + 1) % count }
   if ui.is_pressed(:tab, mods: :shift) { form.selected = (selected + count - 1) % count }
   is_entered
+}
+
+fn picker_dialog(edit app: App, take picker: Picker) {
+  keys = "up/down select  enter open  escape close"
+  match box("Saved announcements", keys, () => saved_list(app, edit picker)) {
+    some(:accepted) if picker.matches.get(picker.selected) is some(chosen) => app.load(chosen.text)
+    some(:canceled) => {}
+    else => app.dialog = :picker(picker)
+  }
+}
+
+fn saved_list(app: App, edit picker: Picker) -> Bool {
+  all = app.saved else panic("the list only opens with --saved")
+  is_entered = ui.text_input("query", edit picker.query, placeholder: "Type part of a name")
+  if ui.has_changed("narrowed", picker.query) {
+    (picker.matches, picker.selected) = (Frozen.of(saved.matching(all.value, picker.query)), 0)
+  }
+
+  ui.separator()
+  ui.column(height: :fixed(all.size.clamp(1, max_list_rows)), () => {
+    if picker.matches.is_empty() {
+      return ui.text(
+        if all.is_empty() { "Nothing has been saved yet." } else { "No name matches." }
+      )
+    }
+
+    picker.selected = ui.list(
+      "saved",
+      picker.matches.size,
+      picker.selected,
+      takes_focus: false,
+      at => saved_row(app, picker.matches[at]),
+    )
+  })
+
+  is_entered
+}
+
+// Only the rows that are in view are planned.
+fn saved_row(app: App, announcement: Announcement) {
+  filled = blanks.fill(announcement.text, app.values.value)
+  outcome = planning.plan_filled(app.library.value, filled).outcome
+  ui.row(gap: 1, () => {
+    ui.label(announcement.name, width: :fill)
+    ui.label(readiness(outcome), style: Style { color: view.outcome_color(outcome) }, width: :fit)
+  })
+}
+
+fn readiness(outcome: Outcome?) -> Text {
+  match outcome else return "has no words" {
+    :ready(ready) => "ready, {view.seconds(ready.duration_ms)}"
+    :needs_recording(_) => "needs recording"
+    :needs_values(_) => "needs values"
+  }
 }

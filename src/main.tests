@@ -111,6 +111,7 @@ test "an empty blank replaces an earlier playlist" {
 }
 
 const values_key = "\x07"
+const open_key = "\x0f"
 const empty_key = "\x18"
 const clear_line = "\x15"
 const undo = "\x1f"
@@ -124,6 +125,13 @@ type Desk { app: App, session: ui.Session }
 fn Desk.new(text: Str = "") -> Desk {
   run_as_written()
   Desk { app: App.new(samples.example_with(""), text), session: ui.Session.new((80, 24)) }
+}
+
+// Starts the program with `--saved saved.csv`.
+fn Desk.with_saved() -> Desk {
+  var desk = Desk.new()
+  desk.app.saved = Frozen.of(saved.load("saved.csv"))
+  desk
 }
 
 // Returns the screen after these keys.
@@ -236,4 +244,99 @@ test "not even through a link" {
 
   Env.arguments.append(["--saved", "saved.csv"])
   expect main() == 2 and Log.lines.any(line => line.contains("--saved is the output"))
+}
+
+fn sample_desk() -> Desk {
+  Fs.files["saved.csv"] = copy saved_csv
+  Desk.with_saved()
+}
+
+// Returns the rows of the open dialog, without its lines, its hints or its spacing.
+fn Desk.dialog_rows(edit self, keys: Str = "") -> List<Text> {
+  @screen(keys).text().lines().filter_map(line => {
+    cells = line.char_list()
+    if cells.get(8) != '│' { return none }
+
+    row = cells[9..71].filter(char => char is not '─' | '┃' | '│').map(char => "{char}").join("")
+    if row.is_blank() or row.contains("escape") or row.contains("Type part") { return none }
+    row.words().list().join(" ")
+  })
+}
+
+// Opens the saved announcements, reads them and closes them again.
+fn Desk.listed(edit self) -> List<Text> {
+  rows = @dialog_rows(open_key)
+  @press(escape)
+  rows
+}
+
+fn desk_after_boarding() -> Desk {
+  var desk = sample_desk()
+  expect desk.listed() == [
+    "Boarding needs values",
+    "Final call needs values",
+    "Delay needs values",
+    "Baggage ready, 3.3 s",
+  ]
+  expect desk.dialog_rows("{open_key}\r") == ["flight", "city", "gate"]
+  expect desk.export_after("BA249\tParis\t5\r") == "10 clips, 5814 ms"
+  desk
+}
+
+test "opening a saved announcement asks for its values" {
+  _ = desk_after_boarding()
+  expect exported() is some(:ready(ready))
+    and ready.announcement == "Flight BA249 to Paris is now boarding at gate 5."
+}
+
+test "the next announcement has the same values, and opening it can be undone" {
+  var desk = desk_after_boarding()
+  expect desk.listed()[1..3] == ["Final call ready, 6.7 s", "Delay needs values"]
+  expect desk.export_after("{open_key}CALL\r") == "9 clips, 6738 ms"
+
+  expect desk.dialog_rows(values_key) == ["flight BA249", "gate 5"]
+  desk.press("\t\x7fB12\r{quit_key}")
+  expect desk.shows("again quits anyway")
+  expect desk.export_after("") == "10 clips, 7172 ms"
+
+  expect desk.export_after("{values_key}\t{clear_line}7{escape}") == "10 clips, 7172 ms"
+  expect desk.export_after(undo) == "11 clips, 6248 ms" and desk.app.editor.text() == boarding
+}
+
+test "a value may need recording, or be emptied" {
+  var desk = desk_after_boarding()
+  desk.press("{values_key}\t{clear_line}Oslo\r{export_key}")
+  expect desk.listed()[0] == "Boarding needs recording"
+  expect exported() is some(:needs_recording(shortfall))
+    and shortfall.missing == [MissingPhrase { words: "oslo", ends_sentence: false }]
+
+  desk.press("{values_key}\t{clear_line} - \r{export_key}")
+  expected = `{"status": "needs_values", `
+    + `"announcement": "Flight BA249 to {city} is now boarding at gate 5.", "blanks": ["city"]}`
+  expect Fs.files["out.json"] == "{json.pretty(expected)}\n"
+  expect desk.export_after(empty_key) == "fill flight, city, gate"
+}
+
+test "opening is a step of its own to undo, between what's typed" {
+  var desk = sample_desk()
+  desk.press("go{open_key}bag\rx{undo}")
+  expect desk.app.editor.text().ends_with("removed.")
+  desk.press(undo)
+  expect desk.app.editor.text() == "go"
+}
+
+test "a long list scrolls, and typing selects the first name that's left" {
+  Fs.files["saved.csv"] = concat(["name,text\n", List.filled_by(50, at => "n{at},{at}\n").join("")])
+  var desk = Desk.with_saved()
+  expect desk.dialog_rows("{open_key}{down.repeat(41)}{up}").has("n40 ready, 0.6 s")
+  desk.press("\r")
+  expect desk.app.editor.text() == "40"
+  desk.press("{open_key}{down}{down}N3\r")
+  expect desk.app.editor.text() == "3"
+}
+
+test "Enter does nothing if no name is listed" {
+  var desk = if each(false, true) { sample_desk() } else { Desk.with_saved() }
+  desk.press("go{open_key}zz\r")
+  expect desk.app.dialog is some(:picker(_)) and desk.app.editor.text() == "go"
 }

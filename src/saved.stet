@@ -63,3 +63,11 @@ pub fn load(path: Path) -> List<Announcement> {
   contents = io.read(path) catch io.Error { reason: :missing, .. } { [] }
   parse(contents).announcements
 }
+
+// Returns the announcements whose names contain this, ignoring case.
+pub fn matching(all: [Announcement], typed: Str) -> List<Announcement> {
+  wanted = folded(typed)
+  all.filter(each => folded(each.name).contains(wanted))
+}
+
+fn folded(text: Str) -> Text { unicode.nfc(unicode.fold_full(text)) }

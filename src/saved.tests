@@ -30,3 +30,15 @@ test "so is a missing column, or text that isn't UTF-8" {
   expect complaint(concat(["name,text\nZ", [u8(0xfc)], "rich,a\n"]))
     == "line 2: the text isn't UTF-8"
 }
+
+test "a search finds any part of a name, in any case, and its spaces count" {
+  all = parse("name,text\nFinal call,a\nZürich,call\nCaller,a\n").announcements
+  (typed, found) = each(
+    ("", "Final call, Zürich, Caller"),
+    ("CALL", "Final call, Caller"),
+    (" c", "Final call"),
+    ("U\u{308}R", "Zürich"),
+    ("x", ""),
+  )
+  expect matching(all, typed).map(each => each.name).join(", ") == found
+}

@@ -10,7 +10,7 @@ import ./planning { Outcome, Plan, Shortfall }
 const editor_rows = 5
 const max_blank_rows = 3  // for the values, and for the names in the status
 const missing_style = Style { color: :red, underline: true }
-const muted = Style { dim: true }
+pub const muted = Style { dim: true }
 
 // This runs again after every key, so it changes the state only inside a handler.
 pub fn show(edit app: App) {
@@ -36,6 +36,7 @@ pub fn show(edit app: App) {
 
   if ui.is_pressed(:char('g'), mods: :ctrl, help: "values") { app.open_values() }
   if ui.is_pressed(:char('x'), mods: :ctrl, help: "empty") { app.empty_values() }
+  if ui.is_pressed(:char('o'), mods: :ctrl, help: "open saved") { app.open_saved() }
   if ui.is_pressed(:char('q'), mods: :ctrl, help: "quit") and app.request_quit() { ui.quit() }
   ui.key_help()
   dialogs.show(edit app)
@@ -218,7 +219,7 @@ fn status_line(app: App) {
   })
 }
 
-fn outcome_color(outcome: Outcome?) -> tui.Color {
+pub fn outcome_color(outcome: Outcome?) -> tui.Color {
   match outcome {
     none => :usual
     some(:ready(_)) => :green
@@ -253,6 +254,7 @@ fn notice_text(notice: Notice, outcome: Outcome?) -> Text {
     :phrase_refused => "That recording doesn't fit here."
     :no_blanks => "This announcement has no blanks."
     :values_emptied => "Emptied all the values."
+    :needs_saved_file => "That needs --saved FILE at the start."
   }
 }
 
@@ -261,7 +263,7 @@ fn sentence_text(text: Str, ends_sentence: Bool) -> Text {
 }
 
 // Rounds to a tenth of a second. The export has the exact length.
-fn seconds(ms: Int) -> Text {
+pub fn seconds(ms: Int) -> Text {
   tenths = (ms + 50) / 100
   "{tenths / 10}.{tenths % 10} s"
 }
