@@ -16,6 +16,7 @@ pub type Notice =
   | no_blanks
   | values_emptied
   | needs_saved_file
+  | saved
 
 // The values as they're being edited.
 pub data Form { fields: List<Field>, selected: Size = 0 }
@@ -24,8 +25,11 @@ pub data Field { name: Text, value: Text }
 // `matches` has the saved announcements whose names contain `query`.
 pub data Picker { query: Text = "", matches: Frozen<List<Announcement>>, selected: Size = 0 }
 
+// `message` is the answer to the last Enter, and lasts until the name changes.
+pub data Naming { name: Text = "", message: Text? = none, may_replace: Bool = false }
+
 // While one is open, it has all the keys.
-pub type Dialog = values(Form) | picker(Picker)
+pub type Dialog = values(Form) | picker(Picker) | name(Naming)
 
 // The state is copied at every key, so the parts that may be large are shared.
 pub type App {
@@ -157,6 +161,14 @@ pub fn App.load(edit self, text: Str) {
   (@filled, @plan) = fill_and_plan(@library.value, @editor.text(), @values.value)
   @text_changed()
   if @plan.outcome is some(:needs_values(_)) { @open_values() }
+}
+
+pub fn App.ask_for_name(edit self) {
+  if @saved is none { @notice = :needs_saved_file } else { @dialog = :name(Naming {}) }
+}
+
+pub fn App.mark_saved(edit self, take all: List<Announcement>) {
+  (@saved, @dialog, @notice) = (Frozen.of(all), none, :saved)
 }
 
 pub fn App.mark_exported(edit self) {

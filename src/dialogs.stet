@@ -1,7 +1,7 @@
 // The boxes that open over the editor, and their keys.
 import extra/term_ui as ui
 import extra/tui { Style }
-import ./app { App, Form, Picker }
+import ./app { App, Form, Naming, Picker }
 import ./blanks
 import ./planning { Outcome }
 import ./saved { Announcement }
@@ -16,6 +16,7 @@ pub fn show(edit app: App) {
   match app.dialog.take() else return {
     :values(form) => values_dialog(edit app, form)
     :picker(picker) => picker_dialog(edit app, picker)
+    :name(naming) => name_dialog(edit app, naming)
   }
 }
 
@@ -115,4 +116,16 @@ fn readiness(outcome: Outcome?) -> Text {
     :needs_recording(_) => "needs recording"
     :needs_values(_) => "needs values"
   }
+}
+
+// Enter is handled in main.stet, which has the file.
+fn name_dialog(edit app: App, take naming: Naming) {
+  answer = box("Save as", "enter save  escape cancel", () => {
+    is_entered = ui.text_input("name", edit naming.name, placeholder: "Type a name")
+    if ui.has_changed("renamed", naming.name) { naming = Naming { name: naming.name } }
+    if naming.message is some(message) { ui.text(message, style: Style { color: :yellow }) }
+    is_entered
+  })
+
+  if answer is not some(:canceled) { app.dialog = :name(naming) }
 }

@@ -7,11 +7,11 @@ import io
 import screen_io { ScreenIo }
 import terminal
 import extra/term_ui as ui
-import ./app { App }
+import ./app { App, Naming }
 import ./blanks { Values }
 import ./library { Library }
 import ./planning
-import ./saved
+import ./saved { Announcement, Refusal }
 import ./view
 
 // Edits an announcement that's to be spoken from recorded clips.
@@ -29,7 +29,7 @@ Options is cli.Cli {
 // How long the program has to finish after a signal such as SIGTERM.
 const time_to_stop = 5s
 
-// Nothing is written except by `export`.
+// Nothing is written except by `export` and `saved.save`.
 claim never uses files except [
   io.read,
   io.read_text,
@@ -37,6 +37,7 @@ claim never uses files except [
   io.is_within,
   file_details.resolve_link,
   export,
+  saved.save,
 ]
 
 // Returns false if there are no words. It plans afresh, so what's saved never depends on the screen
@@ -71,16 +72,43 @@ fn export_on_request(edit app: App, out: Path) {
   if is_saved { app.mark_exported() } else { app.notice = :nothing_to_export }
 }
 
-fn show(edit app: App, out: Path) {
+fn save_on_request(edit app: App, file: Path) {
+  ui.intercept_keys(event => {
+    if event is not :key(:enter, :plain) { return false }
+
+    some(:name(naming)) = app.dialog else return false
+    save(edit app, file, naming)
+    true
+  })
+}
+
+// If nothing is saved, the dialog stays open and says why.
+fn save(edit app: App, file: Path, naming: Naming) {
+  added = Announcement { name: naming.name, text: app.editor.text() }
+  all = saved.save(file, added, naming.may_replace) catch e {
+    (message, may_replace) = match e {
+      Refusal(refusal) => ("{refusal.message}", refusal is :name_in_use)
+      else => ("Saving failed: {e}", false)
+    }
+
+    app.dialog = :name(Naming { name: naming.name, message, may_replace })
+    return
+  }
+
+  app.mark_saved(all)
+}
+
+fn show(edit app: App, out: Path, saved_file: Path?) {
   export_on_request(edit app, out)
+  if saved_file is some(file) { save_on_request(edit app, file) }
   view.show(edit app)
 }
 
 // Takes over the terminal, runs the view until it ends, and then puts the terminal back.
-fn run_on_screen(edit app: App, out: Path) -> ui.Ending {
+fn run_on_screen(edit app: App, out: Path, saved_file: Path?) -> ui.Ending {
   (ending, received) = terminal.full_screen(time_to_stop, screen => with ScreenIo = screen.io() {
     ui.run(edit app, (edit draft, edit provider) => with ui.View = edit provider {
-      show(edit draft, out)
+      show(edit draft, out, saved_file)
     })
   })
 
@@ -132,7 +160,7 @@ fn main() -> u8 {
     }
   }
 
-  ending = run_on_screen(edit app, options.out.path()) catch e {
+  ending = run_on_screen(edit app, options.out.path(), options.saved?.path()) catch e {
     return io.report(1, "announce: can't use the terminal: {e}")
   }
 

@@ -112,6 +112,7 @@ test "an empty blank replaces an earlier playlist" {
 
 const values_key = "\x07"
 const open_key = "\x0f"
+const save_key = "\x0e"
 const empty_key = "\x18"
 const clear_line = "\x15"
 const undo = "\x1f"
@@ -137,7 +138,10 @@ fn Desk.with_saved() -> Desk {
 // Returns the screen after these keys.
 fn Desk.screen(edit self, keys: Str = "") -> tui.Frame {
   @session.send_keys(keys)
-  @session.render((edit provider) => with ui.View = edit provider { show(edit @app, "out.json") })
+  file: Path? = if @app.saved is none { none } else { "saved.csv" }
+  @session.render((edit provider) => with ui.View = edit provider {
+    show(edit @app, "out.json", file)
+  })
 }
 
 fn Desk.press(edit self, keys: Str) { _ = @screen(keys) }
@@ -339,4 +343,78 @@ test "Enter does nothing if no name is listed" {
   var desk = if each(false, true) { sample_desk() } else { Desk.with_saved() }
   desk.press("go{open_key}zz\r")
   expect desk.app.dialog is some(:picker(_)) and desk.app.editor.text() == "go"
+}
+
+test "without --saved, both keys only say that it's needed" {
+  var desk = Desk.new("gate\n5")
+  desk.press(each(open_key, save_key))
+  expect desk.shows("needs --saved") and desk.app.dialog is none
+  expect desk.app.editor.text() == "gate\n5" and Fs.files.keys() == ["clips.csv"]
+}
+
+test "the new keys are shown" {
+  var desk = Desk.new(each("", "g", boarding))
+  expect desk.shows("ctrl+{each("g", "x", "o", "n")}")
+}
+
+test "what's saved comes back after a restart, with its blanks and not their values" {
+  canceled = `Ladies and gentlemen, flight "{flight}" has been canceled.`
+  has_file = each(true, false)
+  var desk = if has_file { sample_desk() } else { Desk.with_saved() }
+  desk.press("{canceled}{values_key}BA249\r{save_key}Canceled\r")
+  expect desk.shows("Saved the announcement.")
+
+  desk = Desk.with_saved()
+  expect desk.listed()[if has_file { 4 } else { 0 }..] == ["Canceled needs values"]
+  expect desk.export_after("{open_key}canc\rKL12\r") == "7 clips, 4918 ms"
+  expect desk.app.editor.text() == canceled
+}
+
+const new_delay = `Flight {flight} is delayed by {wait} minutes.`
+
+test "a name in use warns, and is then replaced in place, keeping a row that was added outside" {
+  var desk = sample_desk()
+  Fs.files["saved.csv"].extend("Thanks,Thank you.\n")
+  before = io.read_text("saved.csv")
+  desk.press("{new_delay}{save_key}delay\r")
+  expect desk.shows("That name is in use") and Fs.files["saved.csv"] == before
+
+  desk.press("\r")
+  expect Fs.files["saved.csv"]
+    == before.replace(`Delay,Flight {flight} is delayed until {time}.`, "delay,{new_delay}")
+  expect desk.listed().map(row => Text(row.cut(' ').0))
+    == ["Boarding", "Final", "delay", "Baggage", "Thanks"]
+}
+
+test "a warning goes by the file as it is now, and only covers the name that it was for" {
+  var desk = sample_desk()
+  Fs.files["saved.csv"].extend("Thanks,Thank you.\n")
+  before = copy Fs.files
+  earlier = each("", "Delay\r{clear_line}", "thanks\r{escape}{save_key}")
+  desk.press("gate{save_key}{earlier}thanks\r")
+  expect desk.shows("That name is in use") and Fs.files == before
+}
+
+test "if reading or writing fails, it says so and changes nothing" {
+  var desk = sample_desk()
+  match each(0..3) {
+    0 => Fs.files["saved.csv"].extend("Thanks\n")
+    1 => Fs.denied = ["saved.csv"]
+    else => Fs.free_bytes = 0
+  }
+
+  (files, listed) = (copy Fs.files, copy desk.app.saved)
+  desk.press("{new_delay}{save_key}{each("delay", "New")}\r\r")
+  expect desk.shows("Saving failed: ") and Fs.files == files and desk.app.saved == listed
+}
+
+test "an empty name or empty text is refused, and Esc cancels" {
+  var desk = sample_desk()
+  (keys, shown) = each(
+    ("gate{save_key}{each("", " ")}\r\r", "Type a name first."),
+    ("{each("", " ")}{save_key}Delay\r\r", "There's nothing to save."),
+    ("gate{save_key}New{escape}\r", "ctrl+n"),
+  )
+  desk.press(keys)
+  expect desk.shows(shown) and Fs.files["saved.csv"] == saved_csv
 }

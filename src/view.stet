@@ -37,6 +37,7 @@ pub fn show(edit app: App) {
   if ui.is_pressed(:char('g'), mods: :ctrl, help: "values") { app.open_values() }
   if ui.is_pressed(:char('x'), mods: :ctrl, help: "empty") { app.empty_values() }
   if ui.is_pressed(:char('o'), mods: :ctrl, help: "open saved") { app.open_saved() }
+  if ui.is_pressed(:char('n'), mods: :ctrl, help: "save as") { app.ask_for_name() }
   if ui.is_pressed(:char('q'), mods: :ctrl, help: "quit") and app.request_quit() { ui.quit() }
   ui.key_help()
   dialogs.show(edit app)
@@ -49,6 +50,7 @@ fn editor(edit app: App, columns: Size) {
     match event {
       // While phrases are on offer, these are left for their list.
       :key(:up | :down, :plain) if not app.offers.is_empty() => return false
+      :key(:char('n'), :ctrl) => return false  // The editor would take it for Down.
       :key(:up, :plain) => app.move_by_row(false, columns)
       :key(:down, :plain) => app.move_by_row(true, columns)
       else => return app.handle_event(event)
@@ -255,6 +257,7 @@ fn notice_text(notice: Notice, outcome: Outcome?) -> Text {
     :no_blanks => "This announcement has no blanks."
     :values_emptied => "Emptied all the values."
     :needs_saved_file => "That needs --saved FILE at the start."
+    :saved => "Saved the announcement."
   }
 }
 
