@@ -164,7 +164,10 @@ pub fn App.load(edit self, text: Str) {
 }
 
 pub fn App.ask_for_name(edit self) {
-  if @saved is none { @notice = :needs_saved_file } else { @dialog = :name(Naming {}) }
+  match @saved {
+    some(_) => (@dialog, @notice) = (:name(Naming {}), none)
+    none => @notice = :needs_saved_file
+  }
 }
 
 pub fn App.mark_saved(edit self, take all: List<Announcement>) {

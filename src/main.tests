@@ -418,3 +418,48 @@ test "an empty name or empty text is refused, and Esc cancels" {
   desk.press(keys)
   expect desk.shows(shown) and Fs.files["saved.csv"] == saved_csv
 }
+
+test "a refusal isn't shown beside the notice of an earlier save" {
+  var desk = sample_desk()
+  desk.press("gate{save_key}New\r{save_key}\r")
+  expect desk.shows("Type a name first.") and not desk.shows("Saved the")
+}
+
+const any_keys: List<Text> = [
+  values_key,
+  empty_key,
+  open_key,
+  save_key,
+  undo,
+  escape,
+  up,
+  down,
+  clear_line,
+  "\r",
+  "5\r",
+  "\t",
+  "a",
+  "-",
+  `{a}`,
+  "\x7f",
+  "\x1b[D",
+  "\x1b[6~",
+]
+
+test "with any keys, at any size, the plan is up to date and no saved name is lost" (
+  picks: List<u8>,
+  columns: u8,
+  rows: u8,
+) {
+  var desk = sample_desk()
+  desk.session.resize((columns % 90, rows % 30))
+  for pick in picks.first_items(40) {
+    desk.press(any_keys[pick % any_keys.size])
+    filled = blanks.fill(desk.app.editor.text(), desk.app.values.value)
+    expect desk.app.plan.value == planning.plan_filled(desk.app.library.value, filled)
+  }
+
+  on_disk = saved.load("saved.csv")
+  expect desk.app.saved?.value == on_disk
+  expect on_disk[..4].map(each => each.name) == ["Boarding", "Final call", "Delay", "Baggage"]
+}
