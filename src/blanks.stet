@@ -8,8 +8,29 @@ pub data Blank { name: Text, start: Size, end: Size }
 
 const name_bytes = ascii_set_where(byte => byte is 'a'..='z' | 'A'..='Z' | '0'..='9' | '_')
 
+// The bytes from `start` up to `end` are a name in braces.
+pub spec fn is_blank(text: Str, start: Int, end: Int) -> Bool {
+  0 <= start
+    and start + 3 <= end <= text.size
+    and text[start] == '{'
+    and text[start + 1] is 'a'..='z' | 'A'..='Z'
+    and (every at in start + 2..end - 1 { text[at] is 'a'..='z' | 'A'..='Z' | '0'..='9' | '_' })
+    and text[end - 1] == '}'
+}
+
+spec fn is_blank_of(blank: Blank, text: Str) -> Bool {
+  is_blank(text, blank.start, blank.end)
+    and blank.name.bytes
+      == text.bytes[blank.start + 1..blank.end - 1].map(byte => byte.lower_ascii())
+}
+
 // Returns the blank that begins at this offset, if one does.
 pub fn blank_at(text: Str, start: Size) -> Blank? {
+  claim if result is some(blank) { blank.start == start and is_blank_of(blank, text) }
+  claim every end: Size {
+    if is_blank(text, start, end) { result?.end == end }
+  }
+
   if text.get(start) != '{' or not (try text.get(start + 1)).is_letter() { return none }
 
   close = text.bytes.skip(start + 1, name_bytes)
@@ -18,8 +39,23 @@ pub fn blank_at(text: Str, start: Size) -> Blank? {
 }
 
 pub fn find(text: Str) -> List<Blank> {
+  claim every blank in result { is_blank_of(blank, text) }
+  claim every start: Size, end: Size {
+    if is_blank(text, start, end) {
+      any blank in result { blank.start == start and blank.end == end }
+    }
+  }
+
   var found = List<Blank>()
   for start in 0..text.size {
+    invariant every earlier in 0..start {
+      every end: Size {
+        if is_blank(text, earlier, end) {
+          any blank in found { blank.start == earlier and blank.end == end }
+        }
+      }
+    }
+
     if blank_at(text, start) is some(blank) { found.push(blank) }
   }
 
@@ -49,9 +85,34 @@ pub data Slot { blank: Blank, is_empty: Bool, start: Size, end: Size }
 // An announcement with each value in its blank's place, and its empty blanks as they were typed.
 pub type Filled { pub readonly text: Text, pub readonly slots: List<Slot> }
 
+// What someone with no blanks would type, up to the end of the last of these.
+spec fn by_hand(typed: [u8], all: [Blank], values: Values) -> [u8] {
+  last = all.last() else return []
+  earlier = all[..all.size - 1]
+  if not (end_of(earlier) <= last.start <= last.end <= typed.size) { return [] }
+
+  by_hand(typed, earlier, values)
+    + typed[end_of(earlier)..last.start]
+    + if values.by_name.get(last.name) is some(value) {
+      value.bytes
+    } else {
+      typed[last.start..last.end]
+    }
+}
+
+spec fn end_of(all: [Blank]) -> Int { all.last()?.end else 0 }
+
 pub fn fill(typed: Str, values: Values) -> Filled {
+  claim result.text.bytes
+    == by_hand(typed.bytes, find(typed), values) + typed.bytes[end_of(find(typed))..]
+  claim result.slots.map(slot => slot.blank) == find(typed)
+  claim every slot in result.slots { slot.is_empty == (values.get(slot.blank.name) is none) }
+
+  all = find(typed)
   var text = "", slots = List<Slot>(), copied: Size = 0
-  for blank in find(typed) {
+  for at, blank in all {
+    invariant copied == end_of(all[..at]) and text.bytes == by_hand(typed.bytes, all[..at], values)
+
     text.add(typed[copied..blank.start])
     (start, value) = (text.size, values.get(blank.name))
     text.add(value else typed[blank.start..blank.end])

@@ -1,7 +1,7 @@
 // Works out what an announcement comes to: a playlist, the phrases that have to be recorded, or the
 // blanks that have to be filled.
 import json { Json }
-import ./blanks { Filled }
+import ./blanks { Filled, Values }
 import ./division { Piece, is_division, missing_count }
 import ./expansion { Word }
 import ./gaps { MissingPhrase, lists_every_gap, lists_only_gaps }
@@ -83,12 +83,44 @@ spec fn has_stops_in_place(playlist: [Entry], clips: [Clip], words: [Word]) -> B
 // While a blank is empty, the rest is only divided to be shown. Nothing is asked to be recorded,
 // since a value may change how the words around it are read.
 pub fn plan_filled(library: Library, filled: Filled) -> Plan {
+  claim is_division(library.clips, result.words, result.pieces)
+  claim if filled.slots.any(slot => slot.is_empty) {
+    result.outcome is some(:needs_values(unfilled))
+      and unfilled.announcement == filled.text
+      and every name: Text {
+        unfilled.blanks.has(name)
+          == filled.slots.any(slot => slot.is_empty and slot.blank.name == name)
+      }
+  } else {
+    result == plan(library, filled.text)
+  }
+
   empty = filled.empty_names()
   if empty.is_empty() { return plan(library, filled.text) }
 
   words = filled.words()
   unfilled = Unfilled { announcement: filled.text, blanks: empty }
   Plan { words, pieces: division.divide(library, words), outcome: :needs_values(unfilled) }
+}
+
+pub proof fn an_empty_blank_needs_values(library: Library, text: Str, values: Values) {
+  claim if blanks.fill(text, values) returns filled {
+    if plan_filled(library, filled) returns planned {
+      (planned.outcome is some(:needs_values(_)))
+        == blanks.find(text).any(blank => values.get(blank.name) is none)
+    }
+  }
+}
+
+// Only its claim is used. `retyped` is the filled text, typed afresh with any other values.
+pub fn filling_is_like_typing(library: Library, text: Str, values: Values, others: Values) -> Bool {
+  claim result
+
+  filled = blanks.fill(text, values)
+  retyped = blanks.fill(filled.text, others)
+  filled.slots.any(slot => slot.is_empty)
+    or not retyped.slots.is_empty()
+    or plan_filled(library, filled).outcome == plan_filled(library, retyped).outcome
 }
 
 // Plans a text as it stands, without looking for blanks in it.

@@ -79,6 +79,9 @@ const time_for_turn = 2s
 
 // Saves to the file as it is now, and returns all that it then has.
 pub fn save(path: Path, added: Announcement, may_replace: Bool) -> List<Announcement> {
+  claim before io.update(updated) { identical(updated, path) }
+  claim never uses files except [io.update]
+
   var all = List<Announcement>(), rewrite: Rewrite? = none
   io.update(path, wait: time_for_turn, contents => {
     before = contents else []
