@@ -1,6 +1,7 @@
 #!/usr/bin/env python3
 """Pastes a very long announcement into the built program, with a very large library, and checks
-that it still answers keys and exports the best playlist."""
+that it still answers keys and exports the best playlist. Then saves it with blanks in a very long
+list, opens it again, and checks that filling them exports the same."""
 import fcntl
 import json
 import os
@@ -12,7 +13,7 @@ import subprocess
 import termios
 import time
 
-CLIPS, PHRASES, DEADLINE = 100_000, 2_000, 60
+CLIPS, PHRASES, SAVED, DEADLINE = 100_000, 2_000, 100_000, 60
 
 rng = random.Random(1)
 vocabulary = ["".join(rng.choices("bcdghjkqvwxz", k=6)) for _ in range(500)]
@@ -24,6 +25,15 @@ with open("clips.csv", "w") as file:
 
 chosen = rng.choices(clips, k=PHRASES)
 sentences = " ".join(" ".join(words) + ("." if is_ending else "") for words, is_ending in chosen)
+
+values = list(dict.fromkeys(sentences.replace(".", "").split()))[:50]
+with_blanks = sentences
+for at, value in enumerate(values):
+    with_blanks = with_blanks.replace(value, f"{{blank{at}}}")
+
+saved = "name,text\n" + "".join(f"Notice {at},{{gate}} {' '.join(clips[at][0])}\n" for at in range(SAVED))
+with open("saved.csv", "w") as file:
+    file.write(saved)
 
 
 def fewest_clips(words, anywhere, at_the_end):
@@ -37,7 +47,7 @@ def fewest_clips(words, anywhere, at_the_end):
 
 keyboard, terminal = pty.openpty()
 fcntl.ioctl(terminal, termios.TIOCSWINSZ, struct.pack("4H", 24, 100, 0, 0))
-command = [os.environ["PROGRAM"], "clips.csv", "out.json"]
+command = [os.environ["PROGRAM"], "clips.csv", "out.json", "--saved", "saved.csv"]
 program = subprocess.Popen(command, stdin=terminal, stdout=terminal)
 os.set_blocking(keyboard, False)
 
@@ -59,6 +69,12 @@ try:
     type_and_wait("paste", b"\x1b[200~" + sentences.encode() + b"\x1b[201~", b"Ready")
     type_and_wait("one key", b"x", b"To record")
     type_and_wait("export", b"\x7f\x13", b"Exported")
+    os.rename("out.json", "typed.json")
+    type_and_wait("paste blanks", b"\x15\x1b[200~" + with_blanks.encode() + b"\x1b[201~", b"needs values")
+    type_and_wait("save", b"\x0eLong\r", b"Saved the")
+    type_and_wait("list", b"\x15\x0f", b"Notice 9")
+    type_and_wait("open", b"long\r", b"Fill in")
+    type_and_wait("fill and export", "\t".join(values).encode() + b"\r\x13", b"Exported")
     os.write(keyboard, b"\x11")
     assert program.wait(DEADLINE) == 0
 finally:
@@ -66,6 +82,11 @@ finally:
 
 with open("out.json") as file:
     exported = json.load(file)
+with open("typed.json") as file:
+    assert exported == json.load(file)
+with open("saved.csv") as file:
+    assert file.read() == f"{saved}Long,{with_blanks}\n"
+
 played = [int(entry["file"].removesuffix(".wav")) for entry in exported["playlist"]]
 assert exported["status"] == "ready"
 assert [word for at in played for word in clips[at][0]] == sentences.replace(".", "").split()
