@@ -22,8 +22,14 @@ pub type Notice =
 pub data Form { fields: List<Field>, selected: Size = 0 }
 pub data Field { name: Text, value: Text }
 
-// `matches` has the saved announcements whose names contain `query`.
-pub data Picker { query: Text = "", matches: Frozen<List<Announcement>>, selected: Size = 0 }
+// `matches` has the saved announcements whose names contain `query`. `plans` has those that have
+// been shown, by name. They stay right, since no value can change while the list is open.
+pub data Picker {
+  query: Text = "",
+  matches: Frozen<List<Announcement>>,
+  selected: Size = 0,
+  plans: Map<Text, Frozen<Plan>> = Map(),
+}
 
 // `message` is the answer to the last Enter, and lasts until the name changes.
 pub data Naming { name: Text = "", message: Text? = none, may_replace: Bool = false }

@@ -4,7 +4,7 @@ import extra/tui { Style }
 import ./app { App, Form, Naming, Picker }
 import ./blanks
 import ./planning { Outcome }
-import ./saved { Announcement }
+import ./saved
 import ./view
 
 const max_list_rows = 10
@@ -93,20 +93,25 @@ fn saved_list(app: App, edit picker: Picker) -> Bool {
       picker.matches.size,
       picker.selected,
       takes_focus: false,
-      at => saved_row(app, picker.matches[at]),
+      at => saved_row(app, edit picker, at),
     )
   })
 
   is_entered
 }
 
-// Only the rows that are in view are planned.
-fn saved_row(app: App, announcement: Announcement) {
-  filled = blanks.fill(announcement.text, app.values.value)
-  outcome = planning.plan_filled(app.library.value, filled).outcome
+// A row is only planned when it first comes into view.
+fn saved_row(app: App, edit picker: Picker, at: Size) {
+  announcement = picker.matches[at]
+  plan = picker.plans.get_or_insert_by(announcement.name, () => {
+    filled = blanks.fill(announcement.text, app.values.value)
+    Frozen.of(planning.plan_filled(app.library.value, filled))
+  })
+
+  style = Style { color: view.outcome_color(plan.outcome) }
   ui.row(gap: 1, () => {
     ui.label(announcement.name, width: :fill)
-    ui.label(readiness(outcome), style: Style { color: view.outcome_color(outcome) }, width: :fit)
+    ui.label(readiness(plan.outcome), style, width: :fit)
   })
 }
 
