@@ -1,8 +1,7 @@
 // A Session runs the view with no terminal.
-import arrays
 import ./samples {
-  SampleValues, Template, example_library, kennedy_library, library_of, template_text, typed_out,
-  values_from, values_of,
+  SampleValue, SampleValues, Template, example_library, kennedy_library, library_of, template_text,
+  typed_out, values_from, values_of,
 }
 
 const up = "\x1b[A"
@@ -287,11 +286,15 @@ test "a filled blank is underlined whole if a word that it's part of is missing"
   expect underlined(filled_screen(`Rows {a} - {b}.`, [("a", "10"), ("b", "15")])) == [`{a} - {b}`]
 }
 
+fn or_digit(value: SampleValue) -> SampleValue {
+  if value.kept is none { :digit } else { value }
+}
+
 test "whatever the values, the underlines are where typing them would put them" (
   template: Template,
   values: SampleValues,
 ) {
-  filled_values = arrays.map(values, value => if value.kept is none { :digit } else { value })
+  filled_values = [or_digit(values[0]), or_digit(values[1])]
   var app = App.new(example_library(), template_text(template))
   app.set_values(values_from(filled_values))
   by_hand = planning.plan(app.library.value, typed_out(template, filled_values))
