@@ -116,3 +116,5 @@
 - The saved file's columns may be in any order and case. Saving keeps other columns and rows byte for
   byte. A file with nothing in it is an empty list.
 - Ctrl-O lists the file as it was at the start, or at the last save that worked.
+- If the disk fails once a save's new file is in place, the old contents are put back, as far as the
+  disk allows. A file that didn't exist is then left empty.

@@ -3,6 +3,7 @@
 A full-screen editor for airport announcements that are spoken from recorded clips. As you type, it
 divides the text among the fewest clips, underlines whatever can't be said, and offers phrases that
 exist. It exports a playlist with its duration, or else the phrases that have to be recorded.
+Announcements can be saved, with blanks for a flight's details.
 
     stet build
     tmp/main examples/clips.csv out.json
@@ -15,7 +16,11 @@ exist. It exports a playlist with its duration, or else the phrases that have to
 | Esc | Closes the phrases |
 | Page Up, Page Down | Scrolls the playlist |
 | Ctrl-S | Exports to the second file, replacing what it held |
-| Ctrl-Q | Quits. If the announcement hasn't been exported, press it twice |
+| Ctrl-G | Edits the values of this announcement's blanks |
+| Ctrl-X | Empties all the values, for the next flight |
+| Ctrl-O | Opens a saved announcement |
+| Ctrl-N | Saves this one under a name |
+| Ctrl-Q | Quits. If the announcement hasn't been exported as it's now filled, press it twice |
 
 The usual line-editing keys work too, and Ctrl-_ undoes.
 
@@ -29,9 +34,34 @@ The first file is CSV. `ends_sentence` is yes for a clip that was recorded as a 
 A clip's words are read alone, with no number beside them. So **list "BA", "pm" and "Flight No." as
 "B A", "p m" and "Flight number".**
 
+## Blanks and saved announcements
+A blank is a name in braces, such as {gate}: a letter from A to Z, then any more letters, digits or
+underscores, in either case. The text is read with each value in its blank's place. `--saved` names
+a CSV file of announcements, which needn't exist yet. This is examples/saved.csv:
+
+    name,text
+    Boarding,Flight {flight} to {city} is now boarding at gate {gate}.
+    Final call,This is the final call for flight {flight}. Please proceed to gate {Gate}.
+    Delay,Flight {flight} is delayed until {time}.
+    Baggage,Do not leave baggage unattended. It may be removed.
+
+Try it with `tmp/main examples/clips.csv out.json --saved examples/saved.csv`.
+
+1. Press Ctrl-O, which shows whether each is ready, and Enter to open Boarding.
+2. It asks for its values. Type BA249, Tab, Paris, Tab, 5 and Enter. Ctrl-S exports it.
+3. Press Ctrl-O, type "call" to narrow the list, and press Enter. It's ready with the same values.
+
+Values are shared by all announcements until you quit, and are never saved. One with no word, such as
+"-", is empty. If Ctrl-N is given a name that's in use, it warns, and a second Enter replaces that
+row. It reads the file afresh, so rows that others have added are kept. Esc closes the values, the
+list or the name, and changes nothing.
+
+The program won't start if the saved file has a bad row, an empty name or a repeated one, ignoring
+case and surrounding spaces. Nor will it if that file is the list of clips or the output.
+
 ## The export
-With those two clips, "Gate 5" and "Gate 6" export these, apart from the layout. Only a ready export
-has a playlist.
+With the two clips above, "Gate 5", "Gate 6" and an unfilled "Gate {gate}" export these, apart from
+the layout. Only a ready export has a playlist. "announcement" is the filled text.
 
     {"status": "ready", "announcement": "Gate 5", "duration_ms": 1050, "playlist": [
       {"file": "gate.wav", "length_ms": 400, "ends_sentence": false, "words": ["gate"]},
@@ -39,6 +69,8 @@ has a playlist.
 
     {"status": "needs_recording", "announcement": "Gate 6", "missing": [
       {"words": "six", "ends_sentence": true}]}
+
+    {"status": "needs_values", "announcement": "Gate {gate}", "blanks": ["gate"]}
 
 ## How text is spoken
 | Typed | Spoken |
@@ -87,7 +119,16 @@ A doubtful dot, "no" or number holds nothing back, so these can be ready and not
 NOTES.md has the finer points.
 
 ## What's proved
-Given the words and sentence ends that the text expands to, and the clips that were read:
+Given the values that were kept:
+- The blanks are exactly the names in braces. The filled text is the typed one with each value in its
+  blank's place, and with empty blanks as they were typed.
+- An announcement needs values exactly when a blank is empty, so it's never ready with one. The
+  blanks that it names are exactly the empty ones.
+- With its blanks filled, its result is exactly that of typing the filled text, unless that types a
+  new blank.
+
+Given no empty blank, the words and sentence ends that the filled text expands to, and the clips that
+were read:
 - A ready playlist is the clips of the division, and says exactly those words, in order. So an
   announcement with a missing word is never ready.
 - An ending clip is only played where a sentence ends. Inside a clip that's played, a sentence ends
@@ -98,12 +139,15 @@ Given the words and sentence ends that the text expands to, and the clips that w
   sentence end. No word is added, no run is left out, and a phrase is an ending just when its run
   ends a sentence. An announcement that's held back always has one.
 - A playlist's duration is the sum of its clips' lengths.
-- The editor's division is always the one for its current text. A token is marked for underlining
-  exactly when a word of it is missing.
+
+And always:
+- The editor's division is the one for its current text and values. A token of the filled text is
+  marked for underlining exactly when a word of it is missing.
 - A clip has the words of its phrase, and the file, length and ending that it was given. No two
   clips that are read from the CSV file have the same file name.
-- The program only writes by exporting. An export saves exactly the result for the text that it's
-  given, to the file that it's given. If there are words, it either saves or fails.
+- The program only writes by exporting or by saving an announcement, each to the file that it's
+  given. An export saves exactly the result for the text and values that it's given. If there are
+  words, it either saves or fails.
 
 The proofs cover calls that return, and don't rule out a crash. They'd all still hold if the text
 were expanded to the wrong words, or a sentence ended at the wrong dot. "What can be misread" and
@@ -111,7 +155,9 @@ NOTES.md list the texts for which that's known to happen.
 
 ## What isn't proved
 One rule is checked each time that Tab accepts a phrase: its clip has to be able to say it where it
-lands, or nothing is inserted. The rest is only tested.
+lands, or nothing is inserted. Another is checked on every save: the new file has to read back as the
+old list with just that one announcement added or replaced, or nothing is written. The rest is only
+tested.
 
 | Where the proofs stop | What tests it |
 |-|-|
@@ -122,16 +168,25 @@ lands, or nothing is inserted. The rest is only tested.
 | Which division wins a tie | An exhaustive search, which also checks the counts of clips and missing words |
 | Which phrases are offered, and that Tab refuses no more than it has to | Drawn phrases, begun to any point, with drawn text on both sides of the cursor |
 | Reading the CSV file's cells, and writing the JSON | Examples, and drawn rows that are played back from the JSON |
+| Which values are empty, the order of the blanks, and how the text around an empty one is read | Examples |
+| Underlining a blank, and that Tab leaves blanks whole | Drawn texts and values |
+| That what's saved comes back, and that no other row is lost | Drawn saves against a plain list, three saves at once, and a failure or a power cut at each step of one |
 | The other panels and the keys, including that Ctrl-S exports the current text | Examples, and drawn keys on screens of drawn sizes |
 
-test/large.py runs 100,000 clips and a 7,000-word announcement through the built program.
+Copies of this program take turns to save. Another program's edit can still be lost, if it comes in
+the instant before the new file takes the old one's place.
+
+test/large.py runs 100,000 clips, 100,000 saved announcements and a 7,000-word announcement with
+blanks through the built program.
 
 ## The code
 | File in src/ | What it has |
 |-|-|
 | tokens.stet, ranges.stet, spoken.stet, expansion.stet | From typed text to spoken words |
+| blanks.stet | The blanks, their values and the filled text |
+| saved.stet | The saved announcements and their CSV file |
 | library.stet | The clips and their CSV file |
 | division.stet | The search for the fewest clips, and its proof |
-| planning.stet, gaps.stet | The playlist, or the missing phrases |
+| planning.stet, gaps.stet | The playlist, the missing phrases or the empty blanks |
 | completion.stet | The phrases to offer |
-| app.stet, view.stet, main.stet | The editor's state, its screen, and its files |
+| app.stet, view.stet, dialogs.stet, main.stet | The editor's state, its screen, and its files |
