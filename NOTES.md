@@ -1,8 +1,11 @@
 # Notes
 
 ## Open questions
-- **Is a row of the saved file that has a name and no text a bad row?** Here it isn't: the program
-  starts, and lists it as having no words. Ctrl-N never writes one.
+- **Is it right to ask for an ordinary recording when the first of two repeats is an ending?** "This
+  is the final call for Oslo. Flight KL12 to Oslo is now boarding." The ticket keeps the first, the
+  ending "oslo.". But that can't say the second Oslo (rule 3), so recording it would break rule 5.
+  Here "oslo" is listed once, in the first one's place, and not as an ending. The first sentence
+  then closes on an ordinary clip.
 
 ## Rules that must always hold
 1. The playlist says exactly my announcement, with its flight numbers and times in words: nothing
@@ -26,6 +29,8 @@
     that types a new blank.
 14. What I save comes back exactly after a restart, and saving never loses or changes another saved
     announcement.
+15. The same words are never listed twice to be recorded.
+16. The "To record" panel, the count in the status and the export's "missing" always agree.
 
 ## Other rules
 - A clip that isn't a sentence ending may close a sentence. An ending clip is preferred there when
@@ -92,6 +97,11 @@
   room, such as a stray accent, is underlined from the character before it, or else up to the next.
 - Missing words that follow each other in a sentence are one phrase to record. It has no commas,
   unless it would be read differently without them, as "10-20, am i" would.
+- Of phrases to record that have the same spoken words, only the first is listed, whatever their
+  commas and whether or not they end a sentence. Only whole phrases are compared. The later ones are
+  still underlined, and still have their rows in the playlist panel.
+- If recording that list wouldn't be enough to say the announcement, each ending on it whose words
+  are also a phrase in the middle of a sentence is listed as an ordinary phrase, in the same place.
 - An announcement with no words isn't exported. One that isn't ready replaces an earlier playlist.
 - Accepting an ending phrase adds its full stop. That's one dot, so if it makes an initial, a second
   has to be typed before the text goes on, and Tab refuses the phrase if words already follow.
@@ -113,6 +123,8 @@
   is empty. A replaced row takes the name as it was just typed.
 - Whether a name is in use goes by the file as it is at Enter. Editing the name withdraws the warning.
   After a refusal or a failure, the name stays open.
+- A saved row with a name and no text doesn't stop the start, and is listed as having no words.
+  Ctrl-N never writes one.
 - The saved file's columns may be in any order and case. Saving keeps other columns and rows byte for
   byte. A file with nothing in it is an empty list.
 - Ctrl-O lists the file as it was at the start, or at the last save that worked.
