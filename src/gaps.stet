@@ -6,6 +6,9 @@ import ./library { Clip }
 
 pub data MissingPhrase { words: Text, ends_sentence: Bool }
 
+// Gaps are compared by `spoken`, since the same words may be written with different commas.
+pub data Gap { spoken: List<Text>, phrase: MissingPhrase }
+
 // This piece and the one before it are both missing, and no sentence ends between them.
 spec fn widens_gap(words: [Word], pieces: [Piece], at: Int) -> Bool {
   0 < at < pieces.size
@@ -35,51 +38,46 @@ spec fn with_pause(word: Word) -> Text {
   word.text + if word.has_pause { ", " } else { " " }
 }
 
-// The phrase has the words of these pieces and no others, and is an ending if they end a sentence.
-spec fn is_phrase_for(phrase: MissingPhrase, words: [Word], first: Piece, last: Piece) -> Bool {
+// The gap has the words of these pieces and no others, and is an ending if they end a sentence.
+spec fn is_gap_of(gap: Gap, words: [Word], first: Piece, last: Piece) -> Bool {
   first.start < last.end <= words.size
-    and is_text_of(phrase.words, words[first.start..last.end])
-    and phrase.ends_sentence == words[last.end - 1].ends_sentence
+    and gap.spoken == words[first.start..last.end].map(word => word.text)
+    and is_text_of(gap.phrase.words, words[first.start..last.end])
+    and gap.phrase.ends_sentence == words[last.end - 1].ends_sentence
 }
 
-pub spec fn lists_only_gaps(phrases: [MissingPhrase], words: [Word], pieces: [Piece]) -> Bool {
-  every phrase in phrases {
+pub spec fn lists_only_gaps(found: [Gap], words: [Word], pieces: [Piece]) -> Bool {
+  every gap in found {
     any start in 0..pieces.size {
       any end in start + 1..=pieces.size {
-        is_gap(words, pieces, start, end)
-          and is_phrase_for(phrase, words, pieces[start], pieces[end - 1])
+        is_gap(words, pieces, start, end) and is_gap_of(gap, words, pieces[start], pieces[end - 1])
       }
     }
   }
 }
 
-pub spec fn lists_every_gap(phrases: [MissingPhrase], words: [Word], pieces: [Piece]) -> Bool {
-  lists_gaps_before(phrases, words, pieces, pieces.size)
+pub spec fn lists_every_gap(found: [Gap], words: [Word], pieces: [Piece]) -> Bool {
+  lists_gaps_before(found, words, pieces, pieces.size)
 }
 
-spec fn lists_gaps_before(
-  phrases: [MissingPhrase],
-  words: [Word],
-  pieces: [Piece],
-  limit: Int,
-) -> Bool {
+spec fn lists_gaps_before(found: [Gap], words: [Word], pieces: [Piece], limit: Int) -> Bool {
   every start in 0..limit {
     every end in start + 1..=limit {
       if is_gap(words, pieces, start, end) {
-        any phrase in phrases { is_phrase_for(phrase, words, pieces[start], pieces[end - 1]) }
+        any gap in found { is_gap_of(gap, words, pieces[start], pieces[end - 1]) }
       }
     }
   }
 }
 
-// Returns a phrase for each gap, in order. One that comes up again is only listed once.
-pub fn missing_phrases(_clips: [Clip], words: [Word], pieces: [Piece]) -> List<MissingPhrase> {
+// Returns every gap, in order.
+pub fn find(_clips: [Clip], words: [Word], pieces: [Piece]) -> List<Gap> {
   proved require is_division(_clips, words, pieces)
   proved require words.last() is some(last) and last.ends_sentence
   claim lists_only_gaps(result, words, pieces) and lists_every_gap(result, words, pieces)
   claim if result.is_empty() { pieces.all(piece => piece.clip is not none) }
 
-  var phrases = Set<MissingPhrase>(), run = List<Word>()
+  var found = List<Gap>(), run = List<Word>()
   for at, piece in pieces {
     // `run` has the words so far of the gap that this piece widens, if it widens one.
     invariant run.size <= at and not widens_gap(words, pieces, at - run.size)
@@ -89,9 +87,9 @@ pub fn missing_phrases(_clips: [Clip], words: [Word], pieces: [Piece]) -> List<M
       start <= end and run == words[start..end]
     }
 
-    invariant lists_only_gaps(phrases.keys(), words, pieces)
-    invariant lists_gaps_before(phrases.keys(), words, pieces, at)
-    invariant if phrases.is_empty() and run.is_empty() {
+    invariant lists_only_gaps(found, words, pieces)
+    invariant lists_gaps_before(found, words, pieces, at)
+    invariant if found.is_empty() and run.is_empty() {
       pieces[..at].all(done => done.clip is not none)
     }
 
@@ -100,12 +98,30 @@ pub fn missing_phrases(_clips: [Clip], words: [Word], pieces: [Piece]) -> List<M
     word = words[piece.start]
     run.push(word)
     if word.ends_sentence or pieces.get(at + 1)?.clip is not none {
-      phrases.add(MissingPhrase { words: written(run), ends_sentence: word.ends_sentence })
+      phrase = MissingPhrase { words: written(run), ends_sentence: word.ends_sentence }
+      found.push(Gap { spoken: run.map(missing => missing.text), phrase })
       run.clear()
     }
   }
 
-  phrases.keys()
+  found
+}
+
+// Lists the same words only once, where they first come. An ending can't be played in the middle of
+// a sentence, so words that are missing there too are asked for as an ordinary clip.
+pub fn missing_phrases(found: [Gap]) -> List<MissingPhrase> {
+  mid_sentence = Set.of(found.filter(gap => not gap.phrase.ends_sentence).map(gap => gap.spoken))
+  first_of_each(found)
+    .map(gap => MissingPhrase { ..gap.phrase, ends_sentence: not mid_sentence.has(gap.spoken) })
+}
+
+fn first_of_each(found: [Gap]) -> List<Gap> {
+  var firsts = List<Gap>(), seen = Set<List<Text>>()
+  for gap in found {
+    if seen.add(gap.spoken) { firsts.push(gap) }
+  }
+
+  firsts
 }
 
 // A clip of the phrase is expanded in its turn, and has to give the same words. So the pauses are

@@ -3,13 +3,21 @@ import ./samples { Said, SampleClips, library_of, typed }
 // Returns the phrases to record. An ending has a full stop.
 fn to_record(text: Str, recorded: [Text]) -> List<Text> {
   (made, words) = (library_of(recorded), expansion.expand(text))
-  missing_phrases(made.clips, words, division.divide(made, words))
+  missing_phrases(find(made.clips, words, division.divide(made, words)))
     .map(phrase => if phrase.ends_sentence { "{phrase.words}." } else { phrase.words })
 }
 
 test "the words beside a gap aren't asked for" {
   expect to_record("Go to gate 21 now", ["go to gate", "twenty", "now"]) == ["one"]
-  expect to_record("Rome. Rome to Rome. Rome", ["to"]) == ["rome.", "rome"]
+  expect to_record("Rome. Rome to Rome. Rome", ["to"]) == ["rome"]
+}
+
+test "the same words are listed once, even if they're written with different commas" {
+  expect to_record("Rows 10-20, am I? Rows, 10-20, am, I.", []) == ["rows 10-20, am i."]
+}
+
+test "an ending that's also missing in the middle of a sentence is listed as an ordinary phrase" {
+  expect to_record("Oslo. Rome to Oslo to Bergen. Oslo", ["to"]) == ["oslo", "rome", "bergen."]
 }
 
 test "a phrase only has commas if it needs them" {
@@ -30,10 +38,16 @@ test "the phrases are what's left when the clips are struck out, once each and i
 
   var left = List<Text>()
   for part in "{struck}.".replace(".", ".|").split('|') {
-    if part.trim() is not "" | "." { left.push_unique(part.trim()) }
+    if part.trim() is not "" | "." { left.push(part.trim()) }
   }
 
-  expect to_record(typed(said), recorded) == left
+  var ordinary = List<Text>()
+  for phrase in left {
+    words = Text(phrase.trim_suffix("."))
+    ordinary.push_unique(if left.has(words) { words } else { phrase })
+  }
+
+  expect to_record(typed(said), recorded) == ordinary
 }
 
 test "nobody is asked to record what wasn't typed, or what a clip could say" (

@@ -463,3 +463,106 @@ test "with any keys, at any size, the plan is up to date and no saved name is lo
   expect desk.app.saved?.value == on_disk
   expect on_disk[..4].map(each => each.name) == ["Boarding", "Final call", "Delay", "Baggage"]
 }
+
+// Returns the lines of the "To record" panel, which is the last one on its rows.
+fn panel_lines(screen: tui.Frame) -> List<Text> {
+  (_, some(below)) = screen.text().cut_text("To record") else return []
+  below.lines().filter_map(line => {
+    cell = try (try line.strip_suffix("│")).split_text("│").last()
+    if cell.is_blank() { none } else { Text(cell.trim()) }
+  })
+}
+
+// Exports, and returns the panel's lines, expecting the count and the file to agree with them.
+fn Desk.to_record(edit self) -> List<Text> {
+  screen = @screen(export_key)
+  some(:needs_recording(shortfall)) = exported() else panic("words are missing")
+  listed = panel_lines(screen)
+  expect listed
+    == shortfall.missing.map(phrase => phrase.words + if phrase.ends_sentence { "." } else { "" })
+  expect screen.text().contains("Not ready: {listed.size.with_noun("phrase", "phrases")} to record")
+  listed
+}
+
+// Returns what's underlined in the editor's five rows.
+fn Desk.underlined(edit self) -> List<Text> {
+  @screen()
+    .runs()[1..=5]
+    .flat_map(row => row.filter(run => run.style.underline).map(run => run.text))
+}
+
+fn final_call(flight: Str, city: Str, gate: Str) -> Text {
+  "Passengers on flight {flight} to {city}, please proceed to gate {gate}. "
+    + "This is the final call for {city}."
+}
+
+test "a city that's named twice is listed once, and shown as missing in both places" {
+  text = final_call("BA249", "Oslo", "5")
+  var desk = Desk.new(text)
+  expect desk.to_record() == ["oslo"] and desk.shows("Not ready: 1 phrase to record")
+  expected = `{"status": "needs_recording", "announcement": "`
+    + text
+    + `", "missing": [{"words": "oslo", "ends_sentence": false}]}`
+  expect Fs.files["out.json"] == "{json.pretty(expected)}\n"
+  expect desk.underlined() == ["Oslo", "Oslo"]
+  expect desk.screen().text().count("missing oslo") == 2
+}
+
+test "so is one that fills a blank twice" {
+  var typed = Desk.new(final_call("BA249", "Oslo", "5"))
+  typed.press(export_key)
+  by_hand = Fs.files.swap_remove("out.json")
+
+  var desk = Desk.new(final_call(`{flight}`, `{city}`, `{gate}`))
+  desk.press("{values_key}BA249\tOslo\t5\r")
+  expect desk.to_record() == ["oslo"] and by_hand == Fs.files["out.json"]
+  expect desk.underlined() == [`{city}`, `{city}`]
+  expect desk.export_after("{values_key}\t{clear_line}Paris\r") == "13 clips, 9088 ms"
+}
+
+fn to_record(text: Str) -> List<Text> {
+  var desk = Desk.new(text)
+  desk.session.resize((80, 50))
+  desk.to_record()
+}
+
+test "the first of the same words is kept, however they're typed" {
+  expect to_record(
+    "Flight KL12 from Oslo to Bergen is now boarding. This is the final call for OSLO. "
+      + "Flight KL14 from Dublin to Bergen."
+  ) == ["oslo", "bergen", "dublin"]
+  expect to_record("Rows 60 to 70. Please proceed to gate sixty.") == ["sixty", "seventy."]
+  expect to_record("Flight KL12 to Oslo. Flight KL14 to Oslo.") == ["oslo."]
+}
+
+test "only whole phrases are compared" {
+  expect to_record(
+    "Passengers on flight KL12 to Oslo Torp, please proceed to gate 5. "
+      + "This is the final call for Oslo."
+  ) == ["oslo torp", "oslo."]
+}
+
+test "an ending isn't asked for if it would leave the same words unsaid later" {
+  expect to_record("This is the final call for Oslo. Flight KL12 to Oslo is now boarding.")
+    == ["oslo"]
+}
+
+table Unrecorded | typed: Str  | spoken: Str {
+  city           | "Oslo"      | "oslo"
+  capitals       | "OSLO"      | "oslo"
+  airport        | "Oslo Torp" | "oslo torp"
+  digits         | "60"        | "sixty"
+  spelled        | "sixty"     | "sixty"
+}
+
+type Mentions = List<(Unrecorded, Bool)> where 1 <= it.size <= 6
+
+test "the panel, the count and the export agree, and have each phrase once" (mentions: Mentions) {
+  text = mentions
+    .map(((phrase, is_last)) => "to {phrase.typed}{if is_last { "." } else { "" }}")
+    .join(" ")
+  var expected = List<Text>()
+  for (phrase, _) in mentions { expected.push_unique(Text(phrase.spoken)) }
+
+  expect to_record(text).map(line => Text(line.trim_suffix("."))) == expected
+}

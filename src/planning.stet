@@ -138,10 +138,12 @@ pub fn plan(library: Library, text: Str) -> Plan {
   }
 
   claim if result.outcome is some(:needs_recording(shortfall)) {
+    found = gaps.find(library.clips, result.words, result.pieces)
     shortfall.announcement == text
       and not shortfall.missing.is_empty()
-      and lists_only_gaps(shortfall.missing, result.words, result.pieces)
-      and lists_every_gap(shortfall.missing, result.words, result.pieces)
+      and lists_only_gaps(found, result.words, result.pieces)
+      and lists_every_gap(found, result.words, result.pieces)
+      and shortfall.missing == gaps.missing_phrases(found)
   }
 
   // No more words are called missing than have to be.
@@ -169,7 +171,7 @@ pub fn plan(library: Library, text: Str) -> Plan {
     duration_ms = playlist.sum(entry => Int(entry.length_ms))
     :ready(Playlist { announcement: text, duration_ms, playlist })
   } else {
-    missing = gaps.missing_phrases(library.clips, words, pieces)
+    missing = gaps.missing_phrases(gaps.find(library.clips, words, pieces))
     :needs_recording(Shortfall { announcement: text, missing })
   }
 
