@@ -2,7 +2,7 @@
 // a clip or at the end of a sentence.
 import ./division { Piece, is_division }
 import ./expansion { Word }
-import ./library { Clip }
+import ./library { Clip, Library }
 
 pub data MissingPhrase { words: Text, ends_sentence: Bool }
 
@@ -107,12 +107,37 @@ pub fn find(_clips: [Clip], words: [Word], pieces: [Piece]) -> List<Gap> {
   found
 }
 
-// Lists the same words only once, where they first come. An ending can't be played in the middle of
-// a sentence, so words that are missing there too are asked for as an ordinary clip.
-pub fn missing_phrases(found: [Gap]) -> List<MissingPhrase> {
+// Lists the same words only once, as they first come. But recording the list has to be enough, and
+// an ending can't be played in the middle of a sentence. So unless other clips would say its words
+// there, it's asked for as an ordinary clip.
+pub fn missing_phrases(library: Library, words: [Word], found: [Gap]) -> List<MissingPhrase> {
+  firsts = first_of_each(found)
   mid_sentence = Set.of(found.filter(gap => not gap.phrase.ends_sentence).map(gap => gap.spoken))
-  first_of_each(found)
-    .map(gap => MissingPhrase { ..gap.phrase, ends_sentence: not mid_sentence.has(gap.spoken) })
+  as_first = firsts.map(gap => gap.phrase)
+  for_all = firsts.map(gap => MissingPhrase {
+    ..gap.phrase,
+    ends_sentence: not mid_sentence.has(gap.spoken),
+  })
+
+  if as_first == for_all or is_enough(library, words, as_first) { as_first } else { for_all }
+}
+
+// Returns whether the words could be said once these phrases were recorded.
+fn is_enough(library: Library, words: [Word], phrases: [MissingPhrase]) -> Bool {
+  // The library may be large, so only the clips that fit somewhere are copied.
+  var usable = Set<Size>(), recorded = Library.new()
+  for at, word in words {
+    for index in library.starting_with(word.text) {
+      clip = library.clips[index]
+      if division.fits(clip, words, at) and usable.add(index) { recorded.add(clip) }
+    }
+  }
+
+  for phrase in phrases {
+    recorded.add(Clip.of("", 1, phrase.words, phrase.ends_sentence) else panic("a gap has words"))
+  }
+
+  division.divide(recorded, words).all(piece => piece.clip is not none)
 }
 
 fn first_of_each(found: [Gap]) -> List<Gap> {

@@ -3,7 +3,7 @@ import ./samples { Said, SampleClips, library_of, typed }
 // Returns the phrases to record. An ending has a full stop.
 fn to_record(text: Str, recorded: [Text]) -> List<Text> {
   (made, words) = (library_of(recorded), expansion.expand(text))
-  missing_phrases(find(made.clips, words, division.divide(made, words)))
+  missing_phrases(made, words, find(made.clips, words, division.divide(made, words)))
     .map(phrase => if phrase.ends_sentence { "{phrase.words}." } else { phrase.words })
 }
 
@@ -18,6 +18,12 @@ test "the same words are listed once, even if they're written with different com
 
 test "an ending that's also missing in the middle of a sentence is listed as an ordinary phrase" {
   expect to_record("Oslo. Rome to Oslo to Bergen. Oslo", ["to"]) == ["oslo", "rome", "bergen."]
+}
+
+test "but it stays an ending if other clips would say those words" {
+  expect to_record("Oslo Torp. Oslo Torp to Oslo to Torp to", ["to"])
+    == ["oslo torp.", "oslo", "torp"]
+  expect to_record("Torp. Torp to Rome. Rome", ["Torp to", "to Rome."]) == ["torp.", "rome."]
 }
 
 test "a phrase only has commas if it needs them" {
@@ -41,13 +47,15 @@ test "the phrases are what's left when the clips are struck out, once each and i
     if part.trim() is not "" | "." { left.push(part.trim()) }
   }
 
-  var ordinary = List<Text>()
+  var firsts = List<Text>(), ordinary = List<Text>()
   for phrase in left {
     words = Text(phrase.trim_suffix("."))
+    if not firsts.has(words) and not firsts.has("{words}.") { firsts.push(phrase) }
     ordinary.push_unique(if left.has(words) { words } else { phrase })
   }
 
-  expect to_record(typed(said), recorded) == ordinary
+  is_enough = to_record(typed(said), recorded + firsts).is_empty()
+  expect to_record(typed(said), recorded) == if is_enough { firsts } else { ordinary }
 }
 
 test "nobody is asked to record what wasn't typed, or what a clip could say" (

@@ -143,7 +143,7 @@ pub fn plan(library: Library, text: Str) -> Plan {
       and not shortfall.missing.is_empty()
       and lists_only_gaps(found, result.words, result.pieces)
       and lists_every_gap(found, result.words, result.pieces)
-      and shortfall.missing == gaps.missing_phrases(found)
+      and shortfall.missing == gaps.missing_phrases(library, result.words, found)
   }
 
   // No more words are called missing than have to be.
@@ -171,7 +171,7 @@ pub fn plan(library: Library, text: Str) -> Plan {
     duration_ms = playlist.sum(entry => Int(entry.length_ms))
     :ready(Playlist { announcement: text, duration_ms, playlist })
   } else {
-    missing = gaps.missing_phrases(gaps.find(library.clips, words, pieces))
+    missing = gaps.missing_phrases(library, words, gaps.find(library.clips, words, pieces))
     :needs_recording(Shortfall { announcement: text, missing })
   }
 
