@@ -1,7 +1,8 @@
 #!/usr/bin/env python3
 """Pastes a very long announcement into the built program, with a very large library, and checks
 that it still answers keys and exports the best playlist. Then saves it with blanks in a very long
-list, opens it again, and checks that filling them exports the same."""
+list, opens it again, and checks that filling them exports the same. Last, it adds many unrecorded
+names, each twice, and checks that they're listed once."""
 import fcntl
 import json
 import os
@@ -13,7 +14,7 @@ import subprocess
 import termios
 import time
 
-CLIPS, PHRASES, SAVED, DEADLINE = 100_000, 2_000, 100_000, 60
+CLIPS, PHRASES, SAVED, NAMES, DEADLINE = 100_000, 2_000, 100_000, 2_000, 60
 
 rng = random.Random(1)
 vocabulary = ["".join(rng.choices("bcdghjkqvwxz", k=6)) for _ in range(500)]
@@ -30,6 +31,10 @@ values = list(dict.fromkeys(sentences.replace(".", "").split()))[:50]
 with_blanks = sentences
 for at, value in enumerate(values):
     with_blanks = with_blanks.replace(value, f"{{blank{at}}}")
+
+# Each name ends a sentence, and then begins one.
+names = [f"name{at}" for at in range(NAMES)]
+repeats = "".join(f". {name}. {name.upper()} {' '.join(chosen[0][0])}" for name in names)
 
 saved = "name,text\n" + "".join(f"Notice {at},{{gate}} {' '.join(clips[at][0])}\n" for at in range(SAVED))
 with open("saved.csv", "w") as file:
@@ -75,12 +80,17 @@ try:
     type_and_wait("list", b"\x15\x0f", b"Notice 9")
     type_and_wait("open", b"long\r", b"Fill in")
     type_and_wait("fill and export", "\t".join(values).encode() + b"\r\x13", b"Exported")
+    os.rename("out.json", "filled.json")
+    type_and_wait("paste repeats", b"\x1b[200~" + repeats.encode() + b"\x1b[201~", b"To record")
+    type_and_wait("export repeats", b"\x13", b"Exported")
     os.write(keyboard, b"\x11")
     assert program.wait(DEADLINE) == 0
 finally:
     program.kill()
 
 with open("out.json") as file:
+    assert json.load(file)["missing"] == [{"words": name, "ends_sentence": False} for name in names]
+with open("filled.json") as file:
     exported = json.load(file)
 with open("typed.json") as file:
     assert exported == json.load(file)
