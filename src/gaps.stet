@@ -107,10 +107,28 @@ pub fn find(_clips: [Clip], words: [Word], pieces: [Piece]) -> List<Gap> {
   found
 }
 
+// The gaps whose words no earlier gap has, in order.
+spec fn without_repeats(found: [Gap]) -> [Gap] {
+  last = found.last() else return []
+  earlier = found[..found.size - 1]
+  without_repeats(earlier) + if earlier.any(gap => gap.spoken == last.spoken) { [] } else { [last] }
+}
+
 // Lists the same words only once, as they first come. But recording the list has to be enough, and
 // an ending can't be played in the middle of a sentence. So unless other clips would say its words
 // there, it's asked for as an ordinary clip.
 pub fn missing_phrases(library: Library, words: [Word], found: [Gap]) -> List<MissingPhrase> {
+  spec kept = without_repeats(found)
+  claim result.map(phrase => phrase.words) == kept.map(gap => gap.phrase.words)
+  claim if is_enough(library, words, first_of_each(found).map(gap => gap.phrase)) {
+    result == kept.map(gap => gap.phrase)
+  } else {
+    every at, first in kept {
+      result[at].ends_sentence
+        == every gap in found { gap.spoken != first.spoken or gap.phrase.ends_sentence }
+    }
+  }
+
   firsts = first_of_each(found)
   mid_sentence = Set.of(found.filter(gap => not gap.phrase.ends_sentence).map(gap => gap.spoken))
   as_first = firsts.map(gap => gap.phrase)
@@ -141,8 +159,22 @@ fn is_enough(library: Library, words: [Word], phrases: [MissingPhrase]) -> Bool 
 }
 
 fn first_of_each(found: [Gap]) -> List<Gap> {
+  claim result == without_repeats(found)
+
+  // Nobody pays for the same words twice, and no words are forgotten.
+  claim every at, gap in result {
+    every earlier in result[..at] { earlier.spoken != gap.spoken }
+  }
+
+  claim every gap in found { result.any(first => first.spoken == gap.spoken) }
+
   var firsts = List<Gap>(), seen = Set<List<Text>>()
-  for gap in found {
+  for at, gap in found {
+    invariant firsts == without_repeats(found[..at])
+    invariant every spoken: List<Text> {
+      seen.has(spoken) == found[..at].any(done => done.spoken == spoken)
+    }
+
     if seen.add(gap.spoken) { firsts.push(gap) }
   }
 
