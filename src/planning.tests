@@ -260,6 +260,19 @@ test "and for every two of them" {
   }
 }
 
+test "and for a text that ends a sentence and then begins one, which lists no words twice" (
+  picks: List<(u8, u8)>,
+) {
+  part =
+    picks.map(((word, mark)) => awkward[word % awkward.size] + marks[mark % marks.size]).join("")
+  (library, text) = (library_of(["go"]), "{part}! Go {part} go")
+  expect_recordable(library, text)
+
+  :needs_recording(shortfall) = plan(library, text).outcome else return
+  spoken = shortfall.missing.map(phrase => expansion.expand(phrase.words).map(word => word.text))
+  expect Set.of(spoken).size == spoken.size
+}
+
 test "and for every character that's listed with another spelling" {
   for code in 0..0x20000 {
     char = Char.of(u32(code)) else continue
