@@ -329,6 +329,12 @@ test "opening is a step of its own to undo, between what's typed" {
   expect desk.app.editor.text() == "go"
 }
 
+test "a saved row with a name and no text is listed as having no words" {
+  Fs.files["saved.csv"] = copy "name,text\nDraft,\n".bytes
+  var desk = Desk.with_saved()
+  expect desk.listed() == ["Draft has no words"]
+}
+
 test "a long list scrolls, and typing selects the first name that's left" {
   Fs.files["saved.csv"] = concat(["name,text\n", List.filled_by(50, at => "n{at},{at}\n").join("")])
   var desk = Desk.with_saved()
