@@ -72,6 +72,10 @@ the layout. Only a ready export has a playlist. "announcement" is the filled tex
 
     {"status": "needs_values", "announcement": "Gate {gate}", "blanks": ["gate"]}
 
+The same words are only listed once to be recorded, where they first come, so "60" and "sixty" are
+one phrase. An ending can't be played in the middle of a sentence. So if the first is an ending, and
+recording it would leave a later one unsaid, it's listed as an ordinary phrase, which says both.
+
 ## How text is spoken
 | Typed | Spoken |
 |-|-|
@@ -135,9 +139,12 @@ were read:
   exactly where one was typed, so no clip breaks a sentence in two or runs two together.
 - If the clips can say the announcement, it's ready, and no other way to say it takes fewer clips.
   If they can't, no other division leaves fewer words missing.
-- The phrases to record are exactly the runs of missing words, each of which stops at a clip or a
-  sentence end. No word is added, no run is left out, and a phrase is an ending just when its run
-  ends a sentence. An announcement that's held back always has one.
+- The phrases to record are the runs of missing words, each of which stops at a clip or a sentence
+  end. No word is added, and a run is only left out if one with the same words is listed. The same
+  words are never listed twice. An announcement that's held back always has a phrase to record.
+- Of the runs with the same words, the first that was found is kept, and is an ending just when it
+  ends a sentence. But if recording that list is judged not to be enough, a phrase is an ending just
+  when all its runs end sentences. That judgment, and finding the runs in order, are only tested.
 - A playlist's duration is the sum of its clips' lengths.
 
 And always:
@@ -164,7 +171,8 @@ tested.
 | Expanding the text, and finding its ranges and sentence ends | Drawn announcements of flights, times and gates, also in capitals, against a listener's words. Every time of day, every gate number, and drawn ranges, delays, decimals, abbreviations, unseen characters and uses of "No." |
 | That no ending is played or asked for at an initial, and that its dot changes nothing | Drawn names, with and without their dots, in the text and in clips |
 | Where a token is in the text, and drawing its underline | Drawn texts and clips, read back from the screen a character at a time |
-| That the phrases to record come once each and in order, and that recording them is enough | Drawn texts, punctuation and clips, and every two of a list of awkward words |
+| That the phrases to record come in order, and that recording them is enough | Drawn texts, repeats, punctuation and clips, and every two of a list of awkward words |
+| That the "To record" panel, the count and the export agree | They show one list. Examples and drawn repeats are read back from the screen and the file |
 | Which division wins a tie | An exhaustive search, which also checks the counts of clips and missing words |
 | Which phrases are offered, and that Tab refuses no more than it has to | Drawn phrases, begun to any point, with drawn text on both sides of the cursor |
 | Reading the CSV file's cells, and writing the JSON | Examples, and drawn rows that are played back from the JSON |
@@ -177,7 +185,7 @@ Copies of this program take turns to save. Another program's edit can still be l
 the instant before the new file takes the old one's place.
 
 test/large.py runs 100,000 clips, 100,000 saved announcements and a 7,000-word announcement with
-blanks through the built program.
+blanks through the built program, and then adds 2,000 unrecorded names, each twice.
 
 ## The code
 | File in src/ | What it has |
