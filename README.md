@@ -123,42 +123,47 @@ A doubtful dot, "no" or number holds nothing back, so these can be ready and not
 NOTES.md has the finer points.
 
 ## What's proved
-Given the values that were kept:
-- The blanks are exactly the names in braces. The filled text is the typed one with each value in its
-  blank's place, and with empty blanks as they were typed.
-- An announcement needs values exactly when a blank is empty, so it's never ready with one. The
-  blanks that it names are exactly the empty ones.
-- With its blanks filled, its result is exactly that of typing the filled text, unless that types a
+The proofs start from the words and sentence ends that the program finds in a text or a clip.
+**Finding those is only tested.** So a playlist can be ready and still misread a number, or play an
+ending at a dot that wasn't a full stop. "What can be misread", NOTES.md and REVIEWS.md have the known
+cases. The proofs don't rule out a crash, either.
+
+Blanks:
+- The blanks are exactly the names in braces. Filling them puts each value in its blank's place, and
+  changes nothing else.
+- An announcement needs values exactly when a blank is empty, so it's never ready with one. It names
+  all the empty blanks, and no others. Which values count as empty is only tested.
+- Filling the blanks gives the same result as typing the values in their place, unless that types a
   new blank.
 
-Given no empty blank, the words and sentence ends that the filled text expands to, and the clips that
-were read:
-- A ready playlist is the clips of the division, and says exactly those words, in order. So an
+The playlist, once no blank is empty:
+- A ready playlist says exactly the announcement's words, in order, from the library's clips. So an
   announcement with a missing word is never ready.
-- An ending clip is only played where a sentence ends. Inside a clip that's played, a sentence ends
-  exactly where one was typed, so no clip breaks a sentence in two or runs two together.
-- If the clips can say the announcement, it's ready, and no other way to say it takes fewer clips.
-  If they can't, no other division leaves fewer words missing.
-- The phrases to record are the runs of missing words, each of which stops at a clip or a sentence
-  end. No word is added, and a run is only left out if one with the same words is listed. The same
-  words are never listed twice. An announcement that's held back always has a phrase to record.
-- Of the runs with the same words, the first that was found is kept, and is an ending just when it
-  ends a sentence. But if recording that list is judged not to be enough, a phrase is an ending just
-  when all its runs end sentences. That judgment, and finding the runs in order, are only tested.
-- A playlist's duration is the sum of its clips' lengths.
+- If the clips can say the announcement, it's ready, and uses the fewest clips possible.
+- An ending clip is only played where a sentence ends. No clip breaks a sentence in two, or runs two
+  together.
+- The duration is the sum of the clips' lengths.
 
-And always:
-- The editor's division is the one for its current text and values. A token of the filled text is
-  marked for underlining exactly when a word of it is missing.
-- A clip has the words of its phrase, and the file, length and ending that it was given. No two
-  clips that are read from the CSV file have the same file name.
-- The program only writes by exporting or by saving an announcement, each to the file that it's
-  given. An export saves exactly the result for the text and values that it's given. If there are
-  words, it either saves or fails.
+The phrases to record, when the clips can't say it all:
+- As few words as possible are left missing, and there's always a phrase to record.
+- Each phrase is a stretch of missing words, up to the next clip or sentence end. Every such stretch
+  has its words listed, and the same words are never listed twice.
+- Of phrases with the same words, the first that's found is kept. That they're found in the
+  announcement's order is only tested.
+- A phrase is listed as an ending just when it ends its sentence. But if the program judges that
+  recording that list wouldn't be enough, a phrase stays an ending only if its repeats all end
+  sentences too. That recording the list is enough is only tested.
 
-The proofs cover calls that return, and don't rule out a crash. They'd all still hold if the text
-were expanded to the wrong words, or a sentence ended at the wrong dot. "What can be misread" and
-NOTES.md list the texts for which that's known to happen.
+The editor and the files:
+- The editor's playlist is always the one for its current text and values.
+- A word or a number is marked for underlining exactly when any of its spoken words is missing.
+  Drawing the underline in the right place is only tested.
+- No two clips have the same file name, and a clip keeps the file, words, length and ending that it's
+  made with. That each row of the CSV file becomes the right clip is only tested.
+- An export writes exactly the result for its text and values. If there are words, it either writes
+  that or fails.
+- The program writes only to export or to save an announcement, and to one file for each. That Ctrl-S
+  and Ctrl-N pick the right file and the current text is only tested.
 
 ## What isn't proved
 One rule is checked each time that Tab accepts a phrase: its clip has to be able to say it where it
