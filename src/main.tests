@@ -572,3 +572,8 @@ test "the panel, the count and the export agree, and have each phrase once" (men
 
   expect to_record(text).map(line => Text(line.trim_suffix("."))) == expected
 }
+
+test "an airline that's completed a letter at a time is followed by a flight number" {
+  var desk = Desk.new()
+  expect desk.export_after("Flight K\tL\t12 is now boarding.") == "6 clips, 3382 ms"
+}

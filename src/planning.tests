@@ -77,8 +77,8 @@ test "a number that begins with its point isn't played as a whole one" {
   expect verdict("Flight BA249 is delayed by .5 minutes.") == "record .5"
 }
 
-fn played(text: Str) -> Text {
-  some(:ready(ready)) = plan(example_library(), text).outcome else return "not ready"
+fn played(text: Str, added_rows: Str = "") -> Text {
+  some(:ready(ready)) = plan(example_library(added_rows), text).outcome else return "not ready"
   ready.playlist.map(entry => entry.file.trim_suffix(".wav")).join(" ")
 }
 
@@ -166,6 +166,30 @@ test "\"o'clock\" is played once" { expect played("at 9:00 o'clock") == "at nine
 test "a character that isn't seen doesn't split a number or a word" {
   expect played("gate 1\u{200b}2") == "gate twelve-end"
   expect played("to Ams\u{ad}terdam") == "to amsterdam"
+}
+
+test "an airline's letters may have spaces or dots between them" {
+  spaced = "{each("Flight K L 12", "flight k l 12", "Flight K L12")} is now boarding."
+  expect played(spaced) == "flight k l one two is-now-boarding-end"
+  expect verdict(spaced) == "6 clips, 3382 ms"
+
+  dotted = "Flight {each("B.A.", "B. A.")} 249 is now boarding."
+  expect played(dotted) == "flight b a two four nine is-now-boarding-end"
+  expect verdict(dotted) == "7 clips, 3932 ms"
+}
+
+test "in a list of flights too, and after \"No.\"" {
+  (list, row) = ("Flights K L 12 and B A 249.", "flights.wav,650,no,flights")
+  expect played(list, row) == "flights k l one two and b a two four nine-end"
+  expect verdict(list, row) == "11 clips, 4782 ms"
+  expect played("Flight No. K L M 12.") == "flight number k l m one two-end"
+  expect verdict("Flight No. K L M 12.") == "7 clips, 3070 ms"
+}
+
+test "but not elsewhere, across a comma or before a delay" {
+  expect played("Gate A B 12.") == "gate a b twelve-end"
+  expect played("Flight K L, 12.") == "flight k l twelve-end"
+  expect played("Flight K L 15 minutes.") == "flight k l fifteen minutes-end"
 }
 
 // Records what the plan asks for, and expects that to be enough.
