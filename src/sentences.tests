@@ -320,6 +320,116 @@ test "every flight number is spelled, however it's introduced" (first: Flight, s
   expect (part.typed, said(part.typed)) == (part.typed, "{part.heard}.")
 }
 
+// What's typed after one of an airline's letters.
+table Spacing | typed: Str {
+  space       | " "
+  dot         | "."
+  both        | ". "
+  no_break    | "\u{a0} "
+}
+
+type SpacedLetters = List<(Capital, Spacing)> where 2 <= it.size <= 3
+
+data SpacedFlight {
+  letters: SpacedLetters,
+  is_joined: Bool,
+  digits: FlightDigits,
+  suffix: Capital?,
+}
+
+fn spaced_airline(letters: SpacedLetters) -> Part {
+  Part {
+    typed: letters.map(((capital, spacing)) => letter(capital) + spacing.typed).join(""),
+    heard: by_character(letters.map(((capital, _)) => letter(capital)).join("")),
+  }
+}
+
+fn SpacedFlight.written(self) -> Part {
+  (airline, number) = (spaced_airline(@letters), "{@digits}{letter(@suffix)}")
+  typed = if @is_joined {
+    airline.typed.replace("\u{a0}", "").trim().trim_suffix(".")
+  } else {
+    airline.typed
+  }
+
+  Part { ..airline, typed }.then("", Part { typed: number, heard: by_character(number) })
+}
+
+fn expect_heard(part: Part) {
+  for typed in [part.typed, part.typed.lower_ascii()] {
+    expect (typed, said(typed)) == (typed, "{part.heard}.")
+  }
+}
+
+test "and however its airline's letters are spaced" (flight: SpacedFlight) {
+  (typed, heard) = each(
+    ("Flight ", "flight"),
+    ("flight number ", "flight number"),
+    ("flight # ", "flight #"),
+    ("Flight No. ", "flight number"),
+    ("Flight No.", "flight number"),
+    ("Flight No ", "flight number"),
+    ("Flight Nr. ", "flight nr"),
+    ("Flt. ", "flt"),
+  )
+
+  expect_heard(Part { typed, heard }.then("", flight.written()).then(", ", number(40)))
+}
+
+type SpacedFlights = List<SpacedFlight> where 2 <= it.size <= 4
+
+test "that goes for each flight of a list" (flights: SpacedFlights) {
+  (no, has_and) = (each("", "No ", "No. "), each(true, false))
+  var list = plain("Flights")
+  for at, flight in flights {
+    if at > 0 {
+      list = if has_and {
+        list.then(" ", plain("and"))
+      } else {
+        Part { ..list, typed: "{list.typed}," }
+      }
+    }
+
+    Part { typed, heard } = flight.written()
+    list = list.then(" {no}", Part {
+      typed,
+      heard: if no.is_empty() { heard } else { "number {heard}" },
+    })
+  }
+
+  expect_heard(list)
+}
+
+test "a range of flights keeps its dash, however their airlines' letters are spaced" (
+  flights: SpacedFlights,
+) {
+  range = flights
+    .map(flight => SpacedFlight { ..flight, is_joined: true }.written().typed)
+    .join(each("-", " - ", " – "))
+  closed_up = range.replace(" ", "").replace(".", "")
+  lead = each("Flight", "Flights", "Flight No.", "Flights 10 and")
+  heard = said("{lead} {range} today").replace(".", "")
+  expect (range, heard) == (range, said("{lead} {closed_up} today").replace(".", ""))
+  expect heard.count("-") == flights.size - 1
+}
+
+test "spaced letters change no number but a flight's" (letters: SpacedLetters, n: Count) {
+  (lead, gap, rest) = each(
+    ("door", " ", number(n)),
+    ("flight to", " ", number(n)),
+    ("flight X Y", " ", number(n)),
+    ("flight", each(", ", "; "), number(n)),
+    ("flight", " ", number(n).then(" ", plain("minutes"))),
+    ("flight", " ", clock_time(n % 24, n % 60, false)),
+    ("flight", " ", twelve_hour_time(n % 24, none, each(Meridiem.all))),
+  )
+
+  airline = spaced_airline(letters)
+  expect_heard(
+    plain(lead).then(" ", Part { ..airline, typed: airline.typed.trim() }).then(gap, rest)
+  )
+}
+
 // Each of these leads a reader to expect a flight number, if a number comes next.
 fn flight_lead(flight: Flight) -> Part {
   each(
