@@ -31,6 +31,8 @@
     announcement.
 15. The same words are never listed twice to be recorded.
 16. The "To record" panel, the count in the status and the export's "missing" always agree.
+17. Spacing out the letters of an airline after "flight" never changes how its number is said or
+    drops a range's dash.
 
 ## Other rules
 - A clip that isn't a sentence ending may close a sentence. An ending clip is preferred there when
@@ -81,6 +83,10 @@
   any code with a digit is one, unless it's a time or a number with a word joined to it, such as
   1st. After "flights" or "flight numbers", so is each code of a list. Flt, Nr. and Nos. lead up to
   a flight number too, but aren't put into words.
+- Wherever a flight number is expected, two or three single letters from A to Z before a number are
+  an airline, in either case, with or without dots, as in "K L 12", "B.A. 249" and "K L12". So "this
+  flight, a B737" has one, "flights K L12 - K L15" is the range kl12-kl15, and a "No" before such a
+  flight needs no dot. A time or a length of time after the letters is still no flight number.
 - A list of flights runs up to the first word that's no part of one, so "flights 10 and 20, 15
   seats" has "one five seats". A short word in capitals after "FLIGHT" is an airline, so "FLIGHT HAS
   15 SEATS" has "h a s one five". The 456 of "flight 123/456" is an amount.

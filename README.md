@@ -81,6 +81,7 @@ recording it would leave a later one unsaid, it's listed as an ordinary phrase, 
 |-|-|
 | BA249, BA 249 | b a two four nine |
 | flight 40, flight U2 83 | flight four zero, flight u two eight three |
+| flight K L 12, flight B.A. 249 | flight k l one two, flight b a two four nine |
 | 14:05, 14:00, 9:00, 0:00 | fourteen oh five, fourteen hundred, nine o'clock, midnight |
 | 2:30pm, 2 p.m. | two thirty p m, two p m |
 | flight 40, 15 minutes late | flight four zero fifteen minutes late |
@@ -118,6 +119,7 @@ A doubtful dot, "no" or number holds nothing back, so these can be ready and not
 | this flight, 15 seats | this flight one five seats | this flight, fifteen seats |
 | flight 123 and 456 | 456 is four hundred fifty six | flights 123 and 456 |
 | EZY 456 | ezy four hundred fifty six | EZY456 |
+| K L 12 | k l twelve, unless a flight number is expected there | flight K L 12 |
 | gates 101,102 | As one number | gates 101, 102 |
 
 NOTES.md has the finer points.
@@ -195,7 +197,7 @@ blanks through the built program, and then adds 2,000 unrecorded names, each twi
 ## The code
 | File in src/ | What it has |
 |-|-|
-| tokens.stet, ranges.stet, spoken.stet, expansion.stet | From typed text to spoken words |
+| tokens.stet, ranges.stet, airlines.stet, spoken.stet, expansion.stet | From typed text to spoken words |
 | blanks.stet | The blanks, their values and the filled text |
 | saved.stet | The saved announcements and their CSV file |
 | library.stet | The clips and their CSV file |

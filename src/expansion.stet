@@ -1,5 +1,7 @@
 // Expands typed text into the words that are spoken. Announcements and clips both go through it, so
 // a clip of "gate 12" matches a typed "Gate twelve".
+import ./airlines
+import ./ranges
 import ./spoken { is_digits }
 import ./tokens { Token, is_am_or_pm, is_no }
 
@@ -14,6 +16,10 @@ type Context =
   | flights  // a list of them, as after "flights"
   | am_or_pm
 
+fn Context.after_flight(self) -> Context {
+  if self is :flights { :flights } else { :ordinary }
+}
+
 // These aren't taken for airline codes without a reason, as in "ROWS 5 TO 10".
 const short_words = "am an as at be by do go if in is it no of on or pm so to up us we"
 
@@ -22,15 +28,30 @@ const short_words = "am an as at be by do go if in is it no of on or pm so to up
 pub fn expand(text: Str) -> List<Word> {
   claim if result.last() is some(last) { last.ends_sentence }
 
-  all = tokens.split(text)
-  var words = List<Word>(), context = Context.ordinary
-  for at, token in all {
+  var all = tokens.split(text), words = List<Word>(), context = Context.ordinary
+  var at: Size = 0, spaced_flight_end = 0
+  while at < all.size {
     if is_denial(all, at) { context = :ordinary }
 
-    is_number = means_number(all, at, context is :flight | :flights)
+    // Single letters are only an airline where a flight number is expected.
+    is_flight = context is :flight | :flights
+    if is_flight {
+      if ranges.of_flights(text, all[at..]) is some((range, size)) {
+        at += size - 1
+        all[at] = range
+      } else if spaced_flight_size(all[at..]) is some(size) {
+        spaced_flight_end = at + size
+      }
+    }
+
+    token = all[at]
+    is_number = means_number(all, at, is_flight)
     next = if token.ends_sentence and not is_number { none } else { all.get(at + 1) }
     (said, context_after) = if is_number {
       ("number", context)
+    } else if at < spaced_flight_end {
+      ends_flight = at + 1 == spaced_flight_end
+      (spelled_letters(token.key()), if ends_flight { context.after_flight() } else { context })
     } else {
       read(token, next, all.get(at + 2), context)
     }
@@ -48,9 +69,29 @@ pub fn expand(text: Str) -> List<Word> {
         end: token.end,
       })
     }
+
+    at += 1
   }
 
   words
+}
+
+// If these tokens begin with a flight number such as K L 12, returns how many of them it takes.
+fn spaced_flight_size(all: [Token]) -> Size? {
+  airline = try spaced_airline(all)
+  number = all[airline.number_at]
+  next = all.get(airline.number_at + 1)
+  is_other = number.range is not none
+    or time_before_am_or_pm(number, next) is not none
+    or is_length_of_time(number, next)
+  if is_other { none } else { airline.number_at + 1 }
+}
+
+// The number has to have a shape that would do if the letters weren't spaced.
+fn spaced_airline(all: [Token]) -> airlines.SpacedAirline? {
+  airline = try airlines.spaced(all)
+  fits = if airline.is_joined { is_code(airline.number) } else { is_flight_digits(airline.number) }
+  if fits { airline } else { none }
 }
 
 // A "no" that begins a clause, as in "on this flight, no 15 kg bags", is no part of a flight
@@ -59,8 +100,20 @@ fn is_denial(all: [Token], at: Size) -> Bool {
   if not is_no(all[at]) or all[at].gap.starts_with(".") { return false }
 
   previous = all.get(at - 1) else return false
-  is_in_list = has_digit(previous.text) and all[..at].last_items(3).any(token => is_no(token))
+  is_in_list = has_digit(previous.text) and has_recent_no(all[..at])
   previous.has_pause() and not is_in_list
+}
+
+// Looks back three tokens, not counting single letters, which may be an airline's.
+fn has_recent_no(before: [Token]) -> Bool {
+  var counted = 0
+  for token in reverse before {
+    if is_no(token) { return true }
+    if not tokens.is_one_letter(token.text) { counted += 1 }
+    if counted == 3 { break }
+  }
+
+  false
 }
 
 // Returns whether a token is a "no" that stands for "number". If so, its dot ends no sentence,
@@ -76,6 +129,8 @@ fn means_number(all: [Token], at: Size, is_flight: Bool) -> Bool {
 
   if tokens.has_stop(gap.trim_prefix(".")) { return false }
 
+  if is_flight and spaced_airline(all[at + 1..]) is not none { return true }
+
   previous = if at > 0 and not all[at - 1].ends_sentence { all[at - 1].key() } else { "" }
   if not is_dotted and not (is_flight and previous is "flight" | "flights") { return false }
 
@@ -84,18 +139,14 @@ fn means_number(all: [Token], at: Size, is_flight: Bool) -> Bool {
 
 // Returns whether a flight number, a gate or a seat begins at this token, even as part of a range.
 fn starts_code(token: Token, next: Token?, is_flight: Bool) -> Bool {
-  text = first_part(token)
+  text = token.first_part()
   key = tokens.key_of(text)
   is_flight_code(text, key, is_flight)
     or gate_or_seat(key) is not none
     or (is_airline(text, is_flight)
       and token.runs_on()
       and next is some(digits)
-      and is_flight_digits(first_part(digits)))
-}
-
-fn first_part(token: Token) -> Text {
-  if token.range is some(range) { range.parts[0] } else { token.text }
+      and is_flight_digits(digits.first_part()))
 }
 
 // Returns how a token is said, and the context for the next one in its sentence.
@@ -130,7 +181,7 @@ fn read(token: Token, next: Token?, after_next: Token?, context: Context) -> (Te
   }
 
   if is_flight_code(token.text, key, is_flight) and not is_length_of_time(token, next) {
-    return (spoken.spelled(key), if context is :flights { :flights } else { :ordinary })
+    return (spoken.spelled(key), context.after_flight())
   }
 
   if tokens.is_dotted_letters(key) { return (spelled_letters(key), :ordinary) }

@@ -22,6 +22,13 @@ test "so are those after \"flight numbers\" or \"#\"" {
   expect said("flight #123") == "flight # one two three|"
 }
 
+test "a spaced airline leaves a range as it would be without the spaces" {
+  expect said("flights K L 12 - K L15") == "flights k l 12-kl15|"
+  expect said("flights K L12-15 - K L20/21") == "flights kl12-15-kl20/21|"
+  expect said("flights K L 12 - K L 15") == said("flights KL 12 - KL 15")
+  expect said("gates A B12 - A B14") == "gates a b twelve a b fourteen|"
+}
+
 test "numbers near a flight aren't mistaken for one" {
   expect said("flight 12, 30 minutes late") == "flight one two thirty minutes late|"
   expect said("this flight. 30 seats") == "this flight| thirty seats|"
@@ -194,6 +201,8 @@ const doubtful: List<(Text, Text)> = [
   ("flights 123 and 456", "flights one two three and four five six|"),
   ("EZY 456", "ezy four hundred fifty six|"),
   ("EZY456", "e z y four five six|"),
+  ("K L 12", "k l twelve|"),
+  ("flight K L 12", "flight k l one two|"),
   ("gates 101,102", "gates one hundred one thousand one hundred two|"),
   ("gates 101, 102", "gates one hundred one one hundred two|"),
 ]

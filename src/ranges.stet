@@ -1,6 +1,7 @@
 // Keeps a range such as 10 - 15 together. Its dash may mean "to" or only a pause, so it can neither
 // be dropped nor be said by anything but a clip of the same range.
 import unicode
+import ./airlines
 import ./tokens { Token, is_dash }
 
 // `spelling` is the same for any dash and any spaces around it. `parts` has the tokens that were
@@ -12,7 +13,7 @@ pub fn join(text: Str, all: [Token]) -> List<Token> {
   words = typed_words(all)
   var joined = List<Token>(), start = 0
   for end in 1..=words.size {
-    if end < words.size and are_linked(text, words[end - 1], words[end]) { continue }
+    if end < words.size and are_linked(words[end - 1], words[end]) { continue }
 
     if end - start == 1 {
       joined.extend(words[start])
@@ -24,6 +25,30 @@ pub fn join(text: Str, all: [Token]) -> List<Token> {
   }
 
   joined
+}
+
+// Where a flight number is expected, K L12 - K L15 is a range just as KL12 - KL15 is. Returns the
+// range that these tokens begin with, if `join` left it in pieces, and how many of them it takes.
+pub fn of_flights(text: Str, all: [Token]) -> (Token, Size)? {
+  var sides = List<List<Token>>(), size: Size = 0
+  while size < all.size {
+    (side, taken) = flight_side(all[size..])
+    if sides.last() is some(left) and not are_linked(left, side) { break }
+
+    sides.push(side)
+    size += taken
+  }
+
+  is_range = sides.size > 1 or all[1..size].any(token => token.range is not none)
+  if is_range { (range_token(text, sides.map(side => side[..])), size) } else { none }
+}
+
+// Returns the first word, with any airline closed up, and how many of these tokens it takes.
+fn flight_side(all: [Token]) -> (List<Token>, Size) {
+  (first, taken) = airlines.closed_up(all) else (all[0], 1)
+  var end = taken
+  while end < all.size and are_one_word(all[end - 1], all[end]) { end += 1 }
+  ([first] + all[taken..end], end)
 }
 
 // Groups the tokens that a reader takes for one word, as in 5%, 12/03 and 2 pm.
@@ -50,8 +75,8 @@ pub fn are_one_word(left: Token, right: Token) -> Bool {
 }
 
 // In "10 -15", the dash was taken for the sign of the second token.
-fn are_linked(text: Str, left: [Token], right: [Token]) -> Bool {
-  gap = text[left[left.size - 1].end..right[0].start]
+fn are_linked(left: [Token], right: [Token]) -> Bool {
+  gap = left[left.size - 1].gap
   (tokens.has_dash(gap) or starts_with_dash(right[0].text)) and has_digit(left) and has_digit(right)
 }
 
@@ -65,9 +90,7 @@ fn starts_with_dash(text: Str) -> Bool { text.chars.first() is some(char) and is
 fn range_token(text: Str, sides: [[Token]]) -> Token {
   var spelling = "", parts = List<Text>(), last = sides[0][0]
   for at, side in sides {
-    if at > 0 {
-      spelling.add(link(last, text[last.end..side[0].start], side[0]))
-    }
+    if at > 0 { spelling.add(link(last, side[0])) }
 
     for token in side {
       (_, unsigned) = unicode.split_prefix_where(token.text, char => at > 0 and is_dash(char))
@@ -85,7 +108,8 @@ fn range_token(text: Str, sides: [[Token]]) -> Token {
 // Spells what's between two sides. A stop and a minus sign stay, so that a clip of 5-10 says
 // neither "5. - 10" nor "5 - -10". Dashes that touch, as in 5--10, are one dash. A comma stays if
 // it keeps an am or a pm from joining the number before it.
-fn link(left: Token, gap: Str, right: Token) -> Text {
+fn link(left: Token, right: Token) -> Text {
+  gap = left.gap
   is_dotted_time = left.key().ends_with("a.m") or left.key().ends_with("p.m")
   has_stop = tokens.has_stop(if is_dotted_time { gap.trim_prefix(".") } else { gap })
   (before_last_dashes, _) = unicode.split_suffix_where(gap, char => is_dash(char))

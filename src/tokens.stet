@@ -18,6 +18,10 @@ pub fn key_of(text: Str) -> Text { unicode.name_key(text).replace("’", "'") }
 
 pub fn Token.key(self) -> Text { @range?.spelling else key_of(@text) }
 
+pub fn Token.first_part(self) -> Text {
+  if @range is some(range) { range.parts[0] } else { @text }
+}
+
 // Returns whether the next token could be part of the same time or flight number. It can't in
 // "12, AM 403" or "DC, 15 seats".
 pub fn Token.runs_on(self) -> Bool {
@@ -181,7 +185,7 @@ fn is_abbreviation(tokens: [Token], at: Size) -> Bool {
 
   is_title(key)
     or key is "approx" | "flt" | "ft" | "mt" | "nos" | "nr" | "vs"
-    or is_dotted_letters(key)
+    or is_dotted_letters(key.trim_prefix("no."))
     or (key == "no" and next.text[0].is_digit())
 }
 
