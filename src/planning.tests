@@ -192,6 +192,32 @@ test "but not elsewhere, across a comma or before a delay" {
   expect played("Flight K L 15 minutes.") == "flight k l fifteen minutes-end"
 }
 
+const jansen_rows = "passenger.wav,600,no,Passenger\nj.wav,318,no,J\njansen.wav,600,no,Jansen\n"
+  + "m-end.wav,450,yes,M\n"
+
+test "no ending is played after initials that include A.M. or P.M." {
+  (initials, letters, total) = each(
+    ("J.A.M.", "j a m", "7 clips, 4322 ms"),
+    ("J.P.M.", "j p m", "7 clips, 4322 ms"),
+    ("A.M.", "a m", "6 clips, 4004 ms"),
+    ("P.M.", "p m", "6 clips, 4004 ms"),
+  )
+  text = "Passenger {initials} Jansen, please proceed to gate 5."
+  expect played(text, jansen_rows) == "passenger {letters} jansen please-proceed-to-gate five-end"
+  expect verdict(text, jansen_rows) == total
+}
+
+test "even after a number and a comma" {
+  expect played("At gate 5, A.M. Jansen.", jansen_rows) == "at gate five a m jansen"
+  expect verdict("At gate 5, A.M. Jansen.", jansen_rows) == "6 clips, 2596 ms"
+}
+
+test "but the p.m. of a time can end a sentence" {
+  text = "Flight KL12 will depart at {each("2 p.m.", "2p.m.", "two p.m.")} Thank you."
+  expect played(text, jansen_rows).ends_with("two p m-end thank-you-end")
+  expect verdict(text, jansen_rows) == "10 clips, 5308 ms"
+}
+
 // Records what the plan asks for, and expects that to be enough.
 fn expect_recordable(take library: Library, text: Str) {
   :needs_recording(shortfall) = plan(library, text).outcome else return
