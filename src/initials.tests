@@ -164,3 +164,40 @@ test "a place that's a name after a title or \"passenger\" can have an initial" 
   name = each("Mr. Hall J. Lee", "Passenger Hall J. Lee")
   expect expansion.expand(name).count(word => word.ends_sentence) == 1
 }
+
+// With so few letters, A.M. and P.M. often come up.
+type Clocklike = a | p | m | j
+type Joined = List<Clocklike> where 2 <= it.size <= 4
+
+fn heard(text: Str) -> Text {
+  expansion.expand(text).map(word => marked(word.text, word.ends_sentence)).join(" ")
+}
+
+test "initials with no spaces sound as they do with spaces for their dots, unless they're a time's" (
+  letters: Joined,
+  surname: u8,
+) {
+  initials = letters.map(letter => "{letter.name.upper_ascii()}.").join("")
+  (lead, name) = (leads[each(0..leads.size)], one_of(surnames, surname))
+  if lead == "gate 5 " and initials is "A.M." | "P.M." { return }
+
+  text = "{lead}{initials} {name}"
+  spaced = heard(initials.replace(".", " ") + name)
+  expect (text, heard(text).last_bytes(spaced.size)) == (text, spaced)
+}
+
+const numbers: List<Text> = [
+  "5", "45", "1,200", "2:30", "2.30", "１０", "2 - 3", "2 -3", "gate No.5", "two", "Twelve",
+  "two oh five", "ten-thirty", "nine hundred", "9 o'clock", "nine O’Clock", "noon", "midnight",
+]
+
+test "a.m. or p.m. can end a sentence just when it's alone and straight after a number or a time" {
+  (number, letters) = (numbers[each(0..numbers.size)], each("a.m.", "P.M."))
+  (text, is_time) = each(
+    ("{number} {letters}", true),
+    ("{number} ({letters}", true),
+    ("{number}{each(",", ";", ".", "!")} {letters}", false),
+    ("{number} {each("J.", "J ", "and ", "B12 ", "14C ")}{letters}", false),
+  )
+  expect (text, heard("{text} Jansen").ends_with("m. jansen.")) == (text, is_time)
+}
