@@ -33,6 +33,8 @@
 16. The "To record" panel, the count in the status and the export's "missing" always agree.
 17. Spacing out the letters of an airline after "flight" never changes how its number is said or
     drops a range's dash.
+18. An ending is never played inside a name because its initials include A.M. or P.M., unless they
+    follow a number like a time's.
 
 ## Other rules
 - A clip that isn't a sentence ending may close a sentence. An ending clip is preferred there when
@@ -67,10 +69,13 @@
   a symbol other than "&", as in 20°C or A/B, isn't a word by itself, so it's no initial.
 - A place with a capital is a name straight after a title or "passenger". So no sentence ends at the
   letter in "Mr Hall J. Lee" or "Passenger Terminal F. Thank you".
-- After a.m., p.m., etc., Jr., Sr., Intl., min(s). or hr(s)., a sentence ends only if a capital
-  follows. A word that's all in capitals doesn't count, nor does a weekday or a word before "time".
-  Nor does a sentence end in "the 10 a.m. London flight", after the, a, an, your or our. To be sure
-  that it ends, type "pm." or two dots.
+- Dotted letters are a time's a.m. or p.m. only if they're just those two, straight after "o'clock"
+  or a number or a time in digits or words, with no comma, semicolon or sentence end between. Noon,
+  midday and midnight count, and a code such as B12 doesn't. Any others are letters such as U.S.
+- After a time's a.m. or p.m., or etc., Jr., Sr., Intl., min(s). or hr(s)., a sentence ends only if
+  a capital follows. A word that's all in capitals doesn't count, nor does a weekday or a single word
+  before "time". Nor does a sentence end in "the 10 a.m. London flight", after the, a, an, your or
+  our. To be sure that it ends, type "pm." or two dots.
 - "No." is "number", and ends no sentence, before digits, a flight number, a gate or a seat, or a
   range of them. Straight after "flight" or "flights" it needs no dot, but after any punctuation it
   does, as in "this flight, no 15 kg bags", unless it carries on "flights No 10, No 20". A letter

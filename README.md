@@ -112,6 +112,7 @@ A doubtful dot, "no" or number holds nothing back, so these can be ready and not
 | Go to F. Thank you | As one sentence | Go to F.. Thank you |
 | Passenger Terminal F. Thank you | As one sentence, like "Mr Hall J. Lee" | Passenger Terminal F.. Thank you |
 | Ann Hall J. Lee | A sentence ends at J., like "hall J." | Ann Hall J Lee |
+| gate 5 A.M. Jansen | As a time, so a sentence ends at A.M. | gate 5, A.M. Jansen |
 | 2 p.m. Eastern | A sentence ends at p.m. | 2 pm Eastern |
 | 2 P.M. THANK YOU | As one sentence | 2 PM. THANK YOU |
 | wait... for us | A sentence ends at "wait" | wait, for us |

@@ -187,6 +187,8 @@ const doubtful: List<(Text, Text)> = [
   ("Passenger Terminal F.. Thank you", "passenger terminal f| thank you|"),
   ("Ann Hall J. Lee", "ann hall j| lee|"),
   ("Ann Hall J Lee", "ann hall j lee|"),
+  ("gate 5 A.M. Jansen", "gate five a m| jansen|"),
+  ("gate 5, A.M. Jansen", "gate five a m jansen|"),
   ("2 p.m. Eastern", "two p m| eastern|"),
   ("2 pm Eastern", "two p m eastern|"),
   ("2 P.M. THANK YOU", "two p m thank you|"),

@@ -25,6 +25,10 @@ fn cardinal(n: Cardinal) -> Text {
   if rest == 0 { head } else { "{head} {cardinal(rest)}" }
 }
 
+pub fn is_number_word(word: Str) -> Bool {
+  below_twenty.has(word) or tens.has(word) or word is "hundred" | "thousand" | "million"
+}
+
 pub fn is_digits(text: [u8]) -> Bool { not text.is_empty() and text.all(byte => byte.is_digit()) }
 
 // Says a code a character at a time, as in "b a one two".

@@ -1,6 +1,7 @@
 // Splits typed text into words, numbers and symbols, and finds where its sentences end.
 import unicode
 import ./ranges { Range }
+import ./spoken
 
 // `start` and `end` are byte offsets in the typed text. `gap` is the spaces and punctuation that
 // follow the token.
@@ -178,7 +179,9 @@ fn is_abbreviation(tokens: [Token], at: Size) -> Bool {
   key = tokens[at].key()
   if tokens[at].gap.first_bytes(2) is ".," | ".;" { return true }
   if key.ends_with("a.m") or key.ends_with("p.m") {
-    return has_article(tokens, at) or not starts_sentence(tokens[at + 1..])
+    return not ends_time(tokens, at)
+      or has_article(tokens, at)
+      or not starts_sentence(tokens[at + 1..])
   }
 
   if may_close_sentence(key) { return not starts_sentence(tokens[at + 1..]) }
@@ -198,6 +201,24 @@ fn is_title(key: Str) -> Bool {
 // The dot of these abbreviations can serve as a full stop too.
 fn may_close_sentence(key: Str) -> Bool {
   key is "etc" | "jr" | "sr" | "intl" | "min" | "mins" | "hr" | "hrs"
+}
+
+// Returns whether the a.m or p.m that a token ends with is a time's, as in "2 p.m" and "2p.m", and
+// not someone's initials.
+fn ends_time(tokens: [Token], am_or_pm: Size) -> Bool {
+  key = tokens[am_or_pm].key()
+  if not is_am_or_pm(key) { return is_number_or_time(key[..key.size - "a.m".size]) }
+  tokens.get(am_or_pm - 1) is some(before) and before.runs_on() and is_number_or_time(before.key())
+}
+
+// "No.5" hasn't been split yet when this is asked.
+fn is_number_or_time(key: Str) -> Bool {
+  number = key.trim_prefix("no.")
+  if number.chars.any(char => unicode.is_letter(char)) {
+    spoken.is_number_word(number) or number is "o'clock" | "noon" | "midday" | "midnight"
+  } else {
+    number.chars.any(char => unicode.is_digit(char))
+  }
 }
 
 // A time such as "the 10 a.m." goes on to say what it's the time of.
