@@ -66,6 +66,11 @@ test "and a range of times" {
   expect verdict(text, "range.wav,900,yes,{words}") == "8 clips, 4634 ms"
 }
 
+test "even if its pm is spaced" {
+  expect verdict("Flight KL12 will depart at 2 p. m. - 3 p. m.") == "record 2pm-3pm."
+  expect verdict("Flight KL12 is delayed until 2 p m - 3 pm.") == "record 2pm-3pm."
+}
+
 test "a range with \"to\" can be said, and other dashes aren't spoken" {
   expect verdict("Flight BA249 is delayed by 10 to 15 minutes.") == "11 clips, 5958 ms"
   expect verdict("Please proceed to gate 5 - thank you.") == "3 clips, 2950 ms"
@@ -162,6 +167,12 @@ test "a clip is expanded alone, so it has to be listed as it's said" {
 }
 
 test "\"o'clock\" is played once" { expect played("at 9:00 o'clock") == "at nine o-clock-end" }
+
+test "and not at all before a spaced pm" {
+  text = "Flight KL12 will depart at 2:00 P M."
+  expect played(text) == "flight k l one two will-depart-at two p m"
+  expect verdict(text) == "9 clips, 4254 ms"
+}
 
 test "a character that isn't seen doesn't split a number or a word" {
   expect played("gate 1\u{200b}2") == "gate twelve-end"
