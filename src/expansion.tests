@@ -64,6 +64,19 @@ test "times" {
   expect said("I am at gate 9. Am I?") == "i am at gate nine| am i|"
 }
 
+test "a spaced pm's last dot is an initial's, even in a range" {
+  expect said("2 p. m. Thank you") == "two p m thank you|"
+  expect said("2 - 3 p. m. Thank you") == "2-3pm thank you|"
+  expect said("2 - 3 p. m{each("..", "!")} Thank you") == "2-3pm| thank you|"
+}
+
+test "letters with more than spaces between them are no am or pm" {
+  expect said("2:00 p{each(", ", "-", " (")}m") == "two o'clock p m|"
+  expect said("rows 1 - 5 A-M") == "rows 1-5 a m|"
+  expect said("flight 12A. M. Jansen") == "flight one two a| m jansen|"
+  expect said("seats 12A - 14A. M. Jansen") == "seats 12a-14a| m jansen|"
+}
+
 test "gates, seats and initials" {
   expect said("gate B12, seat 14C, gate no. 7")
     == "gate b twelve seat fourteen c gate number seven|"

@@ -297,6 +297,14 @@ const awkward: List<Text> = [
   "Flt.",
   "Nr.",
   "Nos.",
+  "p m",
+  "2p",
+  "M",
+  "M5",
+  "P.M.S",
+  "AM403",
+  "K L",
+  "K L12",
 ]
 
 test "and for codes, times and abbreviations in any order" (picks: List<u8>) {

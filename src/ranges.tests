@@ -4,23 +4,27 @@ import ./library { Clip, Library }
 import ./planning
 
 // What a side of a range may be, and how it's listed to be recorded.
-table Side     | typed: Str  | listed: Str {
-  number       | "10"        | "10"
-  thousands    | "1,200"     | "1,200"
-  ordinal      | "14th"      | "14th"
-  gate         | "B12"       | "b12"
-  seat         | "14C"       | "14c"
-  flight       | "BA249"     | "ba249"
-  clock        | "14:05"     | "14:05"
-  joined_pm    | "2pm"       | "2pm"
-  spaced_pm    | "2 PM"      | "2pm"
-  dotted_am    | "9:30 a.m." | "9:30am"
-  decimal_pm   | "2.30 pm"   | "2.30pm"
-  percent      | "5%"        | "5%"
-  price        | "$5"        | "$5"
-  degrees      | "20°C"      | "20°c"
-  date         | "12/03"     | "12/03"
-  other_script | "１０"      | "１０"
+table Side     | typed: Str   | listed: Str {
+  number       | "10"         | "10"
+  thousands    | "1,200"      | "1,200"
+  ordinal      | "14th"       | "14th"
+  gate         | "B12"        | "b12"
+  seat         | "14C"        | "14c"
+  flight       | "BA249"      | "ba249"
+  clock        | "14:05"      | "14:05"
+  joined_pm    | "2pm"        | "2pm"
+  spaced_pm    | "2 PM"       | "2pm"
+  dotted_am    | "9:30 a.m."  | "9:30am"
+  split_pm     | "2 p m"      | "2pm"
+  split_dotted | "9:30 A. M." | "9:30am"
+  half_joined  | "2P M"       | "2pm"
+  half_dotted  | "9a. m."     | "9am"
+  decimal_pm   | "2.30 pm"    | "2.30pm"
+  percent      | "5%"         | "5%"
+  price        | "$5"         | "$5"
+  degrees      | "20°C"       | "20°c"
+  date         | "12/03"      | "12/03"
+  other_script | "１０"       | "１０"
 }
 
 table Dash | typed: Str {

@@ -240,6 +240,14 @@ test "so is every time of day, on either clock" {
   }
 }
 
+test "however the letters of its am or pm are spaced" (hour: Hour, minute: Minute?) {
+  time = twelve_hour_time(hour, minute, each(:joined, :spaced))
+  spaced = time.typed.trim_suffix("m") + each(" m", ". m.", "\u{a0} m.", ".\nm")
+  lead = each("at", "flight", "flights 1 and", "flight K L", "Washington DC")
+  typed = "{lead} {each(spaced, spaced.upper_ascii())} today"
+  expect (typed, said(typed)) == (typed, "{said(lead).trim_suffix(".")} {time.heard} today.")
+}
+
 test "no time of day repeats the word that's typed after it" {
   time = clock_time(each(0..24), each(0, 30), each(true, false))
   word = each("o'clock", "O’Clock", "midnight", "noon", "hours")
