@@ -31,8 +31,8 @@
     announcement.
 15. The same words are never listed twice to be recorded.
 16. The "To record" panel, the count in the status and the export's "missing" always agree.
-17. Spacing out the letters of an airline after "flight" never changes how its number is said or
-    drops a range's dash.
+17. Spacing out the letters of an airline after "flight", or of a time's am or pm, never changes how
+    its number is said or drops a range's dash.
 18. An ending is never played inside a name because its initials include A.M. or P.M., unless they
     follow a number like a time's.
 
@@ -59,6 +59,11 @@
   dash has no digit. They can be ready without it.
 - A range is listed with a plain hyphen, no spaces and no dots in a.m. or p.m. A stop or a minus
   sign inside it is kept, so "5. - 10" is 5.-10 and "5 - -10" is 5-−10. A clip of 5-10 says neither.
+- Wherever am or pm would be part of a time or a range, so are its two letters with only spaces
+  between them, in either case, with or without dots, as in "2 p m", "2 P. M." and "2p m". Their dots
+  are initials' dots, so "2 p. m. Thank you" is one sentence. The dot of "2A." before an M ends a
+  sentence only if that's a capital that begins a name or a gate, as in "seat 2A. M. Lee" and "seat
+  2A. M 12".
 - A doubtful dot, "no" or number holds nothing back. It's read by the rules here, even where the
   writer meant something else.
 - A sentence ends at `.`, `!`, `?` or `…`, and at the end of the text. Enter does nothing.
@@ -107,7 +112,8 @@
 - A token such as 21 is underlined whole if any of its words is missing. One that takes up no
   room, such as a stray accent, is underlined from the character before it, or else up to the next.
 - Missing words that follow each other in a sentence are one phrase to record. It has no commas,
-  unless it would be read differently without them, as "10-20, am i" would.
+  unless it would be read differently without them, as "10-20, am i" would. Then it has one wherever
+  punctuation was typed, and after each range.
 - Of phrases to record that have the same spoken words, only the first is listed, whatever their
   commas and whether or not they end a sentence. Only whole phrases are compared. The later ones are
   still underlined, and still have their rows in the playlist panel.

@@ -83,13 +83,13 @@ recording it would leave a later one unsaid, it's listed as an ordinary phrase, 
 | flight 40, flight U2 83 | flight four zero, flight u two eight three |
 | flight K L 12, flight B.A. 249 | flight k l one two, flight b a two four nine |
 | 14:05, 14:00, 9:00, 0:00 | fourteen oh five, fourteen hundred, nine o'clock, midnight |
-| 2:30pm, 2 p.m. | two thirty p m, two p m |
+| 2:30pm, 2 p.m., 2:00 p m | two thirty p m, two p m, two p m |
 | flight 40, 15 minutes late | flight four zero fifteen minutes late |
 | 45, 1,200, 007 | forty five, one thousand two hundred, zero zero seven |
 | B12, 14C | b twelve, fourteen c |
 | flight No. BA123, gate No. B12 | flight number b a one two three, gate number b twelve |
 
-A range such as 10 - 15, B10-B12 or 2 pm - 3 pm isn't put into words, since its dash may mean "to"
+A range such as 10 - 15, B10-B12 or 2 pm - 3 p m isn't put into words, since its dash may mean "to"
 or only a pause. **Type "to" or a comma instead.** If a dash has a word with a digit on each side of
 it, counting a time's am or pm as part of the time, then both sides and the dash are one word.
 That's underlined and listed to be recorded, unless a clip has the same range. The kind of dash and
@@ -115,6 +115,7 @@ A doubtful dot, "no" or number holds nothing back, so these can be ready and not
 | gate 5 A.M. Jansen | As a time, so a sentence ends at A.M. | gate 5, A.M. Jansen |
 | 2 p.m. Eastern | A sentence ends at p.m. | 2 pm Eastern |
 | 2 P.M. THANK YOU | As one sentence | 2 PM. THANK YOU |
+| 2 p. m. Thank you | As one sentence | 2 pm. Thank you |
 | wait... for us | A sentence ends at "wait" | wait, for us |
 | flight no 15 kg bags | flight number one five kg bags | flight, no 15 kg bags |
 | this flight, 15 seats | this flight one five seats | this flight, fifteen seats |

@@ -28,14 +28,17 @@ pub fn spaced(all: [Token]) -> SpacedAirline? {
   none
 }
 
-// Returns a code such as K L12 as if it were typed KL12, and how many of these tokens it takes.
-pub fn closed_up(all: [Token]) -> (Token, Size)? {
+pub fn joined(all: [Token]) -> SpacedAirline? {
   airline = try spaced(all)
-  if not airline.is_joined { return none }
+  if airline.is_joined { airline } else { none }
+}
 
+// If these tokens begin with a code such as K L12, makes one token of it, as if it were typed KL12.
+pub fn closed_up(all: [Token]) -> List<Token> {
+  airline = joined(all) else return all
   last = all[airline.number_at]
   text = airline.letters + split_at_digit(last.key()).1
-  (Token { ..last, text, start: all[0].start, range: none }, airline.number_at + 1)
+  [Token { ..last, text, start: all[0].start, range: none }] + all[airline.number_at + 1..]
 }
 
 fn split_at_digit(key: Str) -> (Str, Str) {

@@ -6,7 +6,8 @@ import ./spoken { is_digits }
 import ./tokens { Token, is_am_or_pm, is_no }
 
 // `start` and `end` are the byte offsets of the token that the word came from. `has_pause` says
-// that punctuation was typed after the word.
+// that punctuation was typed after the word, or that it's a range. The words of "10-20 AM403" need
+// that pause, or they'd be read back as the range 10-20am.
 pub data Word { text: Text, ends_sentence: Bool, has_pause: Bool, start: Size, end: Size }
 
 // What the tokens so far have led a reader to expect.
@@ -53,7 +54,7 @@ pub fn expand(text: Str) -> List<Word> {
       ends_flight = at + 1 == spaced_flight_end
       (spelled_letters(token.key()), if ends_flight { context.after_flight() } else { context })
     } else {
-      read(token, next, all.get(at + 2), context)
+      read(all[at..], context)
     }
 
     context = if next is none { :ordinary } else { context_after }
@@ -64,7 +65,7 @@ pub fn expand(text: Str) -> List<Word> {
       words.push(Word {
         text: part,
         ends_sentence: is_last and next is none,
-        has_pause: is_last and token.has_pause(),
+        has_pause: is_last and (token.has_pause() or token.range is not none),
         start: token.start,
         end: token.end,
       })
@@ -79,11 +80,10 @@ pub fn expand(text: Str) -> List<Word> {
 // If these tokens begin with a flight number such as K L 12, returns how many of them it takes.
 fn spaced_flight_size(all: [Token]) -> Size? {
   airline = try spaced_airline(all)
-  number = all[airline.number_at]
-  next = all.get(airline.number_at + 1)
-  is_other = number.range is not none
-    or time_before_am_or_pm(number, next) is not none
-    or is_length_of_time(number, next)
+  rest = all[airline.number_at..]
+  is_other = rest[0].range is not none
+    or time_before_am_or_pm(rest) is not none
+    or is_length_of_time(rest[0], rest.get(1))
   if is_other { none } else { airline.number_at + 1 }
 }
 
@@ -149,8 +149,10 @@ fn starts_code(token: Token, next: Token?, is_flight: Bool) -> Bool {
       and is_flight_digits(digits.first_part()))
 }
 
-// Returns how a token is said, and the context for the next one in its sentence.
-fn read(token: Token, next: Token?, after_next: Token?, context: Context) -> (Text, Context) {
+// Returns how the first token is said, and the context for the next one in its sentence.
+fn read(all: [Token], context: Context) -> (Text, Context) {
+  token = all[0]
+  next = all.get(1)
   if token.range is some(range) { return (range.spelling, :ordinary) }
 
   key = if token.text == "&" { "and" } else { token.key() }
@@ -166,7 +168,7 @@ fn read(token: Token, next: Token?, after_next: Token?, context: Context) -> (Te
   if context is :flights and key is "and" | "or" { return (key, context) }
 
   if context is :am_or_pm { return (spelled_letters(key), :ordinary) }
-  if time_before_am_or_pm(token, next) is some(time) { return (time, :am_or_pm) }
+  if time_before_am_or_pm(all) is some(time) { return (time, :am_or_pm) }
   if whole_time(key) is some(time) {
     return (if token.runs_on() { without_repeat(time, next) } else { time }, :ordinary)
   }
@@ -175,8 +177,8 @@ fn read(token: Token, next: Token?, after_next: Token?, context: Context) -> (Te
       and next is some(digits)
       and is_flight_digits(digits.key())
       and is_airline(token.text, is_flight)
-      and time_before_am_or_pm(digits, after_next) is none
-      and not is_length_of_time(digits, after_next) {
+      and time_before_am_or_pm(all[1..]) is none
+      and not is_length_of_time(digits, all.get(2)) {
     return (spoken.spelled(key), if is_flight { context } else { :flight })
   }
 
@@ -190,10 +192,11 @@ fn read(token: Token, next: Token?, after_next: Token?, context: Context) -> (Te
 
 fn spelled_letters(key: Str) -> Text { spoken.spelled(key.replace(".", "")) }
 
-// Says the first token of a time such as 2:30 pm.
-fn time_before_am_or_pm(token: Token, next: Token?) -> Text? {
-  if not token.runs_on() or not is_am_or_pm((try next).key()) { return none }
-  spoken.twelve_hour_time(token.key())
+// Says the first token of a time such as 2:30 pm, 2:30 p m or 2:30p m.
+fn time_before_am_or_pm(all: [Token]) -> Text? {
+  number = (try tokens.before_am_or_pm(all)).number
+  letter = all[0].text[number.size..].lower_ascii()
+  Text("{try spoken.twelve_hour_time(number)} {letter}".trim())
 }
 
 // Says a time that's all in one token, such as 14:35 or 2:30pm.

@@ -74,6 +74,7 @@ test "letters with more than spaces between them are no am or pm" {
   expect said("2:00 p{each(", ", "-", " (")}m") == "two o'clock p m|"
   expect said("rows 1 - 5 A-M") == "rows 1-5 a m|"
   expect said("flight 12A. M. Jansen") == "flight one two a| m jansen|"
+  expect said("Seat 0A. M-0") == "seat zero a| m zero|"
   expect said("seats 12A - 14A. M. Jansen") == "seats 12a-14a| m jansen|"
 }
 
@@ -206,6 +207,8 @@ const doubtful: List<(Text, Text)> = [
   ("2 pm Eastern", "two p m eastern|"),
   ("2 P.M. THANK YOU", "two p m thank you|"),
   ("2 PM. THANK YOU", "two p m| thank you|"),
+  ("2 p. m. Thank you", "two p m thank you|"),
+  ("2 pm. Thank you", "two p m| thank you|"),
   ("wait... for us", "wait| for us|"),
   ("wait, for us", "wait for us|"),
   ("flight no 15 kg bags", "flight number one five kg bags|"),

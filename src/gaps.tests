@@ -29,6 +29,7 @@ test "but it stays an ending if other clips would say those words" {
 test "a phrase only has commas if it needs them" {
   expect to_record("Sir, rows 10-20, now", []) == ["sir rows 10-20 now."]
   expect to_record("Rows 10-20, am I, sir", ["sir"]) == ["rows 10-20, am i"]
+  expect to_record("Rows 10-20 AM4", []) == ["rows 10-20, a m four."]
 }
 
 type Announcement = List<Said> where it.size > 0

@@ -249,7 +249,15 @@ test "that holds for any text" (text: Text) { expect_recordable(Library.new(), t
 test "and for a phrase that would read differently without its punctuation" {
   expect_recordable(
     Library.new(),
-    each("Rows 10-20, am I right?", "Ready\u{37e}", "3.5 -, pm/2pm", "no.U2p.m. - U2", "no.no.5"),
+    each(
+      "Rows 10-20, am I right?",
+      "Ready\u{37e}",
+      "3.5 -, pm/2pm",
+      "no.U2p.m. - U2",
+      "no.no.5",
+      "U2 - U2 P.M.S",
+      "flight U2 - 2pm-3pm - K L12",
+    ),
   )
 }
 

@@ -30,32 +30,34 @@ pub fn join(text: Str, all: [Token]) -> List<Token> {
 // Where a flight number is expected, K L12 - K L15 is a range just as KL12 - KL15 is. Returns the
 // range that these tokens begin with, if `join` left it in pieces, and how many of them it takes.
 pub fn of_flights(text: Str, all: [Token]) -> (Token, Size)? {
-  var sides = List<List<Token>>(), size: Size = 0
+  var sides = List<[Token]>(), size: Size = 0
   while size < all.size {
-    (side, taken) = flight_side(all[size..])
+    side = flight_side(all[size..])
     if sides.last() is some(left) and not are_linked(left, side) { break }
 
     sides.push(side)
-    size += taken
+    size += side.size
   }
 
-  is_range = sides.size > 1 or all[1..size].any(token => token.range is not none)
-  if is_range { (range_token(text, sides.map(side => side[..])), size) } else { none }
+  if sides.size == 1 and all[1..size].all(token => token.range is none) { return none }
+
+  closed_up = sides.map(side => airlines.closed_up(side))
+  (range_token(text, closed_up.map(side => side[..])), size)
 }
 
-// Returns the first word, with any airline closed up, and how many of these tokens it takes.
-fn flight_side(all: [Token]) -> (List<Token>, Size) {
-  (first, taken) = airlines.closed_up(all) else (all[0], 1)
-  var end = taken
-  while end < all.size and are_one_word(all[end - 1], all[end]) { end += 1 }
-  ([first] + all[taken..end], end)
+// Returns the first word, counting a code such as K L12 as one.
+fn flight_side(all: [Token]) -> [Token] {
+  var end = 1 + (airlines.joined(all)?.number_at else 0)
+  while end < all.size and are_touching(all[end - 1], all[end]) { end += 1 }
+  all[..end]
 }
 
-// Groups the tokens that a reader takes for one word, as in 5%, 12/03 and 2 pm.
+// Groups the tokens that a reader takes for one word, as in 5%, 12/03, 2 pm and 2 p m.
 fn typed_words(all: [Token]) -> List<[Token]> {
-  var words = List<[Token]>(), start = 0
+  var words = List<[Token]>(), start = 0, time_end = 0
   for end in 1..=all.size {
-    if end < all.size and are_one_word(all[end - 1], all[end]) { continue }
+    if tokens.before_am_or_pm(all[end - 1..]) is some(time) { time_end = end - 1 + time.size }
+    if end < time_end or (end < all.size and are_touching(all[end - 1], all[end])) { continue }
 
     words.push(all[start..end])
     start = end
@@ -64,14 +66,11 @@ fn typed_words(all: [Token]) -> List<[Token]> {
   words
 }
 
-pub fn are_one_word(left: Token, right: Token) -> Bool {
-  if left.end == right.start {
-    return left.text != "&" and right.text != "&" and not starts_with_dash(right.text)
-  }
-
-  left.text.bytes[left.text.size - 1].is_digit()
-    and left.runs_on()
-    and tokens.is_am_or_pm(right.key())
+pub fn are_touching(left: Token, right: Token) -> Bool {
+  left.end == right.start
+    and left.text != "&"
+    and right.text != "&"
+    and not starts_with_dash(right.text)
 }
 
 // In "10 -15", the dash was taken for the sign of the second token.
@@ -90,10 +89,11 @@ fn starts_with_dash(text: Str) -> Bool { text.chars.first() is some(char) and is
 fn range_token(text: Str, sides: [[Token]]) -> Token {
   var spelling = "", parts = List<Text>(), last = sides[0][0]
   for at, side in sides {
-    if at > 0 { spelling.add(link(last, side[0])) }
+    if at > 0 { spelling.add(link(sides[at - 1], side[0])) }
 
     for token in side {
-      (_, unsigned) = unicode.split_prefix_where(token.text, char => at > 0 and is_dash(char))
+      part = token.range?.spelling else token.text
+      (_, unsigned) = unicode.split_prefix_where(part, char => at > 0 and is_dash(char))
       spelling.add(unsigned)
       parts.push(unsigned)
       last = token
@@ -108,13 +108,19 @@ fn range_token(text: Str, sides: [[Token]]) -> Token {
 // Spells what's between two sides. A stop and a minus sign stay, so that a clip of 5-10 says
 // neither "5. - 10" nor "5 - -10". Dashes that touch, as in 5--10, are one dash. A comma stays if
 // it keeps an am or a pm from joining the number before it.
-fn link(left: Token, right: Token) -> Text {
+fn link(left_side: [Token], right: Token) -> Text {
+  left = left_side[left_side.size - 1]
   gap = left.gap
-  is_dotted_time = left.key().ends_with("a.m") or left.key().ends_with("p.m")
-  has_stop = tokens.has_stop(if is_dotted_time { gap.trim_prefix(".") } else { gap })
+  has_stop = tokens.has_stop(if may_have_dot(left_side) { gap.trim_prefix(".") } else { gap })
   (before_last_dashes, _) = unicode.split_suffix_where(gap, char => is_dash(char))
   has_sign = starts_with_dash(right.text) and tokens.has_dash(before_last_dashes)
   has_comma = not left.runs_on() and tokens.is_am_or_pm(right.key())
   mark = if has_stop { "." } else if has_comma { "," } else { "" }
   "{mark}-{if has_sign { "−" } else { "" }}"
+}
+
+// Returns whether a side ends with an am or a pm whose letters are dotted or spaced.
+fn may_have_dot(side: [Token]) -> Bool {
+  dotted = side.last_items(2).map(token => token.key()).join(".")
+  dotted.ends_with("a.m") or dotted.ends_with("p.m")
 }

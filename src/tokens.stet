@@ -63,7 +63,8 @@ fn split_seen(text: Str) -> List<Token> {
   for at in 0..tokens.size {
     next_start = tokens.get(at + 1)?.start else text.size
     tokens[at].gap = text[tokens[at].end..next_start]
-    tokens[at].ends_sentence = has_stop(tokens[at].gap) and not is_abbreviation(tokens, at)
+    tokens[at].ends_sentence =
+      has_stop(tokens[at].gap) and not is_abbreviation(tokens, at) and not is_initial(tokens, at)
   }
 
   if has_dash(text) { tokens = ranges.join(text, tokens) }
@@ -73,7 +74,7 @@ fn split_seen(text: Str) -> List<Token> {
     if split_no(token) is some((no, code)) { parted.append([no, code]) } else { parted.push(token) }
   }
 
-  // This comes last, since the F of "No.F" has only now become a word.
+  // The F of "No.F" has only now become a word.
   for at in 0..parted.size {
     if is_initial(parted, at) { parted[at].ends_sentence = false }
   }
@@ -184,6 +185,11 @@ fn is_abbreviation(tokens: [Token], at: Size) -> Bool {
       or not starts_sentence(tokens[at + 1..])
   }
 
+  // This is the dot of "2p. m.", unless it could be that of "seat 2A. M. Lee".
+  if are_spaced_am_or_pm(tokens[at], next) and ends_with_digit(key[..key.size - 1]) {
+    return key.has(':') or not starts_name_or_gate(tokens[at + 1..])
+  }
+
   if may_close_sentence(key) { return not starts_sentence(tokens[at + 1..]) }
 
   is_title(key)
@@ -193,6 +199,31 @@ fn is_abbreviation(tokens: [Token], at: Size) -> Bool {
 }
 
 pub fn is_am_or_pm(key: Str) -> Bool { key is "am" | "pm" | "a.m" | "p.m" }
+
+// `size` counts the tokens of the number and its am or pm.
+pub data Timed { number: Str, size: Size }
+
+// Returns the number that these tokens begin with, if it has an am or a pm that ends in a later
+// token, as in "2 pm", "2 p. m" and "2p m".
+pub fn before_am_or_pm(tokens: [Token]) -> Timed? {
+  [first, second, ..] = tokens else return none
+  is_joined = are_spaced_am_or_pm(first, second)
+  number = first.text[..first.text.size - if is_joined { 1 } else { 0 }]
+  if not ends_with_digit(number) or not first.runs_on() { return none }
+  if is_joined or is_am_or_pm(second.key()) { return Timed { number, size: 2 } }
+
+  is_spaced = second.text.size == 1 and are_spaced_am_or_pm(second, try tokens.get(2))
+  if is_spaced { Timed { number, size: 3 } } else { none }
+}
+
+// Only the last letter of `first` counts.
+fn are_spaced_am_or_pm(first: Token, second: Token) -> Bool {
+  second.text is "m" | "M"
+    and first.text[first.text.size - 1].lower_ascii() is 'a' | 'p'
+    and not first.has_pause()
+}
+
+fn ends_with_digit(text: Str) -> Bool { text.bytes.last() is some(byte) and byte.is_digit() }
 
 fn is_title(key: Str) -> Bool {
   key is "mr" | "mrs" | "ms" | "mx" | "dr" | "prof" | "st" | "capt" | "sgt" | "lt" | "rev"
@@ -239,6 +270,13 @@ fn starts_sentence(tokens: [Token]) -> Bool {
     and tokens.get(1)?.key() != "time"
 }
 
+// Returns whether the letter that these tokens begin with is like that of "M. Lee" or "M 12".
+fn starts_name_or_gate(tokens: [Token]) -> Bool {
+  [letter, next, ..] = tokens else return false
+  is_gate = spoken.is_digits(next.text) and not letter.has_single_dot()
+  starts_with_capital(letter.text) and (starts_with_capital(next.text) or is_gate)
+}
+
 // A letter that's a word by itself and has a single dot is an initial, unless it's a place's, as in
 // "gate B. Thank you". That goes for the last token too, so that "John F." can be completed.
 fn is_initial(tokens: [Token], at: Size) -> Bool {
@@ -246,7 +284,7 @@ fn is_initial(tokens: [Token], at: Size) -> Bool {
 
   (letter, _) = unicode.split_suffix_where(tokens[at].text, char => is_accent(char))
   is_one_letter(letter)
-    and not (at > 0 and ranges.are_one_word(tokens[at - 1], tokens[at]))
+    and not (at > 0 and ranges.are_touching(tokens[at - 1], tokens[at]))
     and not follows_place(tokens, at)
 }
 
