@@ -22,7 +22,7 @@ pub fn spaced(all: [Token]) -> SpacedAirline? {
       return SpacedAirline { letters, number, number_at: at, is_joined: not prefix.is_empty() }
     }
 
-    if not token.runs_on() { return none }
+    if token.range is not none or not token.runs_on() { return none }
   }
 
   none

@@ -26,6 +26,7 @@ test "a spaced airline leaves a range as it would be without the spaces" {
   expect said("flights K L 12 - K L15") == "flights k l 12-kl15|"
   expect said("flights K L12-15 - K L20/21") == "flights kl12-15-kl20/21|"
   expect said("flights K L 12 - K L 15") == said("flights KL 12 - KL 15")
+  expect said("flight M/10-20 U2") == "flight m/10-20 u two|"
   expect said("gates A B12 - A B14") == "gates a b twelve a b fourteen|"
 }
 
