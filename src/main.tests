@@ -123,9 +123,9 @@ const down = "\x1b[B"
 // The program with the sample library on an 80 by 24 screen, which a test can look at between keys.
 type Desk { app: App, session: ui.Session }
 
-fn Desk.new(text: Str = "") -> Desk {
+fn Desk.new(text: Str = "", added_rows: Str = "") -> Desk {
   run_as_written()
-  Desk { app: App.new(samples.example_with(""), text), session: ui.Session.new((80, 24)) }
+  Desk { app: App.new(samples.example_with(added_rows), text), session: ui.Session.new((80, 24)) }
 }
 
 // Starts the program with `--saved saved.csv`.
@@ -576,4 +576,27 @@ test "the panel, the count and the export agree, and have each phrase once" (men
 test "an airline that's completed a letter at a time is followed by a flight number" {
   var desk = Desk.new()
   expect desk.export_after("Flight K\tL\t12 is now boarding.") == "6 clips, 3382 ms"
+}
+
+test "so is a \"Nos.\" or a \"Nr.\" that's completed" {
+  rows = "nos.wav,900,no,Flights Nos.\nnr.wav,900,no,Flight Nr.\n"
+    + "are-now-boarding.wav,900,yes,are now boarding\n"
+  (keys, text, first_file, total) = each(
+    (
+      "Flights N\t10 and 20 are now boarding.",
+      "Flights Nos. 10 and 20 are now boarding.",
+      "nos.wav",
+      "7 clips, 4086 ms",
+    ),
+    (
+      "Flight N\t249 is now boarding.",
+      "Flight Nr. 249 is now boarding.",
+      "nr.wav",
+      "5 clips, 3588 ms",
+    ),
+  )
+
+  var desk = Desk.new("", rows)
+  expect desk.export_after(keys) == total and desk.app.editor.text() == text
+  expect exported() is some(:ready(ready)) and ready.playlist[0].file == first_file
 }
