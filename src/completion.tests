@@ -197,6 +197,42 @@ test "after ordinary words, any phrase can be completed at any point, and the re
     and ready.playlist.last()?.file == "0.wav"
 }
 
+// Returns the text once an ordinary clip of this phrase has been accepted.
+fn accepted(before: Str, phrase: Str, after: Str = "") -> Text {
+  clip = Clip.of("clip.wav", 1, phrase, false) else panic("no words")
+  before + (insertion(clip, before, before.size, after, Values.new()) else return "refused") + after
+}
+
+// NOTES.md says that no sentence ends at the dot of any of these.
+const abbreviations =
+  "Mr Mrs Ms Mx Dr Prof St Capt Sgt Lt Rev approx Flt Ft Mt Nos Nr vs " + "U.S B.A J.A.M A.M"
+
+test "after an abbreviation is accepted, the text is as if it had been typed as it's listed" {
+  word = each(abbreviations.words().list())
+  phrase = "Flight {each(Text(word), word.lower_ascii(), word.upper_ascii())}."
+  before = each("", "Go to gate 5. ")
+  expect accepted(before, phrase + each("", "\u{a0}")) == "{before}{phrase} "
+  expect accepted(before, phrase, "10") == "{before}{phrase} 10"
+  expect accepted(before, phrase, ". 10") == "{before}{phrase} 10"
+}
+
+test "any other stop is left off a phrase that's no ending" {
+  (words, stop) = each(
+    (each("Flight No", "gate", "etc", "Jr", "John F", "gate F", "2 p.m", "two p.m", "p.m"), "."),
+    (each("Main St", "U.S"), each("..", "!", " .")),
+  )
+  expect accepted("", words + stop) == "{words} "
+}
+
+test "an ending has one dot, even after an abbreviation" {
+  expect completed("Main|", ["Main St."]) == ["Main St. "]
+}
+
+test "an abbreviation leads on to longer phrases" {
+  word = each(abbreviations.words().list())
+  expect completed("to {word}. |", ["to {word}. Lee", "gate"]) == ["to {word}. Lee "]
+}
+
 test "a phrase is judged by the filled text" {
   expect completed(`{what} 1|`, ["12"], [("what", "flight")]) == ["refused"]
   expect completed(`{what} 1|`, ["12"], [("what", each("gate", ""))]) == [`{what} 12 `]
