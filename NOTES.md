@@ -122,6 +122,9 @@
 - An announcement with no words isn't exported. One that isn't ready replaces an earlier playlist.
 - Accepting an ending phrase adds its full stop. That's one dot, so if it makes an initial, a second
   has to be typed before the text goes on, and Tab refuses the phrase if words already follow.
+- Accepting any other phrase leaves off its closing stops, except the single dot of an abbreviation
+  that never ends a sentence, such as Nos., Mr. or U.S. That isn't doubled if a dot already follows.
+  "No.", an initial and a "p.m." by itself lose theirs. The list of phrases only shows an ending's dot.
 - A phrase that doesn't fit is offered, and Tab refuses it. That's one that would be read
   differently where it lands, such as 12 after "flight" or "10 -", or an ending before a comma. Tab
   says so, and leaves the text alone.

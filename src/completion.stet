@@ -125,7 +125,8 @@ pub fn insertion(
   if landed.size == clip.words.size and division.fits(clip, landed, 0) { text } else { none }
 }
 
-// An ending closes its sentence, since it couldn't be used otherwise.
+// An ending closes its sentence, since it couldn't be used otherwise. An abbreviation keeps its
+// dot, since what's typed next may be read differently without it.
 fn punctuated(clip: Clip, before_cursor: Str, start: Size, after_cursor: Str) -> Text {
   var text = ""
   if needs_space_after(before_cursor[..start]) { text.push(' ') }
@@ -136,7 +137,13 @@ fn punctuated(clip: Clip, before_cursor: Str, start: Size, after_cursor: Str) ->
   }
 
   is_closed = after_cursor.trim_start().chars.first() is some(next) and tokens.is_stop(next)
-  if clip.is_ending() and not is_closed { text.push('.') }
+  needs_dot = if clip.is_ending() {
+    not is_closed
+  } else {
+    clip.keeps_dot and not after_cursor.starts_with(".")
+  }
+
+  if needs_dot { text.push('.') }
   if after_cursor.is_empty() or starts_with_word(after_cursor) { text.push(' ') }
   text
 }

@@ -212,8 +212,8 @@ test "after an abbreviation is accepted, the text is as if it had been typed as 
   phrase = "Flight {each(Text(word), word.lower_ascii(), word.upper_ascii())}."
   before = each("", "Go to gate 5. ")
   expect accepted(before, phrase + each("", "\u{a0}")) == "{before}{phrase} "
-  expect accepted(before, phrase, "10") == "{before}{phrase} 10"
-  expect accepted(before, phrase, ". 10") == "{before}{phrase} 10"
+  expect accepted(before, phrase, "Lee") == "{before}{phrase} Lee"
+  expect accepted(before, phrase, ". Lee") == "{before}{phrase} Lee"
 }
 
 test "any other stop is left off a phrase that's no ending" {

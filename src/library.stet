@@ -6,10 +6,15 @@ import ./tokens
 
 pub type Milliseconds = u32 where it > 0
 
-// `text` is the phrase as the library writes it, less any closing full stop, and `words` is how
-// it's spoken.
-pub data Clip { file: Text, length_ms: Milliseconds, text: Text, words: List<Word> }
-  where words.size > 0
+// `text` is the phrase as the library writes it, less any closing stops, and `words` is how it's
+// spoken. `keeps_dot` says that it closed with the dot of an abbreviation such as "Nos.".
+pub data Clip {
+  file: Text,
+  length_ms: Milliseconds,
+  text: Text,
+  keeps_dot: Bool,
+  words: List<Word>,
+} where words.size > 0
 
 // Returns whether the clip was recorded as a sentence ending.
 pub fn Clip.is_ending(self) -> Bool { @words[@words.size - 1].ends_sentence }
@@ -29,8 +34,10 @@ pub fn Clip.of(file: Str, length_ms: Milliseconds, phrase: Str, is_ending: Bool)
   if words.is_empty() { return none }
 
   words[words.size - 1].ends_sentence = is_ending
-  (text, _) = unicode.split_suffix_where(phrase, char => char.is_space() or tokens.is_stop(char))
-  Clip { file, length_ms, text, words }
+  (text, stops) =
+    unicode.split_suffix_where(phrase, char => char.is_space() or tokens.is_stop(char))
+  keeps_dot = stops.starts_with(".") and tokens.ends_with_abbreviation(phrase)
+  Clip { file, length_ms, text, keeps_dot, words }
 }
 
 // `by_first_word` has positions in `clips`, in rising order.

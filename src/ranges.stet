@@ -121,6 +121,5 @@ fn link(left_side: [Token], right: Token) -> Text {
 
 // Returns whether a side ends with an am or a pm whose letters are dotted or spaced.
 fn may_have_dot(side: [Token]) -> Bool {
-  dotted = side.last_items(2).map(token => token.key()).join(".")
-  dotted.ends_with("a.m") or dotted.ends_with("p.m")
+  tokens.ends_with_dotted_am_or_pm(side.last_items(2).map(token => token.key()).join("."))
 }

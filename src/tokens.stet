@@ -174,15 +174,14 @@ fn find_tokens(text: Str) -> List<Token> {
 // Returns whether the gap after a token has only the dot of an abbreviation. A doubtful dot counts
 // as one, since a false sentence end could put an ending clip in the middle of a sentence.
 fn is_abbreviation(tokens: [Token], at: Size) -> Bool {
-  next = tokens.get(at + 1) else return false
   if not tokens[at].has_single_dot() { return false }
+  if never_closes_sentence(tokens, at) { return true }
 
+  next = tokens.get(at + 1) else return false
   key = tokens[at].key()
   if tokens[at].gap.first_bytes(2) is ".," | ".;" { return true }
-  if key.ends_with("a.m") or key.ends_with("p.m") {
-    return not ends_time(tokens, at)
-      or has_article(tokens, at)
-      or not starts_sentence(tokens[at + 1..])
+  if ends_with_dotted_am_or_pm(key) {
+    return has_article(tokens, at) or not starts_sentence(tokens[at + 1..])
   }
 
   // This is the dot of "2p. m.", unless it could be that of "seat 2A. M. Lee".
@@ -191,12 +190,30 @@ fn is_abbreviation(tokens: [Token], at: Size) -> Bool {
   }
 
   if may_close_sentence(key) { return not starts_sentence(tokens[at + 1..]) }
+  key == "no" and next.text[0].is_digit()
+}
+
+// The letters of "No.K.L." haven't been split from their "No." yet.
+fn never_closes_sentence(tokens: [Token], at: Size) -> Bool {
+  key = tokens[at].key()
+  if ends_with_dotted_am_or_pm(key) { return not ends_time(tokens, at) }
 
   is_title(key)
     or key is "approx" | "flt" | "ft" | "mt" | "nos" | "nr" | "vs"
     or is_dotted_letters(key.trim_prefix("no."))
-    or (key == "no" and next.text[0].is_digit())
 }
+
+// Returns whether a phrase ends with an abbreviation whose dot ends no sentence, wherever the
+// phrase is put. That leaves out a "p.m." by itself, which may be put after a number.
+pub fn ends_with_abbreviation(phrase: Str) -> Bool {
+  tokens = split(phrase)
+  last = tokens.last() else return false
+  last.has_single_dot()
+    and never_closes_sentence(tokens, tokens.size - 1)
+    and not (tokens.size == 1 and is_am_or_pm(last.key()))
+}
+
+pub fn ends_with_dotted_am_or_pm(key: Str) -> Bool { key.ends_with("a.m") or key.ends_with("p.m") }
 
 pub fn is_am_or_pm(key: Str) -> Bool { key is "am" | "pm" | "a.m" | "p.m" }
 
