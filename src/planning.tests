@@ -229,6 +229,16 @@ test "but the p.m. of a time can end a sentence" {
   expect verdict(text, jansen_rows) == "10 clips, 5308 ms"
 }
 
+test "Swiss and German quotes are silent" {
+  city = each("«Zürich»", "« Zürich »", "‹Zürich›", "‚Zürich‘")
+  expect verdict("Flight KL12 to {city} is now boarding.") == "8 clips, 4366 ms"
+}
+
+test "so they make no second phrase of the same word" {
+  expect verdict("Flight KL12 to „Oslo“ is now boarding. This is the final call for Oslo.")
+    == "record oslo"
+}
+
 // Records what the plan asks for, and expects that to be enough.
 fn expect_recordable(take library: Library, text: Str) {
   :needs_recording(shortfall) = plan(library, text).outcome else return
