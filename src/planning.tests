@@ -1,3 +1,4 @@
+import unicode
 import ./blanks { Values }
 import ./tokens
 import ./samples {
@@ -410,6 +411,46 @@ test "a value is read together with the words around it" {
   expect filled_verdict(`Please proceed to {place}.`, [("place", "gate 5")]) == "2 clips, 2168 ms"
   expect filled_verdict(`Rows {first} - {last}.`, [("first", "10"), ("last", "15")])
     == "record 10-15."
+}
+
+// Unicode's own list leaves out the ornamental ones.
+fn quotation_marks() -> List<Text> {
+  var quotes = "❛❜\u{275d}\u{275e}❟❠❮❯🙶🙷🙸".chars.map(char => "{char}")
+  bounds = unicode.property_ranges("Quotation_Mark") else panic("that's a property")
+  for at in 0..bounds.size by 2 {
+    for code in bounds[at]..=bounds[at + 1] {
+      quotes.push("{Char.of(u32(code)) else panic("that's a character")}")
+    }
+  }
+
+  quotes
+}
+
+test "every quotation mark is silent in a text, a clip or a value" {
+  quote = each(quotation_marks())
+  quoted = "{quote}Oslo{quote}"
+  expect verdict_from(library_of(["Oslo"]), quoted) == "1 clips, 100 ms"
+  expect verdict_from(library_of([quoted]), "Oslo") == "1 clips, 100 ms"
+  expect filled_verdict(`{city} to Oslo`, [("city", quoted)]) == "record oslo"
+  expect filled_verdict(`{city}`, [("city", quote + quote)]) == "fill city"
+}
+
+type Quotable = List<(u8, u8, Bool)> where it.size <= 6
+
+test "the style of quotation marks never changes how a text is read" (picks: Quotable) {
+  // A space keeps each quote from being an apostrophe inside a word.
+  text = picks
+    .map(((word, mark, is_quoted)) => {
+      part = awkward[word % awkward.size]
+      (if is_quoted { "\"{part}\"" } else { part }) + marks[mark % marks.size]
+    })
+    .join(" ")
+
+  expected = verdict_from(Library.new(), "{text} go")
+  for quote in quotation_marks() {
+    styled = text.replace("\"", quote)
+    expect (styled, verdict_from(Library.new(), "{styled} go")) == (styled, expected)
+  }
 }
 
 test "braces that are no blank have to be recorded, even in a value" {
