@@ -35,6 +35,7 @@
     its number is said or drops a range's dash.
 18. An ending is never played inside a name because its initials include A.M. or P.M., unless they
     follow a number like a time's.
+19. The style of my quotation marks never changes the playlist or the phrases to record.
 
 ## Other rules
 - A clip that isn't a sentence ending may close a sentence. An ending clip is preferred there when
@@ -51,6 +52,8 @@
   affect matching. "check-in" is two words, and "&" is "and".
 - The exception is that a comma or a semicolon parts an airline from a number, and an hour from am
   or pm. So "DC, 15 seats" has no flight number, and "flights 12, AM 403" has no time.
+- Quotation marks are all that Unicode lists, such as « » ‹ › „ ‚ and 「 」, and ornaments such as ❝ ❞.
+  A ' or ’ with a letter or a digit on each side is an apostrophe, and is part of its word.
 - Characters that only format text, such as a zero-width space or a soft hyphen, are ignored, even
   inside a word or a number.
 - A side of a range takes in the symbols that touch it, apart from "&", as in 5%-10% and

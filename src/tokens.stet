@@ -124,11 +124,20 @@ fn is_accent(char: Char) -> Bool { unicode.category(char) is :nonspacing_mark | 
 
 fn is_silent(char: Char) -> Bool {
   is_stop(char)
-    or char is ',' | ';' | ':' | '"' | '\'' | '(' | ')' | '[' | ']' | '‘' | '’' | '“' | '”'
+    or char is ',' | ';' | ':' | '(' | ')' | '[' | ']'
+    or is_quotation_mark(char)
     or char == '\u{37e}'  // The Greek question mark, whose key is a semicolon.
     or is_dash(char)
     or char.is_space()
     or unicode.category(char) is :space_separator | :line_separator | :paragraph_separator
+}
+
+// These have Unicode's property Quotation_Mark, apart from the ornaments on the last line.
+fn is_quotation_mark(char: Char) -> Bool {
+  char is '"' | '\'' | '«' | '»' | '‘'..='\u{201f}' | '‹' | '›' | '⹂'
+    or char is '「'..='』' | '\u{301d}'..='\u{301f}' | '﹁'..='﹄' | '\u{ff02}' | '\u{ff07}' | '｢'
+      | '｣'
+    or char is '❛'..='❠' | '❮' | '❯' | '🙶'..='🙸'
 }
 
 pub fn is_dash(char: Char) -> Bool { unicode.category(char) is :dash_punctuation }
