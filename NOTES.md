@@ -1,11 +1,7 @@
 # Notes
 
 ## Open questions
-- **Is it right to ask for an ordinary recording when the first of two repeats is an ending?** "This
-  is the final call for Oslo. Flight KL12 to Oslo is now boarding." The ticket keeps the first, the
-  ending "oslo.". But that can't say the second Oslo (rule 3), so recording it would break rule 5.
-  Here "oslo" is listed once, in the first one's place, and not as an ending. The first sentence
-  then closes on an ordinary clip.
+None.
 
 ## Rules that must always hold
 1. The playlist says exactly my announcement, with its flight numbers and times in words: nothing
@@ -50,8 +46,10 @@
   should record the article only inside longer phrases.
 - Case, accents' encoding, commas, quotes, brackets, line breaks and dashes outside a range don't
   affect matching. "check-in" is two words, and "&" is "and".
-- The exception is that a comma or a semicolon parts an airline from a number, and an hour from am
-  or pm. So "DC, 15 seats" has no flight number, and "flights 12, AM 403" has no time.
+- Case is ignored by Unicode's default rules, which pair i with I. The Turkish İ and ı are other
+  letters, so "İZMİR" doesn't match "İzmir", and both can be listed to be recorded.
+- A comma or a semicolon does part an airline's letters or its number, and an hour from am or pm.
+  So "DC, 15 seats" has no flight number, and "flights 12, AM 403" has no time.
 - Quotation marks are all that Unicode lists, such as « » ‹ › „ ‚ and 「 」, and ornaments such as ❝ ❞.
   A ' or ’ with a letter or a digit on each side is an apostrophe, and is part of its word.
 - Characters that only format text, such as a zero-width space or a soft hyphen, are ignored, even
@@ -106,7 +104,8 @@
 - "gates 101,102" and "flights 100,200" each have one number, like 1,200.
 - A number before "minutes", "mins", "hours", "hrs" or their singulars is never a flight number.
 - "9:00 o'clock" is "nine o'clock", and "0:00 midnight" is "twelve midnight".
-- A number of a million or more is read a digit at a time.
+- A number of a million or more is read a digit at a time if it has no commas. "1,000,000" stays as
+  one word.
 - A clip's words are expanded like an announcement's, and alone, whatever they'll be played beside.
   Its `ends_sentence` column says whether it's an ending, whatever its punctuation.
 - Among equally good clips, the one that's earlier in the file is used.
@@ -122,6 +121,7 @@
   still underlined, and still have their rows in the playlist panel.
 - If recording that list wouldn't be enough to say the announcement, each ending on it whose words
   are also a phrase in the middle of a sentence is listed as an ordinary phrase, in the same place.
+  That goes for all such endings, even if only one of them had to change.
 - An announcement with no words isn't exported. One that isn't ready replaces an earlier playlist.
 - Accepting an ending phrase adds its full stop. That's one dot, so if it makes an initial, a second
   has to be typed before the text goes on, and Tab refuses the phrase if words already follow.

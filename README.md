@@ -22,7 +22,7 @@ Announcements can be saved, with blanks for a flight's details.
 | Ctrl-N | Saves this one under a name |
 | Ctrl-Q | Quits. If the announcement hasn't been exported as it's now filled, press it twice |
 
-The usual line-editing keys work too, and Ctrl-_ undoes.
+The usual line-editing keys work too, and Ctrl-_ undoes. The mouse wheel scrolls "To record".
 
 ## The clips
 The first file is CSV. `ends_sentence` is yes for a clip that was recorded as a sentence ending.
@@ -51,10 +51,13 @@ Try it with `tmp/main examples/clips.csv out.json --saved examples/saved.csv`.
 2. It asks for its values. Type BA249, Tab, Paris, Tab, 5 and Enter. Ctrl-S exports it.
 3. Press Ctrl-O, type "call" to narrow the list, and press Enter. It's ready with the same values.
 
-Values are shared by all announcements until you quit, and are never saved. One with no word, such as
-"-", is empty. If Ctrl-N is given a name that's in use, it warns, and a second Enter replaces that
-row. It reads the file afresh, so rows that others have added are kept. Esc closes the values, the
-list or the name, and changes nothing.
+Values are shared by all announcements until you quit, and are never saved. So **a new flight keeps
+the old city and gate until you press Ctrl-X** or change them. A value with no word, such as "-", is
+empty.
+
+If Ctrl-N is given a name that's in use, it warns, and a second Enter replaces that row. It reads the
+file afresh, so rows that others have added are kept. Esc closes the values, the list or the name,
+and changes nothing.
 
 The program won't start if the saved file has a bad row, an empty name or a repeated one, ignoring
 case and surrounding spaces. Nor will it if that file is the list of clips or the output.
@@ -89,6 +92,10 @@ recording it would leave a later one unsaid, it's listed as an ordinary phrase, 
 | B12, 14C | b twelve, fourteen c |
 | flight No. BA123, gate No. B12 | flight number b a one two three, gate number b twelve |
 
+Two or three single letters, as in "K L 12" or "B.A. 249", are an airline **only where a flight number
+is expected,** as after "flight" or "flight No." or in a list of flights. Elsewhere, the number after
+them is an amount.
+
 A range such as 10 - 15, B10-B12 or 2 pm - 3 p m isn't put into words, since its dash may mean "to"
 or only a pause. **Type "to" or a comma instead.** If a dash has a word with a digit on each side of
 it, counting a time's am or pm as part of the time, then both sides and the dash are one word.
@@ -114,6 +121,7 @@ A doubtful dot, "no" or number holds nothing back, so these can be ready and not
 | Ann Hall J. Lee | A sentence ends at J., like "hall J." | Ann Hall J Lee |
 | gate 5 A.M. Jansen | As a time, so a sentence ends at A.M. | gate 5, A.M. Jansen |
 | 2 p.m. Eastern | A sentence ends at p.m. | 2 pm Eastern |
+| 10 a.m. New York time | A sentence ends at a.m. | 10 am New York time |
 | 2 P.M. THANK YOU | As one sentence | 2 PM. THANK YOU |
 | 2 p. m. Thank you | As one sentence | 2 pm. Thank you |
 | wait... for us | A sentence ends at "wait" | wait, for us |
@@ -121,16 +129,21 @@ A doubtful dot, "no" or number holds nothing back, so these can be ready and not
 | this flight, 15 seats | this flight one five seats | this flight, fifteen seats |
 | flight 123 and 456 | 456 is four hundred fifty six | flights 123 and 456 |
 | EZY 456 | ezy four hundred fifty six | EZY456 |
-| K L 12 | k l twelve, unless a flight number is expected there | flight K L 12 |
+| K L 12 | k l twelve | flight K L 12 |
 | gates 101,102 | As one number | gates 101, 102 |
+| gate 20, 5 minutes | gate twenty five minutes, with no pause | gate 20 in 5 minutes |
+| delayed by 1:00 | delayed by one o'clock | delayed by 1 hour |
+| at 930 | at nine hundred thirty | at 9:30 |
+| flight number is 249 | 249 is two hundred forty nine | flight number is 2 4 9 |
+| the US | As the word "us" | the U S |
 
 NOTES.md has the finer points.
 
 ## What's proved
 The proofs start from the words and sentence ends that the program finds in a text or a clip.
 **Finding those is only tested.** So a playlist can be ready and still misread a number, or play an
-ending at a dot that wasn't a full stop. "What can be misread", NOTES.md and REVIEWS.md have the known
-cases. The proofs don't rule out a crash, either.
+ending at a dot that wasn't a full stop. "What can be misread" and NOTES.md have the known cases.
+The proofs don't rule out a crash, either.
 
 Blanks:
 - The blanks are exactly the names in braces. Filling them puts each value in its blank's place, and
@@ -179,6 +192,10 @@ tested.
 |-|-|
 | Expanding the text, and finding its ranges and sentence ends | Drawn announcements of flights, times and gates, also in capitals, against a listener's words. Every time of day, every gate number, and drawn ranges, delays, decimals, abbreviations, unseen characters and uses of "No." |
 | That no ending is played or asked for at an initial, and that its dot changes nothing | Drawn names, with and without their dots, in the text and in clips |
+| That spacing out an airline, am or pm changes no number and drops no dash | Drawn flights, lists, times and ranges, with and without dots |
+| That no ending is played at initials such as A.M. | Drawn initials against the same with spaces, and each kind of number before them |
+| That the style of quotation marks changes nothing | Every mark in a text, a clip and a value, and around drawn words |
+| That Tab keeps the dot of an abbreviation | Each abbreviation that NOTES.md lists |
 | Where a token is in the text, and drawing its underline | Drawn texts and clips, read back from the screen a character at a time |
 | That the phrases to record come in order, and that recording them is enough | Drawn texts, repeats, punctuation and clips, and every two of a list of awkward words |
 | That the "To record" panel, the count and the export agree | They show one list. Examples and drawn repeats are read back from the screen and the file |

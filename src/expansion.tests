@@ -206,6 +206,8 @@ const doubtful: List<(Text, Text)> = [
   ("gate 5, A.M. Jansen", "gate five a m jansen|"),
   ("2 p.m. Eastern", "two p m| eastern|"),
   ("2 pm Eastern", "two p m eastern|"),
+  ("10 a.m. New York time", "ten a m| new york time|"),
+  ("10 am New York time", "ten a m new york time|"),
   ("2 P.M. THANK YOU", "two p m thank you|"),
   ("2 PM. THANK YOU", "two p m| thank you|"),
   ("2 p. m. Thank you", "two p m thank you|"),
@@ -224,10 +226,25 @@ const doubtful: List<(Text, Text)> = [
   ("flight K L 12", "flight k l one two|"),
   ("gates 101,102", "gates one hundred one thousand one hundred two|"),
   ("gates 101, 102", "gates one hundred one one hundred two|"),
+  ("gate 20, 5 minutes", "gate twenty five minutes|"),
+  ("gate 20 in 5 minutes", "gate twenty in five minutes|"),
+  ("delayed by 1:00", "delayed by one o'clock|"),
+  ("delayed by 1 hour", "delayed by one hour|"),
+  ("at 930", "at nine hundred thirty|"),
+  ("at 9:30", "at nine thirty|"),
+  ("flight number is 249", "flight number is two hundred forty nine|"),
+  ("flight number is 2 4 9", "flight number is two four nine|"),
+  ("the US", "the us|"),
+  ("the U S", "the u s|"),
 ]
 
 test "what can be misread is read as README.md says, and its advice works" {
   for (typed, heard) in doubtful { expect said(typed) == heard }
+}
+
+test "Turkish capitals and a million with commas are read as NOTES.md says" {
+  expect said("İZMİR") != said("İzmir")
+  expect said("1,000,000") == "1,000,000|"
 }
 
 test "words know where they were typed" {

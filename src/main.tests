@@ -541,6 +541,13 @@ test "the first of the same words is kept, however they're typed" {
   expect to_record("Flight KL12 to Oslo. Flight KL14 to Oslo.") == ["oslo."]
 }
 
+test "the mouse wheel scrolls the phrases to record" {
+  var desk = Desk.new("Oslo. Bergen. Dublin. Madrid.")
+  expect not desk.shows("madrid.")
+  desk.press("\x1b[<65;60;20M")
+  expect desk.shows("madrid.")
+}
+
 test "only whole phrases are compared" {
   expect to_record(
     "Passengers on flight KL12 to Oslo Torp, please proceed to gate 5. "
