@@ -32,6 +32,8 @@ pub fn expand(text: Str) -> List<Word> {
   var all = tokens.split(text), words = List<Word>(), context = Context.ordinary
   var at: Size = 0, spaced_flight_end = 0
   while at < all.size {
+    invariant if at >= all.size and words.last() is some(last) { last.ends_sentence }
+
     if is_denial(all, at) { context = :ordinary }
 
     // Single letters are only an airline where a flight number is expected.
