@@ -28,6 +28,7 @@ pub fn spaced(all: [Token]) -> SpacedAirline? {
   none
 }
 
+// The same, but only if the last letter touches the number.
 pub fn joined(all: [Token]) -> SpacedAirline? {
   airline = try spaced(all)
   if airline.is_joined { airline } else { none }

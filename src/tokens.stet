@@ -134,9 +134,8 @@ fn is_silent(char: Char) -> Bool {
 
 // These have Unicode's property Quotation_Mark, apart from the ornaments on the last line.
 fn is_quotation_mark(char: Char) -> Bool {
-  char is '"' | '\'' | '«' | '»' | '‘'..='\u{201f}' | '‹' | '›' | '⹂'
-    or char is '「'..='』' | '\u{301d}'..='\u{301f}' | '﹁'..='﹄' | '\u{ff02}' | '\u{ff07}' | '｢'
-      | '｣'
+  char is '"' | '\'' | '«' | '»' | '‘'..='\u{201f}' | '‹' | '›' | '⹂' | '\u{ff02}' | '\u{ff07}'
+    or char is '「'..='』' | '\u{301d}'..='\u{301f}' | '﹁'..='﹄' | '｢' | '｣'
     or char is '❛'..='❠' | '❮' | '❯' | '🙶'..='🙸'
 }
 
