@@ -1,7 +1,9 @@
 # Notes
 
 ## Open questions
-None.
+- **Are these the right readings where spaced letters can mean two things?** Rule 17 can only hold
+  for one of the meanings. "flights 12 A M X 403" has the time 12 am, so it needs a comma after 12.
+  "2A. M - 3" is a seat and then the gate M-3 in a new sentence, while "2A. M. - 3" is a range.
 
 ## Rules that must always hold
 1. The playlist says exactly my announcement, with its flight numbers and times in words: nothing
@@ -98,8 +100,6 @@ None.
   an airline, in either case, with or without dots, as in "K L 12", "B.A. 249" and "K L12". So "this
   flight, a B737" has one, "flights K L12 - K L15" is the range kl12-kl15, and a "No" before such a
   flight needs no dot. A time or a length of time after the letters is still no flight number.
-- Letters that could be either a time's or an airline's are the time's, so "flights 12 A M X 403"
-  needs a comma after 12. The dot of "flight #B. A. 249" ends a sentence, as that B is no initial.
 - A list of flights runs up to the first word that's no part of one, so "flights 10 and 20, 15
   seats" has "one five seats". A short word in capitals after "FLIGHT" is an airline, so "FLIGHT HAS
   15 SEATS" has "h a s one five". The 456 of "flight 123/456" is an amount.

@@ -374,6 +374,7 @@ test "and however its airline's letters are spaced" (flight: SpacedFlight) {
     ("Flight ", "flight"),
     ("flight number ", "flight number"),
     ("flight # ", "flight #"),
+    ("flight #", "flight #"),
     ("Flight No. ", "flight number"),
     ("Flight No.", "flight number"),
     ("Flight No ", "flight number"),

@@ -1,5 +1,6 @@
 // Splits typed text into words, numbers and symbols, and finds where its sentences end.
 import unicode
+import ./airlines
 import ./ranges { Range }
 import ./spoken
 
@@ -198,7 +199,15 @@ fn is_abbreviation(tokens: [Token], at: Size) -> Bool {
   }
 
   if may_close_sentence(key) { return not starts_sentence(tokens[at + 1..]) }
-  key == "no" and next.text[0].is_digit()
+  (key == "no" and next.text[0].is_digit()) or is_airline_after_hash(tokens, at)
+}
+
+// The B of "flight #B. A. 249" touches a symbol, so it's no initial.
+fn is_airline_after_hash(tokens: [Token], at: Size) -> Bool {
+  at >= 2
+    and tokens[at - 1].text == "#"
+    and tokens[at - 2].key() is "flight" | "flights" | "flt"
+    and airlines.spaced(tokens[at..]) is not none
 }
 
 // The letters of "No.K.L." haven't been split from their "No." yet.
