@@ -72,6 +72,33 @@ test "even if its pm is spaced" {
   expect verdict("Flight KL12 is delayed until 2 p m - 3 pm.") == "record 2pm-3pm."
 }
 
+test "or is in dotted capitals that touch the hour" {
+  range = each("9A. M. - 11 AM.", "9a. M. – 11 A. M.", "9A. M-11 am.")
+  expect verdict("Flight KL12 will depart at {range}") == "record 9am-11am."
+  expect verdict("At 1 - 2P. M. - 3 PM.") == "record 1-2pm-3pm."
+
+  (text, row) = ("Flight KL12 will depart at 2P. M. - 3 P. M.", "range.wav,900,yes,2pm-3pm")
+  expect played(text, row) == "flight k l one two will-depart-at range"
+  expect verdict(text, row) == "7 clips, 4084 ms"
+}
+
+const seat_rows =
+  "p-end.wav,450,yes,P\na-end.wav,450,yes,A\nseat.wav,500,no,seat\n" + "lee.wav,500,no,Lee\n"
+
+test "a seat and a gate that look like such a range are held back too" {
+  expect verdict(each("Seat 2A. M - 3.", "Seat 2A. M. - 3."), seat_rows) == "record 2am-3."
+}
+
+test "but a seat still ends its sentence before any other name or gate" {
+  (text, rest, total) = each(
+    ("Seat 2A. M. Lee.", "m lee", "5 clips, 2202 ms"),
+    ("Seat 2A. M 12.", "m twelve-end", "5 clips, 2450 ms"),
+    ("Seat 2A. Gate M - 3.", "gate m three-end", "6 clips, 2884 ms"),
+  )
+  expect played(text, seat_rows) == "seat two a-end {rest}"
+  expect verdict(text, seat_rows) == total
+}
+
 test "a range with \"to\" can be said, and other dashes aren't spoken" {
   expect verdict("Flight BA249 is delayed by 10 to 15 minutes.") == "11 clips, 5958 ms"
   expect verdict("Please proceed to gate 5 - thank you.") == "3 clips, 2950 ms"
