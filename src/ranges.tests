@@ -77,6 +77,60 @@ test "a range is one word, which only a clip of that range can say" (first: Side
   expect is_ready(library, text)
 }
 
+// What's typed after a letter of am or pm.
+data LetterGap { before_dot: Space?, last: Space }
+
+fn LetterGap.typed(self) -> Text {
+  (if @before_dot is some(space) { "{space.typed}." } else { "" }) + @last.typed
+}
+
+data Time {
+  has_minutes: Bool,
+  is_pm: Bool,
+  capitals: [Bool; 2],
+  before: Space,
+  between: LetterGap,
+  after: LetterGap,
+}
+
+fn Time.number(self) -> Str {
+  if @has_minutes { "11:30" } else { "9" }
+}
+
+fn Time.typed(self) -> Text {
+  first = in_case(if @is_pm { "p" } else { "a" }, @capitals[0]) + @between.typed()
+  "{@number()}{@before.typed}{first}{in_case("m", @capitals[1])}{@after.typed()}"
+}
+
+fn in_case(letter: Str, is_capital: Bool) -> Text {
+  if is_capital { letter.upper_ascii() } else { letter }
+}
+
+// A range keeps a stop, which is any dot after the M that isn't its own, as in "pm." and "p m .".
+fn Time.listed(self) -> Text {
+  has_stop =
+    @after.before_dot is some(space) and (space is not :nothing or @between.typed().is_empty())
+  "{@number()}{if @is_pm { "pm" } else { "am" }}{if has_stop { "." } else { "" }}"
+}
+
+type TimesAndDashes = List<(Time, Dash, Space)> where 1 <= it.size <= 3
+
+test "a dash after a time is kept, however its letters are spaced, dotted or capitalized" (
+  times: TimesAndDashes,
+) {
+  var typed = "", listed = ""
+  for (time, dash, space) in times {
+    typed.add("{time.typed()}{dash.typed}{space.typed}")
+    listed.add("{time.listed()}-")
+  }
+
+  lead = each("at", "seat", "flight")
+  for last in Side.all {
+    text = "{lead} {typed}{last.typed}"
+    expect (text, spoken(text)) == (text, [(lead, false), (listed + last.listed, true)])
+  }
+}
+
 const punctuation: List<Text> = ["", " ", ",", ".", "!", "…", "(", ")", "\"", "-", "–", " - "]
 type Marks = List<u8> where it.size <= 3
 
