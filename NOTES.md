@@ -1,9 +1,8 @@
 # Notes
 
 ## Open questions
-- **Are these the right readings where spaced letters can mean two things?** Rule 17 can only hold
+- **Is this the right reading where spaced letters can mean two things?** Rule 17 can only hold
   for one of the meanings. "flights 12 A M X 403" has the time 12 am, so it needs a comma after 12.
-  "2A. M - 3" is a seat and then the gate M-3 in a new sentence, while "2A. M. - 3" is a range.
 
 ## Rules that must always hold
 1. The playlist says exactly my announcement, with its flight numbers and times in words: nothing
@@ -34,6 +33,8 @@
 18. An ending is never played inside a name because its initials include A.M. or P.M., unless they
     follow a number like a time's.
 19. The style of my quotation marks never changes the playlist or the phrases to record.
+20. A range of times is never ready without its dash, however the letters of its am or pm are
+    spaced, dotted or capitalized.
 
 ## Other rules
 - A clip that isn't a sentence ending may close a sentence. An ending clip is preferred there when
@@ -67,6 +68,9 @@
   are initials' dots, so "2 p. m. Thank you" is one sentence. The dot of "2A." before an M ends a
   sentence only if that's a capital that begins a name or a gate, as in "seat 2A. M. Lee" and "seat
   2A. M 12".
+- If the M is followed by a dash and a word with a digit, a single dot between those letters never
+  ends a sentence, even with a space before it. So "2A. M - B3" and "9 a .m. - 11" are ranges. Two
+  dots or any other punctuation still part the letters, as in "Seat 2A.. M - 3".
 - A doubtful dot, "no" or number holds nothing back. It's read by the rules here, even where the
   writer meant something else.
 - A sentence ends at `.`, `!`, `?` or `…`, and at the end of the text. Enter does nothing.

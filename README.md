@@ -103,6 +103,9 @@ That's underlined and listed to be recorded, unless a clip has the same range. T
 the spaces around it make no difference. Any other dash between words is silent, even in "ten -
 fifteen" or "B 10 - B 12".
 
+"9A. M. - 11 AM" is a range too, with or without the M's dot. So **"Seat 2A. M - 3" is held back** as
+the range 2am-3, even if you meant a seat and then a gate. Type "Seat 2A. Gate M - 3" instead.
+
 A letter that's a word by itself, in either case, is an initial if it has a single dot, and that dot
 ends no sentence. So "John F. Kennedy" is the same as "John F Kennedy", in a clip's words too. **To
 end a sentence after a letter, type two dots or "!",** as in "gates A and B.. Thank you". One dot is
@@ -193,6 +196,7 @@ tested.
 | Expanding the text, and finding its ranges and sentence ends | Drawn announcements of flights, times and gates, also in capitals, against a listener's words. Every time of day, every gate number, and drawn ranges, delays, decimals, abbreviations, unseen characters and uses of "No." |
 | That no ending is played or asked for at an initial, and that its dot changes nothing | Drawn names, with and without their dots, in the text and in clips |
 | That spacing out an airline, am or pm changes no number and drops no dash | Drawn flights, lists, times and ranges, with and without dots |
+| That a range of times keeps its dash | Drawn spaces, dots and capitals in its am or pm, before each kind of side |
 | That no ending is played at initials such as A.M. | Drawn initials against the same with spaces, and each kind of number before them |
 | That the style of quotation marks changes nothing | Every mark in a text, a clip and a value, and around drawn words |
 | That Tab keeps the dot of an abbreviation | Each abbreviation that NOTES.md lists |

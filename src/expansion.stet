@@ -196,9 +196,11 @@ fn spelled_letters(key: Str) -> Text { spoken.spelled(key.replace(".", "")) }
 
 // Says the first token of a time such as 2:30 pm, 2:30 p m or 2:30p m.
 fn time_before_am_or_pm(all: [Token]) -> Text? {
-  number = (try tokens.before_am_or_pm(all)).number
-  letter = all[0].text[number.size..].lower_ascii()
-  Text("{try spoken.twelve_hour_time(number)} {letter}".trim())
+  time = try tokens.before_am_or_pm(all)
+  if time.is_doubtful { return none }
+
+  letter = all[0].text[time.number.size..].lower_ascii()
+  Text("{try spoken.twelve_hour_time(time.number)} {letter}".trim())
 }
 
 // Says a time that's all in one token, such as 14:35 or 2:30pm.

@@ -75,8 +75,19 @@ test "letters with more than spaces between them are no am or pm" {
   expect said("2:00 p{each(", ", "-", " (")}m") == "two o'clock p m|"
   expect said("rows 1 - 5 A-M") == "rows 1-5 a m|"
   expect said("flight 12A. M. Jansen") == "flight one two a| m jansen|"
-  expect said("Seat 0A. M-0") == "seat zero a| m zero|"
   expect said("seats 12A - 14A. M. Jansen") == "seats 12a-14a| m jansen|"
+}
+
+test "one dot between the letters ends no sentence if a range's dash follows them" {
+  expect said("Seat 0A. M-0") == "seat 0am-0|"
+  expect said("2A. M - B/3") == "2am-b/3|"
+  expect said("9 a .m. - 11 a.m.") == "9am-11am|"
+}
+
+test "it still does before any other dash, and so does any other stop" {
+  expect said("Seat 2A. M - B 3") == "seat two a| m b three|"
+  expect said("2:00 a . m -") == "two o'clock a| m|"
+  expect said("Seat 2A{each("..", ". .", "!", ".)")} M - 3") == "seat two a| m three|"
 }
 
 test "gates, seats and initials" {

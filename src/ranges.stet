@@ -47,7 +47,12 @@ pub fn of_flights(text: Str, all: [Token]) -> (Token, Size)? {
 
 // Returns the first word, counting a code such as K L12 as one.
 fn flight_side(all: [Token]) -> [Token] {
-  var end = 1 + (airlines.joined(all)?.number_at else 0)
+  through_word_at(all, airlines.joined(all)?.number_at else 0)
+}
+
+// Returns the tokens up to the one at `at`, and those after it that touch.
+fn through_word_at(all: [Token], at: Size) -> [Token] {
+  var end = at + 1
   while end < all.size and are_touching(all[end - 1], all[end]) { end += 1 }
   all[..end]
 }
@@ -56,7 +61,7 @@ fn flight_side(all: [Token]) -> [Token] {
 fn typed_words(all: [Token]) -> List<[Token]> {
   var words = List<[Token]>(), start = 0, time_end = 0
   for end in 1..=all.size {
-    if tokens.before_am_or_pm(all[end - 1..]) is some(time) { time_end = end - 1 + time.size }
+    if time_size(all[end - 1..]) is some(size) { time_end = end - 1 + size }
     if end < time_end or (end < all.size and are_touching(all[end - 1], all[end])) { continue }
 
     words.push(all[start..end])
@@ -64,6 +69,17 @@ fn typed_words(all: [Token]) -> List<[Token]> {
   }
 
   words
+}
+
+// If these tokens begin with a time such as 2 p m, returns how many of them it takes. A doubtful
+// one counts where a dash would otherwise be lost, as in "9A. M - 11".
+fn time_size(all: [Token]) -> Size? {
+  time = try tokens.before_am_or_pm(all)
+  if not time.is_doubtful { return time.size }
+
+  rest = all[time.size..]
+  is_in_range = not rest.is_empty() and are_linked(all[..time.size], through_word_at(rest, 0))
+  if is_in_range { time.size } else { none }
 }
 
 pub fn are_touching(left: Token, right: Token) -> Bool {

@@ -191,15 +191,28 @@ table Pause   | typed: Str | heard: Str {
 data Clause { has_lead: Bool, subject: Subject, pause: Pause }
 type Clauses = List<Clause> where 1 <= it.size <= 8
 
+// "Seat 2A. M-3" is taken for a range of times. Returns the words of such a seat, and the range.
+fn false_range(before: Clause, clause: Clause) -> (Text, Text)? {
+  :seat(row, place) = before.subject else return none
+  :lettered_gate('M', :hyphen, n) = clause.subject else return none
+  if place is not 'A' | 'P' or before.pause is not :stop or clause.has_lead { return none }
+  (before.subject.phrase().1.heard, "{row}{letter(place).lower_ascii()}m-{n}")
+}
+
 fn announcement(clauses: Clauses, is_shouted: Bool = false) -> Part {
   var typed = "", heard = "", needs_lead = false
-  for clause in clauses {
+  for at, clause in clauses {
     (lead, subject) = clause.subject.phrase()
-    part = if clause.has_lead or needs_lead { plain(lead).then(" ", subject) } else { subject }
+    var part = if clause.has_lead or needs_lead { plain(lead).then(" ", subject) } else { subject }
     is_first = heard.is_empty() or heard.ends_with(". ")
     typed.add(
       if is_first { part.typed } else { part.typed.replace("{lead} ", "{lead.lower_ascii()} ") }
     )
+
+    if clauses.get(at - 1) is some(before) and false_range(before, clause) is some((seat, range)) {
+      heard = Text(heard.trim_suffix("{seat}. "))
+      part.heard = range
+    }
 
     // The dot of p.m. serves as the full stop.
     shares_dot = clause.pause is :stop and typed.ends_with(".")
@@ -225,6 +238,16 @@ test "flight numbers, times and gates in whole sentences are said as a listener 
   clauses: Clauses,
 ) {
   Part { typed, heard } = announcement(clauses)
+  expect (typed, said(typed)) == (typed, heard)
+}
+
+test "so are a seat and then a gate, unless they look like a range of times" {
+  seat = Subject.seat(2, each('A', 'P', 'B'))
+  gate = Subject.lettered_gate(each('M', 'N'), each(Separator.all), 3)
+  Part { typed, heard } = announcement([
+    Clause { has_lead: true, subject: seat, pause: each(Pause.all) },
+    Clause { has_lead: each(true, false), subject: gate, pause: :stop },
+  ])
   expect (typed, said(typed)) == (typed, heard)
 }
 

@@ -193,7 +193,8 @@ fn is_abbreviation(tokens: [Token], at: Size) -> Bool {
     return has_article(tokens, at) or not starts_sentence(tokens[at + 1..])
   }
 
-  // This is the dot of "2p. m.", unless it could be that of "seat 2A. M. Lee".
+  // This is the dot of "2p. m.", unless it could be that of "seat 2A. M. Lee". Either way,
+  // `ranges.join` may yet find that it's inside a range.
   if are_spaced_am_or_pm(tokens[at], next) and ends_with_digit(key[..key.size - 1]) {
     return key.has(':') or not starts_name_or_gate(tokens[at + 1..])
   }
@@ -234,8 +235,9 @@ pub fn ends_with_dotted_am_or_pm(key: Str) -> Bool { key.ends_with("a.m") or key
 
 pub fn is_am_or_pm(key: Str) -> Bool { key is "am" | "pm" | "a.m" | "p.m" }
 
-// `size` counts the tokens of the number and its am or pm.
-pub data Timed { number: Str, size: Size }
+// `size` counts the tokens of the number and its am or pm. It `is_doubtful` if the dot between the
+// letters looks like a full stop, as in "seat 2A. M 12" and "2 a . m".
+pub data Timed { number: Str, size: Size, is_doubtful: Bool }
 
 // Returns the number that these tokens begin with, if it has an am or a pm that ends in a later
 // token, as in "2 pm", "2 p. m" and "2p m".
@@ -243,18 +245,23 @@ pub fn before_am_or_pm(tokens: [Token]) -> Timed? {
   [first, second, ..] = tokens else return none
   is_joined = are_spaced_am_or_pm(first, second)
   number = first.text[..first.text.size - if is_joined { 1 } else { 0 }]
-  if not ends_with_digit(number) or not first.runs_on() { return none }
-  if is_joined or is_am_or_pm(second.key()) { return Timed { number, size: 2 } }
+  if not ends_with_digit(number) { return none }
+  if is_joined {
+    return Timed { number, size: 2, is_doubtful: first.ends_sentence }
+  }
+
+  if not first.runs_on() { return none }
+  if is_am_or_pm(second.key()) { return Timed { number, size: 2, is_doubtful: false } }
 
   is_spaced = second.text.size == 1 and are_spaced_am_or_pm(second, try tokens.get(2))
-  if is_spaced { Timed { number, size: 3 } } else { none }
+  if is_spaced { Timed { number, size: 3, is_doubtful: second.ends_sentence } } else { none }
 }
 
-// Only the last letter of `first` counts.
+// Only the last letter of `first` counts. Spaces and one dot may come between the letters.
 fn are_spaced_am_or_pm(first: Token, second: Token) -> Bool {
   second.text is "m" | "M"
     and first.text[first.text.size - 1].lower_ascii() is 'a' | 'p'
-    and not first.has_pause()
+    and unicode.trim(first.gap) is "" | "."
 }
 
 fn ends_with_digit(text: Str) -> Bool { text.bytes.last() is some(byte) and byte.is_digit() }
