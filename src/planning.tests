@@ -99,6 +99,12 @@ test "but a seat still ends its sentence before any other name or gate" {
   expect verdict(text, seat_rows) == total
 }
 
+test "no ending is played inside \"2P. M.\" before a number" {
+  text = "Flight KL12 will depart at 2P. M.{each(",", "")} 15 minutes."
+  expect played(text, seat_rows) == "flight k l one two will-depart-at two p m fifteen minutes-end"
+  expect verdict(text, seat_rows) == "11 clips, 5726 ms"
+}
+
 test "a range with \"to\" can be said, and other dashes aren't spoken" {
   expect verdict("Flight BA249 is delayed by 10 to 15 minutes.") == "11 clips, 5958 ms"
   expect verdict("Please proceed to gate 5 - thank you.") == "3 clips, 2950 ms"
