@@ -271,6 +271,21 @@ test "however the letters of its am or pm are spaced" (hour: Hour, minute: Minut
   expect (typed, said(typed)) == (typed, "{said(lead).trim_suffix(".")} {time.heard} today.")
 }
 
+test "a time whose M has its own dot sounds like any other, whatever number follows it" (
+  hour: Hour,
+  minute: Minute?,
+  n: Count,
+) {
+  time = twelve_hour_time(hour, minute, each(:joined, :spaced))
+  start = time.typed.trim_suffix("m")
+  dotted = "{each(start, start.upper_ascii())}{each(". ", ".\u{a0}\n")}{each("m", "M")}."
+  (pause, stop) = each((" ", ""), (", ", ""), ("; ", ""), (" (", ""), (". ", "."), ("! ", "."))
+  for next in [number(n), clock_time(n % 24, n % 60, false), number(n).then("", plain("C"))] {
+    typed = "at {dotted}{pause}{next.typed}"
+    expect (typed, said(typed)) == (typed, "at {time.heard}{stop} {next.heard}.")
+  }
+}
+
 test "no time of day repeats the word that's typed after it" {
   time = clock_time(each(0..24), each(0, 30), each(true, false))
   word = each("o'clock", "O’Clock", "midnight", "noon", "hours")
