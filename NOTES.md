@@ -67,7 +67,7 @@
   between them, in either case, with or without dots, as in "2 p m", "2 P. M." and "2p m". Their dots
   are initials' dots, so "2 p. m. Thank you" is one sentence. The dot of "2A." before an M ends a
   sentence only if that's a capital that begins a name or a gate, as in "seat 2A. M. Lee" and "seat
-  2A. M 12".
+  2A. M 12". An M with a dot straight after it begins no gate, so "2P. M., 15 minutes" has a time.
 - If the M is followed by a dash and a word with a digit, a single dot between those letters never
   ends a sentence, even with a space before it. So "2A. M - B3" and "9 a .m. - 11" are ranges. Two
   dots or any other punctuation still part the letters, as in "Seat 2A.. M - 3".

@@ -197,6 +197,7 @@ tested.
 | That no ending is played or asked for at an initial, and that its dot changes nothing | Drawn names, with and without their dots, in the text and in clips |
 | That spacing out an airline, am or pm changes no number and drops no dash | Drawn flights, lists, times and ranges, with and without dots |
 | That a range of times keeps its dash | Drawn spaces, dots and capitals in its am or pm, before each kind of side |
+| That no sentence ends inside "2P. M." before a number | Drawn times and numbers, with several pauses and stops between them |
 | That no ending is played at initials such as A.M. | Drawn initials against the same with spaces, and each kind of number before them |
 | That the style of quotation marks changes nothing | Every mark in a text, a clip and a value, and around drawn words |
 | That Tab keeps the dot of an abbreviation | Each abbreviation that NOTES.md lists |

@@ -34,6 +34,11 @@ pub fn joined(all: [Token]) -> SpacedAirline? {
   if airline.is_joined { airline } else { none }
 }
 
+// Returns whether `spaced` would find an airline, if it weren't for any comma or semicolon.
+pub fn may_be_spaced(all: [Token]) -> Bool {
+  spaced(all.first_items(max_letters + 1).map(token => Token { ..token, gap: "" })) is not none
+}
+
 // If these tokens begin with a code such as K L12, makes one token of it, as if it were typed KL12.
 pub fn closed_up(all: [Token]) -> List<Token> {
   airline = joined(all) else return all

@@ -30,6 +30,10 @@ test "a spaced airline leaves a range as it would be without the spaces" {
   expect said("gates A B12 - A B14") == "gates a b twelve a b fourteen|"
 }
 
+test "no sentence ends inside an airline after \"#\", even if a comma parts it from a number" {
+  expect said("flight #K. L., 15 minutes") == "flight # k l fifteen minutes|"
+}
+
 test "numbers near a flight aren't mistaken for one" {
   expect said("flight 12, 30 minutes late") == "flight one two thirty minutes late|"
   expect said("this flight. 30 seats") == "this flight| thirty seats|"

@@ -64,6 +64,10 @@ fn split_seen(text: Str) -> List<Token> {
   for at in 0..tokens.size {
     next_start = tokens.get(at + 1)?.start else text.size
     tokens[at].gap = text[tokens[at].end..next_start]
+  }
+
+  // Whether a dot ends a sentence can depend on a later token's gap.
+  for at in 0..tokens.size {
     tokens[at].ends_sentence =
       has_stop(tokens[at].gap) and not is_abbreviation(tokens, at) and not is_initial(tokens, at)
   }
@@ -208,7 +212,7 @@ fn is_airline_after_hash(tokens: [Token], at: Size) -> Bool {
   at >= 2
     and tokens[at - 1].text == "#"
     and tokens[at - 2].key() is "flight" | "flights" | "flt"
-    and airlines.spaced(tokens[at..]) is not none
+    and airlines.may_be_spaced(tokens[at..])
 }
 
 // The letters of "No.K.L." haven't been split from their "No." yet.
@@ -314,7 +318,7 @@ fn starts_sentence(tokens: [Token]) -> Bool {
 // Returns whether the letter that these tokens begin with is like that of "M. Lee" or "M 12".
 fn starts_name_or_gate(tokens: [Token]) -> Bool {
   [letter, next, ..] = tokens else return false
-  is_gate = spoken.is_digits(next.text) and not letter.has_single_dot()
+  is_gate = spoken.is_digits(next.text) and not letter.gap.starts_with(".")
   starts_with_capital(letter.text) and (starts_with_capital(next.text) or is_gate)
 }
 
