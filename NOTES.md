@@ -1,8 +1,8 @@
 # Notes
 
 ## Open questions
-- **Is this the right reading where spaced letters can mean two things?** Rule 17 can only hold
-  for one of the meanings. "flights 12 A M X 403" has the time 12 am, so it needs a comma after 12.
+- **Should "9 o'clock a.m. - 11 a.m." be a range?** An am or a pm is only part of a side if it comes
+  straight after a digit. So that dash is silent, like the one in "nine a.m. - 11 a.m.".
 
 ## Rules that must always hold
 1. The playlist says exactly my announcement, with its flight numbers and times in words: nothing
@@ -29,7 +29,8 @@
 15. The same words are never listed twice to be recorded.
 16. The "To record" panel, the count in the status and the export's "missing" always agree.
 17. Spacing out the letters of an airline after "flight", or of a time's am or pm, never changes how
-    its number is said or drops a range's dash.
+    its number is said or drops a range's dash. The exception is an airline whose spaced letters begin
+    like an am or a pm: "flights 12 A M X 403" has the time 12 am, unless a comma follows 12.
 18. An ending is never played inside a name because its initials include A.M. or P.M., unless they
     follow a number like a time's.
 19. The style of my quotation marks never changes the playlist or the phrases to record.

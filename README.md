@@ -127,12 +127,15 @@ A doubtful dot, "no" or number holds nothing back, so these can be ready and not
 | 10 a.m. New York time | A sentence ends at a.m. | 10 am New York time |
 | 2 P.M. THANK YOU | As one sentence | 2 PM. THANK YOU |
 | 2 p. m. Thank you | As one sentence | 2 pm. Thank you |
+| 2P. M. London time | A sentence ends at P., like "seat 2A. M. Lee" | 2 PM London time |
+| 2P. M, 15 minutes | A sentence ends at P., like "seat 2A. M 12" | 2 PM, 15 minutes |
 | wait... for us | A sentence ends at "wait" | wait, for us |
 | flight no 15 kg bags | flight number one five kg bags | flight, no 15 kg bags |
 | this flight, 15 seats | this flight one five seats | this flight, fifteen seats |
 | flight 123 and 456 | 456 is four hundred fifty six | flights 123 and 456 |
 | EZY 456 | ezy four hundred fifty six | EZY456 |
 | K L 12 | k l twelve | flight K L 12 |
+| flights 12 A M X 403 | With the time 12 am, and 403 as an amount | flights 12, A M X 403 |
 | gates 101,102 | As one number | gates 101, 102 |
 | gate 20, 5 minutes | gate twenty five minutes, with no pause | gate 20 in 5 minutes |
 | delayed by 1:00 | delayed by one o'clock | delayed by 1 hour |

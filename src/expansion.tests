@@ -227,6 +227,12 @@ const doubtful: List<(Text, Text)> = [
   ("2 PM. THANK YOU", "two p m| thank you|"),
   ("2 p. m. Thank you", "two p m thank you|"),
   ("2 pm. Thank you", "two p m| thank you|"),
+  ("2P. M. London time", "two p| m london time|"),
+  ("2 PM London time", "two p m london time|"),
+  ("2P. M, 15 minutes", "two p| m fifteen minutes|"),
+  ("2 PM, 15 minutes", "two p m fifteen minutes|"),
+  ("Seat 2A. M - 3", "seat 2am-3|"),
+  ("Seat 2A. Gate M - 3", "seat two a| gate m three|"),
   ("wait... for us", "wait| for us|"),
   ("wait, for us", "wait for us|"),
   ("flight no 15 kg bags", "flight number one five kg bags|"),
@@ -239,6 +245,8 @@ const doubtful: List<(Text, Text)> = [
   ("EZY456", "e z y four five six|"),
   ("K L 12", "k l twelve|"),
   ("flight K L 12", "flight k l one two|"),
+  ("flights 12 A M X 403", "flights twelve a m x four hundred three|"),
+  ("flights 12, A M X 403", "flights one two a m x four zero three|"),
   ("gates 101,102", "gates one hundred one thousand one hundred two|"),
   ("gates 101, 102", "gates one hundred one one hundred two|"),
   ("gate 20, 5 minutes", "gate twenty five minutes|"),
