@@ -29,8 +29,9 @@
 15. The same words are never listed twice to be recorded.
 16. The "To record" panel, the count in the status and the export's "missing" always agree.
 17. Spacing out the letters of an airline after "flight", or of a time's am or pm, never changes how
-    its number is said or drops a range's dash. The exception is an airline whose spaced letters begin
-    like an am or a pm: "flights 12 A M X 403" has the time 12 am, unless a comma follows 12.
+    its number is said or drops a range's dash. The exception is an airline that begins A M or P M
+    straight after what could be an hour: "flights 12 A M X 403" has the time 12 am, unless a comma
+    follows 12.
 18. An ending is never played inside a name because its initials include A.M. or P.M., unless they
     follow a number like a time's.
 19. The style of my quotation marks never changes the playlist or the phrases to record.
@@ -105,6 +106,7 @@
   an airline, in either case, with or without dots, as in "K L 12", "B.A. 249" and "K L12". So "this
   flight, a B737" has one, "flights K L12 - K L15" is the range kl12-kl15, and a "No" before such a
   flight needs no dot. A time or a length of time after the letters is still no flight number.
+- The first dot of "flight #K. L. 12" ends no sentence, even if punctuation comes before the number.
 - A list of flights runs up to the first word that's no part of one, so "flights 10 and 20, 15
   seats" has "one five seats". A short word in capitals after "FLIGHT" is an airline, so "FLIGHT HAS
   15 SEATS" has "h a s one five". The 456 of "flight 123/456" is an amount.
