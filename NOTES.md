@@ -1,9 +1,5 @@
 # Notes
 
-## Open questions
-- **Should "9 o'clock a.m. - 11 a.m." be a range?** An am or a pm is only part of a side if it comes
-  straight after a digit. So that dash is silent, like the one in "nine a.m. - 11 a.m.".
-
 ## Rules that must always hold
 1. The playlist says exactly my announcement, with its flight numbers and times in words: nothing
    is added, dropped or reordered.
@@ -16,10 +12,12 @@
 6. The duration is the sum of the lengths of the clips that are played.
 7. Completion only offers phrases that have been recorded.
 8. An announcement is never ready with a dash left out that has a word with a digit on each side,
-   counting am or pm as part of its time.
+   counting am or pm as part of its time. That only counts straight after a digit, so the dash of
+   "9 o'clock a.m. - 11 a.m." is silent, like that of "nine a.m. - 11 a.m.".
 9. "No." before a flight number, a gate or a seat gives the same playlist as typing "number" there.
 10. An ending clip is never played at the dot of an initial, and I'm never asked to record an ending
-    there. README.md says which letters are initials.
+    there. README.md says which letters are initials. The K of "flight number #K. L. 12" isn't one,
+    so a sentence ends there.
 11. A name gives the same playlist with or without the dots of its initials.
 12. An announcement with an empty blank is never ready.
 13. With its blanks filled, it exports exactly what typing those values in their place would, unless
@@ -31,7 +29,7 @@
 17. Spacing out the letters of an airline after "flight", or of a time's am or pm, never changes how
     its number is said or drops a range's dash. The exception is an airline that begins A M or P M
     straight after what could be an hour: "flights 12 A M X 403" has the time 12 am, unless a comma
-    follows 12.
+    follows 12. So is "flight number #K. L. 12", where 12 is an amount.
 18. An ending is never played inside a name because its initials include A.M. or P.M., unless they
     follow a number like a time's.
 19. The style of my quotation marks never changes the playlist or the phrases to record.
