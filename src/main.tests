@@ -607,3 +607,59 @@ test "so is a \"Nos.\" or a \"Nr.\" that's completed" {
   expect desk.export_after(keys) == total and desk.app.editor.text() == text
   expect exported() is some(:ready(ready)) and ready.playlist[0].file == first_file
 }
+
+test "Enter adds nothing to the announcement, not even a space" {
+  var desk = Desk.new()
+  expect desk.export_after("Gate 1\r2") == "2 clips, 1240 ms"
+  expect exported() is some(:ready(ready))
+    and ready.announcement == "Gate 12"
+    and ready.playlist.map(entry => entry.file) == ["gate.wav", "twelve-end.wav"]
+}
+
+test "Ctrl-S with no words leaves the earlier playlist in the file" {
+  var desk = Desk.new()
+  expect desk.export_after("Gate 5") == "2 clips, 1124 ms"
+
+  before = copy Fs.files
+  desk.press(clear_line + export_key)
+  expect desk.shows("There's nothing to export.") and Fs.files == before
+}
+
+test "an open dialog ignores Ctrl-S and Ctrl-Q" {
+  var desk = Desk.with_saved()
+  before = desk.screen(`Gate {gate}` + each(values_key, open_key, save_key)).text()
+  expect desk.app.dialog is not none
+  for key in [export_key, quit_key, quit_key] { expect desk.screen(key).text() == before }
+
+  expect not desk.session.has_quit() and Fs.files.keys() == ["clips.csv"]
+}
+
+test "Ctrl-C quits from an open dialog, and writes nothing" {
+  run_as_written()
+  Env.arguments.append(["--saved", "saved.csv"])
+  Stdin.after(1s, `Gate {gate}` + each(values_key, open_key, save_key))
+  Stdin.after(2s, export_key + quit_key + quit_key)
+  Stdin.after(3s, "\x03")
+  expect main() == 130 and Fs.files.keys() == ["clips.csv"]
+}
+
+test "the screen says what was exported, and that the values were emptied" {
+  var desk = Desk.new()
+  expect desk.export_after(`Gate {gate}`) == "fill gate"
+  expect desk.shows("Exported the blanks that need values.")
+
+  desk.press("{values_key}60\r")
+  expect desk.to_record() == ["sixty."] and desk.shows("Exported the phrases to record.")
+
+  desk.press(empty_key)
+  expect desk.shows("Emptied all the values.") and desk.shows("Not ready: needs values for gate")
+}
+
+test "a row that was added outside is only listed after the next save" {
+  var desk = sample_desk()
+  Fs.files["saved.csv"].extend("Thanks,Thank you.\n")
+  expect desk.listed()[3..] == ["Baggage ready, 3.3 s"]
+
+  desk.press("Gate 5{save_key}Five\r")
+  expect desk.listed()[3..] == ["Baggage ready, 3.3 s", "Thanks ready, 0.9 s", "Five ready, 1.1 s"]
+}

@@ -532,3 +532,25 @@ test "it's never ready with an empty blank, and otherwise comes to the same as t
     expect outcome == plan(library, by_hand).outcome
   }
 }
+
+test "what looks like a flight number after \"flight\" is one, but only the first" {
+  (text, phrase) = each(
+    ("this flight, a B737", "this flight a b seven three seven."),
+    ("FLIGHT HAS 15 SEATS", "flight h a s one five seats."),
+    ("flight 123/456", "flight one two three / four hundred fifty six."),
+  )
+  expect verdict_from(Library.new(), text) == "record {phrase}"
+}
+
+test "an a.m. that doesn't follow a digit makes no range, so its dash is silent" {
+  expect verdict_from(Library.new(), "9 o'clock a.m. - 11 a.m.")
+    == "record nine o'clock a m eleven a m."
+  expect verdict_from(Library.new(), "9 a.m. to 11 a.m.") == "record nine a m to eleven a m."
+}
+
+test "a dotted airline that touches the \"#\" of \"flight number #\" is cut by a sentence end" {
+  expect verdict_from(Library.new(), "flight number #K. L. 12")
+    == "record flight number # k. and l twelve."
+  expect verdict_from(Library.new(), "flight number K. L. 12")
+    == "record flight number k l one two."
+}
