@@ -3,7 +3,8 @@
 import ./airlines
 import ./ranges
 import ./spoken { is_digits }
-import ./tokens { Token, is_am_or_pm, is_no }
+import ./times
+import ./tokens { Token, is_no }
 
 // `start` and `end` are the byte offsets of the token that the word came from. `has_pause` says
 // that punctuation was typed after the word, or that it's a range. The words of "10-20 AM403" need
@@ -54,7 +55,10 @@ pub fn expand(text: Str) -> List<Word> {
       ("number", context)
     } else if at < spaced_flight_end {
       ends_flight = at + 1 == spaced_flight_end
-      (spelled_letters(token.key()), if ends_flight { context.after_flight() } else { context })
+      (
+        spoken.spelled_without_dots(token.key()),
+        if ends_flight { context.after_flight() } else { context },
+      )
     } else {
       read(all[at..], context)
     }
@@ -84,8 +88,8 @@ fn spaced_flight_size(all: [Token]) -> Size? {
   airline = try spaced_airline(all)
   rest = all[airline.number_at..]
   is_other = rest[0].range is not none
-    or time_before_am_or_pm(rest) is not none
-    or is_length_of_time(rest[0], rest.get(1))
+    or times.said_before_am_or_pm(rest) is not none
+    or times.is_length_of_time(rest[0], rest.get(1))
   if is_other { none } else { airline.number_at + 1 }
 }
 
@@ -169,63 +173,27 @@ fn read(all: [Token], context: Context) -> (Text, Context) {
   if is_flight and (key == "numbers" or written == "nos.") { return (key, :flights) }
   if context is :flights and key is "and" | "or" { return (key, context) }
 
-  if context is :am_or_pm { return (spelled_letters(key), :ordinary) }
-  if time_before_am_or_pm(all) is some(time) { return (time, :am_or_pm) }
-  if whole_time(key) is some(time) {
-    return (if token.runs_on() { without_repeat(time, next) } else { time }, :ordinary)
+  if context is :am_or_pm { return (spoken.spelled_without_dots(key), :ordinary) }
+  if times.said_before_am_or_pm(all) is some(time) { return (time, :am_or_pm) }
+  if times.said_whole(key) is some(time) {
+    return (if token.runs_on() { times.without_repeat(time, next) } else { time }, :ordinary)
   }
 
   if token.runs_on()
       and next is some(digits)
       and is_flight_digits(digits.key())
       and is_airline(token.text, is_flight)
-      and time_before_am_or_pm(all[1..]) is none
-      and not is_length_of_time(digits, all.get(2)) {
+      and times.said_before_am_or_pm(all[1..]) is none
+      and not times.is_length_of_time(digits, all.get(2)) {
     return (spoken.spelled(key), if is_flight { context } else { :flight })
   }
 
-  if is_flight_code(token.text, key, is_flight) and not is_length_of_time(token, next) {
+  if is_flight_code(token.text, key, is_flight) and not times.is_length_of_time(token, next) {
     return (spoken.spelled(key), context.after_flight())
   }
 
-  if tokens.is_dotted_letters(key) { return (spelled_letters(key), :ordinary) }
+  if tokens.is_dotted_letters(key) { return (spoken.spelled_without_dots(key), :ordinary) }
   (spoken.number(key) else gate_or_seat(key) else key, :ordinary)
-}
-
-fn spelled_letters(key: Str) -> Text { spoken.spelled(key.replace(".", "")) }
-
-// Says the first token of a time such as 2:30 pm, 2:30 p m or 2:30p m.
-fn time_before_am_or_pm(all: [Token]) -> Text? {
-  time = try tokens.before_am_or_pm(all)
-  if time.is_doubtful { return none }
-
-  letter = all[0].text[time.number.size..].lower_ascii()
-  Text("{try spoken.twelve_hour_time(time.number)} {letter}".trim())
-}
-
-// Says a time that's all in one token, such as 14:35 or 2:30pm.
-fn whole_time(key: Str) -> Text? {
-  suffix_start = key.bytes.find_where(byte => byte is 'a' | 'p') else return spoken.time(key)
-  suffix = key[suffix_start..]
-  if not is_am_or_pm(suffix) { return none }
-  "{try spoken.twelve_hour_time(key[..suffix_start])} {spelled_letters(suffix)}"
-}
-
-// Leaves a time's last word to the next token if that says it, as in "9:00 o'clock".
-fn without_repeat(time: Str, next: Token?) -> Text {
-  match next?.key() else "" {
-    "o'clock" => time.trim_suffix(" o'clock")
-    "midnight" if time == "midnight" => "twelve"
-    else => time
-  }
-}
-
-// Returns whether a token is the number in a phrase such as "15 minutes".
-fn is_length_of_time(token: Token, next: Token?) -> Bool {
-  is_digits(token.text)
-    and token.runs_on()
-    and next is some(unit)
-    and unit.key().trim_suffix("s") is "minute" | "min" | "hour" | "hr"
 }
 
 // A number with more letters after it than a flight number has, such as 1st or 20kg.

@@ -2,6 +2,7 @@
 // be dropped nor be said by anything but a clip of the same range.
 import unicode
 import ./airlines
+import ./times
 import ./tokens { Token, is_dash }
 
 // `spelling` is the same for any dash and any spaces around it. `parts` has the tokens that were
@@ -74,7 +75,7 @@ fn typed_words(all: [Token]) -> List<[Token]> {
 // If these tokens begin with a time such as 2 p m, returns how many of them it takes. A doubtful
 // one counts where a dash would otherwise be lost, as in "9A. M - 11".
 fn time_size(all: [Token]) -> Size? {
-  time = try tokens.before_am_or_pm(all)
+  time = try times.before_am_or_pm(all)
   if not time.is_doubtful { return time.size }
 
   rest = all[time.size..]
@@ -130,12 +131,12 @@ fn link(left_side: [Token], right: Token) -> Text {
   has_stop = tokens.has_stop(if may_have_dot(left_side) { gap.trim_prefix(".") } else { gap })
   (before_last_dashes, _) = unicode.split_suffix_where(gap, char => is_dash(char))
   has_sign = starts_with_dash(right.text) and tokens.has_dash(before_last_dashes)
-  has_comma = not left.runs_on() and tokens.is_am_or_pm(right.key())
+  has_comma = not left.runs_on() and times.is_am_or_pm(right.key())
   mark = if has_stop { "." } else if has_comma { "," } else { "" }
   "{mark}-{if has_sign { "−" } else { "" }}"
 }
 
 // Returns whether a side ends with an am or a pm whose letters are dotted or spaced.
 fn may_have_dot(side: [Token]) -> Bool {
-  tokens.ends_with_dotted_am_or_pm(side.last_items(2).map(token => token.key()).join("."))
+  times.ends_with_dotted_am_or_pm(side.last_items(2).map(token => token.key()).join("."))
 }

@@ -38,6 +38,8 @@ pub fn spelled(code: Str) -> Text {
     .join(" ")
 }
 
+pub fn spelled_without_dots(code: Str) -> Text { spelled(code.replace(".", "")) }
+
 // Says a whole number, such as 45 or 1,200. Digits that begin with a zero, or make a million or
 // more, are a reference or a phone number, and are spelled.
 pub fn number(text: Str) -> Text? {

@@ -3,6 +3,7 @@ import unicode
 import ./airlines
 import ./ranges { Range }
 import ./spoken
+import ./times
 
 // `start` and `end` are byte offsets in the typed text. `gap` is the spaces and punctuation that
 // follow the token.
@@ -193,13 +194,13 @@ fn is_abbreviation(tokens: [Token], at: Size) -> Bool {
   next = tokens.get(at + 1) else return false
   key = tokens[at].key()
   if tokens[at].gap.first_bytes(2) is ".," | ".;" { return true }
-  if ends_with_dotted_am_or_pm(key) {
+  if times.ends_with_dotted_am_or_pm(key) {
     return has_article(tokens, at) or not starts_sentence(tokens[at + 1..])
   }
 
   // This is the dot of "2p. m.", unless it could be that of "seat 2A. M. Lee". Either way,
   // `ranges.join` may yet find that it's inside a range.
-  if are_spaced_am_or_pm(tokens[at], next) and ends_with_digit(key[..key.size - 1]) {
+  if times.are_spaced_am_or_pm(tokens[at], next) and times.ends_with_digit(key[..key.size - 1]) {
     return key.has(':') or not starts_name_or_gate(tokens[at + 1..])
   }
 
@@ -218,7 +219,7 @@ fn is_airline_after_hash(tokens: [Token], at: Size) -> Bool {
 // The letters of "No.K.L." haven't been split from their "No." yet.
 fn never_closes_sentence(tokens: [Token], at: Size) -> Bool {
   key = tokens[at].key()
-  if ends_with_dotted_am_or_pm(key) { return not ends_time(tokens, at) }
+  if times.ends_with_dotted_am_or_pm(key) { return not ends_time(tokens, at) }
 
   is_title(key)
     or key is "approx" | "flt" | "ft" | "mt" | "nos" | "nr" | "vs"
@@ -232,43 +233,8 @@ pub fn ends_with_abbreviation(phrase: Str) -> Bool {
   last = tokens.last() else return false
   last.has_single_dot()
     and never_closes_sentence(tokens, tokens.size - 1)
-    and not (tokens.size == 1 and is_am_or_pm(last.key()))
+    and not (tokens.size == 1 and times.is_am_or_pm(last.key()))
 }
-
-pub fn ends_with_dotted_am_or_pm(key: Str) -> Bool { key.ends_with("a.m") or key.ends_with("p.m") }
-
-pub fn is_am_or_pm(key: Str) -> Bool { key is "am" | "pm" | "a.m" | "p.m" }
-
-// `size` counts the tokens of the number and its am or pm. It `is_doubtful` if the dot between the
-// letters looks like a full stop, as in "seat 2A. M 12" and "2 a . m".
-pub data Timed { number: Str, size: Size, is_doubtful: Bool }
-
-// Returns the number that these tokens begin with, if it has an am or a pm that ends in a later
-// token, as in "2 pm", "2 p. m" and "2p m".
-pub fn before_am_or_pm(tokens: [Token]) -> Timed? {
-  [first, second, ..] = tokens else return none
-  is_joined = are_spaced_am_or_pm(first, second)
-  number = first.text[..first.text.size - if is_joined { 1 } else { 0 }]
-  if not ends_with_digit(number) { return none }
-  if is_joined {
-    return Timed { number, size: 2, is_doubtful: first.ends_sentence }
-  }
-
-  if not first.runs_on() { return none }
-  if is_am_or_pm(second.key()) { return Timed { number, size: 2, is_doubtful: false } }
-
-  is_spaced = second.text.size == 1 and are_spaced_am_or_pm(second, try tokens.get(2))
-  if is_spaced { Timed { number, size: 3, is_doubtful: second.ends_sentence } } else { none }
-}
-
-// Only the last letter of `first` counts. Spaces and one dot may come between the letters.
-fn are_spaced_am_or_pm(first: Token, second: Token) -> Bool {
-  second.text is "m" | "M"
-    and first.text[first.text.size - 1].lower_ascii() is 'a' | 'p'
-    and unicode.trim(first.gap) is "" | "."
-}
-
-fn ends_with_digit(text: Str) -> Bool { text.bytes.last() is some(byte) and byte.is_digit() }
 
 fn is_title(key: Str) -> Bool {
   key is "mr" | "mrs" | "ms" | "mx" | "dr" | "prof" | "st" | "capt" | "sgt" | "lt" | "rev"
@@ -283,7 +249,7 @@ fn may_close_sentence(key: Str) -> Bool {
 // not someone's initials.
 fn ends_time(tokens: [Token], am_or_pm: Size) -> Bool {
   key = tokens[am_or_pm].key()
-  if not is_am_or_pm(key) { return is_number_or_time(key[..key.size - "a.m".size]) }
+  if not times.is_am_or_pm(key) { return is_number_or_time(key[..key.size - "a.m".size]) }
   tokens.get(am_or_pm - 1) is some(before) and before.runs_on() and is_number_or_time(before.key())
 }
 
@@ -299,7 +265,7 @@ fn is_number_or_time(key: Str) -> Bool {
 
 // A time such as "the 10 a.m." goes on to say what it's the time of.
 fn has_article(tokens: [Token], am_or_pm: Size) -> Bool {
-  time_start = if is_am_or_pm(tokens[am_or_pm].key()) { am_or_pm - 1 } else { am_or_pm }
+  time_start = if times.is_am_or_pm(tokens[am_or_pm].key()) { am_or_pm - 1 } else { am_or_pm }
   tokens.get(time_start - 1)?.key() is some("the" | "a" | "an" | "your" | "our")
 }
 
