@@ -4,6 +4,7 @@ import unicode
 import ./blanks { Values }
 import ./division
 import ./library { Clip }
+import ./sentences
 import ./tokens { Token }
 
 // A clip's text would replace what's been typed from the byte offset `start` to the cursor.
@@ -18,7 +19,7 @@ pub type Phrasebook { phrases: List<Phrase> }
 pub fn Phrasebook.new(clips: [Clip]) -> Phrasebook {
   var phrases = List<Phrase>()
   for at, clip in clips {
-    all = tokens.split(clip.text)
+    all = sentences.split(clip.text)
     key = all.map(token => closed_key(token)).join("")
     ranges = all.filter_map(token => token.range?.spelling)
     phrases.push(Phrase { key, is_ending: clip.is_ending(), ranges, clip: at })
@@ -57,7 +58,7 @@ pub fn Phrasebook.offers(self, before_cursor: Str, after_cursor: Str) -> List<Of
 // Phrases that match more of what's been typed come first. Between words, if none is under way,
 // every phrase is offered. In the middle of a word, none is.
 fn Phrasebook.offers_for(self, before_cursor: Str, after_cursor: Str) -> List<Offer> {
-  typed = tokens.split(before_cursor)
+  typed = sentences.split(before_cursor)
   is_in_word = typed.last()?.end == before_cursor.size
   if is_in_word and starts_with_word(after_cursor) { return [] }
 

@@ -1,10 +1,12 @@
 // Expands typed text into the words that are spoken. Announcements and clips both go through it, so
 // a clip of "gate 12" matches a typed "Gate twelve".
 import ./airlines
+import ./numero { is_no }
 import ./ranges
+import ./sentences
 import ./spoken { is_digits }
 import ./times
-import ./tokens { Token, is_no }
+import ./tokens { Token }
 
 // `start` and `end` are the byte offsets of the token that the word came from. `has_pause` says
 // that punctuation was typed after the word, or that it's a range. The words of "10-20 AM403" need
@@ -30,7 +32,7 @@ const short_words = "am an as at be by do go if in is it no of on or pm so to up
 pub fn expand(text: Str) -> List<Word> {
   claim if result.last() is some(last) { last.ends_sentence }
 
-  var all = tokens.split(text), words = List<Word>(), context = Context.ordinary
+  var all = sentences.split(text), words = List<Word>(), context = Context.ordinary
   var at: Size = 0, spaced_flight_end = 0
   while at < all.size {
     invariant if at >= all.size and words.last() is some(last) { last.ends_sentence }
@@ -123,7 +125,7 @@ fn has_recent_no(before: [Token]) -> Bool {
 }
 
 // Returns whether a token is a "no" that stands for "number". If so, its dot ends no sentence,
-// whatever `tokens.split` made of it without knowing what a code is.
+// whatever `sentences.split` made of it without knowing what a code is.
 fn means_number(all: [Token], at: Size, is_flight: Bool) -> Bool {
   if not is_no(all[at]) { return false }
 
@@ -140,7 +142,7 @@ fn means_number(all: [Token], at: Size, is_flight: Bool) -> Bool {
   previous = if at > 0 and not all[at - 1].ends_sentence { all[at - 1].key() } else { "" }
   if not is_dotted and not (is_flight and previous is "flight" | "flights") { return false }
 
-  starts_code(next, all.get(at + 2), is_flight) or tokens.is_no_before_letter(all, at)
+  starts_code(next, all.get(at + 2), is_flight) or numero.is_before_letter(all, at)
 }
 
 // Returns whether a flight number, a gate or a seat begins at this token, even as part of a range.

@@ -278,6 +278,6 @@ test "every token is spoken, in order" (text: Text) {
   words = expand(text)
   var starts = words.map(word => word.start)
   starts.dedup()
-  expect starts == tokens.split(text).map(token => token.start)
+  expect starts == sentences.split(text).map(token => token.start)
   expect words.all(word => not word.text.is_empty())
 }

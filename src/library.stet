@@ -2,6 +2,7 @@
 import csv
 import unicode
 import ./expansion { Word }
+import ./sentences
 import ./tokens
 
 pub type Milliseconds = u32 where it > 0
@@ -36,7 +37,7 @@ pub fn Clip.of(file: Str, length_ms: Milliseconds, phrase: Str, is_ending: Bool)
   words[words.size - 1].ends_sentence = is_ending
   (text, stops) =
     unicode.split_suffix_where(phrase, char => char.is_space() or tokens.is_stop(char))
-  keeps_dot = stops.starts_with(".") and tokens.ends_with_abbreviation(phrase)
+  keeps_dot = stops.starts_with(".") and sentences.ends_with_abbreviation(phrase)
   Clip { file, length_ms, text, keeps_dot, words }
 }
 

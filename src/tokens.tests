@@ -1,47 +1,12 @@
-// Returns the tokens, with a bar after each one that ends a sentence.
-fn marked(text: Str) -> Text {
-  split(text).map(token => if token.ends_sentence { "{token.text}|" } else { token.text }).join(" ")
-}
-
-test "punctuation that isn't spoken is left out" {
-  expect marked("") == "" and marked(" ... ") == ""
-  expect marked(`Sir, "check-in" (hall 2) – is open`) == "Sir check in hall 2 is open"
-  expect marked("gate\n5\u{a0}now") == "gate 5 now"
-}
-
-test "marks that change a meaning are kept" {
-  expect marked("don’t 14:35 1,200 3.5 10-20 -5") == "don’t 14:35 1,200 3.5 10-20 -5"
-  expect marked("$5 & 10%") == "$ 5 & 10 %"
-  expect marked("gates 1, 2") == "gates 1 2"
-}
-
-test "a sentence ends at a full stop, an exclamation mark or a question mark" {
-  expect marked("Go to gate B. Thanks! ready? yes") == "Go to gate B| Thanks| ready| yes"
-  expect marked(`Say "stop". Go .`) == "Say stop| Go|"
-  expect marked("Wait; go: now,\nplease") == "Wait go now please"
-}
-
-test "an abbreviation doesn't end a sentence" {
-  expect marked("Mr. J. K. Lee, to St. Louis") == "Mr J K Lee to St Louis"
-  expect marked("flight no. 5 to U.S. Customs") == "flight no 5 to U.S Customs"
-  expect marked("at 5 p.m. today") == "at 5 p.m today"
-  expect marked("at 5 p.m. Thank you") == "at 5 p.m| Thank you"
-  expect marked("at 5 p.m.; BA12 at 6") == "at 5 p.m BA12 at 6"
-  expect marked("liquids etc., and No. Go") == "liquids etc and No| Go"
-}
-
-test "nor does an initial, even straight after the dot of a \"No.\"" {
-  expect marked("John F. Kennedy to gates A and B. Go") == "John F Kennedy to gates A and B Go"
-  expect marked("No.F. Kennedy") == "No| F Kennedy"
-}
+import ./sentences
 
 test "keys ignore case, and how accents and apostrophes were typed" {
-  expect split("ZÜRICH’S")[0].key() == split("zu\u{308}rich's")[0].key()
+  expect find("ZÜRICH’S")[0].key() == find("zu\u{308}rich's")[0].key()
 }
 
 test "tokens are pieces of the text, in order, and no letter or digit is lost" (text: Text) {
   var done = 0
-  for token in split(text) {
+  for token in sentences.split(text) {
     expect done <= token.start < token.end
     expect text[token.start..token.end].chars.filter(char => not is_unseen(char))
       == token.text.char_list()
