@@ -138,10 +138,10 @@ test "anything but a single dot ends a sentence after a letter, as does the end 
   expect expansion.expand(text + each(".", ". ", ".)")).last()?.ends_sentence == true
 }
 
-const places = "Gate Seat Row Zone Group Terminal Pier Concourse Hall"
+const listed_places = "Gate Seat Row Zone Group Terminal Pier Concourse Hall"
 
 test "one dot is enough after the letter of a place" (letter: Letter) {
-  place = each(places.words().list()) + each("", "s")
+  place = each(listed_places.words().list()) + each("", "s")
   text = "Go to {place}{each(" ", " \u{a0}\n", " number ")}{letter.typed()}."
   expect is_closed(text)
 }

@@ -5,8 +5,11 @@ import ./tokens { Token }
 
 pub fn is_no(token: Token) -> Bool { token.text.equals_no_case_ascii("no") }
 
-// Splits a token such as No.5 or No.BA as a space after its dot would. This comes after ranges are
-// joined, so that "No.5 - No.9" keeps its dash.
+// Returns a key such as no.5 or no.k.l without its "no.", for a rule that's asked before
+// `split_off` has parted them.
+pub fn without_sign(key: Str) -> Str { key.trim_prefix("no.") }
+
+// Splits a token such as No.5 or No.BA as a space after its dot would.
 pub fn split_off(token: Token) -> (Token, Token)? {
   size = "no.".size
   if not token.text.first_bytes(size).equals_no_case_ascii("no.") { return none }
@@ -24,14 +27,7 @@ pub fn split_off(token: Token) -> (Token, Token)? {
   })
 
   code = Token { ..token, text: token.text[size..], start: token.start + size, range }
-  no = Token {
-    text: token.text[..size - 1],
-    start: token.start,
-    end: code.start - 1,
-    gap: ".",
-    ends_sentence: not first[0].is_digit(),
-  }
-
+  no = Token { text: token.text[..size - 1], start: token.start, end: code.start - 1, gap: "." }
   (no, code)
 }
 

@@ -62,7 +62,7 @@ fn through_word_at(all: [Token], at: Size) -> [Token] {
 fn typed_words(all: [Token]) -> List<[Token]> {
   var words = List<[Token]>(), start = 0, time_end = 0
   for end in 1..=all.size {
-    if time_size(all[end - 1..]) is some(size) { time_end = end - 1 + size }
+    if times.spaced(all[end - 1..]) is some(time) { time_end = end - 1 + time.token_count }
     if end < time_end or (end < all.size and are_touching(all[end - 1], all[end])) { continue }
 
     words.push(all[start..end])
@@ -72,17 +72,6 @@ fn typed_words(all: [Token]) -> List<[Token]> {
   words
 }
 
-// If these tokens begin with a time such as 2 p m, returns how many of them it takes. A doubtful
-// one counts where a dash would otherwise be lost, as in "9A. M - 11".
-fn time_size(all: [Token]) -> Size? {
-  time = try times.before_am_or_pm(all)
-  if not time.is_doubtful { return time.size }
-
-  rest = all[time.size..]
-  is_in_range = not rest.is_empty() and are_linked(all[..time.size], through_word_at(rest, 0))
-  if is_in_range { time.size } else { none }
-}
-
 pub fn are_touching(left: Token, right: Token) -> Bool {
   left.end == right.start
     and left.text != "&"
@@ -90,10 +79,18 @@ pub fn are_touching(left: Token, right: Token) -> Bool {
     and not starts_with_dash(right.text)
 }
 
-// In "10 -15", the dash was taken for the sign of the second token.
 fn are_linked(left: [Token], right: [Token]) -> Bool {
-  gap = left[left.size - 1].gap
-  (tokens.has_dash(gap) or starts_with_dash(right[0].text)) and has_digit(left) and has_digit(right)
+  has_dash_between(left[left.size - 1], right[0]) and has_digit(left) and has_digit(right)
+}
+
+// Returns whether a dash and another side of a range follow the last token of a side.
+pub fn leads_to_side(last: Token, rest: [Token]) -> Bool {
+  not rest.is_empty() and has_dash_between(last, rest[0]) and has_digit(through_word_at(rest, 0))
+}
+
+// In "10 -15", the dash was taken for the sign of the second token.
+fn has_dash_between(left: Token, right: Token) -> Bool {
+  tokens.has_dash(left.gap) or starts_with_dash(right.text)
 }
 
 fn has_digit(word: [Token]) -> Bool {

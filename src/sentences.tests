@@ -34,3 +34,9 @@ test "nor does an initial, even straight after the dot of a \"No.\"" {
   expect marked("John F. Kennedy to gates A and B. Go") == "John F Kennedy to gates A and B Go"
   expect marked("No.F. Kennedy") == "No| F Kennedy"
 }
+
+test "a letter is an initial if it's one either as typed or once the tokens are regrouped" {
+  expect marked("No.row F. Go") == "No| row F Go"
+  expect marked("No.Mr Hall J. Lee") == "No| Mr Hall J Lee"
+  expect marked("1 - 5/gate F. Go") == "1 - 5/gate F Go"
+}

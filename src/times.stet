@@ -1,5 +1,6 @@
 // Finds the times among tokens, such as 14:35, 2:30pm and 2 p. m., and says them.
 import unicode
+import ./numero
 import ./spoken
 import ./tokens { Token }
 
@@ -7,42 +8,62 @@ pub fn ends_with_dotted_am_or_pm(key: Str) -> Bool { key.ends_with("a.m") or key
 
 pub fn is_am_or_pm(key: Str) -> Bool { key is "am" | "pm" | "a.m" | "p.m" }
 
-// `size` counts the tokens of the number and its am or pm. It `is_doubtful` if the dot between the
-// letters looks like a full stop, as in "seat 2A. M 12" and "2 a . m".
-pub data Timed { number: Str, size: Size, is_doubtful: Bool }
+// A time whose am or pm ends in a later token than its number, as in "2 pm", "2 p. m" and "2p m".
+pub data SpacedTime { number: Str, token_count: Size }
 
-// Returns the number that these tokens begin with, if it has an am or a pm that ends in a later
-// token, as in "2 pm", "2 p. m" and "2p m".
-pub fn before_am_or_pm(all: [Token]) -> Timed? {
+// Returns the time that these tokens begin with. No sentence ends inside one.
+pub fn spaced(all: [Token]) -> SpacedTime? {
   [first, second, ..] = all else return none
-  is_joined = are_spaced_am_or_pm(first, second)
-  number = first.text[..first.text.size - if is_joined { 1 } else { 0 }]
-  if not ends_with_digit(number) { return none }
-  if is_joined {
-    return Timed { number, size: 2, is_doubtful: first.ends_sentence }
-  }
+  has_letter = are_spaced_am_or_pm(first, second)
+  number = first.text[..first.text.size - if has_letter { 1 } else { 0 }]
+  if not ends_with_digit(number) or not first.runs_on() { return none }
+  if has_letter or is_am_or_pm(second.key()) { return SpacedTime { number, token_count: 2 } }
 
-  if not first.runs_on() { return none }
-  if is_am_or_pm(second.key()) { return Timed { number, size: 2, is_doubtful: false } }
+  is_spaced =
+    second.text.size == 1 and second.runs_on() and are_spaced_am_or_pm(second, try all.get(2))
+  if is_spaced { SpacedTime { number, token_count: 3 } } else { none }
+}
 
-  is_spaced = second.text.size == 1 and are_spaced_am_or_pm(second, try all.get(2))
-  if is_spaced { Timed { number, size: 3, is_doubtful: second.ends_sentence } } else { none }
+// Returns whether the gap after a token is between what could be a time's letters, as in "2p. m"
+// and "2 p . m".
+pub fn is_between_letters(all: [Token], at: Size) -> Bool {
+  next = all.get(at + 1) else return false
+  if not are_spaced_am_or_pm(all[at], next) { return false }
+
+  number = all[at].text[..all[at].text.size - 1]
+  if not number.is_empty() { return ends_with_digit(number) }
+  all.get(at - 1) is some(before) and before.runs_on() and ends_with_digit(before.text)
 }
 
 // Only the last letter of `first` counts. Spaces and one dot may come between the letters.
-pub fn are_spaced_am_or_pm(first: Token, second: Token) -> Bool {
+fn are_spaced_am_or_pm(first: Token, second: Token) -> Bool {
   second.text is "m" | "M"
     and first.text[first.text.size - 1].lower_ascii() is 'a' | 'p'
     and unicode.trim(first.gap) is "" | "."
 }
 
-pub fn ends_with_digit(text: Str) -> Bool { text.bytes.last() is some(byte) and byte.is_digit() }
+fn ends_with_digit(text: Str) -> Bool { text.bytes.last() is some(byte) and byte.is_digit() }
+
+// Returns whether the a.m or p.m that a token ends with is a time's, as in "two p.m" and "2p.m",
+// and not someone's initials.
+pub fn follows_hour(all: [Token], am_or_pm: Size) -> Bool {
+  key = all[am_or_pm].key()
+  if not is_am_or_pm(key) { return is_number_or_time(key[..key.size - "a.m".size]) }
+  all.get(am_or_pm - 1) is some(before) and before.runs_on() and is_number_or_time(before.key())
+}
+
+fn is_number_or_time(key: Str) -> Bool {
+  number = numero.without_sign(key)
+  if number.chars.any(char => unicode.is_letter(char)) {
+    spoken.is_number_word(number) or number is "o'clock" | "noon" | "midday" | "midnight"
+  } else {
+    number.chars.any(char => unicode.is_digit(char))
+  }
+}
 
 // Says the first token of a time such as 2:30 pm, 2:30 p m or 2:30p m.
 pub fn said_before_am_or_pm(all: [Token]) -> Text? {
-  time = try before_am_or_pm(all)
-  if time.is_doubtful { return none }
-
+  time = try spaced(all)
   letter = all[0].text[time.number.size..].lower_ascii()
   Text("{try spoken.twelve_hour_time(time.number)} {letter}".trim())
 }

@@ -114,6 +114,10 @@ pub fn is_one_letter(text: Str) -> Bool {
   text.char_count() == 1 and text.chars.all(char => unicode.is_letter(char))
 }
 
+pub fn starts_with_capital(text: Str) -> Bool {
+  text.chars.first() is some(char) and unicode.is_upper(char)
+}
+
 // Returns true for letters with dots between them, such as U.S and p.m.
 pub fn is_dotted_letters(text: Str) -> Bool {
   text.has('.') and text.split('.').all(part => is_one_letter(part))
