@@ -1,7 +1,7 @@
 // Keeps a range such as 10 - 15 together. Its dash may mean "to" or only a pause, so it can neither
 // be dropped nor be said by anything but a clip of the same range.
 import unicode
-import ./airlines
+import ./flights
 import ./times
 import ./tokens { Token, is_dash }
 
@@ -42,13 +42,13 @@ pub fn of_flights(text: Str, all: [Token]) -> (Token, Size)? {
 
   if sides.size == 1 and all[1..size].all(token => token.range is none) { return none }
 
-  closed_up = sides.map(side => airlines.closed_up(side))
+  closed_up = sides.map(side => flights.closed_up(side))
   (range_token(text, closed_up.map(side => side[..])), size)
 }
 
 // Returns the first word, counting a code such as K L12 as one.
 fn flight_side(all: [Token]) -> [Token] {
-  through_word_at(all, airlines.joined(all)?.number_at else 0)
+  through_word_at(all, flights.joined(all)?.number_at else 0)
 }
 
 // Returns the tokens up to the one at `at`, and those after it that touch.
@@ -80,12 +80,14 @@ pub fn are_touching(left: Token, right: Token) -> Bool {
 }
 
 fn are_linked(left: [Token], right: [Token]) -> Bool {
-  has_dash_between(left[left.size - 1], right[0]) and has_digit(left) and has_digit(right)
+  has_dash_between(left[left.size - 1], right[0]) and has_any_digit(left) and has_any_digit(right)
 }
 
 // Returns whether a dash and another side of a range follow the last token of a side.
 pub fn leads_to_side(last: Token, rest: [Token]) -> Bool {
-  not rest.is_empty() and has_dash_between(last, rest[0]) and has_digit(through_word_at(rest, 0))
+  not rest.is_empty()
+    and has_dash_between(last, rest[0])
+    and has_any_digit(through_word_at(rest, 0))
 }
 
 // In "10 -15", the dash was taken for the sign of the second token.
@@ -93,7 +95,8 @@ fn has_dash_between(left: Token, right: Token) -> Bool {
   tokens.has_dash(left.gap) or starts_with_dash(right.text)
 }
 
-fn has_digit(word: [Token]) -> Bool {
+// A digit of any script counts, since a dash mustn't be lost even where a number can't be said.
+fn has_any_digit(word: [Token]) -> Bool {
   word.any(token => token.text.chars.any(char => unicode.is_digit(char)))
 }
 

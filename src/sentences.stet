@@ -7,7 +7,7 @@
 // 5. Later, `expansion.expand` drops the end after a "No." that it reads as "number". That depends
 //    on whether a flight number is expected, which isn't known here.
 import unicode
-import ./airlines
+import ./flights
 import ./initials
 import ./numero
 import ./ranges
@@ -55,7 +55,7 @@ fn ends_sentence(all: [Token], at: Size) -> Bool {
 
   if may_close_sentence(key) { return starts_sentence(rest) }
   if key == "no" { return not rest[0].text[0].is_digit() }
-  not is_airline_after_hash(all, at)
+  not flights.is_airline_after_hash(all, at)
 }
 
 // This comes after ranges are joined, so that "No.5 - No.9" keeps its dash.
@@ -132,12 +132,4 @@ fn starts_name_or_gate(all: [Token]) -> Bool {
   [letter, next, ..] = all else return false
   is_gate = spoken.is_digits(next.text) and not letter.gap.starts_with(".")
   starts_with_capital(letter.text) and (starts_with_capital(next.text) or is_gate)
-}
-
-// The B of "flight #B. A. 249" touches a symbol, so it's no initial.
-fn is_airline_after_hash(all: [Token], at: Size) -> Bool {
-  at >= 2
-    and all[at - 1].text == "#"
-    and all[at - 2].key() is "flight" | "flights" | "flt"
-    and airlines.may_be_spaced(all[at..])
 }
