@@ -1,7 +1,7 @@
 // Expands typed text into the words that are spoken. Announcements and clips both go through it, so
 // a clip of "gate 12" matches a typed "Gate twelve".
 import ./codes
-import ./flights
+import ./flights { Expected }
 import ./numero
 import ./ranges
 import ./sentences
@@ -14,15 +14,18 @@ import ./tokens { Token }
 // that pause, or they'd be read back as the range 10-20am.
 pub data Word { text: Text, ends_sentence: Bool, has_pause: Bool, start: Size, end: Size }
 
-// What the tokens so far have led a reader to expect.
-type Context =
-  | ordinary
-  | flight   // a flight number, as after "flight"
-  | flights  // a list of them, as after "flights"
-  | am_or_pm
+// What the tokens so far have led a reader to expect. `tokens_to_spell` counts those that are left
+// of a flight number, or the am or pm of a time.
+data Context { flights: Expected = :nothing, tokens_to_spell: Size = 0 }
 
-fn Context.after_flight(self) -> Context {
-  if self is :flights { :flights } else { :ordinary }
+// How the next tokens are said, and the context after them if their sentence goes on. Only a range
+// of flights takes more than one token.
+data Reading {
+  said: Text,
+  context: Context = Context {},
+  token_count: Size = 1,
+  is_range: Bool = false,
+  is_numero: Bool = false,
 }
 
 // The end of the text always ends a sentence. A token that no rule fits, such as 25:61, is kept as
@@ -30,97 +33,80 @@ fn Context.after_flight(self) -> Context {
 pub fn expand(text: Str) -> List<Word> {
   claim if result.last() is some(last) { last.ends_sentence }
 
-  var all = sentences.split(text), words = List<Word>(), context = Context.ordinary
-  var at: Size = 0, spaced_flight_end = 0
+  all = sentences.split(text)
+  var words = List<Word>(), context = Context {}, at: Size = 0, range_end: Size = 0
   while at < all.size {
     invariant if at >= all.size and words.last() is some(last) { last.ends_sentence }
 
-    if numero.is_denial(all, at) { context = :ordinary }
+    if numero.is_denial(all[range_end..], at - range_end) { context = Context {} }
 
-    // Single letters are only an airline where a flight number is expected.
-    is_flight = context is :flight | :flights
-    if is_flight {
-      if ranges.of_flights(text, all[at..]) is some((range, size)) {
-        at += size - 1
-        all[at] = range
-      } else if flights.spaced_flight_size(all[at..]) is some(size) {
-        spaced_flight_end = at + size
-      }
-    }
+    reading = read(all[range_end..], at - range_end, context)
+    (first, last) = (all[at], all[at + reading.token_count - 1])
+    at += reading.token_count
 
-    token = all[at]
-    is_number = numero.means_number(all, at, is_flight)
-    next = if token.ends_sentence and not is_number { none } else { all.get(at + 1) }
-    (said, context_after) = if is_number {
-      ("number", context)
-    } else if at < spaced_flight_end {
-      ends_flight = at + 1 == spaced_flight_end
-      (
-        spoken.spelled_without_dots(token.key()),
-        if ends_flight { context.after_flight() } else { context },
-      )
-    } else {
-      read(all[at..], context)
-    }
+    // A range is one word, so no rule may look back at the tokens that it was made of.
+    if reading.is_range { range_end = at }
 
-    context = if next is none { :ordinary } else { context_after }
+    ends_sentence = at == all.size or (last.ends_sentence and not reading.is_numero)
+    context = if ends_sentence { Context {} } else { reading.context }
 
-    parts = said.split(' ').list()
+    parts = reading.said.split(' ').list()
     for place, part in parts {
       is_last = place == parts.size - 1
       words.push(Word {
         text: part,
-        ends_sentence: is_last and next is none,
-        has_pause: is_last and (token.has_pause() or token.range is not none),
-        start: token.start,
-        end: token.end,
+        ends_sentence: is_last and ends_sentence,
+        has_pause: is_last and (reading.is_range or last.has_pause()),
+        start: first.start,
+        end: last.end,
       })
     }
-
-    at += 1
   }
 
   words
 }
 
-// Returns how the first token is said, and the context for the next one in its sentence.
-fn read(all: [Token], context: Context) -> (Text, Context) {
-  token = all[0]
-  next = all.get(1)
-  if token.range is some(range) { return (range.spelling, :ordinary) }
+// Reads from the token at `at`, by the first rule that fits.
+fn read(all: [Token], at: Size, context: Context) -> Reading {
+  (token, rest) = (all[at], all[at..])
+  is_flight = context.flights is not :nothing
+  if is_flight and ranges.of_flights(rest) is some((range, token_count)) {
+    return Reading { said: range.spelling, token_count, is_range: true }
+  }
+
+  if token.range is some(range) { return Reading { said: range.spelling, is_range: true } }
+  if numero.means_number(all, at, is_flight) {
+    return Reading { said: "number", context, is_numero: true }
+  }
 
   key = if token.text == "&" { "and" } else { token.key() }
-  is_flight = context is :flight | :flights
+  if context.tokens_to_spell > 0 { return spell(key, context.tokens_to_spell, context.flights) }
+  if flights.expected_after(token, key, context.flights) is some(expected) {
+    return Reading { said: key, context: Context { flights: expected } }
+  }
 
-  if key is "flight" | "flt" { return (key, :flight) }
-  if key == "flights" { return (key, :flights) }
+  if times.said_before_am_or_pm(rest) is some(said) {
+    return Reading { said, context: Context { tokens_to_spell: 1 } }
+  }
 
-  // Without their dots, NR and NOS are airlines.
-  written = if token.gap.starts_with(".") { "{key}." } else { key }
-  if is_flight and (key is "number" | "#" or written == "nr.") { return (key, context) }
-  if is_flight and (key == "numbers" or written == "nos.") { return (key, :flights) }
-  if context is :flights and key is "and" | "or" { return (key, context) }
-
-  if context is :am_or_pm { return (spoken.spelled_without_dots(key), :ordinary) }
-  if times.said_before_am_or_pm(all) is some(time) { return (time, :am_or_pm) }
   if times.said_whole(key) is some(time) {
-    return (if token.runs_on() { times.without_repeat(time, next) } else { time }, :ordinary)
+    return Reading { said: times.without_repeat(time, token, rest.get(1)) }
   }
 
-  if token.runs_on()
-      and next is some(digits)
-      and flights.is_flight_digits(digits.key())
-      and flights.is_airline(token.text, is_flight)
-      and times.said_before_am_or_pm(all[1..]) is none
-      and not times.is_length_of_time(digits, all.get(2)) {
-    return (spoken.spelled(key), if is_flight { context } else { :flight })
+  if flights.token_count(rest, key, is_flight) is some(count) {
+    return spell(key, count, if is_flight { context.flights } else { :one })
   }
 
-  if flights.is_flight_code(token.text, key, is_flight)
-      and not times.is_length_of_time(token, next) {
-    return (spoken.spelled(key), context.after_flight())
-  }
+  if tokens.is_dotted_letters(key) { return Reading { said: spoken.spelled_without_dots(key) } }
+  Reading { said: spoken.number(key) else codes.gate_or_seat(key) else key }
+}
 
-  if tokens.is_dotted_letters(key) { return (spoken.spelled_without_dots(key), :ordinary) }
-  (spoken.number(key) else codes.gate_or_seat(key) else key, :ordinary)
+// Spells the first of `count` tokens, and leaves the others to the context. After the last, another
+// flight is only expected in a list.
+fn spell(key: Str, count: Size, expected: Expected) -> Reading {
+  after: Expected = if count == 1 and expected is :one { :nothing } else { expected }
+  Reading {
+    said: spoken.spelled_without_dots(key),
+    context: Context { flights: after, tokens_to_spell: count - 1 },
+  }
 }

@@ -281,3 +281,12 @@ test "every token is spoken, in order" (text: Text) {
   expect starts == sentences.split(text).map(token => token.start)
   expect words.all(word => not word.text.is_empty())
 }
+
+test "a number that could be an airline is one after KL, but not after K L" {
+  expect said("flight KL 4A 12") == "flight k l four a one two|"
+  expect said("flight K L 4A 12") == "flight k l four a twelve|"
+}
+
+test "a word inside a range of flights doesn't change how a later \"No.\" is read" {
+  expect said("flight K L12 - K L15/gate No. B") == "flight kl12-kl15/gate no| b|"
+}

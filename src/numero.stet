@@ -46,7 +46,7 @@ pub fn is_before_letter(all: [Token], at: Size) -> Bool {
 }
 
 // Returns whether a token is a "no" that stands for "number". If so, its dot ends no sentence,
-// whatever `sentences.split` made of it without knowing what a code is.
+// whatever `sentences.split` made of it without knowing whether a flight number is expected.
 pub fn means_number(all: [Token], at: Size, is_flight: Bool) -> Bool {
   if not is_no(all[at]) { return false }
 
@@ -58,24 +58,14 @@ pub fn means_number(all: [Token], at: Size, is_flight: Bool) -> Bool {
 
   if tokens.has_stop(gap.trim_prefix(".")) { return false }
 
-  if is_flight and flights.spaced_airline(all[at + 1..]) is not none { return true }
+  if is_flight and flights.spaced_flight(all[at + 1..]) is not none { return true }
 
   previous = if at > 0 and not all[at - 1].ends_sentence { all[at - 1].key() } else { "" }
   if not is_dotted and not (is_flight and previous is "flight" | "flights") { return false }
 
-  starts_code(next, all.get(at + 2), is_flight) or is_before_letter(all, at)
-}
-
-// Returns whether a flight number, a gate or a seat begins at this token, even as part of a range.
-fn starts_code(token: Token, next: Token?, is_flight: Bool) -> Bool {
-  text = token.first_part()
-  key = tokens.key_of(text)
-  flights.is_flight_code(text, key, is_flight)
-    or codes.gate_or_seat(key) is not none
-    or (flights.is_airline(text, is_flight)
-      and token.runs_on()
-      and next is some(digits)
-      and flights.is_flight_digits(digits.first_part()))
+  flights.starts_unspaced(all[at + 1..], is_flight)
+    or codes.gate_or_seat(tokens.key_of(next.first_part())) is not none
+    or is_before_letter(all, at)
 }
 
 // A "no" that begins a clause, as in "on this flight, no 15 kg bags", is no part of a flight

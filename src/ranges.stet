@@ -30,7 +30,7 @@ pub fn join(text: Str, all: [Token]) -> List<Token> {
 
 // Where a flight number is expected, K L12 - K L15 is a range just as KL12 - KL15 is. Returns the
 // range that these tokens begin with, if `join` left it in pieces, and how many of them it takes.
-pub fn of_flights(text: Str, all: [Token]) -> (Token, Size)? {
+pub fn of_flights(all: [Token]) -> (Range, Size)? {
   var sides = List<[Token]>(), size: Size = 0
   while size < all.size {
     side = flight_side(all[size..])
@@ -43,7 +43,7 @@ pub fn of_flights(text: Str, all: [Token]) -> (Token, Size)? {
   if sides.size == 1 and all[1..size].all(token => token.range is none) { return none }
 
   closed_up = sides.map(side => flights.closed_up(side))
-  (range_token(text, closed_up.map(side => side[..])), size)
+  (range_of(closed_up.map(side => side[..])), size)
 }
 
 // Returns the first word, counting a code such as K L12 as one.
@@ -102,9 +102,15 @@ fn has_any_digit(word: [Token]) -> Bool {
 
 fn starts_with_dash(text: Str) -> Bool { text.chars.first() is some(char) and is_dash(char) }
 
-// The spelling is listed to be recorded, so it has to read back as the same range.
 fn range_token(text: Str, sides: [[Token]]) -> Token {
-  var spelling = "", parts = List<Text>(), last = sides[0][0]
+  last_side = sides[sides.size - 1]
+  (start, last) = (sides[0][0].start, last_side[last_side.size - 1])
+  Token { ..last, text: text[start..last.end], start, range: range_of(sides) }
+}
+
+// The spelling is listed to be recorded, so it has to read back as the same range.
+fn range_of(sides: [[Token]]) -> Range {
+  var spelling = "", parts = List<Text>()
   for at, side in sides {
     if at > 0 { spelling.add(link(sides[at - 1], side[0])) }
 
@@ -113,13 +119,11 @@ fn range_token(text: Str, sides: [[Token]]) -> Token {
       (_, unsigned) = unicode.split_prefix_where(part, char => at > 0 and is_dash(char))
       spelling.add(unsigned)
       parts.push(unsigned)
-      last = token
     }
   }
 
   spelling = tokens.key_of(spelling).replace("a.m", "am").replace("p.m", "pm")
-  start = sides[0][0].start
-  Token { ..last, text: text[start..last.end], start, range: Range { spelling, parts } }
+  Range { spelling, parts }
 }
 
 // Spells what's between two sides. A stop and a minus sign stay, so that a clip of 5-10 says

@@ -77,7 +77,9 @@ pub fn said_whole(key: Str) -> Text? {
 }
 
 // Leaves a time's last word to the next token if that says it, as in "9:00 o'clock".
-pub fn without_repeat(time: Str, next: Token?) -> Text {
+pub fn without_repeat(time: Str, token: Token, next: Token?) -> Text {
+  if not token.runs_on() { return time }
+
   match next?.key() else "" {
     "o'clock" => time.trim_suffix(" o'clock")
     "midnight" if time == "midnight" => "twelve"
