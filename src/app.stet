@@ -80,12 +80,24 @@ fn fill_and_plan(library: Library, text: Str, values: Values) -> (Frozen<Filled>
   (Frozen.of(filled), Frozen.of(plan))
 }
 
+// Every change to the text or the values is made here, so that `filled` and `plan` follow it. The
+// caller can't make it first, since the type's claims have to hold whenever a method is called.
+// Returns whether there was anything to follow.
+fn App.update(edit self, change: fn(edit Editor), take new_values: Values? = none) -> Bool {
+  text = @editor.text()
+  change(edit @editor)
+  if @editor.text() == text and new_values is none { return false }
+
+  if take new_values is some(values) { @values = Frozen.of(values) }
+  (@filled, @plan) = fill_and_plan(@library.value, @editor.text(), @values.value)
+  true
+}
+
 // Applies a key or a paste to the text. Returns false if it isn't one that edits or moves.
 pub fn App.handle_event(edit self, event: Event) -> Bool {
-  (text, cursor) = (@editor.text(), @editor.before_cursor.size)
-  is_handled = @editor.handle_event(event)
-  if @editor.text() != text {
-    (@filled, @plan) = fill_and_plan(@library.value, @editor.text(), @values.value)
+  cursor = @editor.before_cursor.size
+  var is_handled = false
+  if @update((edit editor) => { is_handled = editor.handle_event(event) }) {
     @text_changed()
   } else if @editor.before_cursor.size != cursor {
     @close_offers()
@@ -124,17 +136,18 @@ pub fn App.complete(edit self) {
     return
   }
 
-  @editor.end_undo_step()
-  _ = @editor.replace(offer.start, @editor.before_cursor.size, text)
-  @editor.end_undo_step()
-  (@filled, @plan) = fill_and_plan(@library.value, @editor.text(), @values.value)
+  _ = @update((edit editor) => {
+    editor.end_undo_step()
+    _ = editor.replace(offer.start, editor.before_cursor.size, text)
+    editor.end_undo_step()
+  })
+
   @text_changed()
 }
 
 // Replaces the values of every announcement.
 pub fn App.set_values(edit self, take values: Values) {
-  @values = Frozen.of(values)
-  (@filled, @plan) = fill_and_plan(@library.value, @editor.text(), @values.value)
+  _ = @update((edit _) => {}, new_values: values)
   @notice = none
 }
 
@@ -163,8 +176,7 @@ pub fn App.open_saved(edit self) {
 
 // Replaces the text as one step to undo, and asks for the values if any is empty.
 pub fn App.load(edit self, text: Str) {
-  @editor.set_text(text, "")
-  (@filled, @plan) = fill_and_plan(@library.value, @editor.text(), @values.value)
+  _ = @update((edit editor) => editor.set_text(text, ""))
   @text_changed()
   if @plan.outcome is some(:needs_values(_)) { @open_values() }
 }
