@@ -120,7 +120,7 @@ spec fn without_repeats(found: [Gap]) -> [Gap] {
 pub fn missing_phrases(library: Library, words: [Word], found: [Gap]) -> List<MissingPhrase> {
   spec kept = without_repeats(found)
   claim result.map(phrase => phrase.words) == kept.map(gap => gap.phrase.words)
-  claim if is_enough(library, words, first_of_each(found).map(gap => gap.phrase)) {
+  claim if can_say_once_recorded(library, words, first_of_each(found).map(gap => gap.phrase)) {
     result == kept.map(gap => gap.phrase)
   } else {
     every at, first in kept {
@@ -131,17 +131,23 @@ pub fn missing_phrases(library: Library, words: [Word], found: [Gap]) -> List<Mi
 
   firsts = first_of_each(found)
   mid_sentence = Set.of(found.filter(gap => not gap.phrase.ends_sentence).map(gap => gap.spoken))
-  as_first = firsts.map(gap => gap.phrase)
-  for_all = firsts.map(gap => MissingPhrase {
+  as_first_found = firsts.map(gap => gap.phrase)
+
+  // Here a phrase is only an ending if all its repeats end sentences too.
+  fit_for_repeats = firsts.map(gap => MissingPhrase {
     ..gap.phrase,
     ends_sentence: not mid_sentence.has(gap.spoken),
   })
 
-  if as_first == for_all or is_enough(library, words, as_first) { as_first } else { for_all }
+  if as_first_found == fit_for_repeats or can_say_once_recorded(library, words, as_first_found) {
+    as_first_found
+  } else {
+    fit_for_repeats
+  }
 }
 
 // Returns whether the words could be said once these phrases were recorded.
-fn is_enough(library: Library, words: [Word], phrases: [MissingPhrase]) -> Bool {
+fn can_say_once_recorded(library: Library, words: [Word], phrases: [MissingPhrase]) -> Bool {
   // The library may be large, so only the clips that fit somewhere are copied.
   var usable = Set<Size>(), recorded = Library.new()
   for at, word in words {

@@ -55,8 +55,8 @@ test "the phrases are what's left when the clips are struck out, once each and i
     ordinary.push_unique(if left.has(words) { words } else { phrase })
   }
 
-  is_enough = to_record(typed(said), recorded + firsts).is_empty()
-  expect to_record(typed(said), recorded) == if is_enough { firsts } else { ordinary }
+  can_say_once_recorded = to_record(typed(said), recorded + firsts).is_empty()
+  expect to_record(typed(said), recorded) == if can_say_once_recorded { firsts } else { ordinary }
 }
 
 test "nobody is asked to record what wasn't typed, or what a clip could say" (

@@ -17,7 +17,7 @@ import ./view
 // Edits an announcement that's to be spoken from recorded clips.
 data Options {
   clips: cli.File,   // a CSV file with the columns file, length_ms, ends_sentence and words
-  out: cli.File,     // where Ctrl-S saves the playlist or the missing phrases, as JSON
+  out: cli.File,     // where Ctrl-S exports the playlist or the missing phrases, as JSON
   text: Text = "",   // start with this announcement
   saved: cli.File?,  // a CSV file of saved announcements, with the columns name and text
 }
@@ -40,8 +40,8 @@ claim never uses files except [
   saved.save,
 ]
 
-// Returns false if there are no words. It plans afresh, so what's saved never depends on the screen
-// being up to date. Every outcome goes to one file, so that it replaces an older playlist.
+// Returns false if there are no words. It plans afresh, so what's exported never depends on the
+// screen being up to date. Every outcome goes to one file, so that it replaces an older playlist.
 fn export(out: Path, clips: Library, text: Str, values: Values) -> Bool {
   claim before io.save(path, bytes) {
     identical(path, out)
@@ -64,12 +64,12 @@ fn export(out: Path, clips: Library, text: Str, values: Values) -> Bool {
 fn export_on_request(edit app: App, out: Path) {
   if not ui.is_pressed(:char('s'), mods: :ctrl, help: "export") { return }
 
-  is_saved = export(out, app.library.value, app.editor.text(), app.values.value) catch e {
+  is_exported = export(out, app.library.value, app.editor.text(), app.values.value) catch e {
     app.notice = :export_failed("{e}")
     return
   }
 
-  if is_saved { app.mark_exported() } else { app.notice = :nothing_to_export }
+  if is_exported { app.mark_exported() } else { app.notice = :nothing_to_export }
 }
 
 fn save_on_request(edit app: App, file: Path) {
@@ -117,8 +117,8 @@ fn run_on_screen(edit app: App, out: Path, saved_file: Path?) -> ui.Ending {
   ending
 }
 
-// Returns whether saving to either path would write the same file, even one that doesn't exist yet.
-// Both come whole from the command line, so their links can be trusted.
+// Returns whether writing to either path would change the same file, even one that doesn't exist
+// yet. Both come whole from the command line, so their links can be trusted.
 fn is_same_target(first: Path, second: Path) -> Bool {
   if io.is_same_file(first, second) { return true }
 
