@@ -1,6 +1,6 @@
 import ./expansion
 import ./planning
-import ./samples { Said, SampleClips, library_of, typed, values_of }
+import ./samples { Said, SampleClips, library_of, one_of, typed, values_of }
 
 const phrases: List<Text> = [
   "Please proceed to gate",
@@ -141,7 +141,7 @@ const fragments: List<Text> = [
 
 type Fragments = List<u8> where it.size <= 3
 
-fn joined(picks: Fragments) -> Text { picks.map(pick => fragments[pick % fragments.size]).join("") }
+fn joined(picks: Fragments) -> Text { picks.map(pick => one_of(fragments, pick)).join("") }
 
 // Returns whether `text` is heard as this recording, when it's between `before` and `after`.
 fn is_heard(recording: Recording, is_ending: Bool, before: Str, text: Str, after: Str) -> Bool {

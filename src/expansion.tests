@@ -1,3 +1,5 @@
+import ./samples { Capital, FlightDigits, Separator }
+
 // Returns the spoken words, with a bar after each one that ends a sentence.
 fn said(text: Str) -> Text {
   expand(text).map(word => if word.ends_sentence { "{word.text}|" } else { word.text }).join(" ")
@@ -100,15 +102,7 @@ test "gates, seats and initials" {
   expect said("U.S. Customs & no 5 year olds") == "u s customs and no five year olds|"
 }
 
-type Capital = u8 where 'A' <= it <= 'Z'
-type FlightDigits = Int where 0 <= it <= 9999
 type PlaceDigits = Int where 0 <= it <= 999
-
-table Separator | typed: Str {
-  joined        | ""
-  space         | " "
-  hyphen        | "-"
-}
 
 fn expect_number(before: Str, no: Str, code: Str) {
   after = each("", " is open.", ". Thank you", " - 7")

@@ -3,9 +3,8 @@ import unicode
 import ./expansion
 import ./library { Library }
 import ./planning
-import ./samples { library_of }
+import ./samples { Capital, library_of, one_of }
 
-type Capital = u8 where 'A' <= it <= 'Z'
 type Letter = ascii(Capital) | accented | with_separate_accent | cyrillic
 
 fn Letter.typed(self) -> Text {
@@ -18,8 +17,6 @@ fn Letter.typed(self) -> Text {
 }
 
 fn in_each_case(text: Str) -> Text { each(Text(text), unicode.lower(text), unicode.upper(text)) }
-
-fn one_of(choices: [Text], pick: u8) -> Text { choices[pick % choices.size] }
 
 // An initial can follow any of these.
 const leads: List<Text> = [

@@ -1,6 +1,7 @@
 // Draws whole announcements, and compares their expansion with what a listener would expect. The
 // expected words follow README.md and NOTES.md, and share no code with the program.
 import ./expansion
+import ./samples { Capital, FlightDigits, Separator, one_of }
 
 data Part { typed: Text, heard: Text }
 
@@ -33,16 +34,8 @@ fn by_character(code: Str) -> Text {
     .join(" ")
 }
 
-type Capital = u8 where 'A' <= it <= 'Z'
-
 fn letter(capital: Capital?) -> Text {
   if capital is some(byte) { "{Char(byte)}" } else { "" }
-}
-
-table Separator | typed: Str {
-  joined        | ""
-  space         | " "
-  hyphen        | "-"
 }
 
 // AM is a real airline, and has a case of its own so that it's often drawn.
@@ -53,7 +46,6 @@ type Airline =
   | digit_and_letter(Capital)
   | unnamed
 
-type FlightDigits = Int where 0 <= it <= 9999
 data Flight { airline: Airline, separator: Separator, digits: FlightDigits, suffix: Capital? }
 
 fn Airline.code(self) -> Text {
@@ -512,8 +504,6 @@ type Dotted =
 fn dotted_time(hour: Hour, minute: Minute?, is_joined: Bool) -> Text {
   twelve_hour_time(hour, minute, if is_joined { :joined_and_dotted } else { :dotted }).typed
 }
-
-fn one_of(choices: [Text], pick: u8) -> Text { choices[pick % choices.size] }
 
 fn Dotted.typed(self, pick: u8) -> Text {
   match self {

@@ -5,7 +5,7 @@ import system { FakeDisk, FakeEnv, FakeLog, FakeStdin, FakeStdout }
 import unix { FakeTerminal }
 import extra/tui
 import ./gaps { MissingPhrase }
-import ./samples
+import ./samples { one_of, sample_library }
 
 const export_key = "\x13"
 const quit_key = "\x11"
@@ -125,7 +125,7 @@ type Desk { app: App, session: ui.Session }
 
 fn Desk.new(text: Str = "", added_rows: Str = "") -> Desk {
   run_as_written()
-  Desk { app: App.new(samples.example_with(added_rows), text), session: ui.Session.new((80, 24)) }
+  Desk { app: App.new(sample_library(added_rows), text), session: ui.Session.new((80, 24)) }
 }
 
 // Starts the program with `--saved saved.csv`.
@@ -460,7 +460,7 @@ test "with any keys, at any size, the plan is up to date and no saved name is lo
   var desk = sample_desk()
   desk.session.resize((columns % 90, rows % 30))
   for pick in picks.first_items(40) {
-    desk.press(any_keys[pick % any_keys.size])
+    desk.press(one_of(any_keys, pick))
     filled = blanks.fill(desk.app.editor.text(), desk.app.values.value)
     expect desk.app.plan.value == planning.plan_filled(desk.app.library.value, filled)
   }

@@ -2,8 +2,8 @@ import unicode
 import ./blanks { Values }
 import ./tokens
 import ./samples {
-  Said, SampleClips, SamplePhrase, SampleValues, Template, example_library, kennedy_library,
-  library_of, template_text, typed, typed_out, values_from, values_of,
+  Said, SampleClips, SamplePhrase, SampleValues, Template, kennedy_library, library_of, one_of,
+  sample_library_with_number, template_text, typed, typed_out, values_from, values_of,
 }
 
 fn exported(text: Str, phrases: [Text]) -> Text {
@@ -43,7 +43,7 @@ fn verdict_from(library: Library, text: Str, values: Values = Values.new()) -> T
 }
 
 fn verdict(text: Str, added_rows: Str = "") -> Text {
-  verdict_from(example_library(added_rows), text)
+  verdict_from(sample_library_with_number(added_rows), text)
 }
 
 test "a range is held back until it's recorded, however its dash is typed" {
@@ -117,7 +117,8 @@ test "a number that begins with its point isn't played as a whole one" {
 }
 
 fn played(text: Str, added_rows: Str = "") -> Text {
-  some(:ready(ready)) = plan(example_library(added_rows), text).outcome else return "not ready"
+  some(:ready(ready)) =
+    plan(sample_library_with_number(added_rows), text).outcome else return "not ready"
   ready.playlist.map(entry => entry.file.trim_suffix(".wav")).join(" ")
 }
 
@@ -152,7 +153,8 @@ test "no ending is played at the dot of an abbreviation" {
     "Passenger Paris B. London, please proceed to gate 5.",
     "Paris, London etc. will depart at 10.",
   )
-  some(:ready(ready)) = plan(example_library(endings), text).outcome else panic("it can be said")
+  some(:ready(ready)) =
+    plan(sample_library_with_number(endings), text).outcome else panic("it can be said")
   expect ready.playlist.filter(entry => entry.ends_sentence).map(entry => entry.file)
     == [ready.playlist[ready.playlist.size - 1].file]
 }
@@ -360,15 +362,14 @@ const awkward: List<Text> = [
 ]
 
 test "and for codes, times and abbreviations in any order" (picks: List<u8>) {
-  text = picks.map(pick => awkward[pick % awkward.size]).join(" ")
+  text = picks.map(pick => one_of(awkward, pick)).join(" ")
   expect_recordable(library_of(each([], ["flight", "two", "a"])), text)
 }
 
 const marks: List<Text> = [" ", ", ", "; ", ": ", " (", ") ", " - ", ". ", "/", "", "'", "."]
 
 test "and whatever is typed between them" (picks: List<(u8, u8)>) {
-  text =
-    picks.map(((word, mark)) => awkward[word % awkward.size] + marks[mark % marks.size]).join("")
+  text = picks.map(((word, mark)) => one_of(awkward, word) + one_of(marks, mark)).join("")
   expect_recordable(library_of(each([], ["flight", "two", "a"])), text)
 }
 
@@ -384,8 +385,7 @@ test "and for every two of them" {
 test "and for a text that ends a sentence and then begins one, which lists no words twice" (
   picks: List<(u8, u8)>,
 ) {
-  part =
-    picks.map(((word, mark)) => awkward[word % awkward.size] + marks[mark % marks.size]).join("")
+  part = picks.map(((word, mark)) => one_of(awkward, word) + one_of(marks, mark)).join("")
   (library, text) = (library_of(["go"]), "{part}! Go {part} go")
   expect_recordable(library, text)
 
@@ -431,7 +431,7 @@ test "playing the files that the JSON names says the announcement, in the time g
 }
 
 fn filled_verdict(text: Str, values: [(Str, Str)] = []) -> Text {
-  verdict_from(example_library(), text, values_of(values))
+  verdict_from(sample_library_with_number(), text, values_of(values))
 }
 
 test "one value fills every blank of that name" {
@@ -474,8 +474,8 @@ test "the style of quotation marks never changes how a text is read" (picks: Quo
   // A space keeps each quote from being an apostrophe inside a word.
   text = picks
     .map(((word, mark, is_quoted)) => {
-      part = awkward[word % awkward.size]
-      (if is_quoted { "\"{part}\"" } else { part }) + marks[mark % marks.size]
+      part = one_of(awkward, word)
+      (if is_quoted { "\"{part}\"" } else { part }) + one_of(marks, mark)
     })
     .join(" ")
 
@@ -494,14 +494,16 @@ test "braces that are no blank have to be recorded, even in a value" {
 
 test "with an empty blank, only the filled text and the empty blanks are exported" {
   filled = blanks.fill(`{Who} to {city}, gate {gate}, {who}`, values_of([("city", "Oslo")]))
-  expect json.encode(plan_filled(example_library(), filled).outcome else panic("there are words"))
+  expect json.encode(
+    plan_filled(sample_library_with_number(), filled).outcome else panic("there are words")
+  )
     == `{"status":"needs_values","announcement":"{Who} to Oslo, gate {gate}, {who}",`
       + `"blanks":["who","gate"]}`
 }
 
 // Returns the clips of a text whose blanks are all empty, and its missing words in angle brackets.
 fn divided(text: Str) -> Text {
-  library = example_library(`braces.wav,1,no,{gate}` + "\nline.wav,1,no,_\n")
+  library = sample_library_with_number(`braces.wav,1,no,{gate}` + "\nline.wav,1,no,_\n")
   planned = plan_filled(library, blanks.fill(text, Values.new()))
   planned.pieces
     .map(piece => match piece.clip {
@@ -523,7 +525,7 @@ test "it's never ready with an empty blank, and otherwise comes to the same as t
   template: Template,
   values: SampleValues,
 ) {
-  library = example_library()
+  library = sample_library_with_number()
   outcome = plan_filled(library, blanks.fill(template_text(template), values_from(values))).outcome
   by_hand = typed_out(template, values)
   if template.any(part => part.blank is some(blank) and values[blank].kept is none) {

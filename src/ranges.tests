@@ -2,6 +2,7 @@
 import ./expansion
 import ./library { Clip, Library }
 import ./planning
+import ./samples { one_of }
 
 // What a side of a range may be, and how it's listed to be recorded.
 table Side     | typed: Str   | listed: Str {
@@ -134,9 +135,7 @@ test "a dash after a time is kept, however its letters are spaced, dotted or cap
 const punctuation: List<Text> = ["", " ", ",", ".", "!", "…", "(", ")", "\"", "-", "–", " - "]
 type Marks = List<u8> where it.size <= 3
 
-fn marks(picks: Marks) -> Text {
-  picks.map(pick => punctuation[pick % punctuation.size]).join("")
-}
+fn marks(picks: Marks) -> Text { picks.map(pick => one_of(punctuation, pick)).join("") }
 
 test "whatever is typed around a dash between numbers, it's kept, and can be recorded" (
   left: Side,

@@ -15,21 +15,35 @@ pub fn library_of(phrases: [Text]) -> Library {
   made
 }
 
-const example_clips: [u8] = embed "../examples/clips.csv"
+const sample_clips: [u8] = embed "../examples/clips.csv"
 
-pub fn example_with(rows: Str) -> Library {
-  text = example_clips.utf8() else panic("the example is UTF-8")
+// The clips of examples/clips.csv, and these rows after them.
+pub fn sample_library(rows: Str = "") -> Library {
+  text = sample_clips.utf8() else panic("the sample is UTF-8")
   library.from_csv(text + rows)
 }
 
-// The example library, with a clip for "number" and these rows after it.
-pub fn example_library(rows: Str = "") -> Library {
-  example_with("number.wav,500,no,number\n{rows}")
+// The sample library, with a clip for "number", which it lacks, and these rows after it.
+pub fn sample_library_with_number(rows: Str = "") -> Library {
+  sample_library("number.wav,500,no,number\n{rows}")
 }
 
-// The example library, with "John", "Kennedy", an "F" that's an ending, and these rows.
+// The sample library, with "John", "Kennedy", an "F" that's an ending, and these rows.
 pub fn kennedy_library(rows: Str = "") -> Library {
-  example_with("john.wav,400,no,John\nkennedy.wav,600,no,Kennedy\nf-end.wav,450,yes,F\n{rows}")
+  sample_library("john.wav,400,no,John\nkennedy.wav,600,no,Kennedy\nf-end.wav,450,yes,F\n{rows}")
+}
+
+// Chooses by a drawn number.
+pub fn one_of(choices: [Text], pick: u8) -> Text { choices[pick % choices.size] }
+
+pub type Capital = u8 where 'A' <= it <= 'Z'
+pub type FlightDigits = Int where 0 <= it <= 9999
+
+// What's typed between the letters and the digits of a code.
+pub table Separator | typed: Str {
+  joined            | ""
+  space             | " "
+  hyphen            | "-"
 }
 
 // There are few words, so that generated clips often overlap.

@@ -1,5 +1,6 @@
 import system { FakeDisk, FakeLog }
 import tasks
+import ./samples { one_of }
 
 with Fs, Disk, FileInfo, FileControl = FakeDisk.new(), Log = FakeLog.new()
 
@@ -71,7 +72,7 @@ const awkward: List<Text> = [",", "\"", "\n", "\r", " ", "\t", "=", "\u{feff}", 
 data Step { name: SampleName, before: List<u8>, middle: Text, after: List<u8>, may_replace: Bool }
 type Steps = List<Step> where it.size <= 8
 
-fn awkward_text(picks: [u8]) -> Text { picks.map(pick => awkward[pick % awkward.size]).join("") }
+fn awkward_text(picks: [u8]) -> Text { picks.map(pick => one_of(awkward, pick)).join("") }
 
 test "after any saves, the file reads back as a plain list would" (steps: Steps) {
   run_as_written()

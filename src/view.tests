@@ -1,7 +1,7 @@
 // A Session runs the view with no terminal.
 import ./samples {
-  SampleValue, SampleValues, Template, example_library, kennedy_library, library_of, template_text,
-  typed_out, values_from, values_of,
+  SampleValue, SampleValues, Template, kennedy_library, library_of, one_of,
+  sample_library_with_number, template_text, typed_out, values_from, values_of,
 }
 
 const up = "\x1b[A"
@@ -83,15 +83,15 @@ table SampleToken | typed: Str      | spoken: Str {
   symbol          | "%"             | "%"
 }
 
-table Separator | typed: Str {
-  space         | " "
-  comma         | ", "
-  stop          | ". "
-  quotes        | "” “"
-  new_line      | "\n"
+table Punctuation | typed: Str {
+  space           | " "
+  comma           | ", "
+  stop            | ". "
+  quotes          | "” “"
+  new_line        | "\n"
 }
 
-type SampleText = List<(SampleToken, Separator)> where 1 <= it.size <= 12
+type SampleText = List<(SampleToken, Punctuation)> where 1 <= it.size <= 12
 
 // A clip of up to three of the announcement's own words.
 data Excerpt { start: u8, size: u8, is_ending: Bool }
@@ -119,16 +119,16 @@ test "a token is underlined exactly when a word of it is missing" (
   excerpts: Excerpts,
 ) {
   words = sample.flat_map(((token, _)) => token.spoken.words().list())
-  text = sample.map(((token, separator)) => token.typed + separator.typed).join("")
+  text = sample.map(((token, punctuation)) => token.typed + punctuation.typed).join("")
   var app = App.new(library_of(excerpts.map(excerpt => excerpt_phrase(excerpt, words))), text)
   missing = app.plan.pieces.filter(piece => piece.clip is none).map(piece => piece.start)
 
   // This counts each token's words, so as not to rely on the offsets that the view uses.
   var expected = List<(Char, Bool)>(), start = 0
-  for (token, separator) in sample {
+  for (token, punctuation) in sample {
     end = start + token.spoken.words().count()
     expected += marks(token.typed, missing.any(at => start <= at < end))
-      + marks(separator.typed, false)
+      + marks(punctuation.typed, false)
     start = end
   }
 
@@ -242,7 +242,7 @@ const any_keys: List<Text> = [
 test "the screen keeps up with any keys, at any size" (picks: List<u8>, columns: u8, rows: u8) {
   var app = App.new(library_of(phrases), ""), session = ui.Session.new((columns % 90, rows % 30))
   for pick in picks.first_items(40) {
-    session.send_keys(any_keys[pick % any_keys.size])
+    session.send_keys(one_of(any_keys, pick))
     _ = render(edit session, edit app)
     expect app.plan.value == planning.plan(app.library.value, app.editor.text())
     expect app.offers.all(offer => offer.start <= app.editor.before_cursor.size)
@@ -258,7 +258,7 @@ test "Page Up scrolls the playlist, even while phrases are on offer" {
 const boarding = `Flight {flight} to {city} is now boarding at gate {gate}.`
 
 fn filled_screen(text: Str, values: [(Str, Str)], keys: Str = "") -> tui.Frame {
-  var app = App.new(example_library(), text), session = ui.Session.new((80, 24))
+  var app = App.new(sample_library_with_number(), text), session = ui.Session.new((80, 24))
   app.set_values(values_of(values))
   session.send_keys(keys)
   render(edit session, edit app)
@@ -295,7 +295,7 @@ test "whatever the values, the underlines are where typing them would put them" 
   values: SampleValues,
 ) {
   filled_values = [or_digit(values[0]), or_digit(values[1])]
-  var app = App.new(example_library(), template_text(template))
+  var app = App.new(sample_library_with_number(), template_text(template))
   app.set_values(values_from(filled_values))
   by_hand = planning.plan(app.library.value, typed_out(template, filled_values))
   missing =
