@@ -1,6 +1,7 @@
 import ./expansion
 import ./planning
-import ./samples { Said, SampleClips, library_of, one_of, typed, values_of }
+import ./samples { Said, SampleClips, library_of, one_of, typed, values_of, with_stop }
+import ./summaries { written_out }
 
 const phrases: List<Text> = [
   "Please proceed to gate",
@@ -145,19 +146,14 @@ fn joined(picks: Fragments) -> Text { picks.map(pick => one_of(fragments, pick))
 
 // Returns whether `text` is heard as this recording, when it's between `before` and `after`.
 fn is_heard(recording: Recording, is_ending: Bool, before: Str, text: Str, after: Str) -> Bool {
-  heard = expansion.expand(before + text + after)
+  landed = expansion.expand(before + text + after)
     .filter(word => before.size < word.end and word.start < before.size + text.size)
-    .map(word => if word.ends_sentence { "{word.text}." } else { word.text })
-    .join(" ")
+  heard = written_out(landed)
   heard == "{recording.spoken}." or (heard == recording.spoken and not is_ending)
 }
 
 fn recorded_clips(is_ending: Bool) -> List<Clip> {
-  library_of(Recording.all.map(recording => by_hand(recording, is_ending))).clips
-}
-
-fn by_hand(recording: Recording, has_stop: Bool) -> Text {
-  if has_stop { "{recording.written}." } else { recording.written }
+  library_of(Recording.all.map(recording => with_stop(recording.written, is_ending))).clips
 }
 
 test "an accepted phrase can be said where it lands, and a refused one couldn't be typed there" (
@@ -176,7 +172,13 @@ test "an accepted phrase can be said where it lands, and a refused one couldn't 
       some(text) => expect is_heard(recording, is_ending, kept, text, after)
       none => {
         needs_stop = is_ending and not after.trim_start().starts_with(".")
-        expect not is_heard(recording, is_ending, kept, by_hand(recording, needs_stop), after)
+        expect not is_heard(
+          recording,
+          is_ending,
+          kept,
+          with_stop(recording.written, needs_stop),
+          after,
+        )
       }
     }
   }
@@ -188,7 +190,7 @@ test "after ordinary words, any phrase can be completed at any point, and the re
   begun_size: u8,
   is_ending: Bool,
 ) {
-  phrase = by_hand(recording, is_ending)
+  phrase = with_stop(recording.written, is_ending)
   begun = recording.written.first_bytes(begun_size % (recording.written.trim_suffix("\"").size))
   texts = completed("{typed(said)} to {begun}|", [phrase])
   expect texts.size == 1

@@ -3,7 +3,8 @@ import unicode
 import ./expansion
 import ./library { Library }
 import ./planning
-import ./samples { Capital, library_of, one_of }
+import ./samples { Capital, library_of, one_of, with_stop }
+import ./summaries { said }
 
 type Letter = ascii(Capital) | accented | with_separate_accent | cyrillic
 
@@ -71,14 +72,10 @@ fn planned(library: Library, text: Str) -> (Str, List<Text>) {
   match planning.plan(library, text).outcome else panic("there are words") {
     :needs_values(_) => panic("the text has no blanks")
     :ready(ready) =>
-      ("play", ready.playlist.map(entry => marked(entry.words.join(" "), entry.ends_sentence)))
+      ("play", ready.playlist.map(entry => with_stop(entry.words.join(" "), entry.ends_sentence)))
     :needs_recording(shortfall) =>
-      ("record", shortfall.missing.map(phrase => marked(phrase.words, phrase.ends_sentence)))
+      ("record", shortfall.missing.map(phrase => with_stop(phrase.words, phrase.ends_sentence)))
   }
-}
-
-fn marked(words: Str, is_ending: Bool) -> Text {
-  if is_ending { "{words}." } else { words }
 }
 
 test "no ending is played at an initial or asked for there, wherever the name is" (
@@ -108,7 +105,7 @@ test "a name is planned the same without its dots, and recording what's asked fo
 ) {
   (dotted, plain) = (mention.typed("."), mention.typed(""))
   words = expansion.expand(plain)
-  recorded = picks.map(((at, is_ending)) => marked(words[at % words.size].text, is_ending))
+  recorded = picks.map(((at, is_ending)) => with_stop(words[at % words.size].text, is_ending))
   (verb, phrases) = planned(library_of(recorded), dotted)
   expect (dotted, planned(library_of(recorded), plain)) == (dotted, (verb, phrases))
   expect planned(library_of(recorded + phrases), dotted).0 == "play"
@@ -166,10 +163,6 @@ test "a place that's a name after a title or \"passenger\" can have an initial" 
 type Clocklike = a | p | m | j
 type Joined = List<Clocklike> where 2 <= it.size <= 4
 
-fn heard(text: Str) -> Text {
-  expansion.expand(text).map(word => marked(word.text, word.ends_sentence)).join(" ")
-}
-
 test "initials with no spaces sound as they do with spaces for their dots, unless they're a time's" (
   letters: Joined,
   surname: u8,
@@ -179,8 +172,8 @@ test "initials with no spaces sound as they do with spaces for their dots, unles
   if lead == "gate 5 " and initials is "A.M." | "P.M." { return }
 
   text = "{lead}{initials} {name}"
-  spaced = heard(initials.replace(".", " ") + name)
-  expect (text, heard(text).last_bytes(spaced.size)) == (text, spaced)
+  spaced = said(initials.replace(".", " ") + name)
+  expect (text, said(text).last_bytes(spaced.size)) == (text, spaced)
 }
 
 const numbers: List<Text> = [
@@ -196,5 +189,5 @@ test "a.m. or p.m. can end a sentence just when it's alone and straight after a 
     ("{number}{each(",", ";", ".", "!")} {letters}", false),
     ("{number} {each("J.", "J ", "and ", "B12 ", "14C ")}{letters}", false),
   )
-  expect (text, heard("{text} Jansen").ends_with("m. jansen.")) == (text, is_time)
+  expect (text, said("{text} Jansen").ends_with("m. jansen.")) == (text, is_time)
 }

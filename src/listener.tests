@@ -2,6 +2,7 @@
 // expected words follow README.md and NOTES.md, and share no code with the program.
 import ./expansion
 import ./samples { Capital, FlightDigits, Separator, one_of }
+import ./summaries { said }
 
 data Part { typed: Text, heard: Text }
 
@@ -218,12 +219,6 @@ fn announcement(clauses: Clauses, is_shouted: Bool = false) -> Part {
 
   if is_shouted { typed = typed.upper_ascii() }
   Part { typed, heard: "{heard.trim().trim_suffix(".")}." }
-}
-
-fn said(text: Str) -> Text {
-  expansion.expand(text)
-    .map(word => if word.ends_sentence { "{word.text}." } else { word.text })
-    .join(" ")
 }
 
 test "flight numbers, times and gates in whole sentences are said as a listener expects" (

@@ -5,7 +5,7 @@ import system { FakeDisk, FakeEnv, FakeLog, FakeStdin, FakeStdout }
 import unix { FakeTerminal }
 import extra/tui
 import ./gaps { MissingPhrase }
-import ./samples { one_of, sample_library }
+import ./samples { one_of, sample_library, with_stop }
 
 const export_key = "\x13"
 const quit_key = "\x11"
@@ -484,8 +484,7 @@ fn Desk.to_record(edit self) -> List<Text> {
   screen = @screen(export_key)
   some(:needs_recording(shortfall)) = exported() else panic("words are missing")
   listed = panel_lines(screen)
-  expect listed
-    == shortfall.missing.map(phrase => phrase.words + if phrase.ends_sentence { "." } else { "" })
+  expect listed == shortfall.missing.map(phrase => with_stop(phrase.words, phrase.ends_sentence))
   expect screen.text().contains("Not ready: {listed.size.with_noun("phrase", "phrases")} to record")
   listed
 }
@@ -571,9 +570,7 @@ table Unrecorded | typed: Str  | spoken: Str {
 type Mentions = List<(Unrecorded, Bool)> where 1 <= it.size <= 6
 
 test "the panel, the count and the export agree, and have each phrase once" (mentions: Mentions) {
-  text = mentions
-    .map(((phrase, is_last)) => "to {phrase.typed}{if is_last { "." } else { "" }}")
-    .join(" ")
+  text = mentions.map(((phrase, is_last)) => with_stop("to {phrase.typed}", is_last)).join(" ")
   var expected = List<Text>()
   for (phrase, _) in mentions { expected.push_unique(Text(phrase.spoken)) }
 

@@ -3,7 +3,7 @@ import ./blanks { Values }
 import ./tokens
 import ./samples {
   Said, SampleClips, SamplePhrase, SampleValues, Template, kennedy_library, library_of, one_of,
-  sample_library_with_number, template_text, typed, typed_out, values_from, values_of,
+  sample_library_with_number, template_text, typed, typed_out, values_from, values_of, with_stop,
 }
 
 fn exported(text: Str, phrases: [Text]) -> Text {
@@ -36,9 +36,7 @@ fn verdict_from(library: Library, text: Str, values: Values = Values.new()) -> T
     :needs_values(unfilled) => "fill {unfilled.blanks.join(" and ")}"
     :ready(ready) => "{ready.playlist.size} clips, {ready.duration_ms} ms"
     :needs_recording(shortfall) => "record "
-      + shortfall.missing
-        .map(phrase => if phrase.ends_sentence { "{phrase.words}." } else { phrase.words })
-        .join(" and ")
+      + shortfall.missing.map(phrase => with_stop(phrase.words, phrase.ends_sentence)).join(" and ")
   }
 }
 
@@ -405,9 +403,7 @@ data Row { length_ms: Milliseconds, is_ending: Bool, phrase: SamplePhrase }
 type Rows = List<Row> where 1 <= it.size <= 8
 
 // The column says whether it's an ending, whatever its punctuation.
-fn Row.as_heard(self) -> Text {
-  "{typed(@phrase).trim_suffix(".")}{if @is_ending { "." } else { "" }}"
-}
+fn Row.as_heard(self) -> Text { with_stop(typed(@phrase).trim_suffix("."), @is_ending) }
 
 test "playing the files that the JSON names says the announcement, in the time given" (rows: Rows) {
   var csv = "file,length_ms,ends_sentence,words\n"

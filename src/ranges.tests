@@ -3,6 +3,7 @@ import ./expansion
 import ./library { Clip, Library }
 import ./planning
 import ./samples { one_of }
+import ./summaries { said }
 
 // What a side of a range may be, and how it's listed to be recorded.
 table Side     | typed: Str   | listed: Str {
@@ -128,7 +129,7 @@ test "a dash after a time is kept, however its letters are spaced, dotted or cap
   lead = each("at", "seat", "flight")
   for last in Side.all {
     text = "{lead} {typed}{last.typed}"
-    expect (text, spoken(text)) == (text, [(lead, false), (listed + last.listed, true)])
+    expect (text, said(text)) == (text, "{lead} {listed}{last.listed}.")
   }
 }
 
@@ -154,9 +155,5 @@ test "whatever is typed around a dash between numbers, it's kept, and can be rec
 test "a dash with no digit on one side is no more than a space" (side: Side, dash: Dash) {
   other = each("gate", "B", "ten", "&")
   (left, right) = each((side.typed, other), (other, side.typed))
-  expect spoken("{left} {dash.typed} {right}") == spoken("{left} {right}")
-}
-
-fn spoken(text: Str) -> List<(Text, Bool)> {
-  expansion.expand(text).map(word => (word.text, word.ends_sentence))
+  expect said("{left} {dash.typed} {right}") == said("{left} {right}")
 }

@@ -2,6 +2,11 @@
 import ./blanks { Values }
 import ./library { Clip, Library }
 
+// The tests write a full stop after an ending, and after a word that ends a sentence.
+pub fn with_stop(words: Str, is_ending: Bool) -> Text {
+  if is_ending { "{words}." } else { words }
+}
+
 // A phrase that ends in a full stop is recorded as an ending. The clips are 0.wav, 1.wav and so on,
 // and last 100 ms, 200 ms and so on.
 pub fn library_of(phrases: [Text]) -> Library {
@@ -53,7 +58,7 @@ pub type SamplePhrase = List<Said> where 1 <= it.size <= 3
 pub type SampleClips = List<SamplePhrase> where it.size <= 10
 
 pub fn typed(phrase: [Said]) -> Text {
-  phrase.map(said => "{said.word.name}{if said.ends_sentence { "." } else { "" }}").join(" ")
+  phrase.map(said => with_stop(said.word.name, said.ends_sentence)).join(" ")
 }
 
 pub fn values_of(pairs: [(Str, Str)]) -> Values {

@@ -1,7 +1,7 @@
 // A Session runs the view with no terminal.
 import ./samples {
   SampleValue, SampleValues, Template, kennedy_library, library_of, one_of,
-  sample_library_with_number, template_text, typed_out, values_from, values_of,
+  sample_library_with_number, template_text, typed_out, values_from, values_of, with_stop,
 }
 
 const up = "\x1b[A"
@@ -99,7 +99,7 @@ type Excerpts = List<Excerpt> where it.size <= 16
 
 fn excerpt_phrase(excerpt: Excerpt, words: [Str]) -> Text {
   chosen = words[excerpt.start % words.size..].first_items(1 + excerpt.size % 3)
-  "{chosen.join(" ")}{if excerpt.is_ending { "." } else { "" }}"
+  with_stop(chosen.join(" "), excerpt.is_ending)
 }
 
 // Returns the characters other than spaces, each with whether it's underlined.
