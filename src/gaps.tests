@@ -1,10 +1,10 @@
-import ./samples { Said, SampleClips, library_of, typed, with_stop }
+import ./samples { Said, SampleClips, library_of, typed }
+import ./summaries { phrase_lines }
 
 // Returns the phrases to record. An ending has a full stop.
 fn to_record(text: Str, recorded: [Text]) -> List<Text> {
   (made, words) = (library_of(recorded), expansion.expand(text))
-  missing_phrases(made, words, find(made.clips, words, division.divide(made, words)))
-    .map(phrase => with_stop(phrase.words, phrase.ends_sentence))
+  phrase_lines(missing_phrases(made, words, find(made.clips, words, division.divide(made, words))))
 }
 
 test "the words beside a gap aren't asked for" {

@@ -2,9 +2,8 @@
 import unicode
 import ./expansion
 import ./library { Library }
-import ./planning
 import ./samples { Capital, library_of, one_of, with_stop }
-import ./summaries { said }
+import ./summaries { asked_for, clips_heard, outcome_of, said }
 
 type Letter = ascii(Capital) | accented | with_separate_accent | cyrillic
 
@@ -67,17 +66,6 @@ fn Mention.typed(self, dot: Str) -> Text {
   one_of(leads, @lead) + initials.join("") + one_of(surnames, @surname)
 }
 
-// Returns the clips that are played, or else the phrases to record. An ending has a full stop.
-fn planned(library: Library, text: Str) -> (Str, List<Text>) {
-  match planning.plan(library, text).outcome else panic("there are words") {
-    :needs_values(_) => panic("the text has no blanks")
-    :ready(ready) =>
-      ("play", ready.playlist.map(entry => with_stop(entry.words.join(" "), entry.ends_sentence)))
-    :needs_recording(shortfall) =>
-      ("record", shortfall.missing.map(phrase => with_stop(phrase.words, phrase.ends_sentence)))
-  }
-}
-
 test "no ending is played at an initial or asked for there, wherever the name is" (
   mention: Mention,
 ) {
@@ -87,15 +75,16 @@ test "no ending is played at an initial or asked for there, wherever the name is
   start = end - mention.initials.size
 
   // With each word recorded both ways, an ending is played wherever it may be.
-  (_, played) = planned(library_of(words.flat_map(word => [word.text, "{word.text}."])), text)
+  both_ways = library_of(words.flat_map(word => [word.text, "{word.text}."]))
+  played = clips_heard(outcome_of(both_ways, text))
   expect (text, played[start..end].filter(clip => clip.ends_with("."))) == (text, [])
 
   // With each recorded only as an ending, the initials have to be asked for, and not as endings.
-  (verb, asked) = planned(library_of(words.map(word => "{word.text}.")), text)
-  expect verb == "record" and asked.all(phrase => not phrase.ends_with("."))
+  asked = asked_for(outcome_of(library_of(words.map(word => "{word.text}.")), text))
+  expect not asked.is_empty() and asked.all(phrase => not phrase.ends_with("."))
 
   // With nothing recorded, the whole name is in one phrase.
-  (_, phrases) = planned(Library.new(), text)
+  phrases = asked_for(outcome_of(Library.new(), text))
   expect phrases[phrases.size - 1].ends_with("{words[start..].map(word => word.text).join(" ")}.")
 }
 
@@ -106,15 +95,17 @@ test "a name is planned the same without its dots, and recording what's asked fo
   (dotted, plain) = (mention.typed("."), mention.typed(""))
   words = expansion.expand(plain)
   recorded = picks.map(((at, is_ending)) => with_stop(words[at % words.size].text, is_ending))
-  (verb, phrases) = planned(library_of(recorded), dotted)
-  expect (dotted, planned(library_of(recorded), plain)) == (dotted, (verb, phrases))
-  expect planned(library_of(recorded + phrases), dotted).0 == "play"
+  with_dots = outcome_of(library_of(recorded), dotted)
+  without = outcome_of(library_of(recorded), plain)
+  expect (dotted, clips_heard(without)) == (dotted, clips_heard(with_dots))
+  expect (dotted, asked_for(without)) == (dotted, asked_for(with_dots))
+  expect outcome_of(library_of(recorded + asked_for(with_dots)), dotted) is :ready(_)
 }
 
 test "one clip says a name, with or without the dots in either" (mention: Mention) {
   (listed, text) = (mention.typed(each(".", "")), mention.typed(each(".", "")))
-  (verb, clips) = planned(library_of([listed]), text)
-  expect (listed, text, verb, clips.size) == (listed, text, "play", 1)
+  clips = clips_heard(outcome_of(library_of([listed]), text))
+  expect (listed, text, clips.size) == (listed, text, 1)
 }
 
 // Returns whether "Thank you" would begin a new sentence after this text.

@@ -6,6 +6,7 @@ import unix { FakeTerminal }
 import extra/tui
 import ./gaps { MissingPhrase }
 import ./samples { one_of, sample_library, with_stop }
+import ./summaries { phrase_lines, verdict_on }
 
 const export_key = "\x13"
 const quit_key = "\x11"
@@ -151,12 +152,7 @@ fn Desk.shows(edit self, text: Str) -> Bool { @screen().text().contains(text) }
 // Presses these keys and then Ctrl-S, and sums up the file.
 fn Desk.export_after(edit self, keys: Str) -> Text {
   @press(keys + export_key)
-  match exported() else return "nothing" {
-    :ready(ready) => "{ready.playlist.size} clips, {ready.duration_ms} ms"
-    :needs_recording(shortfall) =>
-      "record {shortfall.missing.map(phrase => phrase.words).join(", ")}"
-    :needs_values(unfilled) => "fill {unfilled.blanks.join(", ")}"
-  }
+  verdict_on(exported())
 }
 
 const boarding = `Flight {flight} to {city} is now boarding at gate {gate}.`
@@ -484,7 +480,7 @@ fn Desk.to_record(edit self) -> List<Text> {
   screen = @screen(export_key)
   some(:needs_recording(shortfall)) = exported() else panic("words are missing")
   listed = panel_lines(screen)
-  expect listed == shortfall.missing.map(phrase => with_stop(phrase.words, phrase.ends_sentence))
+  expect listed == phrase_lines(shortfall.missing)
   expect screen.text().contains("Not ready: {listed.size.with_noun("phrase", "phrases")} to record")
   listed
 }

@@ -5,6 +5,7 @@ import ./samples {
   Said, SampleClips, SamplePhrase, SampleValues, Template, kennedy_library, library_of, one_of,
   sample_library_with_number, template_text, typed, typed_out, values_from, values_of, with_stop,
 }
+import ./summaries { played, verdict, verdict_from }
 
 fn exported(text: Str, phrases: [Text]) -> Text {
   json.encode(plan(library_of(phrases), text).outcome else panic("there are words"))
@@ -28,20 +29,6 @@ test "missing phrases stop at clips and sentence ends, and are listed once" {
 
 test "an announcement with no words has no outcome" {
   expect plan(library_of(["go"]), each("", " ... ")).outcome is none
-}
-
-// Returns a playlist's size and duration, or else the phrases to record. An ending has a full stop.
-fn verdict_from(library: Library, text: Str, values: Values = Values.new()) -> Text {
-  match plan_filled(library, blanks.fill(text, values)).outcome else panic("there are words") {
-    :needs_values(unfilled) => "fill {unfilled.blanks.join(" and ")}"
-    :ready(ready) => "{ready.playlist.size} clips, {ready.duration_ms} ms"
-    :needs_recording(shortfall) => "record "
-      + shortfall.missing.map(phrase => with_stop(phrase.words, phrase.ends_sentence)).join(" and ")
-  }
-}
-
-fn verdict(text: Str, added_rows: Str = "") -> Text {
-  verdict_from(sample_library_with_number(added_rows), text)
 }
 
 test "a range is held back until it's recorded, however its dash is typed" {
@@ -112,12 +99,6 @@ test "a range with \"to\" can be said, and other dashes aren't spoken" {
 
 test "a number that begins with its point isn't played as a whole one" {
   expect verdict("Flight BA249 is delayed by .5 minutes.") == "record .5"
-}
-
-fn played(text: Str, added_rows: Str = "") -> Text {
-  some(:ready(ready)) =
-    plan(sample_library_with_number(added_rows), text).outcome else return "not ready"
-  ready.playlist.map(entry => entry.file.trim_suffix(".wav")).join(" ")
 }
 
 test "\"No.\" before a flight number is \"number\"" {
@@ -427,7 +408,7 @@ test "playing the files that the JSON names says the announcement, in the time g
 }
 
 fn filled_verdict(text: Str, values: [(Str, Str)] = []) -> Text {
-  verdict_from(sample_library_with_number(), text, values_of(values))
+  verdict_from(sample_library_with_number(), text, values)
 }
 
 test "one value fills every blank of that name" {
@@ -484,8 +465,8 @@ test "the style of quotation marks never changes how a text is read" (picks: Quo
 
 test "braces that are no blank have to be recorded, even in a value" {
   values = [("place", `{gate}`), ("gate", each("", "5"))]
-  expect filled_verdict(`Please proceed to gate {5}.`, values) == `record { and }.`
-  expect filled_verdict(`Please proceed to {place}.`, values) == `record { and }.`
+  expect filled_verdict(`Please proceed to gate {5}.`, values) == `record { | }.`
+  expect filled_verdict(`Please proceed to {place}.`, values) == `record { | }.`
 }
 
 test "with an empty blank, only the filled text and the empty blanks are exported" {
@@ -548,7 +529,7 @@ test "an a.m. that doesn't follow a digit makes no range, so its dash is silent"
 
 test "a dotted airline that touches the \"#\" of \"flight number #\" is cut by a sentence end" {
   expect verdict_from(Library.new(), "flight number #K. L. 12")
-    == "record flight number # k. and l twelve."
+    == "record flight number # k. | l twelve."
   expect verdict_from(Library.new(), "flight number K. L. 12")
     == "record flight number k l one two."
 }
