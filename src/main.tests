@@ -5,11 +5,13 @@ import system { FakeDisk, FakeEnv, FakeLog, FakeStdin, FakeStdout }
 import unix { FakeTerminal }
 import extra/tui
 import ./gaps { MissingPhrase }
-import ./samples { one_of, sample_library, with_stop }
+import ./samples { boarding, one_of, sample_library, with_stop }
+import ./screens {
+  clear_line, down, empty_key, escape, export_key, interrupt_key, left, open_key, quit_key,
+  save_key, underlined, undo, up, values_key,
+}
 import ./summaries { phrase_lines, verdict_on }
 
-const export_key = "\x13"
-const quit_key = "\x11"
 const clips_csv = "file,length_ms,ends_sentence,words\ng.wav,400,no,gate\n5.wav,650,yes,five\n"
 
 fn disk_with_clips() -> FakeDisk {
@@ -37,7 +39,7 @@ test "Ctrl-Q quits, and the terminal is put back" {
 
 test "Ctrl-C isn't a success" {
   run_as_written()
-  Stdin.after(1s, "\x03")
+  Stdin.after(1s, interrupt_key)
   expect main() == 130
 }
 
@@ -111,16 +113,6 @@ test "an empty blank replaces an earlier playlist" {
     and unfilled == planning.Unfilled { announcement: `Gate 5 {Who}`, blanks: ["who"] }
 }
 
-const values_key = "\x07"
-const open_key = "\x0f"
-const save_key = "\x0e"
-const empty_key = "\x18"
-const clear_line = "\x15"
-const undo = "\x1f"
-const escape = "\x1b[27u"
-const up = "\x1b[A"
-const down = "\x1b[B"
-
 // The program with the sample library on an 80 by 24 screen, which a test can look at between keys.
 type Desk { app: App, session: ui.Session }
 
@@ -154,8 +146,6 @@ fn Desk.export_after(edit self, keys: Str) -> Text {
   @press(keys + export_key)
   verdict_on(exported())
 }
-
-const boarding = `Flight {flight} to {city} is now boarding at gate {gate}.`
 
 test "Ctrl-G asks for each blank once" {
   var desk = Desk.new()
@@ -444,7 +434,7 @@ const any_keys: List<Text> = [
   "-",
   `{a}`,
   "\x7f",
-  "\x1b[D",
+  left,
   "\x1b[6~",
 ]
 
@@ -485,13 +475,6 @@ fn Desk.to_record(edit self) -> List<Text> {
   listed
 }
 
-// Returns what's underlined in the editor's five rows.
-fn Desk.underlined(edit self) -> List<Text> {
-  @screen()
-    .runs()[1..=5]
-    .flat_map(row => row.filter(run => run.style.underline).map(run => run.text))
-}
-
 fn final_call(flight: Str, city: Str, gate: Str) -> Text {
   "Passengers on flight {flight} to {city}, please proceed to gate {gate}. "
     + "This is the final call for {city}."
@@ -505,7 +488,7 @@ test "a city that's named twice is listed once, and shown as missing in both pla
     + text
     + `", "missing": [{"words": "oslo", "ends_sentence": false}]}`
   expect Fs.files["out.json"] == "{json.pretty(expected)}\n"
-  expect desk.underlined() == ["Oslo", "Oslo"]
+  expect underlined(desk.screen()) == ["Oslo", "Oslo"]
   expect desk.screen().text().count("missing oslo") == 2
 }
 
@@ -517,7 +500,7 @@ test "so is one that fills a blank twice" {
   var desk = Desk.new(final_call(`{flight}`, `{city}`, `{gate}`))
   desk.press("{values_key}BA249\tOslo\t5\r")
   expect desk.to_record() == ["oslo"] and by_hand == Fs.files["out.json"]
-  expect desk.underlined() == [`{city}`, `{city}`]
+  expect underlined(desk.screen()) == [`{city}`, `{city}`]
   expect desk.export_after("{values_key}\t{clear_line}Paris\r") == "13 clips, 9088 ms"
 }
 
@@ -632,7 +615,7 @@ test "Ctrl-C quits from an open dialog, and writes nothing" {
   Env.arguments.append(["--saved", "saved.csv"])
   Stdin.after(1s, `Gate {gate}` + each(values_key, open_key, save_key))
   Stdin.after(2s, export_key + quit_key + quit_key)
-  Stdin.after(3s, "\x03")
+  Stdin.after(3s, interrupt_key)
   expect main() == 130 and Fs.files.keys() == ["clips.csv"]
 }
 

@@ -61,6 +61,8 @@ pub fn typed(phrase: [Said]) -> Text {
   phrase.map(said => with_stop(said.word.name, said.ends_sentence)).join(" ")
 }
 
+pub const boarding = `Flight {flight} to {city} is now boarding at gate {gate}.`
+
 pub fn values_of(pairs: [(Str, Str)]) -> Values {
   var values = Values.new()
   for (name, value) in pairs { values.set(name, value) }

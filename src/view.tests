@@ -1,26 +1,41 @@
 // A Session runs the view with no terminal.
+import ./library { Library }
 import ./samples {
-  SampleValue, SampleValues, Template, kennedy_library, library_of, one_of,
+  SampleValue, SampleValues, Template, boarding, kennedy_library, library_of, one_of,
   sample_library_with_number, template_text, typed_out, values_from, values_of, with_stop,
 }
-
-const up = "\x1b[A"
-const down = "\x1b[B"
-const escape = "\x1b[27u"
-const undo = "\x1f"
-const left = "\x1b[D"
+import ./screens { down, editor_pieces, escape, left, quit_key, underlined, undo, up }
 
 const phrases: List<Text> = ["Go to", "Go to gate", "gate", "twenty", "five.", "Thank you."]
 
-fn render(edit session: ui.Session, edit app: App) -> tui.Frame {
-  session.render((edit provider) => with ui.View = edit provider { show(edit app) })
+// The view on a screen of its own, with no files, which a test can look at between keys.
+type Preview { app: App, session: ui.Session }
+
+fn Preview.new(
+  take library: Library,
+  text: Str = "",
+  columns: Size = 80,
+  rows: Size = 24,
+) -> Preview {
+  Preview { app: App.new(library, text), session: ui.Session.new((columns, rows)) }
 }
 
-// Returns the screen after these keys are typed.
+// Returns the screen after these keys.
+fn Preview.screen(edit self, keys: Str = "") -> tui.Frame {
+  @session.send_keys(keys)
+  @session.render((edit provider) => with ui.View = edit provider { show(edit @app) })
+}
+
+// Types these keys into an empty editor that has `phrases`.
+fn preview_after(keys: Str) -> Preview {
+  var preview = Preview.new(library_of(phrases))
+  _ = preview.screen(keys)
+  preview
+}
+
 fn screen_after(keys: Str) -> tui.Frame {
-  var app = App.new(library_of(phrases), ""), session = ui.Session.new((80, 24))
-  session.send_keys(keys)
-  render(edit session, edit app)
+  var preview = Preview.new(library_of(phrases))
+  preview.screen(keys)
 }
 
 test "what's typed is shown, and can be corrected" {
@@ -29,12 +44,6 @@ test "what's typed is shown, and can be corrected" {
 
 test "Up moves through a text that wraps" {
   expect screen_after("{"gate ".repeat(15)}five{escape}{up}s").text().contains("│ gates gate ")
-}
-
-// Returns the pieces of the announcement that are underlined.
-fn underlined(frame: tui.Frame) -> List<Text> {
-  frame.runs()[1..=editor_rows]
-    .flat_map(row => row.filter(run => run.style.underline).map(run => run.text))
 }
 
 test "an announcement that can be said shows its clips and its duration" {
@@ -62,9 +71,8 @@ test "an ending is underlined once its sentence goes on" {
 }
 
 test "so is an initial that was only recorded as an ending" {
-  var app = App.new(kennedy_library(), "Flight BA249 to John F. Kennedy is now boarding.")
-  var session = ui.Session.new((80, 24))
-  screen = render(edit session, edit app)
+  var preview = Preview.new(kennedy_library(), "Flight BA249 to John F. Kennedy is now boarding.")
+  screen = preview.screen()
   expect underlined(screen) == ["F"]
   expect screen.text().contains("Not ready: 1 phrase to record")
 }
@@ -107,11 +115,8 @@ fn marks(text: Str, underline: Bool) -> List<(Char, Bool)> {
   text.chars.filter(char => not char.is_space() and char != '│').map(char => (char, underline))
 }
 
-fn marks_on_screen(edit app: App, columns: Size) -> List<(Char, Bool)> {
-  var session = ui.Session.new((columns, 12))
-  render(edit session, edit app)
-    .runs()[1..=editor_rows]
-    .flat_map(row => row.flat_map(run => marks(run.text, run.style.underline)))
+fn marks_on(screen: tui.Frame) -> List<(Char, Bool)> {
+  editor_pieces(screen).flat_map(((text, is_underlined)) => marks(text, is_underlined))
 }
 
 test "a token is underlined exactly when a word of it is missing" (
@@ -120,8 +125,12 @@ test "a token is underlined exactly when a word of it is missing" (
 ) {
   words = sample.flat_map(((token, _)) => token.spoken.words().list())
   text = sample.map(((token, punctuation)) => token.typed + punctuation.typed).join("")
-  var app = App.new(library_of(excerpts.map(excerpt => excerpt_phrase(excerpt, words))), text)
-  missing = app.plan.pieces.filter(piece => piece.clip is none).map(piece => piece.start)
+  recorded = excerpts.map(excerpt => excerpt_phrase(excerpt, words))
+
+  // On the narrow screen the text wraps, and with many rows only its end is in view.
+  columns = each(140, 16)
+  var preview = Preview.new(library_of(recorded), text, columns, rows: 12)
+  missing = preview.app.plan.pieces.filter(piece => piece.clip is none).map(piece => piece.start)
 
   // This counts each token's words, so as not to rely on the offsets that the view uses.
   var expected = List<(Char, Bool)>(), start = 0
@@ -132,9 +141,7 @@ test "a token is underlined exactly when a word of it is missing" (
     start = end
   }
 
-  // On the narrow screen the text wraps, and with many rows only its end is in view.
-  columns = each(140, 16)
-  shown = marks_on_screen(edit app, columns)
+  shown = marks_on(preview.screen())
   is_all_in_view = columns == 140 and text.count("\n") < editor_rows
   expect not shown.is_empty()
   expect shown == expected.last_items(if is_all_in_view { expected.size } else { shown.size })
@@ -144,10 +151,10 @@ type ShortLine = List<Char> where it.size <= 4
 
 test "whatever holds an announcement back, something is underlined" (chars: ShortLine) {
   line = chars.map(char => "{char}").join("")
-  var app = App.new(library_of(phrases), each("gate {line}", "{line} gate", "\u{d7b0}{line} gate"))
-  var session = ui.Session.new((80, 12))
-  is_ready = app.plan.outcome is some(:ready(_))
-  expect underlined(render(edit session, edit app)).is_empty() == is_ready
+  text = each("gate {line}", "{line} gate", "\u{d7b0}{line} gate")
+  var preview = Preview.new(library_of(phrases), text, rows: 12)
+  is_ready = preview.app.plan.outcome is some(:ready(_))
+  expect underlined(preview.screen()).is_empty() == is_ready
 }
 
 test "even a stray accent or a character that isn't seen" {
@@ -161,37 +168,27 @@ test "even a stray accent or a character that isn't seen" {
     " \u{2028}\u{d7b0}",
     "\n\u{200b}\u{d7b0}",
   )
-  var app = App.new(library_of(phrases), "gate{stray} gate"), session = ui.Session.new((80, 12))
-  expect not underlined(render(edit session, edit app)).is_empty()
+  var preview = Preview.new(library_of(phrases), "gate{stray} gate", rows: 12)
+  expect not underlined(preview.screen()).is_empty()
 }
 
 test "and one at the very start" {
-  var app = App.new(library_of(phrases), "\u{301} gate"), session = ui.Session.new((80, 12))
-  expect not underlined(render(edit session, edit app)).is_empty()
+  var preview = Preview.new(library_of(phrases), "\u{301} gate", rows: 12)
+  expect not underlined(preview.screen()).is_empty()
 }
 
 test "the underline is in its place at the end of a long text" {
   expect underlined(screen_after("\x1b[200~{"gate ".repeat(4000)}21 gate\x1b[201~")) == ["21"]
 }
 
-fn quits_after(keys: Str) -> Bool {
-  var app = App.new(library_of(phrases), ""), session = ui.Session.new((80, 24))
-  session.send_keys(keys)
-  _ = render(edit session, edit app)
-  session.has_quit()
-}
+fn quits_after(keys: Str) -> Bool { preview_after(keys).session.has_quit() }
 
 test "Ctrl-Q asks before it drops an announcement, and again if that's been edited since" {
-  expect quits_after("\x11") and quits_after("go\x11\x11")
-  expect not quits_after("go\x11") and not quits_after("go\x11 to\x11")
+  expect quits_after(quit_key) and quits_after("go{quit_key}{quit_key}")
+  expect not quits_after("go{quit_key}") and not quits_after("go{quit_key} to{quit_key}")
 }
 
-fn text_after(keys: Str) -> Text {
-  var app = App.new(library_of(phrases), ""), session = ui.Session.new((80, 24))
-  session.send_keys(keys)
-  _ = render(edit session, edit app)
-  app.editor.text()
-}
+fn text_after(keys: Str) -> Text { preview_after(keys).app.editor.text() }
 
 test "Tab accepts the selected phrase, which can be undone" {
   expect ui.highlighted_text(screen_after("go t{down}")).trim() == "Go to gate"
@@ -200,14 +197,12 @@ test "Tab accepts the selected phrase, which can be undone" {
 }
 
 test "Tab says so if the phrase couldn't be said there, and another can be chosen" {
-  var app = App.new(library_of(["12", "one"]), "flight "), session = ui.Session.new((80, 24))
-  session.send_keys("\t")
-  expect render(edit session, edit app).text().contains("That recording doesn't fit here.")
-  expect app.editor.text() == "flight "
+  var preview = Preview.new(library_of(["12", "one"]), "flight ")
+  expect preview.screen("\t").text().contains("That recording doesn't fit here.")
+  expect preview.app.editor.text() == "flight "
 
-  session.send_keys("{down}\t")
-  expect not render(edit session, edit app).text().contains("doesn't fit")
-  expect app.editor.text() == "flight one "
+  expect not preview.screen("{down}\t").text().contains("doesn't fit")
+  expect preview.app.editor.text() == "flight one "
 }
 
 test "Esc and moving the cursor close the phrases, and Tab brings them back" {
@@ -240,12 +235,12 @@ const any_keys: List<Text> = [
 ]
 
 test "the screen keeps up with any keys, at any size" (picks: List<u8>, columns: u8, rows: u8) {
-  var app = App.new(library_of(phrases), ""), session = ui.Session.new((columns % 90, rows % 30))
+  var preview = Preview.new(library_of(phrases), "", columns % 90, rows % 30)
   for pick in picks.first_items(40) {
-    session.send_keys(one_of(any_keys, pick))
-    _ = render(edit session, edit app)
-    expect app.plan.value == planning.plan(app.library.value, app.editor.text())
-    expect app.offers.all(offer => offer.start <= app.editor.before_cursor.size)
+    _ = preview.screen(one_of(any_keys, pick))
+    expect preview.app.plan.value
+      == planning.plan(preview.app.library.value, preview.app.editor.text())
+    expect preview.app.offers.all(offer => offer.start <= preview.app.editor.before_cursor.size)
   }
 }
 
@@ -255,13 +250,10 @@ test "Page Up scrolls the playlist, even while phrases are on offer" {
   expect screen_after("{long}\x1b[5~").text().contains("0.6 s thank you.")
 }
 
-const boarding = `Flight {flight} to {city} is now boarding at gate {gate}.`
-
 fn filled_screen(text: Str, values: [(Str, Str)], keys: Str = "") -> tui.Frame {
-  var app = App.new(sample_library_with_number(), text), session = ui.Session.new((80, 24))
-  app.set_values(values_of(values))
-  session.send_keys(keys)
-  render(edit session, edit app)
+  var preview = Preview.new(sample_library_with_number(), text)
+  preview.app.set_values(values_of(values))
+  preview.screen(keys)
 }
 
 test "the editor keeps showing the blanks, and the screen shows their values" {
@@ -295,9 +287,9 @@ test "whatever the values, the underlines are where typing them would put them" 
   values: SampleValues,
 ) {
   filled_values = [or_digit(values[0]), or_digit(values[1])]
-  var app = App.new(sample_library_with_number(), template_text(template))
-  app.set_values(values_from(filled_values))
-  by_hand = planning.plan(app.library.value, typed_out(template, filled_values))
+  var preview = Preview.new(sample_library_with_number(), template_text(template), 140, 12)
+  preview.app.set_values(values_from(filled_values))
+  by_hand = planning.plan(preview.app.library.value, typed_out(template, filled_values))
   missing =
     by_hand.pieces.filter(piece => piece.clip is none).map(piece => by_hand.words[piece.start])
 
@@ -319,12 +311,12 @@ test "whatever the values, the underlines are where typing them would put them" 
     }
   }
 
-  expect marks_on_screen(edit app, 140) == expected
+  expect marks_on(preview.screen()) == expected
 }
 
 test "however many blanks are empty, a notice and the keys can be seen" {
   text = List.filled_by(100, at => "\{blank_{at}}").join(" ")
-  screen = filled_screen(text, [], "\x11").text()
+  screen = filled_screen(text, [], quit_key).text()
   expect screen.contains("Not exported. Ctrl-Q again quits anyway.") and screen.contains(" quit")
 }
 
@@ -346,13 +338,14 @@ test "wherever Tab is pressed, it leaves the blanks as they are" (
     `} gate`,
     `gate { a } B`,
   ]
-  var app = App.new(library_of(recorded), text), session = ui.Session.new((80, 24))
-  app.set_values(values_from(values))
-  session.send_keys("{left.repeat(steps_back % (text.size + 1))}{escape}\t")
-  _ = render(edit session, edit app)
-  if not app.offers.is_empty() { app.selected_offer = choice % app.offers.size }
+  var preview = Preview.new(library_of(recorded), text)
+  preview.app.set_values(values_from(values))
+  _ = preview.screen("{left.repeat(steps_back % (text.size + 1))}{escape}\t")
+  if not preview.app.offers.is_empty() {
+    preview.app.selected_offer = choice % preview.app.offers.size
+  }
 
-  app.complete()
-  expect app.filled.slots.map(slot => slot.blank.name)
+  preview.app.complete()
+  expect preview.app.filled.slots.map(slot => slot.blank.name)
     == template.filter_map(part => part.blank.map(at => Text(["a", "row_2"][at])))
 }
