@@ -6,7 +6,7 @@ test "blanks are named in lower case, once each, in order of first use" {
   expect names_in(`{Gate} {a}{b_2}, {GATE} {{city}} {{x{y}`) == ["gate", "a", "b_2", "city", "y"]
 }
 
-test "other braces are no blanks" {
+test "braces around anything but a name are no blank" {
   text =
     each(`{5}`, `{}`, `{_a}`, `{ gate}`, `{a b}`, `{a-b}`, `{é}`, `{aé}`, `{gate`, `gate}`, `{`)
   expect names_in(text).is_empty()

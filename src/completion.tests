@@ -33,7 +33,7 @@ test "longer matches come first, and each phrase is offered once" {
 
 test "a number is completed as it's typed" { expect completed("GATE 1|") == ["Gate 12 "] }
 
-test "so is a word that's been typed as far as a mark inside it" {
+test "a word that's been typed as far as a mark inside it is completed" {
   expect completed("nine o{each("'", "’")}|", ["o'clock", "gate"]) == ["nine o'clock "]
   expect completed("at 14:|", ["14:05"]) == ["at 14:05 "]
   expect completed("at 2 p.|", ["2 p.m"]) == ["at 2 p.m "]
@@ -57,7 +57,7 @@ test "a finished phrase leads on to longer ones, or else to any" {
   expect completed("Paris.|", ["gate"]) == ["Paris. gate "]
 }
 
-test "sentence ends have to match" {
+test "a phrase is only offered if its sentence ends match what's typed" {
   expect completed("stop. go|") == ["Stop. Go back "]
   expect completed("stop go|").is_empty() and completed("please. pr|").is_empty()
 }
@@ -67,7 +67,7 @@ test "a name is completed at any point, with or without the dots of its initials
   expect completed("Would {name[..each(1..name.size)]}|", [listed]) == ["Would {listed} "]
 }
 
-test "so is a phrase in which a letter ends a sentence" {
+test "a phrase in which a letter ends a sentence is completed at any point" {
   phrase = each("gate F. Go", "gate No. F. Go", "plan B.. Go")
   expect completed("{phrase[..each(1..phrase.size)]}|", [phrase]) == ["{phrase} "]
 }
@@ -112,7 +112,7 @@ test "a phrase is refused where its clip couldn't say it" {
   expect completed(text, [phrase]) == ["refused"]
 }
 
-test "but a delay can follow a flight" {
+test "a delay is accepted after a flight" {
   expect completed("This flight, |", ["10 minutes late"]) == ["This flight, 10 minutes late "]
 }
 
@@ -218,7 +218,7 @@ test "after an abbreviation is accepted, the text is as if it had been typed as 
   expect accepted(before, phrase, ". Lee") == "{before}{phrase} Lee"
 }
 
-test "any other stop is left off a phrase that's no ending" {
+test "closing stops are left off an ordinary phrase, apart from an abbreviation's dot" {
   (words, stop) = each(
     (each("Flight No", "gate", "etc", "Jr", "John F", "gate F", "2 p.m", "two p.m", "p.m"), "."),
     (each("Main St", "U.S"), each("..", "!", " .")),

@@ -15,7 +15,7 @@ test "flight numbers are spelled" {
     == "flights one zero a s two zero and three zero to gate forty."
 }
 
-test "so are those after \"flight numbers\" or \"#\"" {
+test "flight numbers after \"flight numbers\" or \"#\" are spelled" {
   expect said("flight numbers 123 and 456") == "flight numbers one two three and four five six."
   expect said("flight #123") == "flight # one two three."
 }
@@ -40,7 +40,7 @@ test "numbers near a flight aren't mistaken for one" {
   expect said("flight 10:30") == "flight ten thirty."
 }
 
-test "nor is a delay or an ordinal" {
+test "a delay or an ordinal near a flight isn't mistaken for a flight number" {
   expect said("this flight, 15 minutes late") == "this flight fifteen minutes late."
   expect said("FLIGHT IS 15 MINUTES LATE") == "flight is fifteen minutes late."
   expect said("flights 10 and 20, 15 minutes late")
@@ -59,7 +59,7 @@ test "no flight number or time runs across a comma" {
   expect said("No. OK, 10") == "no. ok ten."
 }
 
-test "times" {
+test "a time is said on the clock that it was typed in, and the word \"am\" is none" {
   expect said("at 14:05, now") == "at fourteen oh five now."
   expect said("{each("2:30pm", "2:30 PM", "2:30 p.m.", "2:30p.m.")} today")
     == "two thirty p m today."
@@ -80,19 +80,19 @@ test "letters with more than spaces between them are no am or pm" {
   expect said("seats 12A - 14A. M. Jansen") == "seats 12a-14a. m jansen."
 }
 
-test "one dot between the letters ends no sentence if a range's dash follows them" {
+test "a dot inside am or pm ends no sentence if a range's dash follows" {
   expect said("Seat 0A. M-0") == "seat 0am-0."
   expect said("2A. M - B/3") == "2am-b/3."
   expect said("9 a .m. - 11 a.m.") == "9am-11am."
 }
 
-test "it still does before any other dash, and so does any other stop" {
+test "a dot between A and M ends a sentence if no range follows, as any other stop does" {
   expect said("Seat 2A. M - B 3") == "seat two a. m b three."
   expect said("2:00 a . m -") == "two o'clock a. m."
   expect said("Seat 2A{each("..", ". .", "!", ".)")} M - 3") == "seat two a. m three."
 }
 
-test "gates, seats and initials" {
+test "gates and seats are said as amounts, and dotted letters are spelled" {
   expect said("gate B12, seat 14C, gate no. 7")
     == "gate b twelve seat fourteen c gate number seven."
   expect said("U.S. Customs & no 5 year olds") == "u s customs and no five year olds."
@@ -124,7 +124,11 @@ test "\"No.\" before any flight number is the same as \"number\"" (
   }
 }
 
-test "and before any gate or seat" (letter: Capital, separator: Separator, digits: PlaceDigits) {
+test "\"No.\" before any gate or seat is the same as \"number\"" (
+  letter: Capital,
+  separator: Separator,
+  digits: PlaceDigits,
+) {
   name = each("{Char(letter)}", "{Char(letter).lower_ascii()}")
   if each(true, false) {
     code = each("{name}{separator.typed}{digits}", "{digits}{separator.typed}{name}", name)
@@ -138,7 +142,7 @@ test "a range keeps its dash when each side has a \"No.\"" {
   expect said("gates No.5 - No.9") == "gates number 5-no.9."
 }
 
-test "any other \"no\" is left alone" {
+test "a \"no\" that leads up to no flight, gate or seat stays \"no\"" {
   expect said("No. A 5 minute walk") == "no. a five minute walk."
   expect said("Your gate? No. I think not") == "your gate. no. i think not."
   expect said("No. AT 10") == "no. at ten."
@@ -158,7 +162,7 @@ test "a \"no\" that begins a clause after a flight isn't \"number\"" {
     == "on flights one zero and two zero no three pin plugs."
 }
 
-test "unless the flight before it had one too" {
+test "a \"no\" after a comma is \"number\" if the flight before it had one too" {
   expect said("Flights No 10, No BA20, No. BA 30, No 40 and No 50")
     == said("Flights number 10, number BA20, number BA 30, number 40 and number 50")
 }
@@ -186,7 +190,7 @@ test "a decimal is one word in one sentence, with or without a digit before its 
   expect said("{before}{decimal} hours") == said("{before}some hours").replace("some", decimal)
 }
 
-test "but the last dot of several is no decimal point" {
+test "the last dot of several is no decimal point" {
   expect said("Wait...5 minutes") == "wait. five minutes."
 }
 

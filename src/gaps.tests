@@ -20,7 +20,7 @@ test "an ending that's also missing in the middle of a sentence is listed as an 
   expect to_record("Oslo. Rome to Oslo to Bergen. Oslo", ["to"]) == ["oslo", "rome", "bergen."]
 }
 
-test "but it stays an ending if other clips would say those words" {
+test "a repeated ending stays one if other clips would say its words mid-sentence" {
   expect to_record("Oslo Torp. Oslo Torp to Oslo to Torp to", ["to"])
     == ["oslo torp.", "oslo", "torp"]
   expect to_record("Torp. Torp to Rome. Rome", ["Torp to", "to Rome."]) == ["torp.", "rome."]

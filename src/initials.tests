@@ -125,23 +125,27 @@ test "anything but a single dot ends a sentence after a letter, as does the end 
 
 const listed_places = "Gate Seat Row Zone Group Terminal Pier Concourse Hall"
 
-test "one dot is enough after the letter of a place" (letter: Letter) {
+test "one dot ends a sentence after the letter of a place" (letter: Letter) {
   place = each(listed_places.words().list()) + each("", "s")
   text = "Go to {place}{each(" ", " \u{a0}\n", " number ")}{letter.typed()}."
   expect is_closed(text)
 }
 
-test "even after a \"No.\" that's \"number\", but not before a comma" (letter: Capital) {
+test "one dot ends a sentence after a gate's or a seat's letter, unless a comma follows" (
+  letter: Capital,
+) {
   lead = each("gate ", "gate No. ", "Gates No.", "seat No.  ", "seats No. ")
   expect is_closed("{lead}{Char(letter)}.") and not is_closed("{lead}{Char(letter)}.,")
 }
 
-test "and whatever name comes before the place" (mention: Mention) {
+test "one dot ends a sentence after a place's letter, whatever name comes before it" (
+  mention: Mention,
+) {
   name = mention.typed(each(".", "")).trim_suffix(each("", one_of(surnames, mention.surname)))
   expect (name, is_closed("{name} Gate F.")) == (name, true)
 }
 
-test "one dot is enough after a letter that's only part of a word" {
+test "one dot ends a sentence after a letter that's only part of a word" {
   expect is_closed(each("seat 14F.", "It's John's.", "It's 20°C.", "gates A/B."))
 }
 

@@ -228,7 +228,7 @@ test "flight numbers, times and gates in whole sentences are said as a listener 
   expect (typed, said(typed)) == (typed, heard)
 }
 
-test "so are a seat and then a gate, unless they look like a range of times" {
+test "a seat and then a gate are said as such, unless they look like a range of times" {
   seat = Subject.seat(2, each('A', 'P', 'B'))
   gate = Subject.lettered_gate(each('M', 'N'), each(Separator.all), 3)
   Part { typed, heard } = announcement([
@@ -238,7 +238,7 @@ test "so are a seat and then a gate, unless they look like a range of times" {
   expect (typed, said(typed)) == (typed, heard)
 }
 
-test "so is every time of day, on either clock" {
+test "every time of day is said as a listener expects, on either clock" {
   hour = each(0..24)
   for minute in 0..60 {
     for time in [
@@ -250,7 +250,10 @@ test "so is every time of day, on either clock" {
   }
 }
 
-test "however the letters of its am or pm are spaced" (hour: Hour, minute: Minute?) {
+test "a time sounds the same however the letters of its am or pm are spaced" (
+  hour: Hour,
+  minute: Minute?,
+) {
   time = twelve_hour_time(hour, minute, each(:joined, :spaced))
   spaced = time.typed.trim_suffix("m") + each(" m", ". m.", "\u{a0} m.", ".\nm")
   lead = each("at", "flight", "flights 1 and", "flight K L", "Washington DC")
@@ -289,7 +292,7 @@ test "no time of day repeats the word that's typed after it" {
   expect said("at {time.typed}. {word}") == "at {time.heard}. {key}."
 }
 
-test "and every gate number" {
+test "every gate number is said as a listener expects" {
   for n in 0..1000 {
     expect said("Gate {n} or B{n} now") == "gate {in_words(n)} or b {in_words(n)} now."
   }
@@ -302,7 +305,10 @@ test "capitals change nothing, except that a.m. and p.m. can't be seen to end a 
   expect (typed, said(typed)) == (typed, heard)
 }
 
-test "nor do characters that aren't seen, wherever they are" (clauses: Clauses, places: List<u16>) {
+test "characters that aren't seen change no word, wherever they are" (
+  clauses: Clauses,
+  places: List<u16>,
+) {
   Part { typed, heard } = announcement(clauses)
   unseen = each("\u{200b}", "\u{ad}", "\u{200e}\u{2060}", "\u{feff}")
   var pasted = ""
@@ -394,7 +400,7 @@ fn expect_heard(part: Part) {
   }
 }
 
-test "and however its airline's letters are spaced" (flight: SpacedFlight) {
+test "a flight number is spelled, however its airline's letters are spaced" (flight: SpacedFlight) {
   (typed, heard) = each(
     ("Flight ", "flight"),
     ("flight number ", "flight number"),
@@ -412,7 +418,9 @@ test "and however its airline's letters are spaced" (flight: SpacedFlight) {
 
 type SpacedFlights = List<SpacedFlight> where 2 <= it.size <= 4
 
-test "that goes for each flight of a list" (flights: SpacedFlights) {
+test "each flight of a list is spelled, however its airline's letters are spaced" (
+  flights: SpacedFlights,
+) {
   (no, has_and) = (each("", "No ", "No. "), each(true, false))
   var list = plain("Flights")
   for at, flight in flights {
@@ -483,7 +491,10 @@ test "a length of time is said as an amount, whatever comes before it" (flight: 
   expect (typed, said(typed)) == (typed, "{heard}.")
 }
 
-test "and a number with a word joined to it is never spelled" (flight: Flight, n: Count) {
+test "a number with a word joined to it is never spelled, even after a flight" (
+  flight: Flight,
+  n: Count,
+) {
   amount = plain("{n}{each("st", "TH", "min", "kg")}")
   Part { typed, heard } = flight_lead(flight).then(each(" ", ", ", " ("), amount)
   expect (typed, said(typed)) == (typed, "{heard}.")
@@ -542,7 +553,7 @@ test "a sentence is heard as one, whatever abbreviations it has" (phrases: Dotte
   expect (text, heard.count(".")) == (text, 2) and heard.ends_with(". thank you.")
 }
 
-test "but one that ends with a time, a letter or \"etc.\" still ends" {
+test "a sentence that ends with a time, a place's letter or \"etc.\" still ends" {
   first = each(
     "We board at 2 p.m.",
     "The gate shuts at 2:30p.m.",

@@ -37,7 +37,7 @@ test "Ctrl-Q quits, and the terminal is put back" {
   expect Stdout.out.contains("Ready: 2 clips")
 }
 
-test "Ctrl-C isn't a success" {
+test "Ctrl-C exits with 130" {
   run_as_written()
   Stdin.after(1s, interrupt_key)
   expect main() == 130
@@ -50,7 +50,7 @@ test "the terminal is put back after SIGTERM" {
   expect Terminal.mode is :normal and Signals.exit_signal == :term
 }
 
-test "it says so if there's no terminal" {
+test "the program says so if there's no terminal" {
   Terminal.attached = false
   expect main() == 1 and Log.lines.any(line => line.contains("can't use the terminal"))
 }
@@ -61,7 +61,7 @@ test "a bad library is reported with its line" {
   expect main() == 1 and Log.lines.any(line => line.contains("line 4: length_ms must be"))
 }
 
-test "so is a library that isn't there" {
+test "a library that isn't there is reported" {
   run_as_written()
   _ = Fs.files.swap_remove("clips.csv")
   expect main() == 1 and Log.lines.any(line => line.contains("no such file"))
@@ -153,7 +153,7 @@ test "Ctrl-G asks for each blank once" {
   expect desk.export_after("{values_key} 7 \r") == "4 clips, 3408 ms"
 }
 
-test "and says so if there are none" {
+test "Ctrl-G says so if there are no blanks" {
   var desk = Desk.new(`gate {5}`)
   desk.press(values_key)
   expect desk.shows("has no blanks") and desk.app.dialog is none
@@ -171,7 +171,7 @@ test "Tab, Up and Down move among the values, and Enter keeps them all" {
   expect desk.app.editor.text() == boarding
 }
 
-test "Esc drops all the changes" {
+test "Esc drops all the changes to the values" {
   var desk = Desk.new(boarding)
   desk.press("{values_key}BA249\tParis\t5\r")
   expect desk.export_after("{values_key}1\t{clear_line}{empty_key}{escape}") == "10 clips, 5814 ms"
@@ -189,7 +189,7 @@ test "undo leaves the values alone, and Ctrl-X empties even those of another tex
   expect desk.export_after("{clear_line}{empty_key}{undo}") == "fill gate"
 }
 
-test "Ctrl-Q goes by the filled text" {
+test "Ctrl-Q warns unless the text was exported as it's now filled" {
   var desk = Desk.new(`{gate}`)
   desk.press("{values_key}5\r{export_key}{values_key}0\r{quit_key}")
   expect desk.shows("again quits anyway") and not desk.session.has_quit()
@@ -203,7 +203,7 @@ test "Ctrl-Q goes by the filled text" {
 
 const saved_csv: [u8] = embed "../examples/saved.csv"
 
-test "a repeated name stops the program from starting" {
+test "a repeated name in the saved file stops the program from starting" {
   run_as_written()
   Fs.files["saved.csv"] = concat([saved_csv, " BOARDING ,Thank you.\n"])
   Env.arguments.append(["--saved", "saved.csv"])
@@ -224,7 +224,7 @@ test "the saved file is never the list of clips, or the output, even one that do
   expect Log.lines.any(line => line.contains("--saved is the"))
 }
 
-test "not even through a link" {
+test "the saved file is never the output through a link" {
   run_as_written()
   if each(false, true) {
     file_details.make_symlink("out.json", "saved.csv")
@@ -307,7 +307,7 @@ test "a value may need recording, or be emptied" {
   expect desk.export_after(empty_key) == "fill flight, city, gate"
 }
 
-test "opening is a step of its own to undo, between what's typed" {
+test "opening a saved announcement is a step of its own to undo, between what's typed" {
   var desk = sample_desk()
   desk.press("go{open_key}bag\rx{undo}")
   expect desk.app.editor.text().ends_with("removed.")
@@ -321,7 +321,7 @@ test "a saved row with a name and no text is listed as having no words" {
   expect desk.listed() == ["Draft has no words"]
 }
 
-test "a long list scrolls, and typing selects the first name that's left" {
+test "a long saved list scrolls, and typing selects the first name that's left" {
   Fs.files["saved.csv"] = concat(["name,text\n", List.filled_by(50, at => "n{at},{at}\n").join("")])
   var desk = Desk.with_saved()
   expect desk.dialog_rows("{open_key}{down.repeat(41)}{up}").has("n40 ready, 0.6 s")
@@ -331,20 +331,20 @@ test "a long list scrolls, and typing selects the first name that's left" {
   expect desk.app.editor.text() == "3"
 }
 
-test "Enter does nothing if no name is listed" {
+test "Enter does nothing in the saved list if no name is listed" {
   var desk = if each(false, true) { sample_desk() } else { Desk.with_saved() }
   desk.press("go{open_key}zz\r")
   expect desk.app.dialog is some(:picker(_)) and desk.app.editor.text() == "go"
 }
 
-test "without --saved, both keys only say that it's needed" {
+test "without --saved, Ctrl-O and Ctrl-N only say that it's needed" {
   var desk = Desk.new("gate\n5")
   desk.press(each(open_key, save_key))
   expect desk.shows("needs --saved") and desk.app.dialog is none
   expect desk.app.editor.text() == "gate\n5" and Fs.files.keys() == ["clips.csv"]
 }
 
-test "the new keys are shown" {
+test "the keys for values and saved announcements are shown" {
   var desk = Desk.new(each("", "g", boarding))
   expect desk.shows("ctrl+{each("g", "x", "o", "n")}")
 }
@@ -378,7 +378,7 @@ test "a name in use warns, and is then replaced in place, keeping a row that was
     == ["Boarding", "Final", "delay", "Baggage", "Thanks"]
 }
 
-test "a warning goes by the file as it is now, and only covers the name that it was for" {
+test "a name's warning goes by the file as it is now, and covers only that name" {
   var desk = sample_desk()
   Fs.files["saved.csv"].extend("Thanks,Thank you.\n")
   before = copy Fs.files
@@ -387,7 +387,7 @@ test "a warning goes by the file as it is now, and only covers the name that it 
   expect desk.shows("That name is in use") and Fs.files == before
 }
 
-test "if reading or writing fails, it says so and changes nothing" {
+test "a save that can't read or write the file says so, and changes nothing" {
   var desk = sample_desk()
   match each(0..3) {
     0 => Fs.files["saved.csv"].extend("Thanks\n")
@@ -400,7 +400,7 @@ test "if reading or writing fails, it says so and changes nothing" {
   expect desk.shows("Saving failed: ") and Fs.files == files and desk.app.saved == listed
 }
 
-test "an empty name or empty text is refused, and Esc cancels" {
+test "an empty name or an empty text isn't saved, and Esc cancels a save" {
   var desk = sample_desk()
   (keys, shown) = each(
     ("gate{save_key}{each("", " ")}\r\r", "Type a name first."),
@@ -411,7 +411,7 @@ test "an empty name or empty text is refused, and Esc cancels" {
   expect desk.shows(shown) and Fs.files["saved.csv"] == saved_csv
 }
 
-test "a refusal isn't shown beside the notice of an earlier save" {
+test "a refused save isn't shown beside the notice of an earlier one" {
   var desk = sample_desk()
   desk.press("gate{save_key}New\r{save_key}\r")
   expect desk.shows("Type a name first.") and not desk.shows("Saved the")
@@ -492,7 +492,7 @@ test "a city that's named twice is listed once, and shown as missing in both pla
   expect desk.screen().text().count("missing oslo") == 2
 }
 
-test "so is one that fills a blank twice" {
+test "a city that fills a blank twice is listed once, and underlined in both places" {
   var typed = Desk.new(final_call("BA249", "Oslo", "5"))
   typed.press(export_key)
   by_hand = Fs.files.swap_remove("out.json")
@@ -510,7 +510,7 @@ fn to_record(text: Str) -> List<Text> {
   desk.to_record()
 }
 
-test "the first of the same words is kept, however they're typed" {
+test "the first of the same missing words is listed, however they're typed" {
   expect to_record(
     "Flight KL12 from Oslo to Bergen is now boarding. This is the final call for OSLO. "
       + "Flight KL14 from Dublin to Bergen."
@@ -526,7 +526,7 @@ test "the mouse wheel scrolls the phrases to record" {
   expect desk.shows("madrid.")
 }
 
-test "only whole phrases are compared" {
+test "a phrase that's only part of another is still listed to be recorded" {
   expect to_record(
     "Passengers on flight KL12 to Oslo Torp, please proceed to gate 5. "
       + "This is the final call for Oslo."
@@ -561,7 +561,7 @@ test "an airline that's completed a letter at a time is followed by a flight num
   expect desk.export_after("Flight K\tL\t12 is now boarding.") == "6 clips, 3382 ms"
 }
 
-test "so is a \"Nos.\" or a \"Nr.\" that's completed" {
+test "a \"Nos.\" or a \"Nr.\" that's completed is followed by a flight number" {
   rows = "nos.wav,900,no,Flights Nos.\nnr.wav,900,no,Flight Nr.\n"
     + "are-now-boarding.wav,900,yes,are now boarding\n"
   (keys, text, first_file, total) = each(

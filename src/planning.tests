@@ -38,13 +38,13 @@ test "a range is held back until it's recorded, however its dash is typed" {
   expect verdict(text, "range.wav,900,no,10-15") == "9 clips, 5382 ms"
 }
 
-test "so is a range of gates" {
+test "a range of gates is held back until it's recorded" {
   text = "Please proceed to gate {each("B10-B12", "B10 - B12")}."
   expect verdict(text) == "record b10-b12."
   expect verdict(text, "range.wav,900,yes,b10-b12") == "2 clips, 2436 ms"
 }
 
-test "and a range of times" {
+test "a range of times is held back until it's recorded" {
   (range, words) =
     each(("2pm-3pm", "2pm-3pm"), ("2 pm - 3 pm", "2pm-3pm"), ("14:05 - 14:30", "14:05-14:30"))
   text = "Flight BA249 will depart at {range}."
@@ -52,12 +52,12 @@ test "and a range of times" {
   expect verdict(text, "range.wav,900,yes,{words}") == "8 clips, 4634 ms"
 }
 
-test "even if its pm is spaced" {
+test "a range of times is held back if its pm is spaced" {
   expect verdict("Flight KL12 will depart at 2 p. m. - 3 p. m.") == "record 2pm-3pm."
   expect verdict("Flight KL12 is delayed until 2 p m - 3 pm.") == "record 2pm-3pm."
 }
 
-test "or is in dotted capitals that touch the hour" {
+test "a range of times is held back if dotted capitals touch its hour" {
   range = each("9A. M. - 11 AM.", "9a. M. – 11 A. M.", "9A. M-11 am.")
   expect verdict("Flight KL12 will depart at {range}") == "record 9am-11am."
   expect verdict("At 1 - 2P. M. - 3 PM.") == "record 1-2pm-3pm."
@@ -70,11 +70,11 @@ test "or is in dotted capitals that touch the hour" {
 const seat_rows =
   "p-end.wav,450,yes,P\na-end.wav,450,yes,A\nseat.wav,500,no,seat\n" + "lee.wav,500,no,Lee\n"
 
-test "a seat and a gate that look like such a range are held back too" {
+test "a seat and a gate that look like a range of times are held back" {
   expect verdict(each("Seat 2A. M - 3.", "Seat 2A. M. - 3."), seat_rows) == "record 2am-3."
 }
 
-test "but a seat still ends its sentence before any other name or gate" {
+test "a seat such as 2A ends its sentence before a name or a gate that makes no range" {
   (text, rest, total) = each(
     ("Seat 2A. M. Lee.", "m lee", "5 clips, 2202 ms"),
     ("Seat 2A. M 12.", "m twelve-end", "5 clips, 2450 ms"),
@@ -107,19 +107,19 @@ test "\"No.\" before a flight number is \"number\"" {
   expect played(text) == "flight number b a one two three is-now-boarding-end"
 }
 
-test "and before a gate" {
+test "\"No.\" before a gate is \"number\"" {
   text = "Please proceed to gate No. B12."
   expect verdict(text) == "4 clips, 3102 ms"
   expect played(text) == "please-proceed-to-gate number b twelve-end"
 }
 
-test "even with no space after its dot" {
+test "\"No.\" is \"number\" with no space after its dot" {
   expect played("Please proceed to gate No.5") == "please-proceed-to-gate number five-end"
   expect played("Flight No.BA123 is now boarding.")
     == "flight number b a one two three is-now-boarding-end"
 }
 
-test "but before other words, it's a sentence" {
+test "\"No.\" before an ordinary word is a sentence of its own" {
   expect verdict("No. Please proceed to gate 5.") == "record no."
 }
 
@@ -147,7 +147,7 @@ test "no ending is played at the dot of an initial, or asked for there" {
   expect kennedy_verdict("Would J. R. Smith please proceed to gate 5.") == "record would j r smith"
 }
 
-test "a clip of a name says it, whichever of them has the dot" {
+test "a clip of a name says it, whether the clip or the text has the dot" {
   listed = each("John F Kennedy", "John F. Kennedy")
   name = each("John F. Kennedy", "John F Kennedy", "john f. kennedy")
   text = "Flight BA249 to {name} is now boarding."
@@ -163,7 +163,7 @@ test "the letter of a gate or a terminal ends its sentence" {
     == "record number"
 }
 
-test "any other letter needs the end of the text, two dots or an exclamation mark" {
+test "a letter after no place needs two dots, \"!\" or the text's end to end a sentence" {
   expect kennedy_verdict("Please proceed to F.") == "2 clips, 1696 ms"
   expect kennedy_verdict("Please proceed to F{each("..", "!")} Thank you.") == "3 clips, 2618 ms"
   expect kennedy_verdict("Please proceed to F. Thank you.") == "record f"
@@ -183,7 +183,7 @@ test "a clip is expanded alone, so it has to be listed as it's said" {
 
 test "\"o'clock\" is played once" { expect played("at 9:00 o'clock") == "at nine o-clock-end" }
 
-test "and not at all before a spaced pm" {
+test "\"o'clock\" isn't played before a spaced pm" {
   text = "Flight KL12 will depart at 2:00 P M."
   expect played(text) == "flight k l one two will-depart-at two p m"
   expect verdict(text) == "9 clips, 4254 ms"
@@ -204,7 +204,7 @@ test "an airline's letters may have spaces or dots between them" {
   expect verdict(dotted) == "7 clips, 3932 ms"
 }
 
-test "in a list of flights too, and after \"No.\"" {
+test "an airline's letters may be spaced in a list of flights, and after \"No.\"" {
   (list, row) = ("Flights K L 12 and B A 249.", "flights.wav,650,no,flights")
   expect played(list, row) == "flights k l one two and b a two four nine-end"
   expect verdict(list, row) == "11 clips, 4782 ms"
@@ -212,7 +212,7 @@ test "in a list of flights too, and after \"No.\"" {
   expect verdict("Flight No. K L M 12.") == "7 clips, 3070 ms"
 }
 
-test "but not elsewhere, across a comma or before a delay" {
+test "spaced letters are no airline after a gate, across a comma or before a delay" {
   expect played("Gate A B 12.") == "gate a b twelve-end"
   expect played("Flight K L, 12.") == "flight k l twelve-end"
   expect played("Flight K L 15 minutes.") == "flight k l fifteen minutes-end"
@@ -233,12 +233,12 @@ test "no ending is played after initials that include A.M. or P.M." {
   expect verdict(text, jansen_rows) == total
 }
 
-test "even after a number and a comma" {
+test "no ending is played after the initials A.M. if a number and a comma come first" {
   expect played("At gate 5, A.M. Jansen.", jansen_rows) == "at gate five a m jansen"
   expect verdict("At gate 5, A.M. Jansen.", jansen_rows) == "6 clips, 2596 ms"
 }
 
-test "but the p.m. of a time can end a sentence" {
+test "the p.m. of a time can end a sentence" {
   text = "Flight KL12 will depart at {each("2 p.m.", "2p.m.", "two p.m.")} Thank you."
   expect played(text, jansen_rows).ends_with("two p m-end thank-you-end")
   expect verdict(text, jansen_rows) == "10 clips, 5308 ms"
@@ -249,7 +249,7 @@ test "Swiss and German quotes are silent" {
   expect verdict("Flight KL12 to {city} is now boarding.") == "8 clips, 4366 ms"
 }
 
-test "so they make no second phrase of the same word" {
+test "German quotes make no second phrase of the same word" {
   expect verdict("Flight KL12 to „Oslo“ is now boarding. This is the final call for Oslo.")
     == "record oslo"
 }
@@ -269,9 +269,11 @@ test "recording the missing phrases is enough" (clips: SampleClips, said: List<S
   expect_recordable(library_of(clips.map(clip => typed(clip))), typed(said))
 }
 
-test "that holds for any text" (text: Text) { expect_recordable(Library.new(), text) }
+test "recording the missing phrases is enough for any text" (text: Text) {
+  expect_recordable(Library.new(), text)
+}
 
-test "and for a phrase that would read differently without its punctuation" {
+test "recording is enough for a phrase that would read differently without its punctuation" {
   expect_recordable(
     Library.new(),
     each(
@@ -340,19 +342,21 @@ const awkward: List<Text> = [
   "K L12",
 ]
 
-test "and for codes, times and abbreviations in any order" (picks: List<u8>) {
+test "recording is enough for codes, times and abbreviations in any order" (picks: List<u8>) {
   text = picks.map(pick => one_of(awkward, pick)).join(" ")
   expect_recordable(library_of(each([], ["flight", "two", "a"])), text)
 }
 
 const marks: List<Text> = [" ", ", ", "; ", ": ", " (", ") ", " - ", ". ", "/", "", "'", "."]
 
-test "and whatever is typed between them" (picks: List<(u8, u8)>) {
+test "recording is enough whatever is typed between codes, times and abbreviations" (
+  picks: List<(u8, u8)>,
+) {
   text = picks.map(((word, mark)) => one_of(awkward, word) + one_of(marks, mark)).join("")
   expect_recordable(library_of(each([], ["flight", "two", "a"])), text)
 }
 
-test "and for every two of them" {
+test "recording is enough for every two awkward words, with any mark between them" {
   (lead, mark) = (each("", "flight, "), marks[each(0..marks.size)])
   for first in awkward {
     for second in awkward {
@@ -361,7 +365,7 @@ test "and for every two of them" {
   }
 }
 
-test "and for a text that ends a sentence and then begins one, which lists no words twice" (
+test "words that end a sentence and then begin one are listed once, and that's enough" (
   picks: List<(u8, u8)>,
 ) {
   part = picks.map(((word, mark)) => one_of(awkward, word) + one_of(marks, mark)).join("")
@@ -373,7 +377,7 @@ test "and for a text that ends a sentence and then begins one, which lists no wo
   expect Set.of(spoken).size == spoken.size
 }
 
-test "and for every character that's listed with another spelling" {
+test "recording is enough for every character that's listed with another spelling" {
   for code in 0..0x20000 {
     char = Char.of(u32(code)) else continue
     if tokens.key_of("{char}") != "{char}" { expect_recordable(Library.new(), "{char}") }
@@ -498,7 +502,7 @@ test "an empty blank is one missing word, and the rest is divided as usual" {
   expect divided(`B{gate} 10 - {row2}-15`) == `b <{gate}> ten <{row2}> fifteen`
 }
 
-test "it's never ready with an empty blank, and otherwise comes to the same as typing the values" (
+test "a text is never ready with an empty blank, and is otherwise as if its values were typed" (
   template: Template,
   values: SampleValues,
 ) {
@@ -512,7 +516,7 @@ test "it's never ready with an empty blank, and otherwise comes to the same as t
   }
 }
 
-test "what looks like a flight number after \"flight\" is one, but only the first" {
+test "a short code after \"flight\" is spelled even if it's no flight, but not after a slash" {
   (text, phrase) = each(
     ("this flight, a B737", "this flight a b seven three seven."),
     ("FLIGHT HAS 15 SEATS", "flight h a s one five seats."),

@@ -31,7 +31,7 @@ test "a bad row, an empty name or a repeated one is reported with its line" {
   expect complaint("name,text\nZürich,\"two\nlines\"\n{row}\n").contains("line 4")
 }
 
-test "so is a missing column, or text that isn't UTF-8" {
+test "a missing column, or text that isn't UTF-8, is reported with its line" {
   expect complaint("name,words\n") == "line 1: the columns must include name and text"
   expect complaint(concat(["name,text\nZ", [u8(0xfc)], "rich,a\n"]))
     == "line 2: the text isn't UTF-8"
@@ -116,7 +116,7 @@ test "a power cut during a save leaves the old list or the new one" {
   expect load("s.csv") == [first, second] or (not is_saved and load("s.csv") == [first])
 }
 
-test "whichever step of a save fails, it either works or changes nothing" {
+test "whichever step of a save fails, the save either works or changes nothing" {
   run_as_written()
   (first, second) = (Announcement { name: "A", text: "a" }, Announcement { name: "B", text: "b" })
   _ = save("s.csv", first, false)

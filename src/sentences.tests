@@ -30,7 +30,7 @@ test "an abbreviation doesn't end a sentence" {
   expect marked("liquids etc., and No. Go") == "liquids etc and No| Go"
 }
 
-test "nor does an initial, even straight after the dot of a \"No.\"" {
+test "an initial doesn't end a sentence, even straight after the dot of a \"No.\"" {
   expect marked("John F. Kennedy to gates A and B. Go") == "John F Kennedy to gates A and B Go"
   expect marked("No.F. Kennedy") == "No| F Kennedy"
 }

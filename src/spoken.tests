@@ -1,4 +1,4 @@
-test "whole numbers" {
+test "whole numbers are said as amounts" {
   expect number("0") == "zero" and number("13") == "thirteen" and number("40") == "forty"
   expect number("105") == "one hundred five"
   expect number("1,200") == "one thousand two hundred"
@@ -12,12 +12,12 @@ test "references are spelled" {
   expect spelled("ba20") == "b a two zero"
 }
 
-test "other things aren't numbers" {
+test "a sign, a point, a letter or a misplaced comma makes no whole number" {
   expect number(each("", "-5", "3.5", "1,20", ",200", "0,200", "1234,567", "1,200,000", "5a"))
     is none
 }
 
-test "times on the 24-hour clock" {
+test "times on the 24-hour clock are said, and impossible ones aren't" {
   expect time("14:35") == "fourteen thirty five"
   expect time("09:05") == "nine oh five" and time("9:10") == "nine ten"
   expect time("9:00") == "nine o'clock" and time("12:00") == "twelve o'clock"
@@ -26,7 +26,7 @@ test "times on the 24-hour clock" {
   expect time(each("24:00", "12:60", "1:5", "001:00", ":30", "9:00:00", "14")) is none
 }
 
-test "times on the 12-hour clock" {
+test "times on the 12-hour clock are said, and impossible ones aren't" {
   expect twelve_hour_time("2") == "two" and twelve_hour_time("2:00") == "two"
   expect twelve_hour_time("12:05") == "twelve oh five"
   expect twelve_hour_time(each("0", "13", "14:30", "")) is none
@@ -57,7 +57,7 @@ test "a listener hears the number that was typed" (large: Cardinal) {
   expect heard(number("{large}") else "") == large
 }
 
-test "so does one who hears a small number" {
+test "a listener hears each small number as it was typed" {
   for n in 1..=1100 { expect heard(number("{n}") else "") == n }
 }
 

@@ -70,7 +70,7 @@ test "an ending is underlined once its sentence goes on" {
   expect underlined(screen_after("gate 5 gate{left.repeat(5)}.")).is_empty()
 }
 
-test "so is an initial that was only recorded as an ending" {
+test "an initial that was only recorded as an ending is underlined" {
   var preview = Preview.new(kennedy_library(), "Flight BA249 to John F. Kennedy is now boarding.")
   screen = preview.screen()
   expect underlined(screen) == ["F"]
@@ -157,7 +157,7 @@ test "whatever holds an announcement back, something is underlined" (chars: Shor
   expect underlined(preview.screen()).is_empty() == is_ready
 }
 
-test "even a stray accent or a character that isn't seen" {
+test "a stray accent or a character that isn't seen leaves something underlined" {
   stray = each(
     " \u{301}",
     "!\u{fe0f}",
@@ -172,7 +172,7 @@ test "even a stray accent or a character that isn't seen" {
   expect not underlined(preview.screen()).is_empty()
 }
 
-test "and one at the very start" {
+test "a stray accent at the very start leaves something underlined" {
   var preview = Preview.new(library_of(phrases), "\u{301} gate", rows: 12)
   expect not underlined(preview.screen()).is_empty()
 }
