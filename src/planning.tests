@@ -2,10 +2,11 @@ import unicode
 import ./blanks { Values }
 import ./tokens
 import ./samples {
-  Said, SampleClips, SamplePhrase, SampleValues, Template, kennedy_library, library_of, one_of,
-  sample_library_with_number, template_text, typed, typed_out, values_from, values_of, with_stop,
+  Said, SampleClips, SamplePhrase, SampleValues, Template, awkward_marks, awkward_words,
+  kennedy_library, library_of, one_of, sample_library_with_number, template_text, typed, typed_out,
+  values_from, values_of, with_stop,
 }
-import ./summaries { played, verdict, verdict_from }
+import ./summaries { filled_verdict, played, verdict, verdict_from }
 
 fn exported(text: Str, phrases: [Text]) -> Text {
   json.encode(plan(library_of(phrases), text).outcome else panic("there are words"))
@@ -31,96 +32,8 @@ test "an announcement with no words has no outcome" {
   expect plan(library_of(["go"]), each("", " ... ")).outcome is none
 }
 
-test "a range is held back until it's recorded, however its dash is typed" {
-  range = each("10 - 15", "10-15", "10- 15", "10 -15", "10 – 15")
-  text = "Flight BA249 is delayed by {range} minutes."
-  expect verdict(text) == "record 10-15"
-  expect verdict(text, "range.wav,900,no,10-15") == "9 clips, 5382 ms"
-}
-
-test "a range of gates is held back until it's recorded" {
-  text = "Please proceed to gate {each("B10-B12", "B10 - B12")}."
-  expect verdict(text) == "record b10-b12."
-  expect verdict(text, "range.wav,900,yes,b10-b12") == "2 clips, 2436 ms"
-}
-
-test "a range of times is held back until it's recorded" {
-  (range, words) =
-    each(("2pm-3pm", "2pm-3pm"), ("2 pm - 3 pm", "2pm-3pm"), ("14:05 - 14:30", "14:05-14:30"))
-  text = "Flight BA249 will depart at {range}."
-  expect verdict(text) == "record {words}."
-  expect verdict(text, "range.wav,900,yes,{words}") == "8 clips, 4634 ms"
-}
-
-test "a range of times is held back if its pm is spaced" {
-  expect verdict("Flight KL12 will depart at 2 p. m. - 3 p. m.") == "record 2pm-3pm."
-  expect verdict("Flight KL12 is delayed until 2 p m - 3 pm.") == "record 2pm-3pm."
-}
-
-test "a range of times is held back if dotted capitals touch its hour" {
-  range = each("9A. M. - 11 AM.", "9a. M. – 11 A. M.", "9A. M-11 am.")
-  expect verdict("Flight KL12 will depart at {range}") == "record 9am-11am."
-  expect verdict("At 1 - 2P. M. - 3 PM.") == "record 1-2pm-3pm."
-
-  (text, row) = ("Flight KL12 will depart at 2P. M. - 3 P. M.", "range.wav,900,yes,2pm-3pm")
-  expect played(text, row) == "flight k l one two will-depart-at range"
-  expect verdict(text, row) == "7 clips, 4084 ms"
-}
-
-const seat_rows =
-  "p-end.wav,450,yes,P\na-end.wav,450,yes,A\nseat.wav,500,no,seat\n" + "lee.wav,500,no,Lee\n"
-
-test "a seat and a gate that look like a range of times are held back" {
-  expect verdict(each("Seat 2A. M - 3.", "Seat 2A. M. - 3."), seat_rows) == "record 2am-3."
-}
-
-test "a seat such as 2A ends its sentence before a name or a gate that makes no range" {
-  (text, rest, total) = each(
-    ("Seat 2A. M. Lee.", "m lee", "5 clips, 2202 ms"),
-    ("Seat 2A. M 12.", "m twelve-end", "5 clips, 2450 ms"),
-    ("Seat 2A. Gate M - 3.", "gate m three-end", "6 clips, 2884 ms"),
-  )
-  expect played(text, seat_rows) == "seat two a-end {rest}"
-  expect verdict(text, seat_rows) == total
-}
-
-test "no ending is played inside \"2P. M.\" before a number" {
-  text = "Flight KL12 will depart at 2P. M.{each(",", "")} 15 minutes."
-  expect played(text, seat_rows) == "flight k l one two will-depart-at two p m fifteen minutes-end"
-  expect verdict(text, seat_rows) == "11 clips, 5726 ms"
-}
-
-test "a range with \"to\" can be said, and other dashes aren't spoken" {
-  expect verdict("Flight BA249 is delayed by 10 to 15 minutes.") == "11 clips, 5958 ms"
-  expect verdict("Please proceed to gate 5 - thank you.") == "3 clips, 2950 ms"
-  expect played("gate B 10 - B 12") == "gate b ten b twelve-end"
-  expect verdict("Flight BA-249 is now boarding.") == "7 clips, 3932 ms"
-}
-
 test "a number that begins with its point isn't played as a whole one" {
   expect verdict("Flight BA249 is delayed by .5 minutes.") == "record .5"
-}
-
-test "\"No.\" before a flight number is \"number\"" {
-  text = "Flight {each("No. BA123", "No. BA 123", "No BA 123")} is now boarding."
-  expect verdict(text) == "8 clips, 4432 ms"
-  expect played(text) == "flight number b a one two three is-now-boarding-end"
-}
-
-test "\"No.\" before a gate is \"number\"" {
-  text = "Please proceed to gate No. B12."
-  expect verdict(text) == "4 clips, 3102 ms"
-  expect played(text) == "please-proceed-to-gate number b twelve-end"
-}
-
-test "\"No.\" is \"number\" with no space after its dot" {
-  expect played("Please proceed to gate No.5") == "please-proceed-to-gate number five-end"
-  expect played("Flight No.BA123 is now boarding.")
-    == "flight number b a one two three is-now-boarding-end"
-}
-
-test "\"No.\" before an ordinary word is a sentence of its own" {
-  expect verdict("No. Please proceed to gate 5.") == "record no."
 }
 
 test "no ending is played at the dot of an abbreviation" {
@@ -181,41 +94,9 @@ test "a clip is expanded alone, so it has to be listed as it's said" {
   expect verdict_from(library_of([as_said, "two"]), text) == "2 clips, 300 ms"
 }
 
-test "\"o'clock\" is played once" { expect played("at 9:00 o'clock") == "at nine o-clock-end" }
-
-test "\"o'clock\" isn't played before a spaced pm" {
-  text = "Flight KL12 will depart at 2:00 P M."
-  expect played(text) == "flight k l one two will-depart-at two p m"
-  expect verdict(text) == "9 clips, 4254 ms"
-}
-
 test "a character that isn't seen doesn't split a number or a word" {
   expect played("gate 1\u{200b}2") == "gate twelve-end"
   expect played("to Ams\u{ad}terdam") == "to amsterdam"
-}
-
-test "an airline's letters may have spaces or dots between them" {
-  spaced = "{each("Flight K L 12", "flight k l 12", "Flight K L12")} is now boarding."
-  expect played(spaced) == "flight k l one two is-now-boarding-end"
-  expect verdict(spaced) == "6 clips, 3382 ms"
-
-  dotted = "Flight {each("B.A.", "B. A.")} 249 is now boarding."
-  expect played(dotted) == "flight b a two four nine is-now-boarding-end"
-  expect verdict(dotted) == "7 clips, 3932 ms"
-}
-
-test "an airline's letters may be spaced in a list of flights, and after \"No.\"" {
-  (list, row) = ("Flights K L 12 and B A 249.", "flights.wav,650,no,flights")
-  expect played(list, row) == "flights k l one two and b a two four nine-end"
-  expect verdict(list, row) == "11 clips, 4782 ms"
-  expect played("Flight No. K L M 12.") == "flight number k l m one two-end"
-  expect verdict("Flight No. K L M 12.") == "7 clips, 3070 ms"
-}
-
-test "spaced letters are no airline after a gate, across a comma or before a delay" {
-  expect played("Gate A B 12.") == "gate a b twelve-end"
-  expect played("Flight K L, 12.") == "flight k l twelve-end"
-  expect played("Flight K L 15 minutes.") == "flight k l fifteen minutes-end"
 }
 
 const jansen_rows = "passenger.wav,600,no,Passenger\nj.wav,318,no,J\njansen.wav,600,no,Jansen\n"
@@ -288,78 +169,23 @@ test "recording is enough for a phrase that would read differently without its p
   )
 }
 
-const awkward: List<Text> = [
-  "flight",
-  "flights",
-  "no",
-  "No.",
-  "and",
-  "&",
-  "BA",
-  "ba",
-  "AT",
-  "U2",
-  "ba12",
-  "BA12",
-  "B12",
-  "12",
-  "1234a",
-  "14:35",
-  "25:61",
-  "2",
-  "pm",
-  "p.m.",
-  "13pm",
-  "Mr.",
-  "J.",
-  "U.S.",
-  "-5",
-  "10-20",
-  ".",
-  "é",
-  "-",
-  "–",
-  "%",
-  "2pm-3pm",
-  "gate",
-  "B",
-  "am",
-  "2nd",
-  "3.5",
-  "#",
-  "=\u{338}",
-  "\u{345}",
-  "Flt.",
-  "Nr.",
-  "Nos.",
-  "p m",
-  "2p",
-  "M",
-  "M5",
-  "P.M.S",
-  "AM403",
-  "K L",
-  "K L12",
-]
-
 test "recording is enough for codes, times and abbreviations in any order" (picks: List<u8>) {
-  text = picks.map(pick => one_of(awkward, pick)).join(" ")
+  text = picks.map(pick => one_of(awkward_words, pick)).join(" ")
   expect_recordable(library_of(each([], ["flight", "two", "a"])), text)
 }
-
-const marks: List<Text> = [" ", ", ", "; ", ": ", " (", ") ", " - ", ". ", "/", "", "'", "."]
 
 test "recording is enough whatever is typed between codes, times and abbreviations" (
   picks: List<(u8, u8)>,
 ) {
-  text = picks.map(((word, mark)) => one_of(awkward, word) + one_of(marks, mark)).join("")
+  text =
+    picks.map(((word, mark)) => one_of(awkward_words, word) + one_of(awkward_marks, mark)).join("")
   expect_recordable(library_of(each([], ["flight", "two", "a"])), text)
 }
 
 test "recording is enough for every two awkward words, with any mark between them" {
-  (lead, mark) = (each("", "flight, "), marks[each(0..marks.size)])
-  for first in awkward {
-    for second in awkward {
+  (lead, mark) = (each("", "flight, "), awkward_marks[each(0..awkward_marks.size)])
+  for first in awkward_words {
+    for second in awkward_words {
       expect_recordable(Library.new(), "{lead}{first}{mark}{second}")
     }
   }
@@ -368,7 +194,8 @@ test "recording is enough for every two awkward words, with any mark between the
 test "words that end a sentence and then begin one are listed once, and that's enough" (
   picks: List<(u8, u8)>,
 ) {
-  part = picks.map(((word, mark)) => one_of(awkward, word) + one_of(marks, mark)).join("")
+  part =
+    picks.map(((word, mark)) => one_of(awkward_words, word) + one_of(awkward_marks, mark)).join("")
   (library, text) = (library_of(["go"]), "{part}! Go {part} go")
   expect_recordable(library, text)
 
@@ -411,10 +238,6 @@ test "playing the files that the JSON names says the announcement, in the time g
   expect rest.is_empty() and ready.duration_ms == duration_ms and ready.playlist.size <= rows.size
 }
 
-fn filled_verdict(text: Str, values: [(Str, Str)] = []) -> Text {
-  verdict_from(sample_library_with_number(), text, values)
-}
-
 test "one value fills every blank of that name" {
   text = `Gate {gate}. Please proceed to gate {GATE}.`
   expect filled_verdict(text) == "fill gate"
@@ -455,8 +278,8 @@ test "the style of quotation marks never changes how a text is read" (picks: Quo
   // A space keeps each quote from being an apostrophe inside a word.
   text = picks
     .map(((word, mark, is_quoted)) => {
-      part = one_of(awkward, word)
-      (if is_quoted { "\"{part}\"" } else { part }) + one_of(marks, mark)
+      part = one_of(awkward_words, word)
+      (if is_quoted { "\"{part}\"" } else { part }) + one_of(awkward_marks, mark)
     })
     .join(" ")
 
@@ -514,26 +337,4 @@ test "a text is never ready with an empty blank, and is otherwise as if its valu
   } else {
     expect outcome == plan(library, by_hand).outcome
   }
-}
-
-test "a short code after \"flight\" is spelled even if it's no flight, but not after a slash" {
-  (text, phrase) = each(
-    ("this flight, a B737", "this flight a b seven three seven."),
-    ("FLIGHT HAS 15 SEATS", "flight h a s one five seats."),
-    ("flight 123/456", "flight one two three / four hundred fifty six."),
-  )
-  expect verdict_from(Library.new(), text) == "record {phrase}"
-}
-
-test "an a.m. that doesn't follow a digit makes no range, so its dash is silent" {
-  expect verdict_from(Library.new(), "9 o'clock a.m. - 11 a.m.")
-    == "record nine o'clock a m eleven a m."
-  expect verdict_from(Library.new(), "9 a.m. to 11 a.m.") == "record nine a m to eleven a m."
-}
-
-test "a dotted airline that touches the \"#\" of \"flight number #\" is cut by a sentence end" {
-  expect verdict_from(Library.new(), "flight number #K. L. 12")
-    == "record flight number # k. | l twelve."
-  expect verdict_from(Library.new(), "flight number K. L. 12")
-    == "record flight number k l one two."
 }

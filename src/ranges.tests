@@ -3,7 +3,69 @@ import ./expansion
 import ./library { Clip, Library }
 import ./planning
 import ./samples { one_of }
-import ./summaries { said }
+import ./summaries { played, said, verdict, verdict_from }
+
+// Examples
+
+test "a range is held back until it's recorded, however its dash is typed" {
+  range = each("10 - 15", "10-15", "10- 15", "10 -15", "10 – 15")
+  text = "Flight BA249 is delayed by {range} minutes."
+  expect verdict(text) == "record 10-15"
+  expect verdict(text, "range.wav,900,no,10-15") == "9 clips, 5382 ms"
+}
+
+test "a range of gates is held back until it's recorded" {
+  text = "Please proceed to gate {each("B10-B12", "B10 - B12")}."
+  expect verdict(text) == "record b10-b12."
+  expect verdict(text, "range.wav,900,yes,b10-b12") == "2 clips, 2436 ms"
+}
+
+test "a range of times is held back until it's recorded" {
+  (range, words) =
+    each(("2pm-3pm", "2pm-3pm"), ("2 pm - 3 pm", "2pm-3pm"), ("14:05 - 14:30", "14:05-14:30"))
+  text = "Flight BA249 will depart at {range}."
+  expect verdict(text) == "record {words}."
+  expect verdict(text, "range.wav,900,yes,{words}") == "8 clips, 4634 ms"
+}
+
+test "a range of times is held back if its pm is spaced" {
+  expect verdict("Flight KL12 will depart at 2 p. m. - 3 p. m.") == "record 2pm-3pm."
+  expect verdict("Flight KL12 is delayed until 2 p m - 3 pm.") == "record 2pm-3pm."
+}
+
+test "a range of times is held back if dotted capitals touch its hour" {
+  range = each("9A. M. - 11 AM.", "9a. M. – 11 A. M.", "9A. M-11 am.")
+  expect verdict("Flight KL12 will depart at {range}") == "record 9am-11am."
+  expect verdict("At 1 - 2P. M. - 3 PM.") == "record 1-2pm-3pm."
+
+  (text, row) = ("Flight KL12 will depart at 2P. M. - 3 P. M.", "range.wav,900,yes,2pm-3pm")
+  expect played(text, row) == "flight k l one two will-depart-at range"
+  expect verdict(text, row) == "7 clips, 4084 ms"
+}
+
+test "a range keeps what would change its meaning" {
+  expect said("2 - 3 p.m. today") == "2-3pm today."
+  expect said("2 p.m. - 3 p.m. Go") == "2pm-3pm. go."
+  expect said("rows 1 - 5&10 - 15") == "rows 1-5 and 10-15."
+  expect said("gate 5. - 10 more") == "gate 5.-10 more."
+  expect said("-10 - -5") == "-10-−5."
+  expect said("rows 1 - 5. Am I?") == "rows 1-5. am i."
+}
+
+test "a range with \"to\" can be said, and other dashes aren't spoken" {
+  expect verdict("Flight BA249 is delayed by 10 to 15 minutes.") == "11 clips, 5958 ms"
+  expect verdict("Please proceed to gate 5 - thank you.") == "3 clips, 2950 ms"
+  expect played("gate B 10 - B 12") == "gate b ten b twelve-end"
+  expect verdict("Flight BA-249 is now boarding.") == "7 clips, 3932 ms"
+}
+
+test "an a.m. that doesn't follow a digit makes no range, so its dash is silent" {
+  expect verdict_from(Library.new(), "9 o'clock a.m. - 11 a.m.")
+    == "record nine o'clock a m eleven a m."
+  expect verdict_from(Library.new(), "9 a.m. to 11 a.m.") == "record nine a m to eleven a m."
+}
+
+// Drawn ranges
 
 // What a side of a range may be, and how it's listed to be recorded.
 table Side     | typed: Str   | listed: Str {

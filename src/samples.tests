@@ -43,6 +43,7 @@ pub fn one_of(choices: [Text], pick: u8) -> Text { choices[pick % choices.size] 
 
 pub type Capital = u8 where 'A' <= it <= 'Z'
 pub type FlightDigits = Int where 0 <= it <= 9999
+pub type PlaceDigits = Int where 0 <= it <= 999
 
 // What's typed between the letters and the digits of a code.
 pub table Separator | typed: Str {
@@ -117,3 +118,62 @@ pub fn Part.by_hand(self, values: SampleValues) -> Text {
 pub fn typed_out(template: Template, values: SampleValues) -> Text {
   template.map(part => part.by_hand(values)).join("")
 }
+
+// Words that are read differently beside each other, and what may be typed between them.
+pub const awkward_words: List<Text> = [
+  "flight",
+  "flights",
+  "no",
+  "No.",
+  "and",
+  "&",
+  "BA",
+  "ba",
+  "AT",
+  "U2",
+  "ba12",
+  "BA12",
+  "B12",
+  "12",
+  "1234a",
+  "14:35",
+  "25:61",
+  "2",
+  "pm",
+  "p.m.",
+  "13pm",
+  "Mr.",
+  "J.",
+  "U.S.",
+  "-5",
+  "10-20",
+  ".",
+  "é",
+  "-",
+  "–",
+  "%",
+  "2pm-3pm",
+  "gate",
+  "B",
+  "am",
+  "2nd",
+  "3.5",
+  "#",
+  "=\u{338}",
+  "\u{345}",
+  "Flt.",
+  "Nr.",
+  "Nos.",
+  "p m",
+  "2p",
+  "M",
+  "M5",
+  "P.M.S",
+  "AM403",
+  "K L",
+  "K L12",
+]
+
+pub const awkward_marks: List<Text> = [
+  " ", ", ", "; ", ": ", " (", ") ", " - ", ". ", "/", "", "'", ".",
+]

@@ -59,3 +59,8 @@ pub fn played(text: Str, added_rows: Str = "") -> Text {
   :ready(ready) = outcome_of(sample_library_with_number(added_rows), text) else return "not ready"
   ready.playlist.map(entry => entry.file.trim_suffix(".wav")).join(" ")
 }
+
+// The verdict from that library, with these values in the blanks.
+pub fn filled_verdict(text: Str, values: [(Str, Str)] = []) -> Text {
+  verdict_from(sample_library_with_number(), text, values)
+}
