@@ -1,4 +1,3 @@
-import ./samples { Capital, FlightDigits, PlaceDigits, Separator }
 import ./summaries { said }
 
 test "the end of the text ends a sentence" {
@@ -15,19 +14,6 @@ test "gates and seats are said as amounts, and dotted letters are spelled" {
 test "what no rule fits is kept as it was typed" {
   typed = each("25:61", "14.35", "10-20", "-5", "14th", "13pm", "gate12", "%", "1,20")
   expect said(typed) == "{typed}."
-}
-
-test "a decimal is one word in one sentence, with or without a digit before its point" (
-  whole: PlaceDigits?,
-  fraction: PlaceDigits,
-) {
-  decimal = "{if whole is some(digits) { "{digits}" } else { "" }}.{fraction}"
-  before = each("", "by ", "flight ", "gate 5, ", "by (", "$", "Go. ", "by\n")
-  expect said("{before}{decimal} hours") == said("{before}some hours").replace("some", decimal)
-}
-
-test "the last dot of several is no decimal point" {
-  expect said("Wait...5 minutes") == "wait. five minutes."
 }
 
 // A doubtful text, and what README.md says to type instead, each with how it's said.

@@ -2,8 +2,44 @@
 import unicode
 import ./expansion
 import ./library { Library }
-import ./samples { Capital, library_of, one_of, with_stop }
-import ./summaries { asked_for, clips_heard, outcome_of, said }
+import ./samples { Capital, kennedy_library, library_of, one_of, with_stop }
+import ./summaries { asked_for, clips_heard, outcome_of, played, said, verdict, verdict_from }
+
+// Examples
+
+fn kennedy_verdict(text: Str, added_rows: Str = "") -> Text {
+  verdict_from(kennedy_library(added_rows), text)
+}
+
+test "no ending is played at the dot of an initial, or asked for there" {
+  expect kennedy_verdict("Flight BA249 to John F. Kennedy is now boarding.") == "record f"
+  expect kennedy_verdict("Would J. R. Smith please proceed to gate 5.") == "record would j r smith"
+}
+
+test "a clip of a name says it, whether the clip or the text has the dot" {
+  listed = each("John F Kennedy", "John F. Kennedy")
+  name = each("John F. Kennedy", "John F Kennedy", "john f. kennedy")
+  text = "Flight BA249 to {name} is now boarding."
+  expect kennedy_verdict(each(text, text.upper_ascii()), "jfk.wav,1100,no,{listed}")
+    == "9 clips, 5408 ms"
+}
+
+test "the letter of a gate or a terminal ends its sentence" {
+  expect kennedy_verdict("Please proceed to gate F. Thank you.") == "3 clips, 2908 ms"
+  expect kennedy_verdict("Please proceed to gate 14F. Thank you.") == "4 clips, 3632 ms"
+  expect kennedy_verdict("Please proceed to Terminal F. Thank you.") == "record terminal"
+  expect kennedy_verdict("Please proceed to gate {each("No.", "number")} F. Thank you.")
+    == "record number"
+}
+
+test "a letter after no place needs two dots, \"!\" or the text's end to end a sentence" {
+  expect kennedy_verdict("Please proceed to F.") == "2 clips, 1696 ms"
+  expect kennedy_verdict("Please proceed to F{each("..", "!")} Thank you.") == "3 clips, 2618 ms"
+  expect kennedy_verdict("Please proceed to F. Thank you.") == "record f"
+  expect kennedy_verdict("Please proceed to gate, F. Kennedy.") == "record f"
+}
+
+// Drawn names
 
 type Letter = ascii(Capital) | accented | with_separate_accent | cyrillic
 
@@ -108,6 +144,8 @@ test "one clip says a name, with or without the dots in either" (mention: Mentio
   expect (listed, text, clips.size) == (listed, text, 1)
 }
 
+// Letters that end a sentence
+
 // Returns whether "Thank you" would begin a new sentence after this text.
 fn is_closed(text: Str) -> Bool {
   words = expansion.expand(in_each_case("{text} Thank you"))
@@ -152,6 +190,34 @@ test "one dot ends a sentence after a letter that's only part of a word" {
 test "a place that's a name after a title or \"passenger\" can have an initial" {
   name = each("Mr. Hall J. Lee", "Passenger Hall J. Lee")
   expect expansion.expand(name).count(word => word.ends_sentence) == 1
+}
+
+// Initials that include A.M. or P.M.
+
+const jansen_rows = "passenger.wav,600,no,Passenger\nj.wav,318,no,J\njansen.wav,600,no,Jansen\n"
+  + "m-end.wav,450,yes,M\n"
+
+test "no ending is played after initials that include A.M. or P.M." {
+  (initials, letters, total) = each(
+    ("J.A.M.", "j a m", "7 clips, 4322 ms"),
+    ("J.P.M.", "j p m", "7 clips, 4322 ms"),
+    ("A.M.", "a m", "6 clips, 4004 ms"),
+    ("P.M.", "p m", "6 clips, 4004 ms"),
+  )
+  text = "Passenger {initials} Jansen, please proceed to gate 5."
+  expect played(text, jansen_rows) == "passenger {letters} jansen please-proceed-to-gate five-end"
+  expect verdict(text, jansen_rows) == total
+}
+
+test "no ending is played after the initials A.M. if a number and a comma come first" {
+  expect played("At gate 5, A.M. Jansen.", jansen_rows) == "at gate five a m jansen"
+  expect verdict("At gate 5, A.M. Jansen.", jansen_rows) == "6 clips, 2596 ms"
+}
+
+test "the p.m. of a time can end a sentence" {
+  text = "Flight KL12 will depart at {each("2 p.m.", "2p.m.", "two p.m.")} Thank you."
+  expect played(text, jansen_rows).ends_with("two p m-end thank-you-end")
+  expect verdict(text, jansen_rows) == "10 clips, 5308 ms"
 }
 
 // With so few letters, A.M. and P.M. often come up.

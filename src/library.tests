@@ -1,3 +1,7 @@
+import ./planning { plan }
+import ./samples { library_of }
+import ./summaries { verdict_from }
+
 const header = "file,length_ms,ends_sentence,words\n"
 
 test "a clip's words are expanded, and the column says whether it's an ending" {
@@ -7,6 +11,17 @@ test "a clip's words are expanded, and the column says whether it's an ending" {
   expect gate.words.map(word => word.text) == ["gate", "twelve"]
   expect not gate.is_ending() and closed.is_ending()
   expect library.starting_with("gate") == [0, 1] and library.starting_with("twelve").is_empty()
+}
+
+test "a clip is expanded alone, so it has to be listed as it's said" {
+  (text, as_typed, as_said) = each(
+    ("BA 2", "BA", "B A"),
+    ("2 pm", "pm", "p m"),
+    ("Flight No. 2", "Flight No.", "Flight number"),
+  )
+  expect plan(library_of([as_typed.trim_suffix("."), "two"]), text).outcome
+    is some(:needs_recording(_))
+  expect verdict_from(library_of([as_said, "two"]), text) == "2 clips, 300 ms"
 }
 
 test "a spreadsheet's file is read, whatever the order of its columns" {

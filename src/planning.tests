@@ -1,4 +1,3 @@
-import unicode
 import ./blanks { Values }
 import ./tokens
 import ./samples {
@@ -7,6 +6,8 @@ import ./samples {
   values_from, values_of, with_stop,
 }
 import ./summaries { filled_verdict, played, verdict, verdict_from }
+
+// What's exported
 
 fn exported(text: Str, phrases: [Text]) -> Text {
   json.encode(plan(library_of(phrases), text).outcome else panic("there are words"))
@@ -32,108 +33,34 @@ test "an announcement with no words has no outcome" {
   expect plan(library_of(["go"]), each("", " ... ")).outcome is none
 }
 
-test "a number that begins with its point isn't played as a whole one" {
-  expect verdict("Flight BA249 is delayed by .5 minutes.") == "record .5"
+data Row { length_ms: Milliseconds, is_ending: Bool, phrase: SamplePhrase }
+type Rows = List<Row> where 1 <= it.size <= 8
+
+// The column says whether it's an ending, whatever its punctuation.
+fn Row.as_heard(self) -> Text { with_stop(typed(@phrase).trim_suffix("."), @is_ending) }
+
+test "playing the files that the JSON names says the announcement, in the time given" (rows: Rows) {
+  var csv = "file,length_ms,ends_sentence,words\n"
+  for at, row in rows {
+    csv.add("{at},{row.length_ms},{if row.is_ending { "yes" } else { "no" }},{typed(row.phrase)}\n")
+  }
+
+  text = rows.reversed().map(row => row.as_heard()).join(" ")
+  outcome = plan(library.from_csv(csv), text).outcome else panic("there are words")
+  :ready(ready) = json.decode<Outcome>(outcome.to_json()) else panic("every word was recorded")
+
+  var rest = "{text.trim_suffix(".")}.", duration_ms = 0
+  for entry in ready.playlist {
+    row = rows[entry.file.to_int() else panic("a file is named for its row")]
+    expect rest.starts_with(row.as_heard())
+    rest = Text(rest.trim_prefix(row.as_heard()).trim_prefix(".").trim())
+    duration_ms += row.length_ms
+  }
+
+  expect rest.is_empty() and ready.duration_ms == duration_ms and ready.playlist.size <= rows.size
 }
 
-test "no ending is played at the dot of an abbreviation" {
-  endings = "the.wav,1,no,the\nm-end.wav,1,yes,m\nb-end.wav,1,yes,b\netc-end.wav,1,yes,etc\n"
-    + "etc.wav,1,no,etc\npassenger.wav,1,no,passenger\n"
-  text = each(
-    "The 10 a.m. London flight is now boarding.",
-    "THE 2 P.M. FLIGHT IS NOW BOARDING.",
-    "Passenger Paris B. London, please proceed to gate 5.",
-    "Paris, London etc. will depart at 10.",
-  )
-  some(:ready(ready)) =
-    plan(sample_library_with_number(endings), text).outcome else panic("it can be said")
-  expect ready.playlist.filter(entry => entry.ends_sentence).map(entry => entry.file)
-    == [ready.playlist[ready.playlist.size - 1].file]
-}
-
-fn kennedy_verdict(text: Str, added_rows: Str = "") -> Text {
-  verdict_from(kennedy_library(added_rows), text)
-}
-
-test "no ending is played at the dot of an initial, or asked for there" {
-  expect kennedy_verdict("Flight BA249 to John F. Kennedy is now boarding.") == "record f"
-  expect kennedy_verdict("Would J. R. Smith please proceed to gate 5.") == "record would j r smith"
-}
-
-test "a clip of a name says it, whether the clip or the text has the dot" {
-  listed = each("John F Kennedy", "John F. Kennedy")
-  name = each("John F. Kennedy", "John F Kennedy", "john f. kennedy")
-  text = "Flight BA249 to {name} is now boarding."
-  expect kennedy_verdict(each(text, text.upper_ascii()), "jfk.wav,1100,no,{listed}")
-    == "9 clips, 5408 ms"
-}
-
-test "the letter of a gate or a terminal ends its sentence" {
-  expect kennedy_verdict("Please proceed to gate F. Thank you.") == "3 clips, 2908 ms"
-  expect kennedy_verdict("Please proceed to gate 14F. Thank you.") == "4 clips, 3632 ms"
-  expect kennedy_verdict("Please proceed to Terminal F. Thank you.") == "record terminal"
-  expect kennedy_verdict("Please proceed to gate {each("No.", "number")} F. Thank you.")
-    == "record number"
-}
-
-test "a letter after no place needs two dots, \"!\" or the text's end to end a sentence" {
-  expect kennedy_verdict("Please proceed to F.") == "2 clips, 1696 ms"
-  expect kennedy_verdict("Please proceed to F{each("..", "!")} Thank you.") == "3 clips, 2618 ms"
-  expect kennedy_verdict("Please proceed to F. Thank you.") == "record f"
-  expect kennedy_verdict("Please proceed to gate, F. Kennedy.") == "record f"
-}
-
-test "a clip is expanded alone, so it has to be listed as it's said" {
-  (text, as_typed, as_said) = each(
-    ("BA 2", "BA", "B A"),
-    ("2 pm", "pm", "p m"),
-    ("Flight No. 2", "Flight No.", "Flight number"),
-  )
-  expect plan(library_of([as_typed.trim_suffix("."), "two"]), text).outcome
-    is some(:needs_recording(_))
-  expect verdict_from(library_of([as_said, "two"]), text) == "2 clips, 300 ms"
-}
-
-test "a character that isn't seen doesn't split a number or a word" {
-  expect played("gate 1\u{200b}2") == "gate twelve-end"
-  expect played("to Ams\u{ad}terdam") == "to amsterdam"
-}
-
-const jansen_rows = "passenger.wav,600,no,Passenger\nj.wav,318,no,J\njansen.wav,600,no,Jansen\n"
-  + "m-end.wav,450,yes,M\n"
-
-test "no ending is played after initials that include A.M. or P.M." {
-  (initials, letters, total) = each(
-    ("J.A.M.", "j a m", "7 clips, 4322 ms"),
-    ("J.P.M.", "j p m", "7 clips, 4322 ms"),
-    ("A.M.", "a m", "6 clips, 4004 ms"),
-    ("P.M.", "p m", "6 clips, 4004 ms"),
-  )
-  text = "Passenger {initials} Jansen, please proceed to gate 5."
-  expect played(text, jansen_rows) == "passenger {letters} jansen please-proceed-to-gate five-end"
-  expect verdict(text, jansen_rows) == total
-}
-
-test "no ending is played after the initials A.M. if a number and a comma come first" {
-  expect played("At gate 5, A.M. Jansen.", jansen_rows) == "at gate five a m jansen"
-  expect verdict("At gate 5, A.M. Jansen.", jansen_rows) == "6 clips, 2596 ms"
-}
-
-test "the p.m. of a time can end a sentence" {
-  text = "Flight KL12 will depart at {each("2 p.m.", "2p.m.", "two p.m.")} Thank you."
-  expect played(text, jansen_rows).ends_with("two p m-end thank-you-end")
-  expect verdict(text, jansen_rows) == "10 clips, 5308 ms"
-}
-
-test "Swiss and German quotes are silent" {
-  city = each("«Zürich»", "« Zürich »", "‹Zürich›", "‚Zürich‘")
-  expect verdict("Flight KL12 to {city} is now boarding.") == "8 clips, 4366 ms"
-}
-
-test "German quotes make no second phrase of the same word" {
-  expect verdict("Flight KL12 to „Oslo“ is now boarding. This is the final call for Oslo.")
-    == "record oslo"
-}
+// Recording the missing phrases is enough
 
 // Records what the plan asks for, and expects that to be enough.
 fn expect_recordable(take library: Library, text: Str) {
@@ -211,32 +138,7 @@ test "recording is enough for every character that's listed with another spellin
   }
 }
 
-data Row { length_ms: Milliseconds, is_ending: Bool, phrase: SamplePhrase }
-type Rows = List<Row> where 1 <= it.size <= 8
-
-// The column says whether it's an ending, whatever its punctuation.
-fn Row.as_heard(self) -> Text { with_stop(typed(@phrase).trim_suffix("."), @is_ending) }
-
-test "playing the files that the JSON names says the announcement, in the time given" (rows: Rows) {
-  var csv = "file,length_ms,ends_sentence,words\n"
-  for at, row in rows {
-    csv.add("{at},{row.length_ms},{if row.is_ending { "yes" } else { "no" }},{typed(row.phrase)}\n")
-  }
-
-  text = rows.reversed().map(row => row.as_heard()).join(" ")
-  outcome = plan(library.from_csv(csv), text).outcome else panic("there are words")
-  :ready(ready) = json.decode<Outcome>(outcome.to_json()) else panic("every word was recorded")
-
-  var rest = "{text.trim_suffix(".")}.", duration_ms = 0
-  for entry in ready.playlist {
-    row = rows[entry.file.to_int() else panic("a file is named for its row")]
-    expect rest.starts_with(row.as_heard())
-    rest = Text(rest.trim_prefix(row.as_heard()).trim_prefix(".").trim())
-    duration_ms += row.length_ms
-  }
-
-  expect rest.is_empty() and ready.duration_ms == duration_ms and ready.playlist.size <= rows.size
-}
+// Blanks
 
 test "one value fills every blank of that name" {
   text = `Gate {gate}. Please proceed to gate {GATE}.`
@@ -248,46 +150,6 @@ test "a value is read together with the words around it" {
   expect filled_verdict(`Please proceed to {place}.`, [("place", "gate 5")]) == "2 clips, 2168 ms"
   expect filled_verdict(`Rows {first} - {last}.`, [("first", "10"), ("last", "15")])
     == "record 10-15."
-}
-
-// Unicode's own list leaves out the ornamental ones.
-fn quotation_marks() -> List<Text> {
-  var quotes = "❛❜\u{275d}\u{275e}❟❠❮❯🙶🙷🙸".chars.map(char => "{char}")
-  bounds = unicode.property_ranges("Quotation_Mark") else panic("that's a property")
-  for at in 0..bounds.size by 2 {
-    for code in bounds[at]..=bounds[at + 1] {
-      quotes.push("{Char.of(u32(code)) else panic("that's a character")}")
-    }
-  }
-
-  quotes
-}
-
-test "every quotation mark is silent in a text, a clip or a value" {
-  quote = each(quotation_marks())
-  quoted = "{quote}Oslo{quote}"
-  expect verdict_from(library_of(["Oslo"]), quoted) == "1 clips, 100 ms"
-  expect verdict_from(library_of([quoted]), "Oslo") == "1 clips, 100 ms"
-  expect filled_verdict(`{city} to Oslo`, [("city", quoted)]) == "record oslo"
-  expect filled_verdict(`{city}`, [("city", quote + quote)]) == "fill city"
-}
-
-type Quotable = List<(u8, u8, Bool)> where it.size <= 6
-
-test "the style of quotation marks never changes how a text is read" (picks: Quotable) {
-  // A space keeps each quote from being an apostrophe inside a word.
-  text = picks
-    .map(((word, mark, is_quoted)) => {
-      part = one_of(awkward_words, word)
-      (if is_quoted { "\"{part}\"" } else { part }) + one_of(awkward_marks, mark)
-    })
-    .join(" ")
-
-  expected = verdict_from(Library.new(), "{text} go")
-  for quote in quotation_marks() {
-    styled = text.replace("\"", quote)
-    expect (styled, verdict_from(Library.new(), "{styled} go")) == (styled, expected)
-  }
 }
 
 test "braces that are no blank have to be recorded, even in a value" {

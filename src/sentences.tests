@@ -1,3 +1,6 @@
+import ./planning { plan }
+import ./samples { sample_library_with_number }
+
 // Returns the tokens, with a bar after each one that ends a sentence.
 fn marked(text: Str) -> Text {
   split(text).map(token => if token.ends_sentence { "{token.text}|" } else { token.text }).join(" ")
@@ -28,6 +31,21 @@ test "an abbreviation doesn't end a sentence" {
   expect marked("at 5 p.m. Thank you") == "at 5 p.m| Thank you"
   expect marked("at 5 p.m.; BA12 at 6") == "at 5 p.m BA12 at 6"
   expect marked("liquids etc., and No. Go") == "liquids etc and No| Go"
+}
+
+test "no ending is played at the dot of an abbreviation" {
+  endings = "the.wav,1,no,the\nm-end.wav,1,yes,m\nb-end.wav,1,yes,b\netc-end.wav,1,yes,etc\n"
+    + "etc.wav,1,no,etc\npassenger.wav,1,no,passenger\n"
+  text = each(
+    "The 10 a.m. London flight is now boarding.",
+    "THE 2 P.M. FLIGHT IS NOW BOARDING.",
+    "Passenger Paris B. London, please proceed to gate 5.",
+    "Paris, London etc. will depart at 10.",
+  )
+  some(:ready(ready)) =
+    plan(sample_library_with_number(endings), text).outcome else panic("it can be said")
+  expect ready.playlist.filter(entry => entry.ends_sentence).map(entry => entry.file)
+    == [ready.playlist[ready.playlist.size - 1].file]
 }
 
 test "an initial doesn't end a sentence, even straight after the dot of a \"No.\"" {
