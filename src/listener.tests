@@ -221,6 +221,8 @@ fn announcement(clauses: Clauses, is_shouted: Bool = false) -> Part {
   Part { typed, heard: "{heard.trim().trim_suffix(".")}." }
 }
 
+// Whole announcements
+
 test "flight numbers, times and gates in whole sentences are said as a listener expects" (
   clauses: Clauses,
 ) {
@@ -237,6 +239,40 @@ test "a seat and then a gate are said as such, unless they look like a range of 
   ])
   expect (typed, said(typed)) == (typed, heard)
 }
+
+test "every gate number is said as a listener expects" {
+  for n in 0..1000 {
+    expect said("Gate {n} or B{n} now") == "gate {in_words(n)} or b {in_words(n)} now."
+  }
+}
+
+test "capitals change nothing, except that a.m. and p.m. can't be seen to end a sentence" (
+  clauses: Clauses,
+) {
+  Part { typed, heard } = announcement(clauses, is_shouted: true)
+  expect (typed, said(typed)) == (typed, heard)
+}
+
+test "characters that aren't seen change no word, wherever they are" (
+  clauses: Clauses,
+  places: List<u16>,
+) {
+  Part { typed, heard } = announcement(clauses)
+  unseen = each("\u{200b}", "\u{ad}", "\u{200e}\u{2060}", "\u{feff}")
+  var pasted = ""
+  for at, byte in typed.bytes {
+    if places.any(place => place % typed.size == at) { pasted.add(unseen) }
+    pasted.push_char(Char(byte))
+  }
+
+  expect (pasted, said(pasted)) == (pasted, heard)
+
+  // Each word is still found where it was typed, from its first character to its last.
+  expect expansion.expand(pasted).map(word => pasted[word.start..word.end].replace(unseen, ""))
+    == expansion.expand(typed).map(word => Text(typed[word.start..word.end]))
+}
+
+// Times
 
 test "every time of day is said as a listener expects, on either clock" {
   hour = each(0..24)
@@ -292,43 +328,13 @@ test "no time of day repeats the word that's typed after it" {
   expect said("at {time.typed}. {word}") == "at {time.heard}. {key}."
 }
 
-test "every gate number is said as a listener expects" {
-  for n in 0..1000 {
-    expect said("Gate {n} or B{n} now") == "gate {in_words(n)} or b {in_words(n)} now."
-  }
-}
-
-test "capitals change nothing, except that a.m. and p.m. can't be seen to end a sentence" (
-  clauses: Clauses,
-) {
-  Part { typed, heard } = announcement(clauses, is_shouted: true)
-  expect (typed, said(typed)) == (typed, heard)
-}
-
-test "characters that aren't seen change no word, wherever they are" (
-  clauses: Clauses,
-  places: List<u16>,
-) {
-  Part { typed, heard } = announcement(clauses)
-  unseen = each("\u{200b}", "\u{ad}", "\u{200e}\u{2060}", "\u{feff}")
-  var pasted = ""
-  for at, byte in typed.bytes {
-    if places.any(place => place % typed.size == at) { pasted.add(unseen) }
-    pasted.push_char(Char(byte))
-  }
-
-  expect (pasted, said(pasted)) == (pasted, heard)
-
-  // Each word is still found where it was typed, from its first character to its last.
-  expect expansion.expand(pasted).map(word => pasted[word.start..word.end].replace(unseen, ""))
-    == expansion.expand(typed).map(word => Text(typed[word.start..word.end]))
-}
-
 test "the word before a time isn't taken for an airline" {
   expect said("THE FLIGHT AT 2 PM") == "the flight at two p m."
   expect said("FLIGHTS 10 AND 20 AT 2 PM") == "flights one zero and two zero at two p m."
   expect said("FLIGHT BA 2. AM I LATE") == "flight b a two. am i late."
 }
+
+// Flight numbers
 
 test "every flight number is spelled, however it's introduced" (first: Flight, second: Flight) {
   part = if each(true, false) {
@@ -499,6 +505,8 @@ test "a number with a word joined to it is never spelled, even after a flight" (
   Part { typed, heard } = flight_lead(flight).then(each(" ", ", ", " ("), amount)
   expect (typed, said(typed)) == (typed, "{heard}.")
 }
+
+// Abbreviations
 
 // Phrases that have a dot in them, and can be anywhere in a sentence.
 type Dotted =

@@ -28,6 +28,159 @@ with Env = FakeEnv { vars: Map(), arguments: ["clips.csv", "out.json"] },
   Stdout, Console = FakeStdout.new(),
   Terminal = FakeTerminal.new()
 
+const saved_csv: [u8] = embed "../examples/saved.csv"
+
+// Types each group of keys a second after the one before it, and expects a clean exit.
+fn run_typing(groups: [Str]) {
+  run_as_written()
+  for at, keys in groups { Stdin.after(1s * (at + 1), keys) }
+  expect main() == 0
+}
+
+fn exported() -> planning.Outcome? { json.decode<planning.Outcome>(try Fs.files.get("out.json")) }
+
+// The program with the sample library on an 80 by 24 screen, which a test can look at between keys.
+type Desk { app: App, session: ui.Session }
+
+fn Desk.new(text: Str = "", added_rows: Str = "") -> Desk {
+  run_as_written()
+  Desk { app: App.new(sample_library(added_rows), text), session: ui.Session.new((80, 24)) }
+}
+
+// Starts the program with `--saved saved.csv`.
+fn Desk.with_saved() -> Desk {
+  var desk = Desk.new()
+  desk.app.saved = Frozen.of(saved.load("saved.csv"))
+  desk
+}
+
+fn sample_desk() -> Desk {
+  Fs.files["saved.csv"] = copy saved_csv
+  Desk.with_saved()
+}
+
+// Returns the screen after these keys.
+fn Desk.screen(edit self, keys: Str = "") -> tui.Frame {
+  @session.send_keys(keys)
+  file: Path? = if @app.saved is none { none } else { "saved.csv" }
+  @session.render((edit provider) => with ui.View = edit provider {
+    show(edit @app, "out.json", file)
+  })
+}
+
+fn Desk.press(edit self, keys: Str) { _ = @screen(keys) }
+
+fn Desk.shows(edit self, text: Str) -> Bool { @screen().text().contains(text) }
+
+// Presses these keys and then Ctrl-S, and sums up the file.
+fn Desk.export_after(edit self, keys: Str) -> Text {
+  @press(keys + export_key)
+  verdict_on(exported())
+}
+
+// Returns the rows of the open dialog, without its lines, its hints or its spacing.
+fn Desk.dialog_rows(edit self, keys: Str = "") -> List<Text> {
+  @screen(keys).text().lines().filter_map(line => {
+    cells = line.char_list()
+    if cells.get(8) != '│' { return none }
+
+    row = cells[9..71].filter(char => char is not '─' | '┃' | '│').map(char => "{char}").join("")
+    if row.is_blank() or row.contains("escape") or row.contains("Type part") { return none }
+    row.words().list().join(" ")
+  })
+}
+
+// Opens the saved announcements, reads them and closes them again.
+fn Desk.listed(edit self) -> List<Text> {
+  rows = @dialog_rows(open_key)
+  @press(escape)
+  rows
+}
+
+// Returns the lines of the "To record" panel, which is the last one on its rows.
+fn panel_lines(screen: tui.Frame) -> List<Text> {
+  (_, some(below)) = screen.text().cut_text("To record") else return []
+  below.lines().filter_map(line => {
+    cell = try (try line.strip_suffix("│")).split_text("│").last()
+    if cell.is_blank() { none } else { Text(cell.trim()) }
+  })
+}
+
+// Exports, and returns the panel's lines, expecting the count and the file to agree with them.
+fn Desk.to_record(edit self) -> List<Text> {
+  screen = @screen(export_key)
+  some(:needs_recording(shortfall)) = exported() else panic("words are missing")
+  listed = panel_lines(screen)
+  expect listed == phrase_lines(shortfall.missing)
+  expect screen.text().contains("Not ready: {listed.size.with_noun("phrase", "phrases")} to record")
+  listed
+}
+
+// Starting
+
+test "the program says so if there's no terminal" {
+  Terminal.attached = false
+  expect main() == 1 and Log.lines.any(line => line.contains("can't use the terminal"))
+}
+
+test "a bad library is reported with its line" {
+  run_as_written()
+  Fs.files["clips.csv"].extend("x.wav,long,no,hello\n")
+  expect main() == 1 and Log.lines.any(line => line.contains("line 4: length_ms must be"))
+}
+
+test "a library that isn't there is reported" {
+  run_as_written()
+  _ = Fs.files.swap_remove("clips.csv")
+  expect main() == 1 and Log.lines.any(line => line.contains("no such file"))
+}
+
+test "the list of clips is never the output" {
+  run_as_written()
+  Env.arguments = ["clips.csv", "./clips.csv"]
+  expect main() == 2 and Fs.files["clips.csv"] == clips_csv
+}
+
+test "a repeated name in the saved file stops the program from starting" {
+  run_as_written()
+  Fs.files["saved.csv"] = concat([saved_csv, " BOARDING ,Thank you.\n"])
+  Env.arguments.append(["--saved", "saved.csv"])
+  before = copy Fs.files
+  expect main() == 1 and Fs.files == before
+  expect Log.lines.any(line => line.contains("saved announcements: line 6: an earlier"))
+}
+
+test "the saved file is never the list of clips, or the output, even one that doesn't exist yet" {
+  run_as_written()
+  if each(false, true) { Fs.files["out.json"] = copy saved_csv }
+  Env.arguments.append([
+    "--saved",
+    each("clips.csv", "./clips.csv", "out.json", "../here/out.json"),
+  ])
+  before = copy Fs.files
+  expect main() == 2 and Fs.files == before
+  expect Log.lines.any(line => line.contains("--saved is the"))
+}
+
+test "the saved file is never the output through a link" {
+  run_as_written()
+  if each(false, true) {
+    file_details.make_symlink("out.json", "saved.csv")
+  } else {
+    file_details.make_symlink("saved.csv", "out.json")
+  }
+
+  Env.arguments.append(["--saved", "saved.csv"])
+  expect main() == 2 and Log.lines.any(line => line.contains("--saved is the output"))
+}
+
+test "the keys for values and saved announcements are shown" {
+  var desk = Desk.new(each("", "g", boarding))
+  expect desk.shows("ctrl+{each("g", "x", "o", "n")}")
+}
+
+// Quitting
+
 test "Ctrl-Q quits, and the terminal is put back" {
   // If the key were lost, the program would rightly keep running.
   run_as_written()
@@ -50,31 +203,28 @@ test "the terminal is put back after SIGTERM" {
   expect Terminal.mode is :normal and Signals.exit_signal == :term
 }
 
-test "the program says so if there's no terminal" {
-  Terminal.attached = false
-  expect main() == 1 and Log.lines.any(line => line.contains("can't use the terminal"))
+test "Ctrl-Q warns unless the text was exported as it's now filled" {
+  var desk = Desk.new(`{gate}`)
+  desk.press("{values_key}5\r{export_key}{values_key}0\r{quit_key}")
+  expect desk.shows("again quits anyway") and not desk.session.has_quit()
+
+  desk.press("{values_key}0\r{quit_key}")
+  expect not desk.session.has_quit()
+
+  desk.press(each("{values_key}{clear_line}5\r", "{clear_line}5") + quit_key)
+  expect desk.session.has_quit()
 }
 
-test "a bad library is reported with its line" {
+test "Ctrl-C quits from an open dialog, and writes nothing" {
   run_as_written()
-  Fs.files["clips.csv"].extend("x.wav,long,no,hello\n")
-  expect main() == 1 and Log.lines.any(line => line.contains("line 4: length_ms must be"))
+  Env.arguments.append(["--saved", "saved.csv"])
+  Stdin.after(1s, `Gate {gate}` + each(values_key, open_key, save_key))
+  Stdin.after(2s, export_key + quit_key + quit_key)
+  Stdin.after(3s, interrupt_key)
+  expect main() == 130 and Fs.files.keys() == ["clips.csv"]
 }
 
-test "a library that isn't there is reported" {
-  run_as_written()
-  _ = Fs.files.swap_remove("clips.csv")
-  expect main() == 1 and Log.lines.any(line => line.contains("no such file"))
-}
-
-// Types each group of keys a second after the one before it, and expects a clean exit.
-fn run_typing(groups: [Str]) {
-  run_as_written()
-  for at, keys in groups { Stdin.after(1s * (at + 1), keys) }
-  expect main() == 0
-}
-
-fn exported() -> planning.Outcome? { json.decode<planning.Outcome>(try Fs.files.get("out.json")) }
+// Exporting
 
 test "Ctrl-S exports a playlist" {
   Env.arguments.append(["--text", "Gate"])
@@ -83,15 +233,38 @@ test "Ctrl-S exports a playlist" {
   expect Stdout.out.contains("Exported the playlist.")
 }
 
+test "Enter adds nothing to the announcement, not even a space" {
+  var desk = Desk.new()
+  expect desk.export_after("Gate 1\r2") == "2 clips, 1240 ms"
+  expect exported() is some(:ready(ready))
+    and ready.announcement == "Gate 12"
+    and ready.playlist.map(entry => entry.file) == ["gate.wav", "twelve-end.wav"]
+}
+
 test "a missing word replaces an earlier playlist, even if it's typed just before Ctrl-S" {
   run_typing(["Gate 5", export_key, "0{export_key}", quit_key])
   expect exported() is some(:needs_recording(shortfall))
     and shortfall.missing == [MissingPhrase { words: "fifty", ends_sentence: true }]
 }
 
+test "an empty blank replaces an earlier playlist" {
+  run_typing(["Gate 5", export_key, ` {Who}` + export_key, quit_key])
+  expect exported() is some(:needs_values(unfilled))
+    and unfilled == planning.Unfilled { announcement: `Gate 5 {Who}`, blanks: ["who"] }
+}
+
 test "an empty announcement isn't exported" {
   run_typing([export_key, quit_key])
   expect exported() is none and Stdout.out.contains("nothing to export")
+}
+
+test "Ctrl-S with no words leaves the earlier playlist in the file" {
+  var desk = Desk.new()
+  expect desk.export_after("Gate 5") == "2 clips, 1124 ms"
+
+  before = copy Fs.files
+  desk.press(clear_line + export_key)
+  expect desk.shows("There's nothing to export.") and Fs.files == before
 }
 
 test "a failed export is shown, and the announcement still counts as unexported" {
@@ -101,51 +274,19 @@ test "a failed export is shown, and the announcement still counts as unexported"
   expect Stdout.out.contains("Not exported: ") and Stdout.out.contains("again quits anyway")
 }
 
-test "the list of clips is never the output" {
-  run_as_written()
-  Env.arguments = ["clips.csv", "./clips.csv"]
-  expect main() == 2 and Fs.files["clips.csv"] == clips_csv
-}
-
-test "an empty blank replaces an earlier playlist" {
-  run_typing(["Gate 5", export_key, ` {Who}` + export_key, quit_key])
-  expect exported() is some(:needs_values(unfilled))
-    and unfilled == planning.Unfilled { announcement: `Gate 5 {Who}`, blanks: ["who"] }
-}
-
-// The program with the sample library on an 80 by 24 screen, which a test can look at between keys.
-type Desk { app: App, session: ui.Session }
-
-fn Desk.new(text: Str = "", added_rows: Str = "") -> Desk {
-  run_as_written()
-  Desk { app: App.new(sample_library(added_rows), text), session: ui.Session.new((80, 24)) }
-}
-
-// Starts the program with `--saved saved.csv`.
-fn Desk.with_saved() -> Desk {
+test "the screen says what was exported, and that the values were emptied" {
   var desk = Desk.new()
-  desk.app.saved = Frozen.of(saved.load("saved.csv"))
-  desk
+  expect desk.export_after(`Gate {gate}`) == "fill gate"
+  expect desk.shows("Exported the blanks that need values.")
+
+  desk.press("{values_key}60\r")
+  expect desk.to_record() == ["sixty."] and desk.shows("Exported the phrases to record.")
+
+  desk.press(empty_key)
+  expect desk.shows("Emptied all the values.") and desk.shows("Not ready: needs values for gate")
 }
 
-// Returns the screen after these keys.
-fn Desk.screen(edit self, keys: Str = "") -> tui.Frame {
-  @session.send_keys(keys)
-  file: Path? = if @app.saved is none { none } else { "saved.csv" }
-  @session.render((edit provider) => with ui.View = edit provider {
-    show(edit @app, "out.json", file)
-  })
-}
-
-fn Desk.press(edit self, keys: Str) { _ = @screen(keys) }
-
-fn Desk.shows(edit self, text: Str) -> Bool { @screen().text().contains(text) }
-
-// Presses these keys and then Ctrl-S, and sums up the file.
-fn Desk.export_after(edit self, keys: Str) -> Text {
-  @press(keys + export_key)
-  verdict_on(exported())
-}
+// The values
 
 test "Ctrl-G asks for each blank once" {
   var desk = Desk.new()
@@ -189,76 +330,7 @@ test "undo leaves the values alone, and Ctrl-X empties even those of another tex
   expect desk.export_after("{clear_line}{empty_key}{undo}") == "fill gate"
 }
 
-test "Ctrl-Q warns unless the text was exported as it's now filled" {
-  var desk = Desk.new(`{gate}`)
-  desk.press("{values_key}5\r{export_key}{values_key}0\r{quit_key}")
-  expect desk.shows("again quits anyway") and not desk.session.has_quit()
-
-  desk.press("{values_key}0\r{quit_key}")
-  expect not desk.session.has_quit()
-
-  desk.press(each("{values_key}{clear_line}5\r", "{clear_line}5") + quit_key)
-  expect desk.session.has_quit()
-}
-
-const saved_csv: [u8] = embed "../examples/saved.csv"
-
-test "a repeated name in the saved file stops the program from starting" {
-  run_as_written()
-  Fs.files["saved.csv"] = concat([saved_csv, " BOARDING ,Thank you.\n"])
-  Env.arguments.append(["--saved", "saved.csv"])
-  before = copy Fs.files
-  expect main() == 1 and Fs.files == before
-  expect Log.lines.any(line => line.contains("saved announcements: line 6: an earlier"))
-}
-
-test "the saved file is never the list of clips, or the output, even one that doesn't exist yet" {
-  run_as_written()
-  if each(false, true) { Fs.files["out.json"] = copy saved_csv }
-  Env.arguments.append([
-    "--saved",
-    each("clips.csv", "./clips.csv", "out.json", "../here/out.json"),
-  ])
-  before = copy Fs.files
-  expect main() == 2 and Fs.files == before
-  expect Log.lines.any(line => line.contains("--saved is the"))
-}
-
-test "the saved file is never the output through a link" {
-  run_as_written()
-  if each(false, true) {
-    file_details.make_symlink("out.json", "saved.csv")
-  } else {
-    file_details.make_symlink("saved.csv", "out.json")
-  }
-
-  Env.arguments.append(["--saved", "saved.csv"])
-  expect main() == 2 and Log.lines.any(line => line.contains("--saved is the output"))
-}
-
-fn sample_desk() -> Desk {
-  Fs.files["saved.csv"] = copy saved_csv
-  Desk.with_saved()
-}
-
-// Returns the rows of the open dialog, without its lines, its hints or its spacing.
-fn Desk.dialog_rows(edit self, keys: Str = "") -> List<Text> {
-  @screen(keys).text().lines().filter_map(line => {
-    cells = line.char_list()
-    if cells.get(8) != '│' { return none }
-
-    row = cells[9..71].filter(char => char is not '─' | '┃' | '│').map(char => "{char}").join("")
-    if row.is_blank() or row.contains("escape") or row.contains("Type part") { return none }
-    row.words().list().join(" ")
-  })
-}
-
-// Opens the saved announcements, reads them and closes them again.
-fn Desk.listed(edit self) -> List<Text> {
-  rows = @dialog_rows(open_key)
-  @press(escape)
-  rows
-}
+// Opening a saved announcement
 
 fn desk_after_boarding() -> Desk {
   var desk = sample_desk()
@@ -337,17 +409,16 @@ test "Enter does nothing in the saved list if no name is listed" {
   expect desk.app.dialog is some(:picker(_)) and desk.app.editor.text() == "go"
 }
 
-test "without --saved, Ctrl-O and Ctrl-N only say that it's needed" {
-  var desk = Desk.new("gate\n5")
-  desk.press(each(open_key, save_key))
-  expect desk.shows("needs --saved") and desk.app.dialog is none
-  expect desk.app.editor.text() == "gate\n5" and Fs.files.keys() == ["clips.csv"]
+test "a row that was added outside is only listed after the next save" {
+  var desk = sample_desk()
+  Fs.files["saved.csv"].extend("Thanks,Thank you.\n")
+  expect desk.listed()[3..] == ["Baggage ready, 3.3 s"]
+
+  desk.press("Gate 5{save_key}Five\r")
+  expect desk.listed()[3..] == ["Baggage ready, 3.3 s", "Thanks ready, 0.9 s", "Five ready, 1.1 s"]
 }
 
-test "the keys for values and saved announcements are shown" {
-  var desk = Desk.new(each("", "g", boarding))
-  expect desk.shows("ctrl+{each("g", "x", "o", "n")}")
-}
+// Saving
 
 test "what's saved comes back after a restart, with its blanks and not their values" {
   canceled = `Ladies and gentlemen, flight "{flight}" has been canceled.`
@@ -417,6 +488,24 @@ test "a refused save isn't shown beside the notice of an earlier one" {
   expect desk.shows("Type a name first.") and not desk.shows("Saved the")
 }
 
+// Any dialog
+
+test "without --saved, Ctrl-O and Ctrl-N only say that it's needed" {
+  var desk = Desk.new("gate\n5")
+  desk.press(each(open_key, save_key))
+  expect desk.shows("needs --saved") and desk.app.dialog is none
+  expect desk.app.editor.text() == "gate\n5" and Fs.files.keys() == ["clips.csv"]
+}
+
+test "an open dialog ignores Ctrl-S and Ctrl-Q" {
+  var desk = Desk.with_saved()
+  before = desk.screen(`Gate {gate}` + each(values_key, open_key, save_key)).text()
+  expect desk.app.dialog is not none
+  for key in [export_key, quit_key, quit_key] { expect desk.screen(key).text() == before }
+
+  expect not desk.session.has_quit() and Fs.files.keys() == ["clips.csv"]
+}
+
 const any_keys: List<Text> = [
   values_key,
   empty_key,
@@ -456,24 +545,7 @@ test "with any keys, at any size, the plan is up to date and no saved name is lo
   expect on_disk[..4].map(each => each.name) == ["Boarding", "Final call", "Delay", "Baggage"]
 }
 
-// Returns the lines of the "To record" panel, which is the last one on its rows.
-fn panel_lines(screen: tui.Frame) -> List<Text> {
-  (_, some(below)) = screen.text().cut_text("To record") else return []
-  below.lines().filter_map(line => {
-    cell = try (try line.strip_suffix("│")).split_text("│").last()
-    if cell.is_blank() { none } else { Text(cell.trim()) }
-  })
-}
-
-// Exports, and returns the panel's lines, expecting the count and the file to agree with them.
-fn Desk.to_record(edit self) -> List<Text> {
-  screen = @screen(export_key)
-  some(:needs_recording(shortfall)) = exported() else panic("words are missing")
-  listed = panel_lines(screen)
-  expect listed == phrase_lines(shortfall.missing)
-  expect screen.text().contains("Not ready: {listed.size.with_noun("phrase", "phrases")} to record")
-  listed
-}
+// The phrases to record
 
 fn final_call(flight: Str, city: Str, gate: Str) -> Text {
   "Passengers on flight {flight} to {city}, please proceed to gate {gate}. "
@@ -519,13 +591,6 @@ test "the first of the same missing words is listed, however they're typed" {
   expect to_record("Flight KL12 to Oslo. Flight KL14 to Oslo.") == ["oslo."]
 }
 
-test "the mouse wheel scrolls the phrases to record" {
-  var desk = Desk.new("Oslo. Bergen. Dublin. Madrid.")
-  expect not desk.shows("madrid.")
-  desk.press("\x1b[<65;60;20M")
-  expect desk.shows("madrid.")
-}
-
 test "a phrase that's only part of another is still listed to be recorded" {
   expect to_record(
     "Passengers on flight KL12 to Oslo Torp, please proceed to gate 5. "
@@ -536,6 +601,13 @@ test "a phrase that's only part of another is still listed to be recorded" {
 test "an ending isn't asked for if it would leave the same words unsaid later" {
   expect to_record("This is the final call for Oslo. Flight KL12 to Oslo is now boarding.")
     == ["oslo"]
+}
+
+test "the mouse wheel scrolls the phrases to record" {
+  var desk = Desk.new("Oslo. Bergen. Dublin. Madrid.")
+  expect not desk.shows("madrid.")
+  desk.press("\x1b[<65;60;20M")
+  expect desk.shows("madrid.")
 }
 
 table Unrecorded | typed: Str  | spoken: Str {
@@ -555,6 +627,8 @@ test "the panel, the count and the export agree, and have each phrase once" (men
 
   expect to_record(text).map(line => Text(line.trim_suffix("."))) == expected
 }
+
+// Completion
 
 test "an airline that's completed a letter at a time is followed by a flight number" {
   var desk = Desk.new()
@@ -582,60 +656,4 @@ test "a \"Nos.\" or a \"Nr.\" that's completed is followed by a flight number" {
   var desk = Desk.new("", rows)
   expect desk.export_after(keys) == total and desk.app.editor.text() == text
   expect exported() is some(:ready(ready)) and ready.playlist[0].file == first_file
-}
-
-test "Enter adds nothing to the announcement, not even a space" {
-  var desk = Desk.new()
-  expect desk.export_after("Gate 1\r2") == "2 clips, 1240 ms"
-  expect exported() is some(:ready(ready))
-    and ready.announcement == "Gate 12"
-    and ready.playlist.map(entry => entry.file) == ["gate.wav", "twelve-end.wav"]
-}
-
-test "Ctrl-S with no words leaves the earlier playlist in the file" {
-  var desk = Desk.new()
-  expect desk.export_after("Gate 5") == "2 clips, 1124 ms"
-
-  before = copy Fs.files
-  desk.press(clear_line + export_key)
-  expect desk.shows("There's nothing to export.") and Fs.files == before
-}
-
-test "an open dialog ignores Ctrl-S and Ctrl-Q" {
-  var desk = Desk.with_saved()
-  before = desk.screen(`Gate {gate}` + each(values_key, open_key, save_key)).text()
-  expect desk.app.dialog is not none
-  for key in [export_key, quit_key, quit_key] { expect desk.screen(key).text() == before }
-
-  expect not desk.session.has_quit() and Fs.files.keys() == ["clips.csv"]
-}
-
-test "Ctrl-C quits from an open dialog, and writes nothing" {
-  run_as_written()
-  Env.arguments.append(["--saved", "saved.csv"])
-  Stdin.after(1s, `Gate {gate}` + each(values_key, open_key, save_key))
-  Stdin.after(2s, export_key + quit_key + quit_key)
-  Stdin.after(3s, interrupt_key)
-  expect main() == 130 and Fs.files.keys() == ["clips.csv"]
-}
-
-test "the screen says what was exported, and that the values were emptied" {
-  var desk = Desk.new()
-  expect desk.export_after(`Gate {gate}`) == "fill gate"
-  expect desk.shows("Exported the blanks that need values.")
-
-  desk.press("{values_key}60\r")
-  expect desk.to_record() == ["sixty."] and desk.shows("Exported the phrases to record.")
-
-  desk.press(empty_key)
-  expect desk.shows("Emptied all the values.") and desk.shows("Not ready: needs values for gate")
-}
-
-test "a row that was added outside is only listed after the next save" {
-  var desk = sample_desk()
-  Fs.files["saved.csv"].extend("Thanks,Thank you.\n")
-  expect desk.listed()[3..] == ["Baggage ready, 3.3 s"]
-
-  desk.press("Gate 5{save_key}Five\r")
-  expect desk.listed()[3..] == ["Baggage ready, 3.3 s", "Thanks ready, 0.9 s", "Five ready, 1.1 s"]
 }

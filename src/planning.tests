@@ -1,11 +1,11 @@
 import ./blanks { Values }
-import ./tokens
 import ./samples {
-  Said, SampleClips, SamplePhrase, SampleValues, Template, awkward_marks, awkward_words,
-  kennedy_library, library_of, one_of, sample_library_with_number, template_text, typed, typed_out,
-  values_from, values_of, with_stop,
+  Said, SampleClips, SamplePhrase, SampleValues, Template, awkward_marks, awkward_words, library_of,
+  one_of, sample_library_with_number, template_text, typed, typed_out, values_from, values_of,
+  with_stop,
 }
-import ./summaries { filled_verdict, played, verdict, verdict_from }
+import ./summaries { filled_verdict }
+import ./tokens
 
 // What's exported
 

@@ -38,6 +38,8 @@ fn screen_after(keys: Str) -> tui.Frame {
   preview.screen(keys)
 }
 
+// Editing
+
 test "what's typed is shown, and can be corrected" {
   expect screen_after("Gate 13{left}\x7f2").text().contains("Gate 23")
 }
@@ -45,6 +47,55 @@ test "what's typed is shown, and can be corrected" {
 test "Up moves through a text that wraps" {
   expect screen_after("{"gate ".repeat(15)}five{escape}{up}s").text().contains("│ gates gate ")
 }
+
+test "Page Up scrolls the playlist, even while phrases are on offer" {
+  long = "Thank you. {"gate ".repeat(18)}"
+  expect not screen_after(long).text().contains("0.6 s thank you.")
+  expect screen_after("{long}\x1b[5~").text().contains("0.6 s thank you.")
+}
+
+fn quits_after(keys: Str) -> Bool { preview_after(keys).session.has_quit() }
+
+test "Ctrl-Q asks before it drops an announcement, and again if that's been edited since" {
+  expect quits_after(quit_key) and quits_after("go{quit_key}{quit_key}")
+  expect not quits_after("go{quit_key}") and not quits_after("go{quit_key} to{quit_key}")
+}
+
+const any_keys: List<Text> = [
+  "g",
+  "go t",
+  " ",
+  ".",
+  "5",
+  "é",
+  "\u{301}",
+  "界",
+  "\t",
+  "\r",
+  "\x7f",
+  "\x01",
+  "\x0b",
+  "\x17",
+  up,
+  down,
+  left,
+  escape,
+  undo,
+  "\x1b[5~",
+  "\x1b[200~gate\r\n25\x07\x1b[201~",
+]
+
+test "the screen keeps up with any keys, at any size" (picks: List<u8>, columns: u8, rows: u8) {
+  var preview = Preview.new(library_of(phrases), "", columns % 90, rows % 30)
+  for pick in picks.first_items(40) {
+    _ = preview.screen(one_of(any_keys, pick))
+    expect preview.app.plan.value
+      == planning.plan(preview.app.library.value, preview.app.editor.text())
+    expect preview.app.offers.all(offer => offer.start <= preview.app.editor.before_cursor.size)
+  }
+}
+
+// Underlining
 
 test "an announcement that can be said shows its clips and its duration" {
   screen = screen_after("Go to gate 25")
@@ -181,12 +232,7 @@ test "the underline is in its place at the end of a long text" {
   expect underlined(screen_after("\x1b[200~{"gate ".repeat(4000)}21 gate\x1b[201~")) == ["21"]
 }
 
-fn quits_after(keys: Str) -> Bool { preview_after(keys).session.has_quit() }
-
-test "Ctrl-Q asks before it drops an announcement, and again if that's been edited since" {
-  expect quits_after(quit_key) and quits_after("go{quit_key}{quit_key}")
-  expect not quits_after("go{quit_key}") and not quits_after("go{quit_key} to{quit_key}")
-}
+// Completion
 
 fn text_after(keys: Str) -> Text { preview_after(keys).app.editor.text() }
 
@@ -210,45 +256,7 @@ test "Esc and moving the cursor close the phrases, and Tab brings them back" {
   expect text_after("gate th{left}\t\t") == "gate th"
 }
 
-const any_keys: List<Text> = [
-  "g",
-  "go t",
-  " ",
-  ".",
-  "5",
-  "é",
-  "\u{301}",
-  "界",
-  "\t",
-  "\r",
-  "\x7f",
-  "\x01",
-  "\x0b",
-  "\x17",
-  up,
-  down,
-  left,
-  escape,
-  undo,
-  "\x1b[5~",
-  "\x1b[200~gate\r\n25\x07\x1b[201~",
-]
-
-test "the screen keeps up with any keys, at any size" (picks: List<u8>, columns: u8, rows: u8) {
-  var preview = Preview.new(library_of(phrases), "", columns % 90, rows % 30)
-  for pick in picks.first_items(40) {
-    _ = preview.screen(one_of(any_keys, pick))
-    expect preview.app.plan.value
-      == planning.plan(preview.app.library.value, preview.app.editor.text())
-    expect preview.app.offers.all(offer => offer.start <= preview.app.editor.before_cursor.size)
-  }
-}
-
-test "Page Up scrolls the playlist, even while phrases are on offer" {
-  long = "Thank you. {"gate ".repeat(18)}"
-  expect not screen_after(long).text().contains("0.6 s thank you.")
-  expect screen_after("{long}\x1b[5~").text().contains("0.6 s thank you.")
-}
+// Blanks
 
 fn filled_screen(text: Str, values: [(Str, Str)], keys: Str = "") -> tui.Frame {
   var preview = Preview.new(sample_library_with_number(), text)
