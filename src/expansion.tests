@@ -20,6 +20,8 @@ test "what no rule fits is kept as it was typed" {
 const doubtful: List<(Text, Text)> = [
   ("Go to F. Thank you", "go to f thank you."),
   ("Go to F.. Thank you", "go to f. thank you."),
+  ("gates A and B. Thank you", "gates a and b thank you."),
+  ("gates A and B.. Thank you", "gates a and b. thank you."),
   ("Passenger Terminal F. Thank you", "passenger terminal f thank you."),
   ("Passenger Terminal F.. Thank you", "passenger terminal f. thank you."),
   ("Ann Hall J. Lee", "ann hall j. lee."),
@@ -38,10 +40,23 @@ const doubtful: List<(Text, Text)> = [
   ("2 PM London time", "two p m london time."),
   ("2P. M, 15 minutes", "two p. m fifteen minutes."),
   ("2 PM, 15 minutes", "two p m fifteen minutes."),
-  ("Seat 2A. M - 3", "seat 2am-3."),
-  ("Seat 2A. Gate M - 3", "seat two a. gate m three."),
   ("wait... for us", "wait. for us."),
   ("wait, for us", "wait for us."),
+  ("10 - 15", "10-15."),
+  ("10 to 15", "ten to fifteen."),
+  ("B10-B12", "b10-b12."),
+  ("B10 to B12", "b ten to b twelve."),
+  ("2 pm - 3 p m", "2pm-3pm."),
+  ("2 pm to 3 pm", "two p m to three p m."),
+  ("Seat 2A. M - 3", "seat 2am-3."),
+  ("Seat 2A. Gate M - 3", "seat two a. gate m three."),
+  ("ten - fifteen", "ten fifteen."),
+  ("ten to fifteen", "ten to fifteen."),
+  ("B 10 - B 12", "b ten b twelve."),
+  ("B 10 to B 12", "b ten to b twelve."),
+  ("nine a.m. - 11 a.m.", "nine a m eleven a m."),
+  ("9 o'clock a.m. - 11 a.m.", "nine o'clock a m eleven a m."),
+  ("9 a.m. to 11 a.m.", "nine a m to eleven a m."),
   ("flight no 15 kg bags", "flight number one five kg bags."),
   ("flight, no 15 kg bags", "flight no fifteen kg bags."),
   ("this flight, 15 seats", "this flight one five seats."),
@@ -52,6 +67,8 @@ const doubtful: List<(Text, Text)> = [
   ("EZY456", "e z y four five six."),
   ("K L 12", "k l twelve."),
   ("flight K L 12", "flight k l one two."),
+  ("flight number #K. L. 12", "flight number # k. l twelve."),
+  ("flight number K. L. 12", "flight number k l one two."),
   ("flights 12 A M X 403", "flights twelve a m x four hundred three."),
   ("flights 12, A M X 403", "flights one two a m x four zero three."),
   ("gates 101,102", "gates one hundred one thousand one hundred two."),

@@ -233,6 +233,15 @@ test "Ctrl-S exports a playlist" {
   expect Stdout.out.contains("Exported the playlist.")
 }
 
+test "the first announcement of README.md goes as it says" {
+  var desk = Desk.new()
+  expect desk.export_after("Please proceed to gate 5.") == "2 clips, 2168 ms"
+  expect desk.shows("Ready: 2 clips, 2.2 s") and desk.shows("Exported the playlist.")
+
+  desk.press("{clear_line}Please proceed to gate 60.")
+  expect desk.to_record() == ["sixty."] and underlined(desk.screen()) == ["60"]
+}
+
 test "Enter adds nothing to the announcement, not even a space" {
   var desk = Desk.new()
   expect desk.export_after("Gate 1\r2") == "2 clips, 1240 ms"
